@@ -1,6 +1,7 @@
 // Short ways to write the values that the rules' tests use. Times are minutes after the records.
-import ./item { SomeUnits, Units }
+import ./item { Cost, Item, Place, SomeUnits, Units }
 import ./movement { Count, Movement }
+import ./stocktake { OnRecord, Record, Settings, Stocktake }
 
 pub fn minute(number: Int) -> Moment { Moment.from_seconds(1_800_000_000) + 1m * number }
 
@@ -14,4 +15,15 @@ pub fn receipt(units: SomeUnits, at: Int, reference: Str = "PO-1") -> Movement {
 
 pub fn shipment(units: SomeUnits, at: Int, reference: Str = "SO-1") -> Movement {
   Movement { reference, direction: :shipment, units, at: minute(at) }
+}
+
+pub const tea = Place { shelf: "A1", sku: "TEA" }
+pub const jam = Place { shelf: "A2", sku: "JAM" }
+
+pub fn record(place: Place, on_record: OnRecord, cost: Cost = 1) -> Record {
+  Record { place, item: Item { name: place.sku, case_size: none, cost }, on_record }
+}
+
+pub fn begin(records: [Record]) -> Stocktake {
+  Stocktake(Settings { title: "Test", records_at: minute(0), currency: "USD" }, records)
 }

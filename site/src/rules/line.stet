@@ -1,0 +1,17 @@
+// A line of the sheet has all that a counter may see, so it has no expected quantity.
+import json { Json }
+import ./item { Item, Place }
+import ./movement { Count, Movement, Reckoning }
+
+// `is_found` marks a line that a counter added, for goods that the records don't have there.
+pub data Line is Json {
+  item: Item,
+  is_found: Bool = false,
+  count: Count? = none,
+  movements: List<Movement> = [],
+}
+
+// What a closed count says about a line. An uncounted one has no reckoning.
+pub data Finding { place: Place, line: Line, on_record: Int, reckoning: Reckoning? }
+
+pub fn Finding.difference(self) -> Int { @reckoning?.difference else 0 }

@@ -1,0 +1,150 @@
+// A count, from its start to its close. The expected quantities are private to this file.
+import json { Json }
+import ./item { Item, Place, max_units }
+import ./line { Finding, Line }
+import ./movement { Count, Movement, reckon }
+
+// Records do go below zero, as when a shipment is posted before its receipt.
+pub type OnRecord = Int where -max_units <= it <= max_units
+
+pub data Record { place: Place, item: Item, on_record: OnRecord }
+
+// `records_at` is when the expected quantities were true.
+pub data Settings is Json { title: Text, records_at: Moment, currency: Text }
+
+pub table Refusal | reason: Str {
+  closed          | "This count is closed."
+  no_such_line    | "That line is no longer on the sheet."
+  before_records  | "That time is before the records were taken."
+  repeated        | "That movement is already recorded."
+  line_exists     | "That item already has a line on that shelf."
+  line_needed     | "Only a found item with no movements can be taken off the sheet."
+}
+
+pub type Stocktake {
+  pub readonly settings: Settings,
+  pub readonly lines: Map<Place, Line>,
+  pub readonly is_closed: Bool = false,
+  on_record: Map<Place, OnRecord>,
+}
+  claim every _, line in @lines { has_no_repeats(line.movements) }
+
+pub Stocktake is Json
+
+fn has_no_repeats(movements: [Movement]) -> Bool {
+  every later in 0..movements.size {
+    every earlier in 0..later { not movements[earlier].is_same_document(movements[later]) }
+  }
+}
+
+pub fn Stocktake.new(settings: Settings, records: [Record]) -> Stocktake {
+  claim not result.is_closed
+  claim every _, line in result.lines { line.count is none }
+
+  var lines = Map<Place, Line>(), on_record = Map<Place, OnRecord>()
+  for record in records {
+    lines[record.place] = Line { item: record.item }
+    on_record[record.place] = record.on_record
+  }
+
+  Stocktake { settings, lines, on_record }
+}
+
+// Fills in a cell, or empties it if the count is none.
+pub fn Stocktake.set_count(edit self, place: Place, count: Count?) fails Refusal {
+  claim if old @is_closed { fails }
+  claim if fails { identical(self, old self) }
+  claim if succeeds { @lines[place] == Line { ..(old @lines)[place], count } }
+  claim @changes_only(place, old self)
+
+  if @is_closed { fail Refusal.closed }
+  if not @lines.has(place) { fail Refusal.no_such_line }
+  if count is some(made) and made.at < @settings.records_at { fail Refusal.before_records }
+  @lines[place].count = count
+}
+
+pub fn Stocktake.add_movement(edit self, place: Place, movement: Movement) fails Refusal {
+  spec is_new = (old @lines).get(place) is some(line) and every other in line.movements {
+    other.reference != movement.reference or other.direction != movement.direction
+  }
+
+  claim succeeds == (is_new and not old @is_closed)
+  claim if fails { identical(self, old self) }
+  claim if succeeds {
+    @lines[place].movements == (old @lines)[place].movements + [movement]
+  }
+
+  claim @changes_only(place, old self)
+
+  if @is_closed { fail Refusal.closed }
+  if not @lines.has(place) { fail Refusal.no_such_line }
+  if @lines[place].movements.any(other => other.is_same_document(movement)) {
+    fail Refusal.repeated
+  }
+
+  @lines[place].movements.push(movement)
+}
+
+pub fn Stocktake.remove_movement(edit self, place: Place, movement: Movement) fails Refusal {
+  claim if old @is_closed { fails and identical(self, old self) }
+  claim @changes_only(place, old self)
+
+  if @is_closed { fail Refusal.closed }
+  if not @lines.has(place) { fail Refusal.no_such_line }
+  position = @lines[place].movements.find(movement) else return
+  _ = @lines[place].movements.remove(position)
+}
+
+// Adds a line for goods that turned up where the records have none.
+pub fn Stocktake.add_found(edit self, place: Place, item: Item) fails Refusal {
+  claim if old @is_closed or (old @lines).has(place) { fails and identical(self, old self) }
+  claim @changes_only(place, old self)
+
+  if @is_closed { fail Refusal.closed }
+  if @lines.has(place) { fail Refusal.line_exists }
+  @lines[place] = Line { item, is_found: true }
+}
+
+pub fn Stocktake.remove_found(edit self, place: Place) fails Refusal {
+  claim if old @is_closed { fails and identical(self, old self) }
+  claim @changes_only(place, old self)
+
+  if @is_closed { fail Refusal.closed }
+  line = @lines.get(place) else fail Refusal.no_such_line
+  if not line.is_found or not line.movements.is_empty() { fail Refusal.line_needed }
+  @lines.swap_remove(place)
+}
+
+spec fn Stocktake.changes_only(self, place: Place, before: Stocktake) -> Bool {
+  @settings == before.settings
+    and @is_closed == before.is_closed
+    and @on_record == before.on_record
+    and every other: Place {
+      other == place or @lines.get(other) == before.lines.get(other)
+    }
+}
+
+pub fn Stocktake.close(edit self) { @is_closed = true }
+
+// This is the only function that gives out an expected quantity.
+pub fn Stocktake.findings(self) -> List<Finding>? {
+  claim (result is none) == not @is_closed
+  claim if result is some(findings) {
+    findings.size == @lines.size and every i, finding in findings {
+      finding.place == @lines.key_at(i)
+        and finding.line == @lines.value_at(i)
+        and (finding.reckoning is none) == (finding.line.count is none)
+    }
+  }
+
+  if not @is_closed { return none }
+  @lines.map((place, line) => @finding(place, line))
+}
+
+fn Stocktake.finding(self, place: Place, line: Line) -> Finding {
+  // A found item's line has no record, which means that none were expected there.
+  on_record = @on_record.get(place) else 0
+  reckoning =
+    line.count.map(count => reckon(on_record, @settings.records_at, line.movements, count))
+  Finding { place, line, on_record, reckoning }
+}

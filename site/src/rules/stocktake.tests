@@ -1,0 +1,52 @@
+import ./examples { begin, counted, jam, receipt, record, shipment, tea }
+
+fn differences(take stocktake: Stocktake) -> List<Int?> {
+  stocktake.close()
+  findings = stocktake.findings() else panic("it's closed")
+  findings.map(finding => finding.reckoning?.difference)
+}
+
+test "nothing is revealed until the count is closed, and then nothing can change" {
+  var stocktake = begin([record(tea, 40)])
+  stocktake.set_count(tea, counted(39))
+  expect stocktake.findings() is none
+  stocktake.close()
+  expect stocktake.findings() is some([Finding { on_record: 40, .. }])
+  expect stocktake.set_count(tea, counted(40)) fails Refusal.closed
+  expect stocktake.add_movement(tea, shipment(1, 5)) fails Refusal.closed
+}
+
+test "a cell that was emptied again has no difference" {
+  var stocktake = begin([record(tea, 40), record(jam, 20)])
+  stocktake.set_count(tea, counted(39))
+  stocktake.set_count(jam, counted(19))
+  stocktake.set_count(tea, none)
+  expect differences(stocktake) == [none, -1]
+}
+
+test "a document moves each line once, but may move several lines" {
+  var stocktake = begin([record(tea, 40), record(jam, 20)])
+  stocktake.add_movement(tea, receipt(10, 5))
+  stocktake.add_movement(jam, receipt(2, 5))
+  expect stocktake.add_movement(tea, receipt(11, 6)) fails Refusal.repeated
+  stocktake.set_count(tea, counted(50))
+  stocktake.set_count(jam, counted(22))
+  expect differences(stocktake) == [0, 0]
+  stocktake.remove_movement(jam, receipt(2, 5))
+  expect differences(stocktake) == [0, 2]
+}
+
+test "a count can't be older than the records" {
+  var stocktake = begin([record(tea, 40)])
+  expect stocktake.set_count(tea, counted(40, at: -1)) fails Refusal.before_records
+}
+
+test "only a found item's line can be removed, and not with a movement on it" {
+  var stocktake = begin([record(tea, 40)])
+  stocktake.add_found(jam, record(jam, 0).item)
+  stocktake.add_movement(jam, receipt(2, 5))
+  expect stocktake.remove_found(each(tea, jam)) fails Refusal.line_needed
+  stocktake.remove_movement(jam, receipt(2, 5))
+  stocktake.remove_found(jam)
+  expect stocktake.lines.keys() == [tea]
+}
