@@ -2,6 +2,7 @@
 import ./item { Cost, Item, Place, SomeUnits, Units }
 import ./movement { Count, Movement }
 import ./stocktake { OnRecord, Record, Settings, Stocktake }
+import ./tolerance { usual_tolerance }
 
 pub fn minute(number: Int) -> Moment { Moment.from_seconds(1_800_000_000) + 1m * number }
 
@@ -25,5 +26,8 @@ pub fn record(place: Place, on_record: OnRecord, cost: Cost = 1) -> Record {
 }
 
 pub fn begin(records: [Record]) -> Stocktake {
-  Stocktake(Settings { title: "Test", records_at: minute(0), currency: "USD" }, records)
+  Stocktake(
+    Settings { title: "Test", records_at: minute(0), currency: "USD", tolerance: usual_tolerance },
+    records,
+  )
 }

@@ -4,12 +4,16 @@ import ./item { Item, Place }
 import ./movement { Count, Movement, Reckoning }
 
 // `is_found` marks a line that a counter added, for goods that the records don't have there.
+// When a line is sent back, its count moves to `first_count`, which leaves an empty recount cell.
 pub data Line is Json {
   item: Item,
   is_found: Bool = false,
   count: Count? = none,
+  first_count: Count? = none,
   movements: List<Movement> = [],
 }
+
+pub fn Line.is_recount(self) -> Bool { @first_count is not none }
 
 // What a closed count says about a line. An uncounted one has no reckoning.
 pub data Finding { place: Place, line: Line, on_record: Int, reckoning: Reckoning? }

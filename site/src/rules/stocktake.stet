@@ -3,6 +3,7 @@ import json { Json }
 import ./item { Item, Place, max_units }
 import ./line { Finding, Line }
 import ./movement { Count, Movement, reckon }
+import ./tolerance { Tolerance }
 
 // Records do go below zero, as when a shipment is posted before its receipt.
 pub type OnRecord = Int where -max_units <= it <= max_units
@@ -10,13 +11,14 @@ pub type OnRecord = Int where -max_units <= it <= max_units
 pub data Record { place: Place, item: Item, on_record: OnRecord }
 
 // `records_at` is when the expected quantities were true.
-pub data Settings is Json { title: Text, records_at: Moment, currency: Text }
+pub data Settings is Json { title: Text, records_at: Moment, currency: Text, tolerance: Tolerance }
 
 pub table Refusal | reason: Str {
   closed          | "This count is closed."
   no_such_line    | "That line is no longer on the sheet."
   before_records  | "That time is before the records were taken."
   repeated        | "That movement is already recorded."
+  recounts_due    | "Some lines have to be recounted first."
   line_exists     | "That item already has a line on that shelf."
   line_needed     | "Only a found item with no movements can be taken off the sheet."
 }
@@ -124,7 +126,49 @@ spec fn Stocktake.changes_only(self, place: Place, before: Stocktake) -> Bool {
     }
 }
 
-pub fn Stocktake.close(edit self) { @is_closed = true }
+// A line is sent back only once, so that nobody can find its quantity by trial and error.
+fn Stocktake.is_recount_due(self, place: Place, line: Line) -> Bool {
+  reckoning = @finding(place, line).reckoning else return false
+  not line.is_recount() and @settings.tolerance.is_exceeded(reckoning, line.item.cost)
+}
+
+// Turns each large difference into an empty recount cell, and returns how many there were. That a
+// line came back is all that an open count tells of its record.
+pub fn Stocktake.send_back(edit self) -> Int {
+  claim if old @is_closed { identical(self, old self) }
+  claim @is_closed == old @is_closed and @on_record == old @on_record
+  claim every place, line in old @lines {
+    if (old self).is_recount_due(place, line) returns is_due {
+      recount = Line { ..line, count: none, first_count: line.count }
+      @lines.get(place) == if is_due and not @is_closed { recount } else { line }
+    }
+  }
+
+  if @is_closed { return 0 }
+  due = @lines.filter((place, line) => @is_recount_due(place, line))
+  for place, line in due {
+    invariant every other, was in old @lines {
+      if due.has(other) and not _rest.has(other) {
+        @lines.get(other) == Line { ..was, count: none, first_count: was.count }
+      } else {
+        @lines.get(other) == was
+      }
+    }
+
+    @lines[place] = Line { ..line, count: none, first_count: line.count }
+  }
+
+  due.size
+}
+
+// No large difference reaches the report from a first count.
+pub fn Stocktake.close(edit self) fails Refusal {
+  claim succeeds == every place, line in old @lines { not (old self).is_recount_due(place, line) }
+  claim identical(self, Stocktake { ..old self, is_closed: succeeds or old @is_closed })
+
+  if @lines.any((place, line) => @is_recount_due(place, line)) { fail Refusal.recounts_due }
+  @is_closed = true
+}
 
 // This is the only function that gives out an expected quantity.
 pub fn Stocktake.findings(self) -> List<Finding>? {
@@ -134,6 +178,17 @@ pub fn Stocktake.findings(self) -> List<Finding>? {
       finding.place == @lines.key_at(i)
         and finding.line == @lines.value_at(i)
         and (finding.reckoning is none) == (finding.line.count is none)
+    }
+  }
+
+  claim every finding in result else [] {
+    if finding.line.count is some(count) {
+      finding.reckoning == reckon(
+        @on_record.get(finding.place) else 0,
+        @settings.records_at,
+        finding.line.movements,
+        count,
+      )
     }
   }
 

@@ -1,4 +1,5 @@
 import ./examples { begin, counted, jam, receipt, record, shipment, tea }
+import ./item { Cost }
 
 fn differences(take stocktake: Stocktake) -> List<Int?> {
   stocktake.close()
@@ -49,4 +50,45 @@ test "only a found item's line can be removed, and not with a movement on it" {
   stocktake.remove_movement(jam, receipt(2, 5))
   stocktake.remove_found(jam)
   expect stocktake.lines.keys() == [tea]
+}
+
+// Says whether a count comes back, when 100 were expected.
+fn is_sent_back(units: u8, cost: Cost) -> Bool {
+  var stocktake = begin([record(tea, 100, cost: cost)])
+  stocktake.set_count(tea, counted(units))
+  stocktake.send_back() == 1
+}
+
+expect is_sent_back(each(0, 89, 111), 1)
+expect not is_sent_back(each(90, 100, 110), 1)
+expect is_sent_back(each(98, 102), 25.01)
+expect not is_sent_back(98, 25)
+
+test "a large difference comes back once, and the recount is final" {
+  var stocktake = begin([record(tea, 40), record(jam, 20)])
+  stocktake.set_count(tea, counted(4))
+  expect stocktake.close() fails Refusal.recounts_due
+  expect stocktake.send_back() == 1
+  expect stocktake.lines[tea].first_count == counted(4)
+  expect differences(stocktake) == [none, none]
+  stocktake.set_count(tea, counted(10, at: 50))
+  expect stocktake.send_back() == 0
+  expect differences(stocktake) == [-30, none]
+}
+
+test "a movement between the two counts comes before the one that's used" {
+  var stocktake = begin([record(tea, 40)])
+  stocktake.set_count(tea, counted(4, at: 30))
+  stocktake.add_movement(tea, shipment(12, 40))
+  _ = stocktake.send_back()
+  stocktake.set_count(tea, counted(28, at: 50))
+  expect differences(stocktake) == [0]
+}
+
+test "a late paste can send back a line that had passed" {
+  var stocktake = begin([record(tea, 40)])
+  stocktake.set_count(tea, counted(40))
+  expect stocktake.send_back() == 0
+  stocktake.add_movement(tea, receipt(24, 10))
+  expect stocktake.close() fails Refusal.recounts_due
 }
