@@ -1,6 +1,7 @@
 // Short ways to write the values that the rules' tests use. Times are minutes after the records.
 import ./item { Cost, Item, Place, SomeUnits, Units }
-import ./movement { Count, Movement }
+import ./line { Finding, Line }
+import ./movement { Count, Movement, reckon }
 import ./stocktake { OnRecord, Record, Settings, Stocktake }
 import ./tolerance { usual_tolerance }
 
@@ -30,4 +31,15 @@ pub fn begin(records: [Record]) -> Stocktake {
     Settings { title: "Test", records_at: minute(0), currency: "USD", tolerance: usual_tolerance },
     records,
   )
+}
+
+// A line on which 100 were expected. A difference of none leaves it uncounted.
+pub fn finding(shelf: Str, name: Str, difference: Int?, cost: Cost = 1) -> Finding {
+  count = difference.map(units => counted(100 + units))
+  Finding {
+    place: Place { shelf, sku: name },
+    line: Line { item: Item { name, case_size: none, cost }, count },
+    on_record: 100,
+    reckoning: count.map(made => reckon(100, minute(0), [], made)),
+  }
 }

@@ -1,0 +1,65 @@
+// Looks for shortages and overages that explain each other.
+import json { Json }
+import ./item { Place }
+import ./likeness { Label }
+import ./line { Finding }
+import ./netting { Cause, Netting }
+
+// Someone has said that this shortage has nothing to do with this overage.
+pub data Split is Json { short: Place, over: Place }
+
+type Suspect { short: Size, over: Size, cause: Cause, likeness: Int }
+
+// The same item on another shelf is the surest explanation, so it goes first, and it may explain
+// just part of a difference. Lookalikes have to match exactly, or a chance overage could hide a
+// loss.
+pub fn find_mixups(findings: [Finding], splits: [Split]) -> Netting {
+  claim result.differences == findings.map(finding => finding.difference())
+
+  var netting = Netting(findings.map(finding => finding.difference()))
+  suspects = find_suspects(findings, splits)
+  for (cause, must_match) in passes {
+    for suspect in suspects {
+      if suspect.cause != cause { continue }
+      if must_match and not netting.cancels_out(suspect.short, suspect.over) { continue }
+      netting.pair(suspect.short, suspect.over, cause)
+    }
+  }
+
+  netting
+}
+
+const passes = [(Cause.wrong_shelf, true), (Cause.wrong_shelf, false), (Cause.lookalike, true)]
+
+// Lists the most alike first, and of those, the nearest on the sheet.
+fn find_suspects(findings: [Finding], splits: [Split]) -> List<Suspect> {
+  labels = findings.map(finding => Label(finding.place.sku, finding.line.item.name))
+  overages = positions(findings, difference => difference > 0)
+  var suspects = List<Suspect>()
+  for short in positions(findings, difference => difference < 0) {
+    for over in overages {
+      if findings[short].place.sku == findings[over].place.sku {
+        suspects.push(Suspect { short, over, cause: :wrong_shelf, likeness: 100 })
+      } else if labels[short].likeness(labels[over]) is some(likeness) {
+        suspects.push(Suspect { short, over, cause: :lookalike, likeness })
+      }
+    }
+  }
+
+  suspects.retain(it => not splits.has(Split {
+    short: findings[it.short].place,
+    over: findings[it.over].place,
+  }))
+
+  suspects.sort_by(it => (-it.likeness, (Int(it.short) - it.over).abs()))
+  suspects
+}
+
+fn positions(findings: [Finding], is_wanted: fn(Int) -> Bool) -> List<Size> {
+  var found = List<Size>()
+  for position, finding in findings {
+    if is_wanted(finding.difference()) { found.push(position) }
+  }
+
+  found
+}
