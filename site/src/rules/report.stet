@@ -1,0 +1,77 @@
+// The final report: the likely mix-ups, and the adjustments that remain.
+import ./item { Money }
+import ./line { Finding }
+import ./mixups { Split, find_mixups }
+import ./netting { Pair, explained }
+
+// A write-off has negative `units`.
+pub data Adjustment { position: Size, units: Int, value: Money }
+
+// Pairs and adjustments refer to findings by their position.
+pub type Report {
+  pub readonly findings: List<Finding>,
+  pub readonly pairs: List<Pair>,
+  pub readonly adjustments: List<Adjustment>,
+}
+
+pub fn Report.new(findings: [Finding], splits: [Split]) -> Report {
+  claim result.findings == findings
+
+  // An uncounted line is never adjusted or paired.
+  claim every it in result.adjustments { findings[it.position].reckoning is not none }
+  claim every it in result.pairs {
+    findings[it.short].difference() < 0 and findings[it.over].difference() > 0
+  }
+
+  // Nobody writes off more than went missing, or writes on more than turned up.
+  claim every it in result.adjustments {
+    difference = findings[it.position].difference()
+    difference <= it.units < 0 or 0 < it.units <= difference
+  }
+
+  // Every unit of a difference is in one pair or one adjustment.
+  claim every i, finding in findings {
+    finding.difference() == explained(result.pairs, i) + adjusted(result.adjustments, i)
+  }
+
+  claim every it in result.adjustments {
+    it.value == findings[it.position].line.item.cost * it.units
+  }
+
+  claim every i in 1..result.adjustments.size {
+    result.adjustments[i - 1].value.abs() >= result.adjustments[i].value.abs()
+  }
+
+  netting = find_mixups(findings, splits)
+  var adjustments = List<Adjustment>()
+  for position, units in netting.left {
+    invariant every i, left in netting.left {
+      adjusted(adjustments, i) == if i < position { left } else { 0 }
+    }
+
+    if units == 0 { continue }
+    adjustments.push(Adjustment {
+      position,
+      units,
+      value: findings[position].line.item.cost * units,
+    })
+  }
+
+  adjustments.sort_by(it => -it.value.abs().units)
+  Report { findings, pairs: netting.pairs, adjustments }
+}
+
+spec fn adjusted(adjustments: [Adjustment], position: Int) -> Int {
+  adjustments.sum(it => if it.position == position { it.units } else { 0 })
+}
+
+pub fn Report.losses(self) -> Money { @adjustments.filter(it => it.units < 0).sum(it => it.value) }
+pub fn Report.surplus(self) -> Money { @adjustments.filter(it => it.units > 0).sum(it => it.value) }
+
+// A mix-up loses no units, but it changes the stock's value if the two items' costs differ.
+pub fn Report.cost_gap(self, pair: Pair) -> Money {
+  (@findings[pair.over].line.item.cost - @findings[pair.short].line.item.cost) * pair.units
+}
+
+pub fn Report.cost_gaps(self) -> Money { @pairs.sum(pair => @cost_gap(pair)) }
+pub fn Report.net_change(self) -> Money { @losses() + @surplus() + @cost_gaps() }
