@@ -1,0 +1,46 @@
+// Rows that were copied from a spreadsheet, or read from a CSV file.
+import csv
+import unicode
+
+pub data Row { number: Int, cells: List<Text> }
+pub data Pasted { separator: csv.Separator, rows: List<Row> }
+
+// Says what's wrong with a paste, or with one of its rows, in a sentence.
+pub data Unreadable { reason: Text }
+
+pub fn split_rows(text: Str) -> Pasted fails Unreadable {
+  separator: csv.Separator = if text.trim().has('\t') { '\t' } else { csv.guess_separator(text) }
+
+  // A name such as `Pipe 3/4"` has a quote of its own.
+  leniency = csv.Leniency { quotes: :allow_bare, trim_around_quotes: separator != '\t' }
+  repaired = csv.repair(text, separator, leniency)
+  var reader = csv.reader(repaired, separator), rows = List<Row>()
+  loop {
+    has_row = reader.next() catch error {
+      fail Unreadable {
+        reason: "Row {error.line} can't be split into cells. Check its quotation marks.",
+      }
+    }
+
+    if not has_row { break }
+    cells = reader.row.map(cell => Text(unicode.trim(cell)))
+    if cells.any(cell => not cell.is_empty()) { rows.push(Row { number: reader.line, cells }) }
+  }
+
+  Pasted { separator, rows }
+}
+
+// Finds the column that has the first of these headings, whatever its case and punctuation.
+pub fn Row.column(self, headings: [Str]) -> Int? {
+  keys = @cells.map(cell => cell.lower_ascii().bytes.filter(byte => byte is 'a'..='z'))
+  headings.filter_map(heading => keys.find_where(key => key == heading.bytes)).first()
+}
+
+// A column that's missing reads as empty.
+pub fn Row.cell(self, column: Int?) -> Text { @cells.get(column else return "") else "" }
+
+// Shelves, SKUs and references are the same in upper and lower case.
+pub fn as_code(text: Str) -> Text { unicode.upper(unicode.trim(text)) }
+
+pub const shelf_headings: List<Str> = ["shelf", "location", "bin", "binlocation", "slot"]
+pub const sku_headings: List<Str> = ["sku", "code", "itemcode", "productcode", "partnumber", "item"]

@@ -1,0 +1,91 @@
+// Reads the list of what the records expect, which a count starts from.
+import ../rules/item { Cost, Item, Place, SomeUnits }
+import ../rules/stocktake { OnRecord, Record }
+import ./numbers { read_amount, read_whole }
+import ./pasted { Row, Unreadable, as_code, shelf_headings, sku_headings, split_rows }
+
+// No problem quotes an expected quantity, since the person who loads a file may go on to count.
+pub data StockList { records: List<Record> = [], problems: List<Text> = [] }
+
+type Columns { shelf: Int, sku: Int, name: Int?, case_size: Int?, cost: Int, expected: Int }
+
+pub fn read_stock_list(text: Str, decimal_mark: Str) -> StockList {
+  read_rows(split_rows(text).rows, decimal_mark) catch error {
+    StockList { problems: [error.reason] }
+  }
+}
+
+fn read_rows(rows: [Row], decimal_mark: Str) -> StockList fails Unreadable {
+  columns = find_columns(rows.first() else return StockList {})
+  var list = StockList {}, first_rows = Map<Place, Int>()
+  for row in rows[1..] {
+    record = read_record(row, columns, decimal_mark) catch error {
+      list.problems.push("Row {row.number}: {error.reason}")
+      continue
+    }
+
+    if first_rows.get(record.place) is some(first) {
+      list.problems.push("Row {row.number}: it has the same shelf and SKU as row {first}.")
+    } else {
+      first_rows[record.place] = row.number
+      list.records.push(record)
+    }
+  }
+
+  list
+}
+
+fn find_columns(header: Row) -> Columns fails Unreadable {
+  Columns {
+    shelf: header.column(shelf_headings) else fail missing("Shelf"),
+    sku: header.column(sku_headings) else fail missing("SKU"),
+    name: header.column(["name", "itemname", "productname", "description", "product", "item"]),
+    case_size: header.column([
+      "casesize", "case", "unitspercase", "percase", "caseqty", "packsize",
+    ]),
+    cost: header.column(["unitcost", "cost", "costprice", "unitprice", "price"])
+      else fail missing("Unit cost"),
+    expected: header.column([
+      "expected", "expectedqty", "onhand", "qtyonhand", "quantity", "qty", "stock",
+    ]) else fail missing("Expected"),
+  }
+}
+
+fn missing(heading: Str) -> Unreadable {
+  Unreadable { reason: "The first row has to name the columns, and it has no “{heading}”." }
+}
+
+fn read_record(row: Row, columns: Columns, decimal_mark: Str) -> Record fails Unreadable {
+  place = Place { shelf: as_code(row.cell(columns.shelf)), sku: as_code(row.cell(columns.sku)) }
+  if place.shelf.is_empty() or place.sku.is_empty() {
+    fail Unreadable { reason: "it needs a shelf and a SKU." }
+  }
+
+  name = row.cell(columns.name)
+  item = Item {
+    name: if name.is_empty() { place.sku } else { name },
+    case_size: read_case_size(row.cell(columns.case_size), decimal_mark),
+    cost: read_cost(row.cell(columns.cost), decimal_mark)
+      else fail Unreadable { reason: "the unit cost has to be an amount from 0 to 1,000,000." },
+  }
+
+  on_record = read_on_record(row.cell(columns.expected), decimal_mark) else fail Unreadable {
+    reason: "the expected quantity has to be a whole number, under ten million.",
+  }
+
+  Record { place, item, on_record }
+}
+
+fn read_cost(text: Str, decimal_mark: Str) -> Cost? { Cost.of(try read_amount(text, decimal_mark)) }
+
+fn read_on_record(text: Str, decimal_mark: Str) -> OnRecord? {
+  OnRecord.of(try read_whole(text, decimal_mark))
+}
+
+// Lists write a blank, 0 or 1 for an item that only comes loose.
+fn read_case_size(text: Str, decimal_mark: Str) -> SomeUnits? fails Unreadable {
+  size = read_whole(text, decimal_mark)
+  if text.is_empty() or size == 0 or size == 1 { return none }
+  if size is some(units) and SomeUnits.of(units) is some(valid) { return valid }
+  fail Unreadable { reason: "the case size has to be a whole number, or blank." }
+}

@@ -1,0 +1,40 @@
+const header = "Shelf,SKU,Item,Case size,Unit cost,Expected"
+
+test "columns are found by their usual names, in any order" {
+  list = read_stock_list(
+    "On hand\tDescription\tItem\tCost\tBin\tPack size\r\n1,200\tPipe 3/4\"\tp-1\t$0.35\t a1 \t50\r\n\t\t\r\n",
+    ".",
+  )
+  pipe = Item { name: "Pipe 3/4\"", case_size: 50, cost: 0.35 }
+  expect list.records
+    == [Record { place: Place { shelf: "A1", sku: "P-1" }, item: pipe, on_record: 1200 }]
+  expect list.problems == []
+}
+
+test "a list may have semicolons, decimal commas, and no names" {
+  list = read_stock_list("Shelf;SKU;Cost;Qty\nA1;TEA;2,50;-3", ",")
+  expect list.records[0].item == Item { name: "TEA", case_size: none, cost: 2.5 }
+  expect list.records[0].on_record == -3
+}
+
+test "each bad row is named" {
+  rows = [
+    "A1,TEA,Tea,6,2,40", "a1,tea,Tea,6,2,7", "A2,JAM,Jam,6,2,", ",OIL,Oil,,1,1",
+    "A3,OIL,Oil,six,1,1", "A4,OIL,Oil,,-1,1",
+  ]
+  expect read_stock_list("{header}\n{rows.join("\n")}", ".").problems == [
+    "Row 3: it has the same shelf and SKU as row 2.",
+    "Row 4: the expected quantity has to be a whole number, under ten million.",
+    "Row 5: it needs a shelf and a SKU.",
+    "Row 6: the case size has to be a whole number, or blank.",
+    "Row 7: the unit cost has to be an amount from 0 to 1,000,000.",
+  ]
+}
+
+expect read_stock_list("A1,TEA,Tea,6,2,40", ".").problems == [missing("Shelf").reason]
+expect read_stock_list("{header}\nA1,TEA,\"Tea,6,2,40", ".").problems.size == 1
+expect read_stock_list(each("", " \n", header), ".") == StockList {}
+
+test "no cell makes it panic" (cell: Text) {
+  _ = read_stock_list("{header}\nA1,TEA,Tea,,{cell},{cell}", ".")
+}
