@@ -16,3 +16,6 @@ pub data Item is Json { name: Text, case_size: SomeUnits?, cost: Cost }
 
 // One item on one shelf. A sheet has one line for each place.
 pub data Place is Json { shelf: Text, sku: Text }
+
+// Returns a text that no other place has.
+pub fn Place.id(self) -> Text { "{@shelf.size}:{@shelf}{@sku}" }
