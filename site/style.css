@@ -26,3 +26,26 @@ main { padding-block: 1.25rem }
 .title-bar h1 { overflow-wrap: anywhere }
 
 textarea.paste { field-sizing: fixed; width: 100%; height: 8.5rem; font: .8rem/1.6 var(--font-code) }
+
+.count-progress { width: 14rem }
+
+.ledger { border: 1px solid var(--border); border-radius: var(--radius); background: var(--card); --background: var(--card) }
+.ledger tbody tr:has(input:focus) { --row-background: color-mix(in srgb, var(--primary) 8%, var(--card)) }
+
+@media (min-width: 641px) {
+  .ledger tr > :first-child { padding-inline-start: 1rem }
+  .ledger tr > :last-child { padding-inline-end: 1rem }
+}
+
+/* On a phone, a table's rows are cards. */
+@media (max-width: 640px) {
+  .ledger tbody tr { padding-inline: .75rem }
+  .sheet tbody tr { display: flex; flex-wrap: wrap; gap: .4rem 0; align-items: center }
+  .sheet tbody tr > * { flex: 1 1 100% }
+  .sheet tbody tr > .count-column { flex: 1 1 13rem }
+  .sheet tbody tr > .time-column { flex: 0 0 auto; min-width: 4.75rem }
+  .sheet td::before { display: none }
+  .title-bar .count-progress { width: 100% }
+}
+
+@media screen { .sheet { max-height: max(20rem, 100dvh - 19rem) } }

@@ -1,7 +1,8 @@
 // The count that's under way, which is saved in the browser and shared by its tabs.
 import json { Json }
 import storage
-import ./rules/stocktake { Stocktake }
+import widgets/toasts
+import ./rules/stocktake { Refusal, Stocktake }
 
 data Saved is Json { stocktake: Stocktake? = none }
 
@@ -17,3 +18,18 @@ pub fn begin(stocktake: Stocktake) {
 }
 
 pub fn discard() { @saved.set(Saved {}) }
+
+// Changes the newest saved count, which another tab may have closed or discarded. If the change is
+// refused, this says why and returns none.
+pub fn change<R: Owned>(make: pure fn(edit Stocktake) -> R fails Refusal) -> ignorable R? {
+  @saved.change(it => {
+    if edit it.stocktake is some(stocktake) {
+      some(make(edit stocktake))
+    } else {
+      fail Refusal.closed
+    }
+  }) catch refusal {
+    toasts.show(refusal.reason, kind: :error)
+    none
+  }
+}

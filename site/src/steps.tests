@@ -16,3 +16,9 @@ pub fn start_count(list: Str = stock_list) -> BrowserTab {
   tab.click("Start the blind count")
   tab
 }
+
+// `line` is an item and its shelf, as in "Oat milk at A2".
+pub fn enter(tab: BrowserTab, line: Str, entry: Str) {
+  tab.type("Count of {line}", entry)
+  tab.press("enter")
+}

@@ -1,5 +1,7 @@
+.line-name { display: flex; gap: .85rem; align-items: center }
+
 /* It looks like the yellow label on a shelf's edge, in dark mode too. */
-.shelf-tag { display: inline-block; padding: .1rem .45rem; border-radius: 3px; background: #f9d957; color: #292200; font: 700 .85rem/1.5 var(--font-code); white-space: nowrap }
+.shelf-tag { flex: none; min-width: 3rem; text-align: center; padding: .1rem .45rem; border-radius: 3px; background: #f9d957; color: #292200; font: 700 .85rem/1.5 var(--font-code); white-space: nowrap }
 
 .item-name { display: grid; line-height: 1.3; white-space: normal; overflow-wrap: anywhere }
 .item-name b { font-weight: 600 }

@@ -1,0 +1,36 @@
+// What's been typed into cells and not yet saved. It's kept here, since a row that scrolls out of
+// view loses its own vars.
+import ./rules/entry { read_entry }
+import ./rules/item { Place }
+import ./rules/line { Line }
+import ./rules/movement { Count }
+import ./state
+
+// Half an entry isn't called a mistake until someone tries to save it.
+pub data Draft { text: Text, was_refused: Bool = false }
+
+pub var all = Map<Place, Draft>()
+
+task forget_with_their_count {
+  restart on state.current?.settings
+
+  @all.clear()
+}
+
+pub fn write(place: Place, text: Str) { @all[place] = Draft { text } }
+pub fn drop(place: Place) { @all.swap_remove(place) }
+
+// Returns false if the cell has an entry that couldn't be saved.
+pub fn save(place: Place, line: Line) -> ignorable Bool {
+  entry = Text((@all.get(place) else return true).text.trim())
+  units = read_entry(entry, line.item.case_size) catch _ {
+    @all[place].was_refused = true
+    return false
+  }
+
+  now = Clock.now()
+  count = units.map(total => Count { entry, units: total, at: now })
+  if state.change(it => it.set_count(place, count)) is none { return false }
+  drop(place)
+  true
+}

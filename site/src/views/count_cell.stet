@@ -1,0 +1,54 @@
+// The cell that a count is typed into.
+import browser
+import ../drafts
+import ../rules/entry { Problem, read_entry }
+import ../rules/item { Place }
+import ../rules/line { Line }
+
+// `on.move` asks for the cell that's this many rows down.
+pub view CountCell(id: HtmlName, place: Place, line: Line, on.move: Int) {
+  live draft = drafts.all.get(place)
+  live text = @draft?.text else line.count?.entry else ""
+  live total = read_entry(@text, line.item.case_size) catch _ { none }
+  live problem = if @draft?.was_refused == true { find_problem(@text, line) } else { none }
+
+  fn leave(rows: Int) {
+    if drafts.save(place, line) { on.move(rows) }
+  }
+
+  <div class="count-cell" class.recount={line.is_recount()}>
+    <input
+      id={id}
+      aria-label="Count of {line.item.name} at {place.shelf}"
+      aria-invalid={@problem is not none}
+      placeholder={if line.is_recount() { "Count this again" } else { " " }}
+      autocomplete="off"
+      autocapitalize="none"
+      spellcheck="false"
+      enterkeyhint="next"
+      value={@text}
+      on.focus={browser.event_of(event.handle)?.target?.as<HTMLInputElement>()?.select()}
+      on.input={drafts.write(place, value)}
+      on.blur={drafts.save(place, line)}
+      on.keydown.enter.prevent={leave(1)}
+      on.keydown.down.prevent={leave(1)}
+      on.keydown.up.prevent={leave(-1)}
+      on.keydown.escape={drafts.drop(place)}
+    />
+    <span class="total" class.muted={@total is none}>
+      if @total is some(units) {
+        "= {units.with_commas()}"
+      } else if @text.is_blank() {
+        "uncounted"
+      } else {
+        "= ?"
+      }
+    </span>
+    if @problem is some(problem) { <small role="alert">"Not saved. {problem.advice}"</small> }
+  </div>
+}
+
+fn find_problem(text: Str, line: Line) -> Problem? {
+  _ = read_entry(text, line.item.case_size) catch problem { return problem }
+  none
+}

@@ -1,0 +1,10 @@
+// How times and amounts are written on the page.
+import locale
+import ../rules/stocktake { Settings }
+
+// The day is left out if it's the one on which the count began.
+pub fn time_text(at: Moment, settings: Settings) -> Text {
+  time = locale.moment_time(at)
+  if locale.local_date(at) == locale.local_date(settings.records_at) { return time }
+  "{locale.moment_date(at, :month_and_day)}, {time}"
+}
