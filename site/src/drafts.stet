@@ -3,7 +3,6 @@
 import ./rules/entry { read_entry }
 import ./rules/item { Place }
 import ./rules/line { Line }
-import ./rules/movement { Count }
 import ./state
 
 // Half an entry isn't called a mistake until someone tries to save it.
@@ -29,8 +28,8 @@ pub fn save(place: Place, line: Line) -> ignorable Bool {
   }
 
   now = Clock.now()
-  count = units.map(total => Count { entry, units: total, at: now })
-  if state.change(it => it.set_count(place, count)) is none { return false }
+  count = units.map(total => line.stamp(entry, total, now))
+  if not state.set_count(place, count) { return false }
   drop(place)
   true
 }

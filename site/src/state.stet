@@ -2,6 +2,8 @@
 import json { Json }
 import storage
 import widgets/toasts
+import ./rules/item { Place }
+import ./rules/movement { Count }
 import ./rules/stocktake { Refusal, Stocktake }
 
 data Saved is Json { stocktake: Stocktake? = none }
@@ -19,9 +21,15 @@ pub fn begin(stocktake: Stocktake) {
 
 pub fn discard() { @saved.set(Saved {}) }
 
+pub fn set_count(place: Place, count: Count?) -> Bool {
+  change(it => it.set_count(place, count)) is not none
+}
+
+pub fn set_time(place: Place, at: Moment) { change(it => it.set_time(place, at)) }
+
 // Changes the newest saved count, which another tab may have closed or discarded. If the change is
 // refused, this says why and returns none.
-pub fn change<R: Owned>(make: pure fn(edit Stocktake) -> R fails Refusal) -> ignorable R? {
+fn change<R: Owned>(make: pure fn(edit Stocktake) -> R fails Refusal) -> ignorable R? {
   @saved.change(it => {
     if edit it.stocktake is some(stocktake) {
       some(make(edit stocktake))

@@ -1,6 +1,6 @@
 // A line of the sheet has all that a counter may see, so it has no expected quantity.
 import json { Json }
-import ./item { Item, Place }
+import ./item { Item, Place, Units }
 import ./movement { Count, Movement, Reckoning }
 
 // `is_found` marks a line that a counter added, for goods that the records don't have there.
@@ -14,6 +14,14 @@ pub data Line is Json {
 }
 
 pub fn Line.is_recount(self) -> Bool { @first_count is not none }
+
+// A new entry is a new look at the shelf, unless its time was typed, as from a paper sheet.
+pub fn Line.stamp(self, entry: Str, units: Units, now: Moment) -> Count {
+  match @count {
+    some(earlier) if earlier.is_time_typed => Count { ..earlier, entry, units }
+    else => Count { entry, units, at: now }
+  }
+}
 
 // What a closed count says about a line. An uncounted one has no reckoning.
 pub data Finding { place: Place, line: Line, on_record: Int, reckoning: Reckoning? }

@@ -11,7 +11,7 @@ pub Direction is Json
 
 pub data Movement is Json { reference: Text, direction: Direction, units: SomeUnits, at: Moment }
 
-// A time that was typed, as from a paper sheet, isn't replaced when the entry is corrected.
+// `entry` is what was typed, and `units` is what it came to.
 pub data Count is Json { entry: Text, units: Units, at: Moment, is_time_typed: Bool = false }
 
 pub fn Movement.change(self) -> Int {

@@ -16,6 +16,7 @@ pub data Settings is Json { title: Text, records_at: Moment, currency: Text, tol
 pub table Refusal | reason: Str {
   closed          | "This count is closed."
   no_such_line    | "That line is no longer on the sheet."
+  not_counted     | "That line no longer has a count."
   before_records  | "That time is before the records were taken."
   repeated        | "That movement is already recorded."
   recounts_due    | "Some lines have to be recounted first."
@@ -63,6 +64,14 @@ pub fn Stocktake.set_count(edit self, place: Place, count: Count?) fails Refusal
   if not @lines.has(place) { fail Refusal.no_such_line }
   if count is some(made) and made.at < @settings.records_at { fail Refusal.before_records }
   @lines[place].count = count
+}
+
+pub fn Stocktake.set_time(edit self, place: Place, at: Moment) fails Refusal {
+  claim if old @is_closed { identical(self, old self) }
+  claim @changes_only(place, old self)
+
+  count = @lines.get(place)?.count else fail Refusal.not_counted
+  @set_count(place, Count { ..count, at, is_time_typed: true })
 }
 
 pub fn Stocktake.add_movement(edit self, place: Place, movement: Movement) fails Refusal {

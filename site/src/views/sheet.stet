@@ -8,6 +8,7 @@ import ../rules/shelf_order { in_shelf_order }
 import ../rules/stocktake { Stocktake }
 import ./count_cell { CountCell }
 import ./parts { LineName }
+import ./time_dialog { TimeDialog }
 import ./wording { time_text }
 
 pub table Showing | label: Str      | when_empty: Str {
@@ -22,6 +23,7 @@ data SheetRow is fields.Fields { number: Int, place: Place, name: Text }
 pub view Sheet(stocktake: Stocktake, edit showing: Showing) {
   // A line stays under "Left to count" once it's visited, so that no row jumps while someone types.
   var visited = Set<Place>()
+  var timed_place: Place? = none
   live places = stocktake.lines.keys()
   live walk = in_shelf_order(@places)
   live all_rows = List.filled_by(@walk.size, number => {
@@ -82,7 +84,13 @@ pub view Sheet(stocktake: Stocktake, edit showing: Showing) {
             />
           </div>
           else => if line.count is some(count) {
-            <span class="count-time">{time_text(count.at, stocktake.settings)}</span>
+            <button
+              class="count-time ghost small"
+              title="Change the time"
+              on.click={@timed_place = row.place}
+            >
+              {time_text(count.at, stocktake.settings)}
+            </button>
           }
         }
       }
@@ -98,6 +106,14 @@ pub view Sheet(stocktake: Stocktake, edit showing: Showing) {
       <code>"0"</code>
       ". An empty cell is uncounted, and is never written off."
     </small>
+    if @timed_place is some(place) and stocktake.lines.get(place) is some(line) {
+      <TimeDialog
+        place={place}
+        line={line}
+        records_at={stocktake.settings.records_at}
+        on.close={@timed_place = none}
+      />
+    }
   </div>
 }
 
