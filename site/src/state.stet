@@ -2,7 +2,7 @@
 import json { Json }
 import storage
 import widgets/toasts
-import ./rules/item { Place }
+import ./rules/item { Item, Place }
 import ./rules/movement { Count }
 import ./rules/stocktake { Refusal, Stocktake }
 
@@ -26,6 +26,12 @@ pub fn set_count(place: Place, count: Count?) -> Bool {
 }
 
 pub fn set_time(place: Place, at: Moment) { change(it => it.set_time(place, at)) }
+
+pub fn add_found(place: Place, item: Item) -> Bool {
+  change(it => it.add_found(place, item)) is not none
+}
+
+pub fn remove_found(place: Place) { change(it => it.remove_found(place)) }
 
 // Changes the newest saved count, which another tab may have closed or discarded. If the change is
 // refused, this says why and returns none.

@@ -12,7 +12,7 @@ pub const stock_list = """
 
 pub fn start_count(list: Str = stock_list) -> BrowserTab {
   tab = open_tab("/")
-  tab.type("Paste your stock list", list)
+  tab.paste("Paste your stock list", list)
   tab.click("Start the blind count")
   tab
 }

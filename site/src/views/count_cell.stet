@@ -1,12 +1,15 @@
 // The cell that a count is typed into.
 import browser
+import codec
 import ../drafts
 import ../rules/entry { Problem, read_entry }
 import ../rules/item { Place }
 import ../rules/line { Line }
 
+pub fn cell_id(place: Place) -> HtmlName { "count-{codec.hex(place.id())}" }
+
 // `on.move` asks for the cell that's this many rows down.
-pub view CountCell(id: HtmlName, place: Place, line: Line, on.move: Int) {
+pub view CountCell(place: Place, line: Line, on.move: Int) {
   live draft = drafts.all.get(place)
   live text = @draft?.text else line.count?.entry else ""
   live total = read_entry(@text, line.item.case_size) catch _ { none }
@@ -18,7 +21,7 @@ pub view CountCell(id: HtmlName, place: Place, line: Line, on.move: Int) {
 
   <div class="count-cell" class.recount={line.is_recount()}>
     <input
-      id={id}
+      id={cell_id(place)}
       aria-label="Count of {line.item.name} at {place.shelf}"
       aria-invalid={@problem is not none}
       placeholder={if line.is_recount() { "Count this again" } else { " " }}

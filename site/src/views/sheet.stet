@@ -1,12 +1,15 @@
 // The count sheet, in shelf order.
 import fields
+import icons { Icon }
 import extra/data_table { column }
 import ../drafts
 import ../rules/item { Item, Place }
 import ../rules/line { Line }
 import ../rules/shelf_order { in_shelf_order }
 import ../rules/stocktake { Stocktake }
-import ./count_cell { CountCell }
+import ../state
+import ./count_cell { CountCell, cell_id }
+import ./found_dialog { FoundDialog }
 import ./parts { LineName }
 import ./time_dialog { TimeDialog }
 import ./wording { time_text }
@@ -17,20 +20,17 @@ pub table Showing | label: Str      | when_empty: Str {
   recounts        | "Recounts"      | "No lines have been sent back."
 }
 
-// `number` is the line's position in shelf order.
-data SheetRow is fields.Fields { number: Int, place: Place, name: Text }
+data SheetRow is fields.Fields { place: Place, name: Text }
 
 pub view Sheet(stocktake: Stocktake, edit showing: Showing) {
   // A line stays under "Left to count" once it's visited, so that no row jumps while someone types.
   var visited = Set<Place>()
   var timed_place: Place? = none
+  var is_adding = false
   live places = stocktake.lines.keys()
   live walk = in_shelf_order(@places)
-  live all_rows = List.filled_by(@walk.size, number => {
-    SheetRow { number, place: @walk[number], name: stocktake.lines[@walk[number]].item.name }
-  })
-
-  live rows = @all_rows.filter(row => is_shown(row.place, stocktake.lines[row.place]))
+  live shown = @walk.filter(place => is_shown(place, stocktake.lines[place]))
+  live rows = @shown.map(place => SheetRow { place, name: stocktake.lines[place].item.name })
   live columns = [
     column("name", "Shelf and item", sortable: false, also_shows: ["place.shelf", "place.sku"]),
     column("count", "Count", width: 330, cell_class: "count-column", has_data: false),
@@ -47,9 +47,21 @@ pub view Sheet(stocktake: Stocktake, edit showing: Showing) {
   }
 
   fn move(from: SheetRow, step: Int) {
-    shown = @table.matching_rows()
-    position = shown.find(from) else return
-    if shown.get(position + step) is some(next) { Window.focus("count-{next.number}") }
+    matching = @table.matching_rows()
+    position = matching.find(from) else return
+    if matching.get(position + step) is some(next) { go_to(next.place) }
+  }
+
+  // A row that's out of view isn't drawn, so it has to be revealed before it can take the focus.
+  fn go_to(place: Place) {
+    Window.reveal_row("sheet", place.id())
+    Window.focus(cell_id(place))
+  }
+
+  fn show_found(place: Place) {
+    (@is_adding, @showing) = (false, :everything)
+    @table.show(data_table.Query {})
+    go_to(place)
   }
 
   <div class="stack">
@@ -65,8 +77,17 @@ pub view Sheet(stocktake: Stocktake, edit showing: Showing) {
           </button>
         }
       </div>
+      <button class="end" on.click={@is_adding = true}>
+        <Icon name={icons.package_plus}/>"Add a found item"
+      </button>
     </div>
-    <data_table.Table table={@table} label="Count sheet" empty={@showing.when_empty} class="sheet">
+    <data_table.Table
+      table={@table}
+      label="Count sheet"
+      empty={@showing.when_empty}
+      id="sheet"
+      class="ledger sheet"
+    >
       view cell(row, field) {
         line = stocktake.lines.get(row.place) else return
         match field {
@@ -76,12 +97,7 @@ pub view Sheet(stocktake: Stocktake, edit showing: Showing) {
             detail="{row.place.sku} · {packing(line.item)}"
           />
           "count" => <div on.focusin={@visited.add(row.place)}>
-            <CountCell
-              id="count-{row.number}"
-              place={row.place}
-              line={line}
-              on.move={move(row, value)}
-            />
+            <CountCell place={row.place} line={line} on.move={move(row, value)}/>
           </div>
           else => if line.count is some(count) {
             <button
@@ -90,6 +106,14 @@ pub view Sheet(stocktake: Stocktake, edit showing: Showing) {
               on.click={@timed_place = row.place}
             >
               {time_text(count.at, stocktake.settings)}
+            </button>
+          } else if line.is_found {
+            <button
+              class="ghost small"
+              aria-label="Remove {row.name} from {row.place.shelf}"
+              on.click={state.remove_found(row.place)}
+            >
+              "Remove"
             </button>
           }
         }
@@ -106,6 +130,9 @@ pub view Sheet(stocktake: Stocktake, edit showing: Showing) {
       <code>"0"</code>
       ". An empty cell is uncounted, and is never written off."
     </small>
+    if @is_adding {
+      <FoundDialog stocktake={stocktake} on.add={show_found(value)} on.close={@is_adding = false}/>
+    }
     if @timed_place is some(place) and stocktake.lines.get(place) is some(line) {
       <TimeDialog
         place={place}

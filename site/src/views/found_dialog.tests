@@ -1,0 +1,39 @@
+import test_tabs { BrowserTab, css, role }
+import ../steps { start_count, stock_list }
+
+with test_tabs
+
+fn fill_in(tab: BrowserTab, shelf: Str, item: Str) {
+  tab.type("Found on shelf", shelf)
+  tab.type(role(:field, "Item"), item)
+  tab.press("enter")
+  tab.click("Add the line")
+}
+
+test "a found item gets a line in shelf order, ready to count, which can be removed" {
+  tab = start_count()
+  tab.type("Find a shelf or item", "tea")
+  tab.click("Recounts")
+  tab.click("Add a found item")
+  fill_in(tab, " a3", "saff")
+  expect tab.texts(css(".shelf-tag")) == ["A1", "A2", "A2", "A3", "A10", "B1"]
+  expect tab.is_focused("Count of Saffron at A3")
+  tab.click("Remove Saffron from A3")
+  expect tab.is_visible("0 of 5 counted")
+}
+
+test "the new line is reached even at the end of a long sheet" {
+  tab = start_count(list: stock_list + List.filled_by(200, i => "\nC{i},NUT,Nuts,,1,5").join(""))
+  tab.click("Add a found item")
+  fill_in(tab, "Z1", "saff")
+  expect tab.is_focused("Count of Saffron at Z1")
+}
+
+test "a line isn't added twice, or without its item" {
+  tab = start_count()
+  tab.click("Add a found item")
+  tab.click("Add the line")
+  expect tab.texts(role(:alert)) == ["Pick an item from the list, or type its SKU."]
+  fill_in(tab, "b1", "green")
+  expect tab.texts(role(:alert)) == ["That item already has a line on that shelf."]
+}
