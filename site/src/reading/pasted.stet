@@ -30,6 +30,12 @@ pub fn split_rows(text: Str) -> Pasted fails Unreadable {
   Pasted { separator, rows }
 }
 
+pub fn Pasted.text(self) -> Text {
+  var writer = csv.Writer.for_programs(@separator, line_ending: :lf)
+  for row in @rows { writer.write_row(row.cells) }
+  writer.take_text()
+}
+
 // Finds the column that has the first of these headings, whatever its case and punctuation.
 pub fn Row.column(self, headings: [Str]) -> Int? {
   keys = @cells.map(cell => cell.lower_ascii().bytes.filter(byte => byte is 'a'..='z'))

@@ -1,0 +1,165 @@
+// Reads pasted receipts and shipments, and says what would become of each row.
+import locale
+import time { Date }
+import ../rules/entry { read_entry }
+import ../rules/item { Place, SomeUnits }
+import ../rules/line { Line }
+import ../rules/movement { Direction, Movement, close_call }
+import ./numbers { read_whole }
+import ./pasted { Pasted, Row, Unreadable, as_code, shelf_headings, sku_headings, split_rows }
+import ./times { read_time }
+
+// `day` and `direction` are for the rows that don't give their own.
+pub data Context { now: Moment, day: Date?, direction: Direction? = none }
+
+pub type Verdict = new(Place, Movement) | already_recorded | refused(reason: Text)
+pub data LogRow { row: Row, verdict: Verdict }
+
+// `leftover` is the refused rows, as text that can be mended and read again.
+pub data MovementLog { rows: List<LogRow>, leftover: Text }
+
+type Columns {
+  reference: Int? = 0,
+  date: Int? = none,
+  time: Int? = 1,
+  direction: Int? = 2,
+  sku: Int? = 3,
+  quantity: Int? = 4,
+  shelf: Int? = 5,
+}
+
+pub fn read_log(text: Str, lines: Map<Place, Line>, context: Context) -> MovementLog
+    fails Unreadable {
+  pasted = split_rows(text)
+  named = if pasted.rows is [first, ..] { find_columns(first) } else { none }
+  header_size = if named is none { 0 } else { 1 }
+  var rows = List<LogRow>(), leftover: List<Row> = pasted.rows[..header_size]
+  var seen = Map<Place, List<Movement>>()
+  for row in pasted.rows[header_size..] {
+    verdict: Verdict = {
+      (place, movement) = read_row(row, named else Columns {}, lines, context)
+      judge(place, movement, lines[place].movements, edit seen.get_or_insert(place, []))
+    } catch error {
+      :refused(error.reason)
+    }
+
+    if verdict is :refused(_) { leftover.push(row) }
+    rows.push(LogRow { row, verdict })
+  }
+
+  if leftover.size == header_size { leftover.clear() }
+  MovementLog { rows, leftover: Pasted { ..pasted, rows: leftover }.text() }
+}
+
+pub fn MovementLog.new_movements(self) -> List<(Place, Movement)> {
+  @rows.filter_map(it => if it.verdict is :new(place, movement) {
+    some((place, movement))
+  } else {
+    none
+  })
+}
+
+// Only an exact copy of what's recorded is skipped. Any other repeat could be a correction or a
+// second lot, so a person has to say which.
+fn judge(
+  place: Place,
+  movement: Movement,
+  recorded: [Movement],
+  edit seen: List<Movement>,
+) -> Verdict {
+  if recorded.has(movement) { return :already_recorded }
+  if recorded.any(other => other.is_same_document(movement)) {
+    return :refused(
+      "It’s recorded with another time or quantity. Remove that one, or give this its own reference."
+    )
+  }
+
+  if seen.any(other => other.is_same_document(movement)) {
+    return :refused(
+      "An earlier row has this reference and line. If this is a second lot, give it its own reference."
+    )
+  }
+
+  seen.push(movement)
+  :new(place, movement)
+}
+
+// Returns none if the row isn't a header.
+fn find_columns(header: Row) -> Columns? {
+  Columns {
+    reference: header.column(["reference", "ref", "document", "order", "ordernumber", "id"]),
+    date: header.column(["date", "day"]),
+    time: header.column(["time", "timestamp", "datetime", "when"]),
+    direction: header.column(["type", "direction", "movement", "movementtype"]),
+    sku: try header.column(sku_headings),
+    quantity: header.column(["quantity", "qty", "units"]),
+    shelf: header.column(shelf_headings),
+  }
+}
+
+fn read_row(
+  row: Row,
+  columns: Columns,
+  lines: Map<Place, Line>,
+  context: Context,
+) -> (Place, Movement) fails Unreadable {
+  reference = as_code(row.cell(columns.reference))
+  if reference.is_empty() {
+    fail Unreadable { reason: "It needs a reference, so that it can’t be applied twice." }
+  }
+
+  at = read_time("{row.cell(columns.date)} {row.cell(columns.time)}".trim(), context.day)
+  if at > context.now + close_call { fail Unreadable { reason: "That time hasn’t come yet." } }
+  place = find_place(as_code(row.cell(columns.sku)), as_code(row.cell(columns.shelf)), lines)
+  quantity = row.cell(columns.quantity)
+  units = read_units(quantity, lines[place].item.case_size) else fail Unreadable {
+    reason: "It needs a quantity, such as 24, or 2 cases if the item has them.",
+  }
+
+  direction = read_direction(row.cell(columns.direction), quantity, context.direction)
+  (place, Movement { reference, direction, units, at })
+}
+
+fn find_place(sku: Str, shelf: Str, lines: Map<Place, Line>) -> Place fails Unreadable {
+  if not shelf.is_empty() {
+    place = Place { shelf, sku }
+    if lines.has(place) { return place }
+    fail Unreadable {
+      reason: "The sheet has no “{sku}” at {shelf}. If it’s there, add it as a found item.",
+    }
+  }
+
+  // Found lines are left out, so that a row means the same whenever it's pasted.
+  shelves = lines.filter_map((place, line) => if place.sku == sku and not line.is_found {
+    some(place.shelf)
+  } else {
+    none
+  })
+
+  match shelves {
+    [] => fail Unreadable { reason: "The sheet has no SKU “{sku}”." }
+    [only] => Place { shelf: only, sku }
+    else => fail Unreadable { reason: "Say which shelf: {shelves.join(" or ")}." }
+  }
+}
+
+fn read_units(quantity: Str, case_size: SomeUnits?) -> SomeUnits? {
+  unsigned = quantity.strip_prefix("-") else quantity.strip_prefix("+") else quantity
+  if read_whole(unsigned, locale.decimal_mark()) is some(units) { return SomeUnits.of(units) }
+  SomeUnits.of(try (read_entry(unsigned, case_size) catch _ { none }))
+}
+
+fn read_direction(word: Str, quantity: Str, usual: Direction?) -> Direction fails Unreadable {
+  is_negative = quantity.starts_with("-")
+  match word.lower_ascii() {
+    "receipt" | "received" | "in" | "inbound" | "purchase" => {
+      if is_negative { fail Unreadable { reason: "A receipt can’t be negative." } }
+      :receipt
+    }
+    "shipment" | "shipped" | "out" | "outbound" | "sale" | "pick" | "dispatch" => :shipment
+    "" if is_negative => :shipment
+    "" if quantity.starts_with("+") => :receipt
+    "" => usual else fail Unreadable { reason: "Say whether it’s a receipt or a shipment." }
+    else => fail Unreadable { reason: "Its type has to be “receipt” or “shipment”." }
+  }
+}

@@ -1,0 +1,64 @@
+import messages
+import ../rules/examples { jam, minute, receipt, shipment, tea }
+import ../rules/item { Item }
+
+// The records were taken at 08:00, and it's now 09:00.
+with Intl = messages.English { offset: 0s }
+
+fn read(text: Str, direction: Direction? = none) -> MovementLog {
+  item = Item { name: "Any", case_size: 6, cost: 1 }
+  lines = Map.of_pairs([
+    (tea, Line { item, movements: [receipt(24, 10)] }),
+    (jam, Line { item }),
+    (Place { shelf: "B1", sku: "JAM" }, Line { item }),
+    (Place { shelf: "B2", sku: "TEA" }, Line { item, is_found: true }),
+  ])
+  read_log(text, lines, Context { now: minute(60), day: time.date(minute(0)), direction })
+}
+
+test "a log is read by its headings, or else in the usual order" {
+  text = each(
+    "so-1, 8:20, Out, tea, 2 cases",
+    "Qty\tBin\tSKU\tDate\tTime\tOrder\n-12\ta1\tTEA\t1/15/2027\t8:20 AM\tSO-1",
+  )
+  expect read(text).new_movements() == [(tea, shipment(12, 20))]
+  expect read(text).leftover == ""
+}
+
+test "a row with no type takes the one that was chosen, unless it has a sign" {
+  log = read("SO-1,8:20,,TEA,3\nPO-2,8:20,,TEA,+4", direction: :shipment)
+  expect log.new_movements() == [(tea, shipment(3, 20)), (tea, receipt(4, 20, reference: "PO-2"))]
+}
+
+test "what's recorded is recognized however it's written" {
+  expect read("po-1,2027-01-15 08:10,in,tea,4c,A1").rows[0].verdict == :already_recorded
+}
+
+test "a row that would need a guess is refused" {
+  (row, words) = each(
+    ("PO-1,8:10,in,TEA,25", "another time or quantity"),
+    ("PO-1,8:11,in,TEA,24", "another time or quantity"),
+    (",8:10,in,TEA,1", "needs a reference"),
+    ("X,,in,TEA,1", "needs a time"),
+    ("X,9:03,in,TEA,1", "hasn’t come yet"),
+    ("X,8:10,,TEA,1", "receipt or a shipment"),
+    ("X,8:10,return,TEA,1", "Its type"),
+    ("X,8:10,in,TEA,-1", "can’t be negative"),
+    ("X,8:10,in,TEA,", "needs a quantity"),
+    ("X,8:10,in,TEA,1.5", "needs a quantity"),
+    ("X,8:10,in,OIL,1", "no SKU “OIL”"),
+    ("X,8:10,in,TEA,1,C9", "no “TEA” at C9"),
+    ("X,8:10,in,JAM,1", "A2 or B1"),
+  )
+  expect read(row).rows[0].verdict is :refused(reason) and reason.contains(words)
+}
+
+test "a repeat within a paste is left over, under the header" {
+  log = read("Ref,Time,SKU,Qty\nSO-1,8:20,TEA,-3\nSO-1,8:20,TEA,-3\nPO-1,8:10,TEA,+24")
+  expect log.new_movements() == [(tea, shipment(3, 20))]
+  expect log.leftover == "Ref,Time,SKU,Qty\nSO-1,8:20,TEA,-3\n"
+}
+
+test "no cell makes it panic" (time: Text, quantity: Text) {
+  _ = read("X,{time},in,TEA,1\nY,8:10,in,TEA,{quantity}") catch _ { return }
+}
