@@ -27,7 +27,6 @@ main { padding-block: 1.25rem }
 
 textarea.paste { field-sizing: fixed; width: 100%; height: 8.5rem; font: .8rem/1.6 var(--font-code) }
 
-.count-progress { width: 14rem }
 
 .ledger { border: 1px solid var(--border); border-radius: var(--radius); background: var(--card); --background: var(--card) }
 .ledger tbody tr:has(input:focus) { --row-background: color-mix(in srgb, var(--primary) 8%, var(--card)) }
@@ -45,7 +44,6 @@ textarea.paste { field-sizing: fixed; width: 100%; height: 8.5rem; font: .8rem/1
   .sheet tbody tr > .count-column { flex: 1 1 13rem }
   .sheet tbody tr > .time-column { flex: 0 0 auto; min-width: 4.75rem }
   .sheet td::before { display: none }
-  .title-bar .count-progress { width: 100% }
 }
 
 @media screen { .sheet { max-height: max(20rem, 100dvh - 19rem) } }

@@ -3,7 +3,7 @@ import json { Json }
 import storage
 import widgets/toasts
 import ./rules/item { Item, Place }
-import ./rules/movement { Count }
+import ./rules/movement { Count, Movement }
 import ./rules/stocktake { Refusal, Stocktake }
 
 data Saved is Json { stocktake: Stocktake? = none }
@@ -11,6 +11,10 @@ data Saved is Json { stocktake: Stocktake? = none }
 // A count is hours of work, so it's kept in the area that outlasts a crash.
 live saved = storage.slot("stocktake", Saved {}, area: :unsent)
 
+// Rows that haven't been added are saved too, since a forgotten shipment would look like a loss.
+live saved_log = storage.slot<Text>("pasted-log", "", area: :unsent)
+
+pub live pasted_log = @saved_log.value
 pub live current = @saved.value.stocktake
 pub live is_unreadable = @saved.is_unreadable
 
@@ -19,7 +23,10 @@ pub fn begin(stocktake: Stocktake) {
   @saved.change(it => if it.stocktake is none { it = Saved { stocktake } })
 }
 
-pub fn discard() { @saved.set(Saved {}) }
+pub fn discard() {
+  @saved.set(Saved {})
+  set_pasted_log("")
+}
 
 pub fn set_count(place: Place, count: Count?) -> Bool {
   change(it => it.set_count(place, count)) is not none
@@ -32,6 +39,17 @@ pub fn add_found(place: Place, item: Item) -> Bool {
 }
 
 pub fn remove_found(place: Place) { change(it => it.remove_found(place)) }
+
+pub fn set_pasted_log(text: Str) { @saved_log.set(text) }
+
+// Adds them all, or else none.
+pub fn add_movements(movements: [(Place, Movement)]) -> Bool {
+  change(it => for (place, movement) in movements { it.add_movement(place, movement) }) is not none
+}
+
+pub fn remove_movement(place: Place, movement: Movement) {
+  change(it => it.remove_movement(place, movement))
+}
 
 // Changes the newest saved count, which another tab may have closed or discarded. If the change is
 // refused, this says why and returns none.

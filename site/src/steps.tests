@@ -1,5 +1,5 @@
 // What a person does on the page, for the page tests to share.
-import test_tabs { BrowserTab, open_tab }
+import test_tabs { BrowserTab, open_tab, role }
 
 pub const stock_list = """
   Shelf,SKU,Item,Case size,Unit cost,Expected
@@ -21,4 +21,11 @@ pub fn start_count(list: Str = stock_list) -> BrowserTab {
 pub fn enter(tab: BrowserTab, line: Str, entry: Str) {
   tab.type("Count of {line}", entry)
   tab.press("enter")
+}
+
+pub fn go_to_step(tab: BrowserTab, step: Str) { tab.click(role(:tab, step)) }
+
+pub fn paste_movements(tab: BrowserTab, log: Str) {
+  go_to_step(tab, "Movements")
+  tab.paste("Paste receipts and shipments", log)
 }

@@ -1,10 +1,18 @@
 // The screen for a count that's open.
 import icons { Icon }
 import locale
+import widgets/tabs
 import ../rules/stocktake { Stocktake }
+import ./movements { Movements }
 import ./sheet { Sheet, Showing }
 
+pub table Step | label: Str {
+  count        | "Count"
+  movements    | "Movements"
+}
+
 pub view Counting(stocktake: Stocktake) {
+  var step = Step.count
   var showing = Showing.everything
 
   <main class="stack">
@@ -18,7 +26,22 @@ pub view Counting(stocktake: Stocktake) {
       </hgroup>
       <Progress stocktake={stocktake}/>
     </header>
-    <Sheet stocktake={stocktake} showing={edit @showing}/>
+    <tabs.Tabs
+      id="steps"
+      class="steps"
+      aria-label="Steps"
+      items={Step.all}
+      selected={@step}
+      on.select={@step = value}
+    >
+      view label(step) { {step.label} }
+    </tabs.Tabs>
+    <tabs.Panel id="steps">
+      match @step {
+        :count => <Sheet stocktake={stocktake} showing={edit @showing}/>
+        :movements => <Movements stocktake={stocktake}/>
+      }
+    </tabs.Panel>
   </main>
 }
 

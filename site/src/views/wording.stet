@@ -8,3 +8,9 @@ pub fn time_text(at: Moment, settings: Settings) -> Text {
   if locale.local_date(at) == locale.local_date(settings.records_at) { return time }
   "{locale.moment_date(at, :month_and_day)}, {time}"
 }
+
+pub fn signed(units: Int) -> Text { "{sign(units)}{units.abs().with_commas()}" }
+
+fn sign(number: Int) -> Str {
+  if number > 0 { "+" } else if number < 0 { "−" } else { "" }
+}

@@ -1,0 +1,116 @@
+// The box that receipts and shipments are pasted into, with a preview of each row.
+import locale
+import time { Date }
+import widgets/toasts
+import ../reading/movement_log { Context, LogRow, MovementLog, read_log }
+import ../rules/movement { Direction }
+import ../rules/stocktake { Settings, Stocktake }
+import ../state
+import ./wording { signed, time_text }
+
+const example_log = """
+  Reference, Time, Type, SKU, Quantity, Shelf
+  PO-118, 10:05, receipt, 1001, 2 cases, A1
+  SO-774, 10:40, shipment, 1040, 6
+  """
+
+type Reading = read(MovementLog) | failed(reason: Text)
+
+pub view MovementPaste(stocktake: Stocktake) {
+  var now = Clock.now()
+  var chosen_day: Date? = none
+  var direction: Direction? = none
+  live first_day = locale.local_date(stocktake.settings.records_at)
+  live is_first_day = locale.local_date(@now) == @first_day
+  live context = Context {
+    now: @now,
+    day: if @is_first_day { @first_day } else { @chosen_day },
+    direction: @direction,
+  }
+
+  live reading = Reading.read(read_log(state.pasted_log, stocktake.lines, @context)) catch error {
+    Reading.failed(error.reason)
+  }
+
+  task keep_time {
+    restart on state.pasted_log
+
+    loop {
+      @now = Clock.now()
+      await sleep(30s)
+    }
+  }
+
+  fn add(log: MovementLog) {
+    movements = log.new_movements()
+    if not state.add_movements(movements) { return }
+    state.set_pasted_log(log.leftover)
+
+    // These choices were about this paste, and could be wrong for the next.
+    if log.leftover.is_empty() { (@chosen_day, @direction) = (none, none) }
+    toasts.show("Added {movements.size.with_noun("movement", "movements")}.", kind: :success)
+  }
+
+  <section class="card stack">
+    <label>
+      "Paste receipts and shipments"
+      <textarea
+        class="paste"
+        aria-label="Paste receipts and shipments"
+        spellcheck="false"
+        wrap="off"
+        placeholder={example_log}
+        value={state.pasted_log}
+        on.input={state.set_pasted_log(value)}
+      ></textarea>
+      <small>
+        "It’s safe to paste the same log twice. A shelf is needed only if the item has several."
+      </small>
+    </label>
+    <div class="assumptions">
+      <label>
+        "Rows with no type or sign are"
+        <select value={edit @direction}>
+          <option value="">"Not added"</option>
+          for choice in Direction.all { <option value={choice.name}>"{choice.label}s"</option> }
+        </select>
+      </label>
+      if not @is_first_day {
+        <label>"Rows with no date are from" <input type="date" value={edit @chosen_day}/></label>
+      }
+    </div>
+    match @reading {
+      :failed(reason) => <p class="alert danger" role="alert">{reason}</p>
+      :read(log) => if not log.rows.is_empty() {
+        count = log.new_movements().size
+        <button class="primary" disabled={count == 0} on.click={add(log)}>
+          "Add {count.with_noun("movement", "movements")}"
+        </button>
+        <ul class="preview" aria-label="Preview" tabindex="0">
+          for it in log.rows.sorted_by(it => it.verdict is not :refused(_)) key it.row.number {
+            <PreviewRow log_row={it} settings={stocktake.settings}/>
+          }
+        </ul>
+      }
+    }
+  </section>
+}
+
+view PreviewRow(log_row: LogRow, settings: Settings) {
+  <li>
+    match log_row.verdict {
+      :new(place, movement) => {
+        <span class="badge success">"New"</span>
+        " {movement.reference}: {signed(movement.change())} of {place.sku} at {place.shelf}, {time_text(movement.at, settings)}"
+      }
+      :already_recorded => {
+        <span class="badge">"Skipped"</span>
+        " Row {log_row.row.number} is already recorded."
+      }
+      :refused(reason) => {
+        <span class="badge danger">"Row {log_row.row.number}"</span>
+        " {reason}"
+      }
+    }
+  </li>
+}
