@@ -4,11 +4,14 @@ import site
 import widgets/dialog
 import widgets/toasts
 import ./state
+import ./views/closed { Closed }
 import ./views/counting { Counting }
 import ./views/setup { Setup }
 
 const config = site.Config { base: "./" }
 
+// Neither of these can be undone.
+claim before state.close() { dialog.confirm returned true }
 claim before state.discard() { dialog.confirm returned true }
 
 view Page() {
@@ -21,6 +24,7 @@ view Page() {
     </header>
     match state.current {
       none => <Setup/>
+      some(stocktake) if stocktake.is_closed => <Closed settings={stocktake.settings}/>
       some(stocktake) => <Counting stocktake={stocktake}/>
     }
     <dialog.ConfirmDialog/>

@@ -51,6 +51,9 @@ pub fn remove_movement(place: Place, movement: Movement) {
   change(it => it.remove_movement(place, movement))
 }
 
+pub fn send_back() -> Int { change(it => it.send_back()) else 0 }
+pub fn close() { change(it => it.close()) }
+
 // Changes the newest saved count, which another tab may have closed or discarded. If the change is
 // refused, this says why and returns none.
 fn change<R: Owned>(make: pure fn(edit Stocktake) -> R fails Refusal) -> ignorable R? {

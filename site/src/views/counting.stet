@@ -3,12 +3,14 @@ import icons { Icon }
 import locale
 import widgets/tabs
 import ../rules/stocktake { Stocktake }
+import ./finish { Finish }
 import ./movements { Movements }
 import ./sheet { Sheet, Showing }
 
-pub table Step | label: Str {
-  count        | "Count"
-  movements    | "Movements"
+table Step  | label: Str {
+  count     | "Count"
+  movements | "Movements"
+  finish    | "Finish"
 }
 
 pub view Counting(stocktake: Stocktake) {
@@ -40,6 +42,11 @@ pub view Counting(stocktake: Stocktake) {
       match @step {
         :count => <Sheet stocktake={stocktake} showing={edit @showing}/>
         :movements => <Movements stocktake={stocktake}/>
+        :finish => <Finish
+          stocktake={stocktake}
+          on.show_lines={(@step, @showing) = (:count, value)}
+          on.show_movements={@step = :movements}
+        />
       }
     </tabs.Panel>
   </main>

@@ -41,13 +41,16 @@ pub view MovementPaste(stocktake: Stocktake) {
     }
   }
 
+  // The choices were about this paste, and could be wrong for the next.
+  fn clear() {
+    state.set_pasted_log("")
+    (@chosen_day, @direction) = (none, none)
+  }
+
   fn add(log: MovementLog) {
     movements = log.new_movements()
     if not state.add_movements(movements) { return }
-    state.set_pasted_log(log.leftover)
-
-    // These choices were about this paste, and could be wrong for the next.
-    if log.leftover.is_empty() { (@chosen_day, @direction) = (none, none) }
+    if log.leftover.is_empty() { clear() } else { state.set_pasted_log(log.leftover) }
     toasts.show("Added {movements.size.with_noun("movement", "movements")}.", kind: :success)
   }
 
@@ -83,9 +86,12 @@ pub view MovementPaste(stocktake: Stocktake) {
       :failed(reason) => <p class="alert danger" role="alert">{reason}</p>
       :read(log) => if not log.rows.is_empty() {
         count = log.new_movements().size
-        <button class="primary" disabled={count == 0} on.click={add(log)}>
-          "Add {count.with_noun("movement", "movements")}"
-        </button>
+        <div class="row">
+          <button class="primary" disabled={count == 0} on.click={add(log)}>
+            "Add {count.with_noun("movement", "movements")}"
+          </button>
+          <button on.click={clear()}>"Clear the box"</button>
+        </div>
         <ul class="preview" aria-label="Preview" tabindex="0">
           for it in log.rows.sorted_by(it => it.verdict is not :refused(_)) key it.row.number {
             <PreviewRow log_row={it} settings={stocktake.settings}/>

@@ -14,3 +14,5 @@ pub fn signed(units: Int) -> Text { "{sign(units)}{units.abs().with_commas()}" }
 fn sign(number: Int) -> Str {
   if number > 0 { "+" } else if number < 0 { "−" } else { "" }
 }
+
+pub fn lines(count: Int) -> Text { count.with_noun("line", "lines") }

@@ -1,0 +1,134 @@
+// The last step, which sends large differences back and closes the count.
+import icons { Icon }
+import locale
+import widgets/dialog
+import widgets/toasts
+import ../drafts
+import ../rules/stocktake { Stocktake }
+import ../state
+import ./sheet { Showing }
+import ./wording { lines }
+
+pub view Finish(stocktake: Stocktake, on.show_lines: Showing, on.show_movements) {
+  live unsaved = drafts.all.keys().filter(place => stocktake.lines.has(place))
+  live is_blocked = not @unsaved.is_empty() or not state.pasted_log.is_blank()
+  live uncounted = stocktake.lines.count((_, line) => line.count is none)
+  live waiting = stocktake.lines.count((_, line) => line.is_recount() and line.count is none)
+  live movements = stocktake.lines.map((_, line) => line.movements.size).sum()
+  live tolerance = stocktake.settings.tolerance
+
+  // Returns true if no line came back.
+  fn passes_check() -> Bool {
+    sent = state.send_back()
+    if sent > 0 {
+      toasts.show("{lines(sent)} came back for a recount.", kind: :warning)
+      on.show_lines(:recounts)
+    }
+
+    sent == 0
+  }
+
+  action close() {
+    skip if running
+
+    if not passes_check() { return }
+    warning = closing_warning(@uncounted, @movements)
+    if await dialog.confirm("Close the count?", detail: warning, accept: "Close and reveal") {
+      state.close()
+    }
+  }
+
+  <section class="card finish">
+    <ul>
+      if not @unsaved.is_empty() {
+        <Check
+          is_done={false}
+          title="Some entries aren’t saved"
+          button="Show the sheet"
+          on.click={on.show_lines(:uncounted)}
+        >
+          "Mend or empty {locale.list(@unsaved.map(place => "{place.sku} at {place.shelf}"))}."
+        </Check>
+      }
+      if @uncounted == 0 {
+        <Check is_done={true} title="Every line is counted">
+          "Counts can be corrected until you close."
+        </Check>
+      } else {
+        <Check
+          is_done={false}
+          title="{lines(@uncounted)} uncounted"
+          button="Count them"
+          on.click={on.show_lines(:uncounted)}
+        >
+          "You can close without them. Their records stay as they are, and nothing is written off."
+        </Check>
+      }
+      if state.pasted_log.is_blank() {
+        <Check
+          is_done={@movements > 0}
+          title="{@movements.with_noun("movement", "movements")} added"
+          button="Paste some"
+          on.click={on.show_movements()}
+        >
+          "Add every receipt and shipment first, or goods that moved will look like differences."
+        </Check>
+      } else {
+        <Check
+          is_done={false}
+          title="Some pasted rows haven’t been added"
+          button="Show the rows"
+          on.click={on.show_movements()}
+        >
+          "Add them, or clear the box, before you go on."
+        </Check>
+      }
+      if @waiting > 0 {
+        <Check
+          is_done={false}
+          title="{lines(@waiting)} to recount"
+          button="Recount them"
+          on.click={on.show_lines(:recounts)}
+        >
+          "A recount that’s left empty is uncounted, and its first count isn’t used."
+        </Check>
+      }
+    </ul>
+    <p class="muted">
+      "A line comes back once if it’s out by over {@tolerance.percent}%, or by over "
+      "{locale.money(@tolerance.value, stocktake.settings.currency, decimals: 0)}. "
+      "You aren’t told by how much, or which way."
+    </p>
+    <div class="row">
+      <button
+        disabled={@is_blocked}
+        on.click={
+          if passes_check() { toasts.show("No more lines need a recount.", kind: :success) }
+        }
+      >
+        <Icon name={icons.repeat}/>"Check for recounts"
+      </button>
+      <button class="primary" disabled={@is_blocked} on.click={close()}>
+        <Icon name={icons.eye}/>"Close the count"
+      </button>
+    </div>
+  </section>
+}
+
+view Check(is_done: Bool, title: Str, button: Str = "", children: view(), on.click) {
+  <li class.done={is_done}>
+    <Icon name={if is_done { icons.circle_check } else { icons.circle_alert }}/>
+    <div><h2>{title}</h2><p class="muted">children()</p></div>
+    if not is_done {
+      <button class="small" on.click={on.click()}>{button}</button>
+    }
+  </li>
+}
+
+fn closing_warning(uncounted: Int, movements: Int) -> Text {
+  var warning =
+    "This reveals the expected quantities, so no count or movement can be changed afterward."
+  if uncounted > 0 { warning.add(" {lines(uncounted)} will stay uncounted.") }
+  if movements == 0 { warning.add(" No receipts or shipments have been added.") }
+  warning
+}

@@ -1,0 +1,54 @@
+import test_tabs { css, open_tab, role }
+import ../steps { enter, go_to_step, paste_movements, start_count }
+
+with test_tabs
+
+test "large differences come back as empty cells, whichever button is pressed" {
+  tab = start_count()
+  enter(tab, "Green tea at A1", "72")
+  enter(tab, "Oat milk at A2", "4")
+  enter(tab, "Saffron at A10", "20")
+  go_to_step(tab, "Finish")
+  tab.click(each("Check for recounts", "Close the count"))
+  expect tab.is_visible("2 lines came back for a recount.")
+  expect tab.texts(css(".item-name b")) == ["Oat milk", "Saffron"]
+  expect tab.texts(css(".total")) == ["uncounted", "uncounted"]
+  enter(tab, "Saffron at A10", "20")
+  go_to_step(tab, "Finish")
+  expect tab.texts(css(".finish h2"))
+    == ["3 lines uncounted", "0 movements added", "1 line to recount"]
+  tab.click("Check for recounts")
+  expect tab.is_visible("No more lines need a recount.")
+}
+
+test "an entry that wasn't saved holds up the close" {
+  tab = start_count()
+  enter(tab, "Oat milk at A2", "48")
+  enter(tab, "Oat milk at A2", "48 and")
+  go_to_step(tab, "Finish")
+  expect tab.is_disabled("Close the count") and tab.is_visible("Mend or empty OAT at A2.")
+  tab.click("Show the sheet")
+  expect tab.value("Count of Oat milk at A2") == "48 and"
+}
+
+test "so do rows that were pasted and never added" {
+  tab = start_count()
+  paste_movements(tab, "SO-1,9:00,out,OAT,4")
+  go_to_step(tab, "Finish")
+  expect tab.is_disabled("Close the count")
+  tab.click("Show the rows")
+  tab.click("Clear the box")
+  go_to_step(tab, "Finish")
+  expect tab.is_enabled("Close the count")
+}
+
+test "a wild count from another tab can't slip in while the question is open" {
+  first = start_count()
+  go_to_step(first, "Finish")
+  first.click("Close the count")
+  expect first.has_text(css("dialog"), "5 lines will stay uncounted.")
+  enter(open_tab("/"), "Oat milk at A2", "4")
+  first.click("Close and reveal")
+  expect first.is_visible("Some lines have to be recounted first.")
+  expect first.is_visible(role(:tab, "Count"))
+}
