@@ -46,4 +46,7 @@ textarea.paste { field-sizing: fixed; width: 100%; height: 8.5rem; font: .8rem/1
   .sheet td::before { display: none }
 }
 
-@media screen { .sheet { max-height: max(20rem, 100dvh - 19rem) } }
+@media screen {
+  .sheet { max-height: max(24rem, 100dvh - 19.5rem) }
+  .report .ledger { max-height: 80dvh }
+}

@@ -24,7 +24,10 @@ view Page() {
     </header>
     match state.current {
       none => <Setup/>
-      some(stocktake) if stocktake.is_closed => <Closed settings={stocktake.settings}/>
+      some(stocktake) if state.report is some(report) => <Closed
+        report={report}
+        settings={stocktake.settings}
+      />
       some(stocktake) => <Counting stocktake={stocktake}/>
     }
     <dialog.ConfirmDialog/>

@@ -4,6 +4,7 @@ import storage
 import widgets/toasts
 import ./rules/item { Item, Place }
 import ./rules/movement { Count, Movement }
+import ./rules/report { Report }
 import ./rules/stocktake { Refusal, Stocktake }
 
 data Saved is Json { stocktake: Stocktake? = none }
@@ -16,6 +17,7 @@ live saved_log = storage.slot<Text>("pasted-log", "", area: :unsent)
 
 pub live pasted_log = @saved_log.value
 pub live current = @saved.value.stocktake
+pub live report = @current?.findings().map(findings => Report(findings, []))
 pub live is_unreadable = @saved.is_unreadable
 
 // If another tab has just begun a count, that one is kept.

@@ -1,5 +1,5 @@
 // What a person does on the page, for the page tests to share.
-import test_tabs { BrowserTab, open_tab, role }
+import test_tabs { BrowserTab, open_tab, role, wait }
 
 pub const stock_list = """
   Shelf,SKU,Item,Case size,Unit cost,Expected
@@ -28,4 +28,38 @@ pub fn go_to_step(tab: BrowserTab, step: Str) { tab.click(role(:tab, step)) }
 pub fn paste_movements(tab: BrowserTab, log: Str) {
   go_to_step(tab, "Movements")
   tab.paste("Paste receipts and shipments", log)
+}
+
+pub fn close_count(tab: BrowserTab) {
+  go_to_step(tab, "Finish")
+  tab.click("Close the count")
+  tab.click("Close and reveal")
+}
+
+// Worked out by hand, its differences are these.
+//     Green tea at A1   73 expected, 68 counted, and then 10 shipped   -5
+//     Green tea at B1   24 expected, 26 counted                        +2
+//     Oat milk          48 and 24 received, 69 counted                 -3
+//     Soy milk          36 expected, 39 counted                        +3
+//     Saffron           17 expected, 91 counted, 19 recounted          +2
+//     Caviar            9 expected, uncounted, and 1 shipped
+pub fn worked_example() -> BrowserTab {
+  tab = start_count(list: "{stock_list}\nC1,CAV,Caviar,,90,9")
+  wait(10m)
+  enter(tab, "Green tea at A1", "11c2")
+  enter(tab, "Oat milk at A2", "69")
+  enter(tab, "Soy milk at A2", "39")
+  enter(tab, "Saffron at A10", "91")
+  enter(tab, "Green tea at B1", "26")
+  wait(20m)
+  paste_movements(
+    tab,
+    "PO-1,9:05,in,OAT,24\nSO-1,9:20,out,TEA,10,A1\nSO-1,9:20,out,CAV,1\nSO-0,8:00,out,TEA,7,A1",
+  )
+  tab.click("Add 4 movements")
+  go_to_step(tab, "Finish")
+  tab.click("Check for recounts")
+  enter(tab, "Saffron at A10", "19")
+  close_count(tab)
+  tab
 }

@@ -15,6 +15,10 @@ pub data Line is Json {
 
 pub fn Line.is_recount(self) -> Bool { @first_count is not none }
 
+pub fn Line.has_close_call(self) -> Bool {
+  @count is some(count) and @movements.any(movement => movement.is_close_call(count.at))
+}
+
 // A new entry is a new look at the shelf, unless its time was typed, as from a paper sheet.
 pub fn Line.stamp(self, entry: Str, units: Units, now: Moment) -> Count {
   match @count {

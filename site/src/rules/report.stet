@@ -75,3 +75,12 @@ pub fn Report.cost_gap(self, pair: Pair) -> Money {
 
 pub fn Report.cost_gaps(self) -> Money { @pairs.sum(pair => @cost_gap(pair)) }
 pub fn Report.net_change(self) -> Money { @losses() + @surplus() + @cost_gaps() }
+
+pub fn Report.units_mixed_up(self, position: Size) -> Int {
+  @pairs.sum(pair => if pair.short == position or pair.over == position { pair.units } else { 0 })
+}
+
+// Lists the shelves where a shortage of this item could still be sitting.
+pub fn Report.uncounted_shelves(self, sku: Str) -> List<Text> {
+  @findings.filter(it => it.reckoning is none and it.place.sku == sku).map(it => it.place.shelf)
+}

@@ -6,3 +6,7 @@
 .item-name { display: grid; line-height: 1.3; white-space: normal; overflow-wrap: anywhere }
 .item-name b { font-weight: 600 }
 .item-name small { color: var(--muted-foreground); font-weight: 400 }
+
+.signed { font-variant-numeric: tabular-nums; white-space: nowrap }
+.short { color: var(--short); font-weight: 600 }
+.over { color: var(--over); font-weight: 600 }

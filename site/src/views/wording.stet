@@ -1,5 +1,7 @@
-// How times and amounts are written on the page.
+// How times, amounts and notes are written on the page.
 import locale
+import ../rules/item { Money }
+import ../rules/report { Report }
 import ../rules/stocktake { Settings }
 
 // The day is left out if it's the one on which the count began.
@@ -11,8 +13,40 @@ pub fn time_text(at: Moment, settings: Settings) -> Text {
 
 pub fn signed(units: Int) -> Text { "{sign(units)}{units.abs().with_commas()}" }
 
+pub fn signed_money(amount: Money, currency: Str) -> Text {
+  "{sign(amount.units)}{locale.money(amount.abs(), currency)}"
+}
+
 fn sign(number: Int) -> Str {
   if number > 0 { "+" } else if number < 0 { "−" } else { "" }
 }
 
 pub fn lines(count: Int) -> Text { count.with_noun("line", "lines") }
+
+// Says what someone should know before they post a line's adjustment.
+pub fn notes(report: Report, position: Size) -> List<Text> {
+  finding = report.findings[position]
+  var sentences = List<Text>()
+  if finding.line.first_count is some(first) {
+    sentences.push(match finding.line.count {
+      none => "The recount wasn’t done, so the first count of {first.units} isn’t used."
+      some(count) if count.units == first.units => "The recount agreed."
+      some(_) => "The first count was {first.units}."
+    })
+  }
+
+  mixed_up = report.units_mixed_up(position)
+  if mixed_up > 0 {
+    sentences.push("A mix-up explains {mixed_up} of {finding.difference().abs()}.")
+  }
+
+  if finding.line.has_close_call() {
+    sentences.push("Goods moved close to the time of the count.")
+  }
+
+  if finding.difference() < 0 and report.uncounted_shelves(finding.place.sku) is [shelf, ..] {
+    sentences.push("This item wasn’t counted at {shelf}.")
+  }
+
+  sentences
+}

@@ -1,0 +1,60 @@
+// What's left to write off or write on, once the mix-ups are set aside.
+import fields
+import extra/data_table { column }
+import ../rules/item { Money }
+import ../rules/report { Report }
+import ./parts { LineName, Signed }
+import ./wording { notes, signed, signed_money }
+
+data AdjustmentRow is fields.Fields { position: Size, units: Int, value: Money }
+
+pub view Adjustments(report: Report, currency: Str) {
+  live rows = report.adjustments.map(it => AdjustmentRow {
+    position: it.position,
+    units: it.units,
+    value: it.value,
+  })
+
+  live largest = @rows.first()?.value.abs() else 0
+  live columns = [
+    column("item", "Shelf and item", has_data: false),
+    column("notes", "Notes", cell_class: "wrap notes-column", has_data: false),
+    column("units", "Units", sortable: false, width: 90),
+    column("value", "Value", sortable: false, width: 140),
+    column("bar", "Loss or surplus", width: 240, cell_class: "wide-only", has_data: false),
+  ]
+  live table = data_table.table(@rows, row => "{row.position}", @columns, is_paged: false)
+
+  <data_table.Table
+    table={@table}
+    label="Adjustments"
+    class="ledger adjustments"
+    empty="There’s nothing to write off, or to write on."
+  >
+    view cell(row, field) {
+      finding = report.findings.get(row.position) else return
+      match field {
+        "item" => <LineName
+          shelf={finding.place.shelf}
+          name={finding.line.item.name}
+          detail={finding.place.sku}
+        />
+        "notes" => if notes(report, row.position) is [_, ..] {
+          <small class="muted notes">{notes(report, row.position).join(" ")}</small>
+        }
+        "units" => <Signed sign={row.units}>{signed(row.units)}</Signed>
+        "value" => <Signed sign={row.units}>{signed_money(row.value, currency)}</Signed>
+        else => <ValueBar value={row.value} largest={@largest}/>
+      }
+    }
+  </data_table.Table>
+}
+
+// A loss reaches left from the middle, and a surplus right.
+view ValueBar(value: Money, largest: Money) {
+  live percent = 50.0 * F64(value.abs().units) / F64(max(1, largest.units))
+
+  <span class="bar-track" aria-hidden="true">
+    <span class="bar" class.loss={value < 0} style.width="{@percent}%"></span>
+  </span>
+}

@@ -1,0 +1,41 @@
+import test_tabs { css }
+import ../steps { close_count, enter, go_to_step, paste_movements, start_count, worked_example }
+
+with test_tabs
+
+test "the totals and adjustments are those that were worked out by hand" {
+  set_time_limit(120s)
+  tab = worked_example()
+  expect tab.texts(css(".stats dd")) == [
+    "−$9.00", "on 1 line", "+$24.00", "on 1 line", "2", "−$1.50 in value", "+$13.50", "at cost",
+    "0 of 5", "1 uncounted",
+  ]
+  expect tab.texts(css(".adjustments .item-name b")) == ["Saffron", "Green tea"]
+  expect tab.texts(css(".adjustments .signed")) == ["+2", "+$24.00", "−3", "−$9.00"]
+  expect tab.texts(css(".adjustments .notes"))
+    == ["The first count was 91.", "A mix-up explains 2 of 5."]
+
+  [surplus, loss] = tab.bounding_boxes(css(".bar")) else panic("each adjustment has a bar")
+  expect (loss.width / surplus.width - 9.0 / 24.0).abs() < 0.01
+  expect (loss.x + loss.width - surplus.x).abs() < 1.0
+}
+
+test "empty cells write nothing off, and nor does a recount that wasn't done" {
+  tab = start_count()
+  enter(tab, "Saffron at A10", "0")
+  go_to_step(tab, "Finish")
+  tab.click("Check for recounts")
+  close_count(tab)
+  expect tab.is_visible("There’s nothing to write off, or to write on.")
+  expect tab.is_visible("5 uncounted")
+}
+
+test "a doubtful loss says why it's doubtful" {
+  tab = start_count()
+  enter(tab, "Green tea at A1", "70")
+  paste_movements(tab, "SO-1,9:01,out,TEA,3,A1")
+  tab.click("Add 1 movement")
+  close_count(tab)
+  expect tab.texts(css(".adjustments .notes"))
+    == ["Goods moved close to the time of the count. This item wasn’t counted at B1."]
+}
