@@ -3,11 +3,12 @@ import json { Json }
 import storage
 import widgets/toasts
 import ./rules/item { Item, Place }
+import ./rules/mixups { Split }
 import ./rules/movement { Count, Movement }
 import ./rules/report { Report }
 import ./rules/stocktake { Refusal, Stocktake }
 
-data Saved is Json { stocktake: Stocktake? = none }
+data Saved is Json { stocktake: Stocktake? = none, splits: List<Split> = [] }
 
 // A count is hours of work, so it's kept in the area that outlasts a crash.
 live saved = storage.slot("stocktake", Saved {}, area: :unsent)
@@ -17,7 +18,8 @@ live saved_log = storage.slot<Text>("pasted-log", "", area: :unsent)
 
 pub live pasted_log = @saved_log.value
 pub live current = @saved.value.stocktake
-pub live report = @current?.findings().map(findings => Report(findings, []))
+pub live splits = @saved.value.splits
+pub live report = @current?.findings().map(findings => Report(findings, @splits))
 pub live is_unreadable = @saved.is_unreadable
 
 // If another tab has just begun a count, that one is kept.
@@ -55,6 +57,12 @@ pub fn remove_movement(place: Place, movement: Movement) {
 
 pub fn send_back() -> Int { change(it => it.send_back()) else 0 }
 pub fn close() { change(it => it.close()) }
+
+pub fn add_split(split: Split) {
+  @saved.change(it => if not it.splits.has(split) { it.splits.push(split) })
+}
+
+pub fn forget_splits() { @saved.change(it => it.splits.clear()) }
 
 // Changes the newest saved count, which another tab may have closed or discarded. If the change is
 // refused, this says why and returns none.

@@ -4,6 +4,7 @@ import locale
 import ../rules/report { Report }
 import ../rules/stocktake { Settings }
 import ./adjustments { Adjustments }
+import ./mixup_cards { MixupCards }
 import ./parts { Signed }
 import ./wording { lines, signed_money }
 
@@ -19,6 +20,13 @@ pub view Closed(report: Report, settings: Settings) {
       </hgroup>
     </header>
     <Totals report={report} currency={settings.currency}/>
+    <section class="stack">
+      <hgroup>
+        <h2>"Likely mix-ups"</h2>
+        <p>"These goods are probably misplaced or mistaken, and not lost."</p>
+      </hgroup>
+      <MixupCards report={report} currency={settings.currency}/>
+    </section>
     <section class="stack">
       <hgroup>
         <h2>"Adjustments"</h2>

@@ -1,0 +1,67 @@
+// The shortages and overages that seem to explain each other.
+import icons { Icon }
+import ../rules/line { Finding }
+import ../rules/mixups { Split }
+import ../rules/netting { Pair }
+import ../rules/report { Report }
+import ../state
+import ./parts { LineName, Signed }
+import ./wording { signed, signed_money }
+
+pub view MixupCards(report: Report, currency: Str) {
+  if report.pairs.is_empty() { <p class="muted">"No shortage is matched by an overage."</p> }
+  <ul class="mixups" tabindex="-1">
+    for pair in report.pairs key "{pair.short} {pair.over}" {
+      <MixupCard report={report} pair={pair} currency={currency}/>
+    }
+  </ul>
+  if not state.splits.is_empty() {
+    <p class="muted">
+      "You’ve turned down {state.splits.size.with_noun("pair", "pairs")}. "
+      <button class="link" on.click={state.forget_splits()}>"Pair them again"</button>
+    </p>
+  }
+}
+
+view MixupCard(report: Report, pair: Pair, currency: Str) {
+  live short = report.findings[pair.short]
+  live over = report.findings[pair.over]
+
+  <li class="card">
+    <header>
+      <span
+        class="badge"
+        class.hue-1={pair.cause == :wrong_shelf}
+        class.hue-4={pair.cause == :lookalike}
+      >
+        {pair.cause.label}
+      </span>
+      <button
+        class="ghost small"
+        aria-label="Not a mix-up: {@short.place.sku} at {@short.place.shelf} and {@over.place.sku} at {@over.place.shelf}"
+        on.click={state.add_split(Split { short: @short.place, over: @over.place })}
+      >
+        "Not a mix-up"
+      </button>
+    </header>
+    <Side finding={@short}/>
+    <p class="link-line"><Icon name={icons.move_down}/>{pair.units.with_noun("unit", "units")}</p>
+    <Side finding={@over}/>
+    <p class="advice">
+      match pair.cause {
+        :wrong_shelf => "Move {pair.units} back to {@short.place.shelf}, or transfer the record to {@over.place.shelf}."
+        :lookalike => "Rebook {pair.units} from {@short.place.sku} to {@over.place.sku}."
+      }
+      if report.cost_gap(pair) != 0 {
+        " The value changes by {signed_money(report.cost_gap(pair), currency)}."
+      }
+    </p>
+  </li>
+}
+
+view Side(finding: Finding) {
+  <div class="mixup-side">
+    <LineName shelf={finding.place.shelf} name={finding.line.item.name} detail={finding.place.sku}/>
+    <Signed sign={finding.difference()}>{signed(finding.difference())}</Signed>
+  </div>
+}
