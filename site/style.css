@@ -48,5 +48,10 @@ textarea.paste { field-sizing: fixed; width: 100%; height: 8.5rem; font: .8rem/1
 
 @media screen {
   .sheet { max-height: max(24rem, 100dvh - 19.5rem) }
-  .report .ledger { max-height: 80dvh }
+  .adjustments { max-height: 80dvh }
+}
+
+@media print {
+  html, body { background: none }
+  .masthead, .screen-only, .report button, .total.muted { display: none !important }
 }

@@ -1,9 +1,12 @@
 // The screen for a count that's closed.
+import browser
 import icons { Icon }
 import locale
+import ../report_file { report_csv }
 import ../rules/report { Report }
 import ../rules/stocktake { Settings }
 import ./adjustments { Adjustments }
+import ./all_lines { AllLines }
 import ./mixup_cards { MixupCards }
 import ./parts { Signed }
 import ./wording { lines, signed_money }
@@ -18,6 +21,15 @@ pub view Closed(report: Report, settings: Settings) {
           " Closed, and compared with the records of {locale.date_time(settings.records_at)}."
         </p>
       </hgroup>
+      <div class="row">
+        <button on.click={Window.print()}><Icon name={icons.printer}/>"Print"</button>
+        <button
+          class="primary"
+          on.click={Files.download(File([report_csv(report)], "{settings.title}.csv"))}
+        >
+          <Icon name={icons.download}/>"Download CSV"
+        </button>
+      </div>
     </header>
     <Totals report={report} currency={settings.currency}/>
     <section class="stack">
@@ -33,6 +45,13 @@ pub view Closed(report: Report, settings: Settings) {
         <p>"What no mix-up explains, with the largest value first."</p>
       </hgroup>
       <Adjustments report={report} currency={settings.currency}/>
+    </section>
+    <section class="stack screen-only">
+      <hgroup>
+        <h2>"Every line"</h2>
+        <p>"From the records to what’s on hand. An uncounted line’s record is left alone."</p>
+      </hgroup>
+      <AllLines report={report}/>
     </section>
   </main>
 }

@@ -30,7 +30,7 @@ pub view Counting(stocktake: Stocktake) {
     </header>
     <tabs.Tabs
       id="steps"
-      class="steps"
+      class="steps screen-only"
       aria-label="Steps"
       items={Step.all}
       selected={@step}

@@ -2,7 +2,7 @@
 
 pub view LineName(shelf: Str, name: Str, detail: Str) {
   <span class="line-name">
-    <span class="shelf-tag">{shelf}</span>
+    <span class="shelf-tag">{shelf}</span>" "
     <span class="item-name"><b>{name}</b>" "<small>{detail}</small></span>
   </span>
 }

@@ -65,7 +65,7 @@ pub view Sheet(stocktake: Stocktake, edit showing: Showing) {
   }
 
   <div class="stack">
-    <div class="row toolbar">
+    <div class="row toolbar screen-only">
       <data_table.Search table={@table} label="Find a shelf or item"/>
       <div class="segmented" role="group" aria-label="Lines to show">
         for choice in Showing.all {
@@ -77,7 +77,10 @@ pub view Sheet(stocktake: Stocktake, edit showing: Showing) {
           </button>
         }
       </div>
-      <button class="end" on.click={@is_adding = true}>
+      <button class="end ghost wide-only" on.click={Window.print()}>
+        <Icon name={icons.printer}/>"Print the sheet"
+      </button>
+      <button on.click={@is_adding = true}>
         <Icon name={icons.package_plus}/>"Add a found item"
       </button>
     </div>
@@ -119,7 +122,7 @@ pub view Sheet(stocktake: Stocktake, edit showing: Showing) {
         }
       }
     </data_table.Table>
-    <small class="muted sheet-hint">
+    <small class="muted screen-only">
       "Type "
       <code>"40"</code> ", "
       <code>"3 cases plus 4"</code> ", "

@@ -1,0 +1,57 @@
+// The report as a CSV file, with a row for each line. The adjustments come first, by value.
+import csv
+import ./rules/report { Adjustment, Report }
+import ./views/wording { notes }
+import ./workings { Workings }
+
+const headings: List<Text> = [
+  "Shelf", "SKU", "Item", "Result", "Adjustment", "Adjustment value", "Records", "Moved before",
+  "Expected", "Counted", "Difference", "Moved after", "On hand", "Counted at", "Notes",
+]
+
+pub fn report_csv(report: Report) -> Text {
+  var writer = csv.Writer.for_people(',', columns: [:words, :words, :words])
+  writer.write_row(headings)
+  for adjustment in report.adjustments {
+    writer.write_row(cells(report, adjustment.position, adjustment))
+  }
+
+  adjusted = Set.of(report.adjustments.map(it => it.position))
+  for position in 0..report.findings.size {
+    if not adjusted.has(position) { writer.write_row(cells(report, position, none)) }
+  }
+
+  // Excel needs this mark to read the file as UTF-8.
+  "\u{feff}{writer.take_text()}"
+}
+
+fn cells(report: Report, position: Size, adjustment: Adjustment?) -> List<Text> {
+  finding = report.findings[position]
+  sums = Workings(finding)
+  [
+    sums.place.shelf,
+    sums.place.sku,
+    sums.name,
+    sums.outcome.name,
+    figure(adjustment?.units),
+    adjustment?.value.text() else "",
+    figure(sums.on_record),
+    figure(sums.moved_before),
+    figure(sums.expected),
+    figure(sums.counted),
+    figure(sums.difference),
+    figure(sums.moved_after),
+    figure(sums.on_hand),
+    finding.line.count.map(count => "{count.at}") else "",
+    (notes(report, position) + partners(report, position)).join(" "),
+  ]
+}
+
+fn figure(number: Int?) -> Text { number.map(it => "{it}") else "" }
+
+fn partners(report: Report, position: Size) -> List<Text> {
+  report.pairs.filter(pair => pair.short == position or pair.over == position).map(pair => {
+    other = report.findings[if pair.short == position { pair.over } else { pair.short }].place
+    "{pair.cause.label}: {pair.units} with {other.sku} at {other.shelf}."
+  })
+}
