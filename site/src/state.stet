@@ -2,13 +2,18 @@
 import json { Json }
 import storage
 import widgets/toasts
+import ./practice
 import ./rules/item { Item, Place }
 import ./rules/mixups { Split }
 import ./rules/movement { Count, Movement }
 import ./rules/report { Report }
 import ./rules/stocktake { Refusal, Stocktake }
 
-data Saved is Json { stocktake: Stocktake? = none, splits: List<Split> = [] }
+data Saved is Json {
+  stocktake: Stocktake? = none,
+  splits: List<Split> = [],
+  is_practice: Bool = false,
+}
 
 // A count is hours of work, so it's kept in the area that outlasts a crash.
 live saved = storage.slot("stocktake", Saved {}, area: :unsent)
@@ -18,13 +23,18 @@ live saved_log = storage.slot<Text>("pasted-log", "", area: :unsent)
 
 pub live pasted_log = @saved_log.value
 pub live current = @saved.value.stocktake
+pub live is_practice = @saved.value.is_practice
 pub live splits = @saved.value.splits
 pub live report = @current?.findings().map(findings => Report(findings, @splits))
 pub live is_unreadable = @saved.is_unreadable
 
-// If another tab has just begun a count, that one is kept.
-pub fn begin(stocktake: Stocktake) {
-  @saved.change(it => if it.stocktake is none { it = Saved { stocktake } })
+// If another tab has just begun a count, that one is kept, and this returns false.
+pub fn begin(stocktake: Stocktake, is_practice: Bool = false) -> ignorable Bool {
+  @saved.change(it => {
+    if it.stocktake is not none { return false }
+    it = Saved { stocktake, is_practice }
+    true
+  })
 }
 
 pub fn discard() {
@@ -63,6 +73,11 @@ pub fn add_split(split: Split) {
 }
 
 pub fn forget_splits() { @saved.change(it => it.splits.clear()) }
+
+pub fn count_the_rest() {
+  now = Clock.now()
+  change(it => practice.count_the_rest(edit it, now))
+}
 
 // Changes the newest saved count, which another tab may have closed or discarded. If the change is
 // refused, this says why and returns none.

@@ -6,6 +6,7 @@ import ../reading/stock_list { StockList, read_stock_list }
 import ../rules/stocktake { Settings, Stocktake }
 import ../rules/tolerance { Percent, Tolerance, WholeAmount, usual_tolerance }
 import ../state
+import ./practice_parts { PracticeButton }
 
 const currencies: List<Text> = [
   "USD", "EUR", "GBP", "CAD", "AUD", "NZD", "CHF", "INR", "JPY", "ZAR",
@@ -51,6 +52,7 @@ view Introduction() {
         </p>
       </li>
     </ul>
+    <PracticeButton/>
   </section>
 }
 

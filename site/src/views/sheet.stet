@@ -6,11 +6,12 @@ import ../drafts
 import ../rules/item { Item, Place }
 import ../rules/line { Line }
 import ../rules/shelf_order { in_shelf_order }
-import ../rules/stocktake { Stocktake }
+import ../rules/stocktake { Settings, Stocktake }
 import ../state
 import ./count_cell { CountCell, cell_id }
 import ./found_dialog { FoundDialog }
 import ./parts { LineName }
+import ./practice_parts { PracticeTip, ShelfPicture }
 import ./time_dialog { TimeDialog }
 import ./wording { time_text }
 
@@ -31,11 +32,7 @@ pub view Sheet(stocktake: Stocktake, edit showing: Showing) {
   live walk = in_shelf_order(@places)
   live shown = @walk.filter(place => is_shown(place, stocktake.lines[place]))
   live rows = @shown.map(place => SheetRow { place, name: stocktake.lines[place].item.name })
-  live columns = [
-    column("name", "Shelf and item", sortable: false, also_shows: ["place.shelf", "place.sku"]),
-    column("count", "Count", width: 330, cell_class: "count-column", has_data: false),
-    column("time", "Counted at", width: 160, cell_class: "time-column", has_data: false),
-  ]
+  live columns = sheet_columns(state.is_practice)
   live table = data_table.table(@rows, row => row.place.id(), @columns, is_paged: false)
 
   fn is_shown(place: Place, line: Line) -> Bool {
@@ -65,6 +62,7 @@ pub view Sheet(stocktake: Stocktake, edit showing: Showing) {
   }
 
   <div class="stack">
+    if state.is_practice { <PracticeTip/> }
     <div class="row toolbar screen-only">
       <data_table.Search table={@table} label="Find a shelf or item"/>
       <div class="segmented" role="group" aria-label="Lines to show">
@@ -102,37 +100,17 @@ pub view Sheet(stocktake: Stocktake, edit showing: Showing) {
           "count" => <div on.focusin={@visited.add(row.place)}>
             <CountCell place={row.place} line={line} on.move={move(row, value)}/>
           </div>
-          else => if line.count is some(count) {
-            <button
-              class="count-time ghost small"
-              title="Change the time"
-              on.click={@timed_place = row.place}
-            >
-              {time_text(count.at, stocktake.settings)}
-            </button>
-          } else if line.is_found {
-            <button
-              class="ghost small"
-              aria-label="Remove {row.name} from {row.place.shelf}"
-              on.click={state.remove_found(row.place)}
-            >
-              "Remove"
-            </button>
-          }
+          "picture" => <ShelfPicture place={row.place} item={line.item}/>
+          else => <TimeCell
+            place={row.place}
+            line={line}
+            settings={stocktake.settings}
+            on.edit={@timed_place = row.place}
+          />
         }
       }
     </data_table.Table>
-    <small class="muted screen-only">
-      "Type "
-      <code>"40"</code> ", "
-      <code>"3 cases plus 4"</code> ", "
-      <code>"3c4"</code>
-      " or "
-      <code>"5x8"</code>
-      ", and press Enter. A bare shelf is "
-      <code>"0"</code>
-      ". An empty cell is uncounted, and is never written off."
-    </small>
+    <EntryHint/>
     if @is_adding {
       <FoundDialog stocktake={stocktake} on.add={show_found(value)} on.close={@is_adding = false}/>
     }
@@ -145,6 +123,43 @@ pub view Sheet(stocktake: Stocktake, edit showing: Showing) {
       />
     }
   </div>
+}
+
+fn sheet_columns(has_pictures: Bool) -> List<data_table.Column> {
+  var columns: List<data_table.Column> = [
+    column("name", "Shelf and item", sortable: false, also_shows: ["place.shelf", "place.sku"]),
+    column("count", "Count", width: 330, cell_class: "count-column", has_data: false),
+    column("time", "Counted at", width: 170, cell_class: "time-column", has_data: false),
+  ]
+  if has_pictures {
+    columns.insert(1, column("picture", "On the shelf", width: 270, has_data: false))
+  }
+
+  columns
+}
+
+// An uncounted line has no time, so one that was added by mistake is removed from here.
+view TimeCell(place: Place, line: Line, settings: Settings, on.edit) {
+  if line.count is some(count) {
+    <button class="count-time ghost small" title="Change the time" on.click={on.edit()}>
+      {time_text(count.at, settings)}<Icon name={icons.pencil}/>
+    </button>
+  } else if line.is_found {
+    <button
+      class="ghost small"
+      aria-label="Remove {line.item.name} from {place.shelf}"
+      on.click={state.remove_found(place)}
+    >
+      "Remove"
+    </button>
+  }
+}
+
+view EntryHint() {
+  <small class="muted screen-only">
+    "Type “40”, “3 cases plus 4”, “3c4” or “5x8”, and press Enter. A bare shelf is “0”. "
+    "An empty cell is uncounted, and is never written off."
+  </small>
 }
 
 fn packing(item: Item) -> Text {
