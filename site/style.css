@@ -16,11 +16,12 @@
 html, body { background: var(--paper) }
 main, .masthead { padding-inline: max(1rem, (100% - 70rem) / 2) }
 main { padding-block: 1.25rem }
+main p { margin-block: 0 }
 
 .masthead { display: flex; align-items: center; justify-content: space-between; height: 3.25rem; background: #17322a; color: #fff }
 .masthead .brand { display: flex; gap: .5rem; align-items: center; color: inherit; font-weight: 700 }
 .masthead .brand svg { color: #f9d957 }
-.masthead button { border-color: #fff6; background: transparent; color: inherit }
+.masthead button { border: 1px solid #fff5; background: transparent; color: inherit }
 
 .title-bar { display: flex; flex-wrap: wrap; gap: .75rem 2rem; align-items: center; justify-content: space-between }
 .title-bar h1 { overflow-wrap: anywhere }
@@ -28,27 +29,34 @@ main { padding-block: 1.25rem }
 textarea.paste { field-sizing: fixed; width: 100%; height: 8.5rem; font: .8rem/1.6 var(--font-code) }
 
 
-.ledger { border: 1px solid var(--border); border-radius: var(--radius); background: var(--card); --background: var(--card) }
-.ledger tbody tr:has(input:focus) { --row-background: color-mix(in srgb, var(--primary) 8%, var(--card)) }
+.ledger { margin-inline: 0; border: 1px solid var(--border); border-radius: var(--radius); background: var(--background) }
+.ledger tbody tr:has(input:focus) { --row-background: color-mix(in srgb, var(--primary) 8%, var(--background)) }
 
 @media (min-width: 641px) {
-  .ledger tr > :first-child { padding-inline-start: 1rem }
-  .ledger tr > :last-child { padding-inline-end: 1rem }
+  .ledger tr > :first-child { padding-inline-start: .5rem }
+  .ledger tr > :last-child { padding-inline-end: .5rem }
 }
 
 /* On a phone, a table's rows are cards. */
 @media (max-width: 640px) {
-  .ledger tbody tr { padding-inline: .75rem }
+  .ledger tbody tr { padding-inline: .25rem }
   .sheet tbody tr { display: flex; flex-wrap: wrap; gap: .4rem 0; align-items: center }
-  .sheet tbody tr > * { flex: 1 1 100% }
-  .sheet tbody tr > .count-column { flex: 1 1 13rem }
-  .sheet tbody tr > .time-column { flex: 0 0 auto; min-width: 4.75rem }
+  .sheet tbody tr > * { flex: 1 1 100%; order: 2 }
+  .sheet tbody tr > :first-child { flex: 1 1 50%; order: 0 }
+  .sheet tbody tr > .time-column { flex: none; order: 1 }
   .sheet td::before { display: none }
 }
 
+.count-time svg { width: .8rem; margin-inline-start: .2rem; opacity: .45 }
+
 @media screen {
   .sheet { max-height: max(24rem, 100dvh - 19.5rem) }
+  main:has(.tip) .sheet { max-height: max(24rem, 100dvh - 24rem) }
   .adjustments { max-height: 80dvh }
+}
+
+@media screen and (max-width: 640px) {
+  .sheet, main:has(.tip) .sheet { max-height: 85dvh }
 }
 
 @media print {

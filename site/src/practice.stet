@@ -81,8 +81,9 @@ pub fn movements(records_at: Moment) -> List<(Place, Movement)> {
   Delivery.all.map(it => (it.stock.place(), it.movement(records_at)))
 }
 
-pub fn on_shelf(place: Place) -> Units {
-  Stock.all.first_where(stock => stock.place() == place)?.held_after(head_start) else 0
+// Returns what a shelf held this long after the records were taken, or else what it holds now.
+pub fn on_shelf(place: Place, delay: Duration? = none) -> Units {
+  Stock.all.first_where(stock => stock.place() == place)?.held_after(delay else head_start) else 0
 }
 
 pub fn count_the_rest(edit stocktake: Stocktake, now: Moment) fails Refusal {

@@ -37,6 +37,7 @@ pub fn read_log(text: Str, lines: Map<Place, Line>, context: Context) -> Movemen
   var seen = Map<Place, List<Movement>>()
   for row in pasted.rows[header_size..] {
     verdict: Verdict = {
+      if named is not none { row.check_width(pasted.rows[0]) }
       (place, movement) = read_row(row, named else Columns {}, lines, context)
       judge(place, movement, lines[place].movements, edit seen.get_or_insert(place, []))
     } catch error {

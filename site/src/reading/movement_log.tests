@@ -62,3 +62,11 @@ test "a repeat within a paste is left over, under the header" {
 test "no cell makes it panic" (time: Text, quantity: Text) {
   _ = read("X,{time},in,TEA,1\nY,8:10,in,TEA,{quantity}") catch _ { return }
 }
+
+test "a SKU that looks like a heading doesn't make its row a header" {
+  expect read("X,8:10,in,SKU-12,1").rows.size == 1
+}
+
+test "an unquoted 1,200 isn't read as 1" {
+  expect read("Ref,Time,SKU,Qty\nX,8:10,TEA,-1,200").rows[0].verdict is :refused(_)
+}

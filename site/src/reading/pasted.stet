@@ -38,8 +38,15 @@ pub fn Pasted.text(self) -> Text {
 
 // Finds the column that has the first of these headings, whatever its case and punctuation.
 pub fn Row.column(self, headings: [Str]) -> Int? {
-  keys = @cells.map(cell => cell.lower_ascii().bytes.filter(byte => byte is 'a'..='z'))
+  keys = @cells.map(cell => cell.lower_ascii().bytes.filter(byte => byte is 'a'..='z' | '0'..='9'))
   headings.filter_map(heading => keys.find_where(key => key == heading.bytes)).first()
+}
+
+// An unquoted comma, as in 1,200, pushes the rest of a row into the wrong columns.
+pub fn Row.check_width(self, header: Row) fails Unreadable {
+  if @cells.size > header.cells.size {
+    fail Unreadable { reason: "There are more cells than headings. Look for a stray comma." }
+  }
 }
 
 // A column that's missing reads as empty.

@@ -19,13 +19,16 @@ fn read_rows(rows: [Row], decimal_mark: Str) -> StockList fails Unreadable {
   columns = find_columns(rows.first() else return StockList {})
   var list = StockList {}, first_rows = Map<Place, Int>()
   for row in rows[1..] {
-    record = read_record(row, columns, decimal_mark) catch error {
+    record = {
+      row.check_width(rows[0])
+      read_record(row, columns, decimal_mark)
+    } catch error {
       list.problems.push("Row {row.number}: {error.reason}")
       continue
     }
 
     if first_rows.get(record.place) is some(first) {
-      list.problems.push("Row {row.number}: it has the same shelf and SKU as row {first}.")
+      list.problems.push("Row {row.number}: It has the same shelf and SKU as row {first}.")
     } else {
       first_rows[record.place] = row.number
       list.records.push(record)
@@ -58,7 +61,7 @@ fn missing(heading: Str) -> Unreadable {
 fn read_record(row: Row, columns: Columns, decimal_mark: Str) -> Record fails Unreadable {
   place = Place { shelf: as_code(row.cell(columns.shelf)), sku: as_code(row.cell(columns.sku)) }
   if place.shelf.is_empty() or place.sku.is_empty() {
-    fail Unreadable { reason: "it needs a shelf and a SKU." }
+    fail Unreadable { reason: "It needs a shelf and a SKU." }
   }
 
   name = row.cell(columns.name)
@@ -66,11 +69,11 @@ fn read_record(row: Row, columns: Columns, decimal_mark: Str) -> Record fails Un
     name: if name.is_empty() { place.sku } else { name },
     case_size: read_case_size(row.cell(columns.case_size), decimal_mark),
     cost: read_cost(row.cell(columns.cost), decimal_mark)
-      else fail Unreadable { reason: "the unit cost has to be an amount from 0 to 1,000,000." },
+      else fail Unreadable { reason: "The unit cost has to be an amount from 0 to 1,000,000." },
   }
 
   on_record = read_on_record(row.cell(columns.expected), decimal_mark) else fail Unreadable {
-    reason: "the expected quantity has to be a whole number, under ten million.",
+    reason: "The expected quantity has to be a whole number, under ten million.",
   }
 
   Record { place, item, on_record }
@@ -87,5 +90,5 @@ fn read_case_size(text: Str, decimal_mark: Str) -> SomeUnits? fails Unreadable {
   size = read_whole(text, decimal_mark)
   if text.is_empty() or size == 0 or size == 1 { return none }
   if size is some(units) and SomeUnits.of(units) is some(valid) { return valid }
-  fail Unreadable { reason: "the case size has to be a whole number, or blank." }
+  fail Unreadable { reason: "The case size has to be a whole number, or blank." }
 }

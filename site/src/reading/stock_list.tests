@@ -23,11 +23,11 @@ test "each bad row is named" {
     "A3,OIL,Oil,six,1,1", "A4,OIL,Oil,,-1,1",
   ]
   expect read_stock_list("{header}\n{rows.join("\n")}", ".").problems == [
-    "Row 3: it has the same shelf and SKU as row 2.",
-    "Row 4: the expected quantity has to be a whole number, under ten million.",
-    "Row 5: it needs a shelf and a SKU.",
-    "Row 6: the case size has to be a whole number, or blank.",
-    "Row 7: the unit cost has to be an amount from 0 to 1,000,000.",
+    "Row 3: It has the same shelf and SKU as row 2.",
+    "Row 4: The expected quantity has to be a whole number, under ten million.",
+    "Row 5: It needs a shelf and a SKU.",
+    "Row 6: The case size has to be a whole number, or blank.",
+    "Row 7: The unit cost has to be an amount from 0 to 1,000,000.",
   ]
 }
 
@@ -37,4 +37,9 @@ expect read_stock_list(each("", " \n", header), ".") == StockList {}
 
 test "no cell makes it panic" (cell: Text) {
   _ = read_stock_list("{header}\nA1,TEA,Tea,,{cell},{cell}", ".")
+}
+
+test "an unquoted 1,200 isn't read as 1" {
+  list = read_stock_list("{header}\nA1,TEA,Tea,6,2,1,200", ".")
+  expect list.records == [] and list.problems.size == 1
 }

@@ -18,7 +18,7 @@ pub view Adjustments(report: Report, currency: Str) {
   live largest = @rows.first()?.value.abs() else 0
   live columns = [
     column("item", "Shelf and item", has_data: false),
-    column("notes", "Notes", cell_class: "wrap notes-column", has_data: false),
+    column("notes", "Notes", cell_class: "wrap", has_data: false),
     column("units", "Units", sortable: false, width: 90),
     column("value", "Value", sortable: false, width: 140),
     column("bar", "Loss or surplus", width: 240, cell_class: "wide-only", has_data: false),

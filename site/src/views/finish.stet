@@ -38,7 +38,7 @@ pub view Finish(stocktake: Stocktake, on.show_lines: Showing, on.show_movements)
     }
   }
 
-  <section class="card finish">
+  <div class="card finish">
     <ul>
       if not @unsaved.is_empty() {
         <Check
@@ -112,7 +112,7 @@ pub view Finish(stocktake: Stocktake, on.show_lines: Showing, on.show_movements)
         <Icon name={icons.eye}/>"Close the count"
       </button>
     </div>
-  </section>
+  </div>
 }
 
 view Check(is_done: Bool, title: Str, button: Str = "", children: view(), on.click) {

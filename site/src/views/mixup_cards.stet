@@ -37,7 +37,7 @@ view MixupCard(report: Report, pair: Pair, currency: Str) {
         {pair.cause.label}
       </span>
       <button
-        class="ghost small"
+        class="small"
         aria-label="Not a mix-up: {@short.place.sku} at {@short.place.shelf} and {@over.place.sku} at {@over.place.shelf}"
         on.click={state.add_split(Split { short: @short.place, over: @over.place })}
       >
@@ -50,7 +50,7 @@ view MixupCard(report: Report, pair: Pair, currency: Str) {
     <p class="advice">
       match pair.cause {
         :wrong_shelf => "Move {pair.units} back to {@short.place.shelf}, or transfer the record to {@over.place.shelf}."
-        :lookalike => "Rebook {pair.units} from {@short.place.sku} to {@over.place.sku}."
+        :lookalike => "Rebook {pair.units} from SKU {@short.place.sku} to SKU {@over.place.sku}."
       }
       if report.cost_gap(pair) != 0 {
         " The value changes by {signed_money(report.cost_gap(pair), currency)}."

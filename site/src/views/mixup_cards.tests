@@ -10,7 +10,7 @@ test "each mix-up says what to do, and one that's turned down becomes two adjust
   expect tab.texts(css(".mixups .signed")) == ["−5", "+2", "−3", "+3"]
   expect tab.texts(css(".mixups .advice")) == [
     "Move 2 back to A1, or transfer the record to B1.",
-    "Rebook 3 from OAT to SOY. The value changes by −$1.50.",
+    "Rebook 3 from SKU OAT to SKU SOY. The value changes by −$1.50.",
   ]
 
   tab.click("Not a mix-up: OAT at A2 and SOY at A2")

@@ -84,7 +84,7 @@ pub view MovementPaste(stocktake: Stocktake) {
     </div>
     match @reading {
       :failed(reason) => <p class="alert danger" role="alert">{reason}</p>
-      :read(log) => if not log.rows.is_empty() {
+      :read(log) => if not state.pasted_log.is_blank() {
         count = log.new_movements().size
         <div class="row">
           <button class="primary" disabled={count == 0} on.click={add(log)}>

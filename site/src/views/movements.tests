@@ -1,4 +1,4 @@
-import test_tabs { css, wait }
+import test_tabs { css, open_blank_tab, wait }
 import ../steps { enter, go_to_step, paste_movements, start_count }
 
 with test_tabs
@@ -71,4 +71,14 @@ test "Undo brings back a removed movement, unless it's been pasted again" {
 
   tab.click("Undo")
   expect tab.texts(css(".moved")) == ["+24 at 9:00 AM"]
+}
+
+test "a date's day and month are in the reader's order" {
+  _ = start_count()
+  tab = open_blank_tab()
+  tab.set_language("en-GB")
+  tab.visit("/")
+  paste_movements(tab, "PO-1,01/03/2027 09:00,in,OAT,24")
+  tab.click("Add 1 movement")
+  expect tab.texts(css(".timing")) == ["Line not counted yet"]
 }

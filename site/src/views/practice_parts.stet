@@ -3,7 +3,8 @@ import icons { Icon }
 import locale
 import time
 import ../practice
-import ../rules/item { Item, Place }
+import ../rules/item { Place }
+import ../rules/line { Line }
 import ../state
 
 pub view PracticeButton() {
@@ -48,8 +49,11 @@ pub view PracticeTip() {
   </div>
 }
 
-pub view ShelfPicture(place: Place, item: Item) {
-  live goods = practice.cases_and_loose(practice.on_shelf(place), item.case_size)
+// A counted line's shelf is drawn as its counter saw it.
+pub view ShelfPicture(place: Place, line: Line, records_at: Moment) {
+  live delay = line.count.map(count => count.at - records_at)
+  live goods =
+    practice.cases_and_loose(practice.on_shelf(place, delay: @delay), line.item.case_size)
 
   <span
     class="shelf"

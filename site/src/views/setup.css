@@ -1,7 +1,7 @@
 .setup { display: grid; grid-template-columns: minmax(0, 5fr) minmax(0, 6fr); gap: 3.5rem; align-items: start; padding-top: 2.5rem }
 
 .introduction { display: grid; gap: 1.75rem }
-h1 { font-size: clamp(2rem, 4vw, 2.75rem); line-height: 1.15 }
+h1 { margin: 0; font-size: clamp(2rem, 4vw, 2.75rem); line-height: 1.15 }
 h1 em { font-style: normal; display: inline-block; background: linear-gradient(transparent 62%, var(--highlighter) 62% 92%, transparent 0) }
 .introduction ul { display: grid; gap: 1.1rem; margin: 0; padding: 0; list-style: none }
 .introduction li { display: flex; gap: 1rem; color: var(--muted-foreground) }
@@ -18,3 +18,7 @@ footer { justify-content: space-between; align-items: center }
 .loaded-file { display: flex; gap: .6rem; align-items: center; padding: 1rem; border: 1px dashed var(--input); border-radius: var(--radius) }
 .loaded-file b { flex: 1; overflow-wrap: anywhere }
 .problems { margin: 0; padding: 0; list-style: none }
+
+@media (max-width: 860px) {
+  .setup { grid-template-columns: minmax(0, 1fr); gap: 2rem; padding-top: 1.5rem }
+}

@@ -14,7 +14,7 @@ test "a count doesn't start without one of its rows" {
   tab = open_tab("/")
   expect tab.is_disabled("Start the blind count")
   tab.type("Paste your stock list", "{stock_list}\nC1,,Jam,,1,1")
-  expect tab.texts(role(:alert)) == ["Row 7: it needs a shelf and a SKU."]
+  expect tab.texts(role(:alert)) == ["Row 7: It needs a shelf and a SKU."]
   expect tab.is_disabled("Start the blind count")
 }
 

@@ -63,7 +63,7 @@ pub view Sheet(stocktake: Stocktake, edit showing: Showing) {
 
   <div class="stack">
     if state.is_practice { <PracticeTip/> }
-    <div class="row toolbar screen-only">
+    <div class="row screen-only">
       <data_table.Search table={@table} label="Find a shelf or item"/>
       <div class="segmented" role="group" aria-label="Lines to show">
         for choice in Showing.all {
@@ -100,7 +100,11 @@ pub view Sheet(stocktake: Stocktake, edit showing: Showing) {
           "count" => <div on.focusin={@visited.add(row.place)}>
             <CountCell place={row.place} line={line} on.move={move(row, value)}/>
           </div>
-          "picture" => <ShelfPicture place={row.place} item={line.item}/>
+          "picture" => <ShelfPicture
+            place={row.place}
+            line={line}
+            records_at={stocktake.settings.records_at}
+          />
           else => <TimeCell
             place={row.place}
             line={line}
@@ -128,7 +132,7 @@ pub view Sheet(stocktake: Stocktake, edit showing: Showing) {
 fn sheet_columns(has_pictures: Bool) -> List<data_table.Column> {
   var columns: List<data_table.Column> = [
     column("name", "Shelf and item", sortable: false, also_shows: ["place.shelf", "place.sku"]),
-    column("count", "Count", width: 330, cell_class: "count-column", has_data: false),
+    column("count", "Count", width: 330, has_data: false),
     column("time", "Counted at", width: 170, cell_class: "time-column", has_data: false),
   ]
   if has_pictures {
@@ -148,7 +152,10 @@ view TimeCell(place: Place, line: Line, settings: Settings, on.edit) {
     <button
       class="ghost small"
       aria-label="Remove {line.item.name} from {place.shelf}"
-      on.click={state.remove_found(place)}
+      on.click={
+        drafts.drop(place)
+        state.remove_found(place)
+      }
     >
       "Remove"
     </button>
