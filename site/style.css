@@ -40,13 +40,18 @@ textarea.paste { field-sizing: fixed; width: 100%; height: 8.5rem; font: .8rem/1
 /* On a phone, a table's rows are cards. */
 @media (max-width: 640px) {
   .ledger tbody tr { padding-inline: .25rem }
-  .sheet tbody tr { display: flex; flex-wrap: wrap; gap: .4rem 0; align-items: center }
+  .sheet tbody tr { display: flex; flex-wrap: wrap; gap: .4rem .5rem; align-items: start }
   .sheet tbody tr > * { flex: 1 1 100%; order: 2 }
   .sheet tbody tr > :first-child { flex: 1 1 50%; order: 0 }
   .sheet tbody tr > .time-column { flex: none; order: 1 }
   .sheet td::before { display: none }
 }
 
+/* What goes with a line's name sits beside it, or under it on a tablet or on paper. */
+.name-cell { display: flex; flex-wrap: wrap; gap: .25rem 1.5rem; align-items: center; white-space: normal }
+.name-cell > * { flex: 1 1 15rem }
+
+.count-time { margin-inline: -.5rem; padding-inline: .5rem }
 .count-time svg { width: .8rem; margin-inline-start: .2rem; opacity: .45 }
 
 @media screen {
@@ -61,5 +66,6 @@ textarea.paste { field-sizing: fixed; width: 100%; height: 8.5rem; font: .8rem/1
 
 @media print {
   html, body { background: none }
+  .sheet input { min-width: 10rem }
   .masthead, .screen-only, .report button, .total.muted { display: none !important }
 }

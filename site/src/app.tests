@@ -79,3 +79,12 @@ test "random presses and typing break nothing" {
   set_time_limit(180s)
   start_count().run_random_steps(80)
 }
+
+test "an item's name keeps its room on a tablet, and on paper" {
+  tab = open_tab("/")
+  tab.resize(760, 1000)
+  tab.click("Try the practice stockroom")
+  tab.set_printing(each(false, true))
+  expect tab.bounding_boxes(css(".item-name"))[0].height < 60.0
+  expect not tab.overflows_horizontally(css(".sheet"))
+}

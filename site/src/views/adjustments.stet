@@ -18,10 +18,9 @@ pub view Adjustments(report: Report, currency: Str) {
   live largest = @rows.first()?.value.abs() else 0
   live columns = [
     column("item", "Shelf and item", has_data: false),
-    column("notes", "Notes", cell_class: "wrap", has_data: false),
     column("units", "Units", sortable: false, width: 90),
     column("value", "Value", sortable: false, width: 140),
-    column("bar", "Loss or surplus", width: 240, cell_class: "wide-only", has_data: false),
+    column("bar", "Loss or surplus", width: 200, cell_class: "wide-only", has_data: false),
   ]
   live table = data_table.table(@rows, row => "{row.position}", @columns, is_paged: false)
 
@@ -32,22 +31,28 @@ pub view Adjustments(report: Report, currency: Str) {
     empty="There’s nothing to write off, or to write on."
   >
     view cell(row, field) {
-      finding = report.findings.get(row.position) else return
       match field {
-        "item" => <LineName
-          shelf={finding.place.shelf}
-          name={finding.line.item.name}
-          detail={finding.place.sku}
-        />
-        "notes" => if notes(report, row.position) is [_, ..] {
-          <small class="muted notes">{notes(report, row.position).join(" ")}</small>
-        }
+        "item" => <NameCell report={report} position={row.position}/>
         "units" => <Signed sign={row.units}>{signed(row.units)}</Signed>
         "value" => <Signed sign={row.units}>{signed_money(row.value, currency)}</Signed>
         else => <ValueBar value={row.value} largest={@largest}/>
       }
     }
   </data_table.Table>
+}
+
+view NameCell(report: Report, position: Size) {
+  live finding = report.findings[position]
+  live sentences = notes(report, position)
+
+  <div class="name-cell">
+    <LineName
+      shelf={@finding.place.shelf}
+      name={@finding.line.item.name}
+      detail={@finding.place.sku}
+    />
+    if not @sentences.is_empty() { <small class="muted notes">{@sentences.join(" ")}</small> }
+  </div>
 }
 
 // A loss reaches left from the middle, and a surplus right.

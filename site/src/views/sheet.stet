@@ -32,7 +32,11 @@ pub view Sheet(stocktake: Stocktake, edit showing: Showing) {
   live walk = in_shelf_order(@places)
   live shown = @walk.filter(place => is_shown(place, stocktake.lines[place]))
   live rows = @shown.map(place => SheetRow { place, name: stocktake.lines[place].item.name })
-  live columns = sheet_columns(state.is_practice)
+  live columns = [
+    column("name", "Shelf and item", sortable: false, also_shows: ["place.shelf", "place.sku"]),
+    column("count", "Count", width: 310, has_data: false),
+    column("time", "Counted at", width: 150, cell_class: "time-column", has_data: false),
+  ]
   live table = data_table.table(@rows, row => row.place.id(), @columns, is_paged: false)
 
   fn is_shown(place: Place, line: Line) -> Bool {
@@ -92,11 +96,7 @@ pub view Sheet(stocktake: Stocktake, edit showing: Showing) {
       view cell(row, field) {
         line = stocktake.lines.get(row.place) else return
         match field {
-          "name" => <LineName
-            shelf={row.place.shelf}
-            name={row.name}
-            detail="{row.place.sku} · {packing(line.item)}"
-          />
+          "name" => <NameCell place={row.place} line={line} settings={stocktake.settings}/>
           "count" => <div on.focusin={@visited.add(row.place)}>
             <CountCell place={row.place} line={line} on.move={move(row, value)}/>
           </div>
@@ -129,17 +129,17 @@ pub view Sheet(stocktake: Stocktake, edit showing: Showing) {
   </div>
 }
 
-fn sheet_columns(has_pictures: Bool) -> List<data_table.Column> {
-  var columns: List<data_table.Column> = [
-    column("name", "Shelf and item", sortable: false, also_shows: ["place.shelf", "place.sku"]),
-    column("count", "Count", width: 330, has_data: false),
-    column("time", "Counted at", width: 170, cell_class: "time-column", has_data: false),
-  ]
-  if has_pictures {
-    columns.insert(1, column("picture", "On the shelf", width: 270, has_data: false))
-  }
-
-  columns
+view NameCell(place: Place, line: Line, settings: Settings) {
+  <div class="name-cell">
+    <LineName
+      shelf={place.shelf}
+      name={line.item.name}
+      detail="{place.sku} · {packing(line.item)}"
+    />
+    if state.is_practice {
+      <ShelfPicture place={place} line={line} records_at={settings.records_at}/>
+    }
+  </div>
 }
 
 // An uncounted line has no time, so one that was added by mistake is removed from here.
