@@ -32,13 +32,13 @@ textarea.paste { field-sizing: fixed; width: 100%; height: 8.5rem; font: .8rem/1
 .ledger { margin-inline: 0; border: 1px solid var(--border); border-radius: var(--radius); background: var(--background) }
 .ledger tbody tr:has(input:focus) { --row-background: color-mix(in srgb, var(--primary) 8%, var(--background)) }
 
-@media (min-width: 641px) {
+@media print, (width > 48rem) {
   .ledger tr > :first-child { padding-inline-start: .5rem }
   .ledger tr > :last-child { padding-inline-end: .5rem }
 }
 
 /* On a phone, a table's rows are cards. */
-@media (max-width: 640px) {
+@media screen and (width <= 48rem) {
   .ledger tbody tr { padding-inline: .25rem }
   .sheet tbody tr { display: flex; flex-wrap: wrap; gap: .4rem .5rem; align-items: start }
   .sheet tbody tr > * { flex: 1 1 100%; order: 2 }
@@ -60,7 +60,7 @@ textarea.paste { field-sizing: fixed; width: 100%; height: 8.5rem; font: .8rem/1
   .adjustments { max-height: 80dvh }
 }
 
-@media screen and (max-width: 640px) {
+@media screen and (width <= 48rem) {
   .sheet, main:has(.tip) .sheet { max-height: 85dvh }
 }
 
