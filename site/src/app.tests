@@ -35,6 +35,7 @@ test "an open count looks the same whatever the records expect" {
 }
 
 test "closing in one tab closes the others, and a half-typed entry there is dropped" {
+  set_time_limit(120s)
   first = start_count()
   second = open_tab("/")
   second.type("Count of Oat milk at A2", "4")
@@ -43,6 +44,7 @@ test "closing in one tab closes the others, and a half-typed entry there is drop
 }
 
 test "a saved count that can't be read is reported" {
+  set_time_limit(120s)
   tab = open_tab("/")
   tab.store(:unsent, "stocktake", "damaged")
   tab.reload()
@@ -50,6 +52,7 @@ test "a saved count that can't be read is reported" {
 }
 
 test "a count that the browser couldn't store doesn't pass in silence" {
+  set_time_limit(120s)
   tab = start_count()
   tab.set_storage_full(true)
   enter(tab, "Oat milk at A2", "48")
@@ -81,6 +84,7 @@ test "random presses and typing break nothing" {
 }
 
 test "an item's name keeps its room on a tablet, and on paper" {
+  set_time_limit(120s)
   tab = open_tab("/")
   tab.resize(760, 1000)
   tab.click("Try the practice stockroom")

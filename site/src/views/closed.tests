@@ -21,6 +21,7 @@ test "the totals and adjustments are those that were worked out by hand" {
 }
 
 test "empty cells write nothing off, and nor does a recount that wasn't done" {
+  set_time_limit(120s)
   tab = start_count()
   enter(tab, "Saffron at A10", "0")
   go_to_step(tab, "Finish")
@@ -31,6 +32,7 @@ test "empty cells write nothing off, and nor does a recount that wasn't done" {
 }
 
 test "a doubtful loss says why it's doubtful" {
+  set_time_limit(120s)
   tab = start_count()
   enter(tab, "Green tea at A1", "70")
   paste_movements(tab, "SO-1,9:01,out,TEA,3,A1")

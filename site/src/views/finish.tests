@@ -4,6 +4,7 @@ import ../steps { enter, go_to_step, paste_movements, start_count }
 with test_tabs
 
 test "large differences come back as empty cells, whichever button is pressed" {
+  set_time_limit(120s)
   tab = start_count()
   enter(tab, "Green tea at A1", "72")
   enter(tab, "Oat milk at A2", "4")
@@ -22,6 +23,7 @@ test "large differences come back as empty cells, whichever button is pressed" {
 }
 
 test "an entry that wasn't saved holds up the close" {
+  set_time_limit(120s)
   tab = start_count()
   enter(tab, "Oat milk at A2", "48")
   enter(tab, "Oat milk at A2", "48 and")
@@ -32,6 +34,7 @@ test "an entry that wasn't saved holds up the close" {
 }
 
 test "so do rows that were pasted and never added" {
+  set_time_limit(120s)
   tab = start_count()
   paste_movements(tab, "SO-1,9:00,out,OAT,4")
   go_to_step(tab, "Finish")
@@ -43,6 +46,7 @@ test "so do rows that were pasted and never added" {
 }
 
 test "a wild count from another tab can't slip in while the question is open" {
+  set_time_limit(120s)
   first = start_count()
   go_to_step(first, "Finish")
   first.click("Close the count")

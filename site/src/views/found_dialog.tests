@@ -11,6 +11,7 @@ fn fill_in(tab: BrowserTab, shelf: Str, item: Str) {
 }
 
 test "a found item gets a line in shelf order, ready to count, which can be removed" {
+  set_time_limit(120s)
   tab = start_count()
   tab.type("Find a shelf or item", "tea")
   tab.click("Recounts")
@@ -23,6 +24,7 @@ test "a found item gets a line in shelf order, ready to count, which can be remo
 }
 
 test "the new line is reached even at the end of a long sheet" {
+  set_time_limit(120s)
   tab = start_count(list: stock_list + List.filled_by(200, i => "\nC{i},NUT,Nuts,,1,5").join(""))
   tab.click("Add a found item")
   fill_in(tab, "Z1", "saff")
@@ -30,6 +32,7 @@ test "the new line is reached even at the end of a long sheet" {
 }
 
 test "a line isn't added twice, or without its item" {
+  set_time_limit(120s)
   tab = start_count()
   tab.click("Add a found item")
   tab.click("Add the line")

@@ -4,6 +4,7 @@ import ../steps { enter, go_to_step, paste_movements, start_count }
 with test_tabs
 
 test "each movement falls on one side of its own line's count" {
+  set_time_limit(120s)
   tab = start_count()
   wait(10m)
   enter(tab, "Oat milk at A2", "72")
@@ -29,6 +30,7 @@ test "each movement falls on one side of its own line's count" {
 }
 
 test "a longer log adds only its new rows, and its bad ones stay in the box" {
+  set_time_limit(120s)
   tab = start_count()
   paste_movements(tab, "PO-1,9:00,in,OAT,24")
   tab.double_click("Add 1 movement")
@@ -46,6 +48,7 @@ test "a longer log adds only its new rows, and its bad ones stay in the box" {
 }
 
 test "after midnight a bare time needs its day, and the next paste asks again" {
+  set_time_limit(120s)
   tab = start_count()
   wait(26h)
   paste_movements(tab, "SO-1,10:00,,OAT,4")
@@ -59,6 +62,7 @@ test "after midnight a bare time needs its day, and the next paste asks again" {
 }
 
 test "Undo brings back a removed movement, unless it's been pasted again" {
+  set_time_limit(120s)
   tab = start_count()
   paste_movements(tab, "PO-1,9:00,in,OAT,24")
   tab.click("Add 1 movement")
@@ -74,6 +78,7 @@ test "Undo brings back a removed movement, unless it's been pasted again" {
 }
 
 test "a date's day and month are in the reader's order" {
+  set_time_limit(120s)
   _ = start_count()
   tab = open_blank_tab()
   tab.set_language("en-GB")

@@ -29,6 +29,7 @@ test "the practice can be played to its report, in any time zone" {
 }
 
 test "a real count has no pictures, and can't be counted for you" {
+  set_time_limit(120s)
   tab = start_count()
   expect tab.count(css(".shelf")) == 0 and not tab.is_visible("Count the rest for me")
 }

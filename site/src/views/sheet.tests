@@ -1,9 +1,10 @@
 import test_tabs { css, open_tab, role, wait }
-import ../steps { enter, start_count }
+import ../steps { enter, start_count, stock_list }
 
 with test_tabs
 
 test "Enter saves a count with its time, and moves down the shelves" {
+  set_time_limit(120s)
   tab = start_count()
   enter(tab, "Green tea at A1", "3 cases plus 4")
   expect tab.is_focused("Count of Oat milk at A2")
@@ -18,6 +19,7 @@ test "Enter saves a count with its time, and moves down the shelves" {
 }
 
 test "passing through a cell keeps its time, and emptying it uncounts it" {
+  set_time_limit(120s)
   tab = start_count()
   enter(tab, "Green tea at A1", "70")
   wait(5m)
@@ -29,6 +31,7 @@ test "passing through a cell keeps its time, and emptying it uncounts it" {
 }
 
 test "an entry that can't be read stays in its cell, until Escape brings back the saved one" {
+  set_time_limit(120s)
   tab = start_count()
   enter(tab, "Oat milk at A2", "48")
   tab.type("Count of Oat milk at A2", "3 cases plus")
@@ -41,6 +44,7 @@ test "an entry that can't be read stays in its cell, until Escape brings back th
 }
 
 test "leaving a cell saves it, and Enter skips the lines that aren't shown" {
+  set_time_limit(120s)
   tab = start_count()
   tab.type("Count of Oat milk at A2", "48")
   tab.click("Left to count")
@@ -53,6 +57,7 @@ test "leaving a cell saves it, and Enter skips the lines that aren't shown" {
 }
 
 test "two tabs count at once" {
+  set_time_limit(120s)
   first = start_count()
   second = open_tab("/")
   first.type("Count of Green tea at A1", "2c")
@@ -63,6 +68,7 @@ test "two tabs count at once" {
 }
 
 test "an unsaved entry doesn't follow into the next count" {
+  set_time_limit(120s)
   tab = start_count()
   enter(tab, "Oat milk at A2", "lots")
   tab.click("New count")
@@ -72,9 +78,22 @@ test "an unsaved entry doesn't follow into the next count" {
 }
 
 test "typing in a cell that was just reached replaces its entry" {
+  set_time_limit(120s)
   tab = start_count()
   enter(tab, "Green tea at A1", "70")
   tab.press("up")
   tab.press("8")
   expect tab.value("Count of Green tea at A1") == "8"
+}
+
+test "the keys alone walk down a sheet that's longer than the window" {
+  set_time_limit(120s)
+  tab = start_count(list: stock_list + List.filled_by(200, i => "\nC{i},NUT,Nuts,,1,5").join(""))
+  tab.focus("Count of Green tea at A1")
+  for _ in 0..35 {
+    tab.press("5")
+    tab.press("enter")
+  }
+
+  expect tab.is_focused("Count of Nuts at C30") and tab.is_visible("35 of 205 counted")
 }

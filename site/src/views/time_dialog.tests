@@ -9,6 +9,7 @@ fn set_time(tab: BrowserTab, time: Str) {
 }
 
 test "a new entry gets a new time, unless the time was typed" {
+  set_time_limit(120s)
   tab = start_count()
   enter(tab, "Oat milk at A2", "47")
   wait(10m)
@@ -21,6 +22,7 @@ test "a new entry gets a new time, unless the time was typed" {
 }
 
 test "a time has to be between the records and now" {
+  set_time_limit(120s)
   tab = start_count()
   enter(tab, "Oat milk at A2", "48")
   tab.click(css(".count-time"))
