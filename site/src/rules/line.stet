@@ -30,4 +30,8 @@ pub fn Line.stamp(self, entry: Str, units: Units, now: Moment) -> Count {
 // What a closed count says about a line. An uncounted one has no reckoning.
 pub data Finding { place: Place, line: Line, on_record: Int, reckoning: Reckoning? }
 
-pub fn Finding.difference(self) -> Int { @reckoning?.difference else 0 }
+pub fn Finding.difference(self) -> Int {
+  claim if @reckoning is some(sums) { result == sums.difference } else { result == 0 }
+
+  @reckoning?.difference else 0
+}

@@ -20,7 +20,10 @@ pub fn Report.new(findings: [Finding], splits: [Split]) -> Report {
   // An uncounted line is never adjusted or paired.
   claim every it in result.adjustments { findings[it.position].reckoning is not none }
   claim every it in result.pairs {
-    findings[it.short].difference() < 0 and findings[it.over].difference() > 0
+    findings[it.short].reckoning is some(short)
+      and short.difference < 0
+      and findings[it.over].reckoning is some(over)
+      and over.difference > 0
   }
 
   // Nobody writes off more than went missing, or writes on more than turned up.

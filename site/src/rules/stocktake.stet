@@ -85,6 +85,8 @@ pub fn Stocktake.add_movement(edit self, place: Place, movement: Movement) fails
     @lines[place].movements == (old @lines)[place].movements + [movement]
   }
 
+  claim if succeeds { @lines[place].count == (old @lines)[place].count }
+
   claim @changes_only(place, old self)
 
   if @is_closed { fail Refusal.closed }
@@ -137,6 +139,8 @@ spec fn Stocktake.changes_only(self, place: Place, before: Stocktake) -> Bool {
 
 // A line is sent back only once, so that nobody can find its quantity by trial and error.
 fn Stocktake.is_recount_due(self, place: Place, line: Line) -> Bool {
+  claim if result { line.count is not none and line.first_count is none }
+
   reckoning = @finding(place, line).reckoning else return false
   not line.is_recount() and @settings.tolerance.is_exceeded(reckoning, line.item.cost)
 }
