@@ -53,6 +53,7 @@ test "after midnight a bare time needs its day, and the next paste asks again" {
   wait(26h)
   paste_movements(tab, "SO-1,10:00,,OAT,4")
   expect tab.is_disabled("Add 0 movements")
+  expect tab.has_text(css(".preview"), "say which day")
   tab.type("Rows with no date are from", "2027-03-01")
   tab.type("Rows with no type or sign are", "Shipments")
   tab.click("Add 1 movement")
