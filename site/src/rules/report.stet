@@ -26,6 +26,16 @@ pub fn Report.new(findings: [Finding], splits: [Split]) -> Report {
       and over.difference > 0
   }
 
+  // A pair is one SKU, or two swapped ones, or else neither line costs over twice the other.
+  claim every it in result.pairs { may_pair(findings[it.short], findings[it.over]) }
+
+  // A loss never drops out of the report behind other goods that are worth under half as much.
+  claim every i, short in findings {
+    if every over in findings { over.difference() <= 0 or is_far_cheaper_item(over, short) } {
+      adjusted(result.adjustments, i) <= short.difference()
+    }
+  }
+
   // Nobody writes off more than went missing, or writes on more than turned up.
   claim every it in result.adjustments {
     difference = findings[it.position].difference()
@@ -62,6 +72,25 @@ pub fn Report.new(findings: [Finding], splits: [Split]) -> Report {
 
   adjustments.sort_by(it => -it.value.abs().units)
   Report { findings, pairs: netting.pairs, adjustments }
+}
+
+spec fn may_pair(a: Finding, b: Finding) -> Bool {
+  (first, second) = (a.line.item.cost.units, b.line.item.cost.units)
+  is_same_or_swapped(a.place.sku, b.place.sku) or max(first, second) <= 2 * min(first, second)
+}
+
+spec fn is_far_cheaper_item(over: Finding, short: Finding) -> Bool {
+  not is_same_or_swapped(short.place.sku, over.place.sku)
+    and over.line.item.cost * 2 < short.line.item.cost
+}
+
+spec fn is_same_or_swapped(a: [u8], b: [u8]) -> Bool {
+  a == b
+    or a.size == b.size and any i in 1..a.size {
+      a[i - 1] == b[i]
+        and a[i] == b[i - 1]
+        and every j in 0..a.size { j == i - 1 or j == i or a[j] == b[j] }
+    }
 }
 
 spec fn adjusted(adjustments: [Adjustment], position: Int) -> Int {

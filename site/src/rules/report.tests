@@ -36,3 +36,32 @@ test "pairing never changes the net value" (lines: List<(Product, i8?)>) {
   expect Report(findings, []).net_change()
     == findings.sum(it => it.line.item.cost * it.difference())
 }
+
+// These are on both sides of twice each other, from the least cost to the greatest.
+const costs: List<item.Cost> = [
+  0, 0.0001, 0.0002, 0.0003, 10, 20, 20.0001, 499_999.9999, 500_000, 1_000_000,
+]
+
+fn is_within_twice(a: Finding, b: Finding) -> Bool {
+  (a.line.item.cost - b.line.item.cost).abs() <= min(a.line.item.cost, b.line.item.cost)
+}
+
+test "like names pair just when their costs are within twice" (lines: List<(u8, i8)>) {
+  findings = List.filled_by(lines.size, i => {
+    (choice, gap) = lines[i]
+
+    // The name is also the SKU, and with its number in twice, no SKU is another one swapped.
+    finding("A{i}", "Ball valve {i}x{i}", Int(gap) % 3, cost: costs[Int(choice) % costs.size])
+  })
+
+  report = Report(findings, [])
+  for pair in report.pairs {
+    expect is_within_twice(findings[pair.short], findings[pair.over])
+  }
+
+  for one in report.adjustments {
+    for other in report.adjustments.filter(it => it.units == -one.units) {
+      expect not is_within_twice(findings[one.position], findings[other.position])
+    }
+  }
+}
