@@ -25,6 +25,7 @@ The proofs are about the functions in site/src/rules, for calls that return.
 | An empty cell is uncounted, and is never written off. | A blank entry reads as no count. A line with no count is in no adjustment and no mix-up. | That emptying a cell on the page removes its count. |
 | Large differences are recounted. | A count can't close while a line is due a recount. Sending a line back empties its cell, and a line that has come back isn't due again. | Which differences are large. |
 | Pairing loses nothing. | A pair joins a shortage to an overage. A line's pairs and adjustment add up to its difference, and no more is written off than went missing. Adjustments are valued at cost, with the largest first. | Which pairs are chosen, the totals, and all that's drawn or downloaded. |
+| Different items never pair on their names if one costs more than twice the other. | In every pair, the SKUs are the same, or have two neighboring characters swapped, or else neither line costs more than twice the other. A shortage is written off in full if all the overages are of other, unswapped SKUs that cost under half as much. | That like names within twice the cost do pair, and that wrong shelves and swapped SKUs pair at any cost. Reading the costs from the list. |
 
 The hiding keeps honest counters from being swayed, and isn't a lock. The quantities are in the browser's storage, where its developer tools can read them. Whether a line comes back also says whether it was close, so someone who kept changing a count and checking it could work the record out.
 
@@ -36,7 +37,9 @@ The hiding keeps honest counters from being swayed, and isn't a lock. The quanti
 - **A movement is known by its reference, type and line.** An exact copy of a recorded one is skipped. A second lot on the same line needs a reference of its own.
 - **Retyping a count gives it a new time,** unless its time was set by hand.
 - **`3+4` is refused** for an item that comes in cases, since it could mean 7, or 3 cases and 4. Quantities are whole numbers.
-- **A wrong shelf** is one SKU that's short here and over there, and may explain part of a difference. **Lookalikes** have to match exactly in what's left. Their names share at least half their words, and not just a size, or their SKUs have two neighboring characters swapped. Any pair can be turned down.
+- **A wrong shelf** is one SKU that's short here and over there, and may explain part of a difference. **Lookalikes** have to match exactly in what's left. Either their SKUs have two neighboring characters swapped, or their names share at least half their words, and not just a size.
+- **Names only make lookalikes if the dearer line's unit cost is at most twice the cheaper's,** to all four decimal places, whichever line is short. So a cost of 0 pairs only with another 0. A line that this keeps from one partner can pair with another, or else what's left of its difference is an adjustment. Wrong shelves and swapped SKUs pair whatever they cost.
+- **Someone should look over each pair,** since unrelated differences on similar items of similar cost can still match by chance. Any pair can be turned down.
 - **Costs have four decimal places,** and are rounded further only to be shown, so a total may be a little off the sum of its rounded rows.
 - **A browser keeps one count,** which its tabs share. Two devices can't share one. It's tested with 3,000 lines.
 

@@ -1,10 +1,13 @@
 // Judges whether one item could be taken for another.
 import text_search
+import ./item { Cost }
 
-// What a picker reads on an item. It's worked out once, since each item is compared with many.
-pub type Label { sku: Text, words: List<Text> }
+// What tells an item from others. It's worked out once, since each item is compared with many.
+pub type Label { sku: Text, words: List<Text>, cost: Cost }
 
-pub fn Label.new(sku: Str, name: Str) -> Label {
+pub fn Label.new(sku: Str, name: Str, cost: Cost) -> Label {
+  claim result.sku == sku and result.cost == cost
+
   var spaced = text_search.fold(name)
   for mark in [",", "-", "/", "(", ")"] { spaced = spaced.replace(mark, " ") }
   var words = List<Text>()
@@ -12,20 +15,36 @@ pub fn Label.new(sku: Str, name: Str) -> Label {
     if not words.has(word) { words.push(word) }
   }
 
-  Label { sku, words }
+  Label { sku, words, cost }
 }
 
 // Returns a score up to 100 for lookalikes, and none for items that nobody would confuse.
 pub fn Label.likeness(self, other: Label) -> Int? {
+  claim if result is not none and not is_same_or_swapped(@sku, other.sku) {
+    max(@cost, other.cost) <= min(@cost, other.cost) * 2
+  }
+
   shared = @words.count(word => other.words.has(word))
   score = shared * 100 / max(1, max(@words.size, other.words.size))
   names_agree = score >= 50 and @words.any(word => is_telling(word) and other.words.has(word))
-  if names_agree or has_swapped_neighbors(@sku, other.sku) { score } else { none }
+
+  // A phone shares its words with its case, but nobody takes one for the other.
+  costs_agree = @cost <= other.cost * 2 and other.cost <= @cost * 2
+  if (names_agree and costs_agree) or has_swapped_neighbors(@sku, other.sku) { score } else { none }
 }
 
 // A size such as "500g" or "1 kg" doesn't make tea look like rice.
 fn is_telling(word: Str) -> Bool {
   word.size >= 3 and not word.bytes.any(byte => byte.is_digit())
+}
+
+pub spec fn is_same_or_swapped(a: [u8], b: [u8]) -> Bool {
+  a == b
+    or a.size == b.size and any i in 1..a.size {
+      a[i - 1] == b[i]
+        and a[i] == b[i - 1]
+        and every j in 0..a.size { j == i - 1 or j == i or a[j] == b[j] }
+    }
 }
 
 // Codes that differ in one character are just neighbors in a catalog, but 4512 for 4521 is a slip.

@@ -1,7 +1,7 @@
 // Looks for shortages and overages that explain each other.
 import json { Json }
 import ./item { Place }
-import ./likeness { Label }
+import ./likeness { Label, is_same_or_swapped }
 import ./line { Finding }
 import ./netting { Cause, Netting }
 
@@ -10,11 +10,18 @@ pub data Split is Json { short: Place, over: Place }
 
 type Suspect { short: Size, over: Size, cause: Cause, likeness: Int }
 
+// Paired lines have one SKU, or swapped ones, or neither costs over twice the other.
+pub spec fn may_pair(a: Finding, b: Finding) -> Bool {
+  (first, second) = (a.line.item.cost.units, b.line.item.cost.units)
+  is_same_or_swapped(a.place.sku, b.place.sku) or max(first, second) <= 2 * min(first, second)
+}
+
 // The same item on another shelf is the surest explanation, so it goes first, and it may explain
 // just part of a difference. Lookalikes have to match exactly, or a chance overage could hide a
 // loss.
 pub fn find_mixups(findings: [Finding], splits: [Split]) -> Netting {
   claim result.differences == findings.map(finding => finding.difference())
+  claim every it in result.pairs { may_pair(findings[it.short], findings[it.over]) }
 
   var netting = Netting(findings.map(finding => finding.difference()))
   suspects = find_suspects(findings, splits)
@@ -33,7 +40,9 @@ const passes = [(Cause.wrong_shelf, true), (Cause.wrong_shelf, false), (Cause.lo
 
 // Lists the most alike first, and of those, the nearest on the sheet.
 fn find_suspects(findings: [Finding], splits: [Split]) -> List<Suspect> {
-  labels = findings.map(finding => Label(finding.place.sku, finding.line.item.name))
+  claim every it in result { may_pair(findings[it.short], findings[it.over]) }
+
+  labels = findings.map(it => Label(it.place.sku, it.line.item.name, it.line.item.cost))
   overages = positions(findings, difference => difference > 0)
   var suspects = List<Suspect>()
   for short in positions(findings, difference => difference < 0) {

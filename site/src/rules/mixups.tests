@@ -29,6 +29,15 @@ test "an overage explains just one shortage, the most alike" {
     == [0, -5, 0]
 }
 
+test "what a wrong shelf leaves of a loss isn't paired with a far cheaper item" {
+  findings = [
+    finding("A1", "Nova phone", -5, cost: 900),
+    finding("A2", "Nova phone case", 2, cost: 4),
+    finding("A3", "Nova phone", 3, cost: 900),
+  ]
+  expect find_mixups(findings, []).left == [-2, 2, 0]
+}
+
 test "an uncounted line isn't a shortage to pair with" {
   expect net([("Tea", none), ("Tea", 100)]).pairs == []
 }

@@ -1,7 +1,8 @@
 // The final report: the likely mix-ups, and the adjustments that remain.
 import ./item { Money }
+import ./likeness { is_same_or_swapped }
 import ./line { Finding }
-import ./mixups { Split, find_mixups }
+import ./mixups { Split, find_mixups, may_pair }
 import ./netting { Pair, explained }
 
 // A write-off has negative `units`.
@@ -26,7 +27,7 @@ pub fn Report.new(findings: [Finding], splits: [Split]) -> Report {
       and over.difference > 0
   }
 
-  // A pair is one SKU, or two swapped ones, or else neither line costs over twice the other.
+  // Different items never pair on their names if one costs over twice the other.
   claim every it in result.pairs { may_pair(findings[it.short], findings[it.over]) }
 
   // A loss never drops out of the report behind other goods that are worth under half as much.
@@ -74,23 +75,9 @@ pub fn Report.new(findings: [Finding], splits: [Split]) -> Report {
   Report { findings, pairs: netting.pairs, adjustments }
 }
 
-spec fn may_pair(a: Finding, b: Finding) -> Bool {
-  (first, second) = (a.line.item.cost.units, b.line.item.cost.units)
-  is_same_or_swapped(a.place.sku, b.place.sku) or max(first, second) <= 2 * min(first, second)
-}
-
 spec fn is_far_cheaper_item(over: Finding, short: Finding) -> Bool {
   not is_same_or_swapped(short.place.sku, over.place.sku)
     and over.line.item.cost * 2 < short.line.item.cost
-}
-
-spec fn is_same_or_swapped(a: [u8], b: [u8]) -> Bool {
-  a == b
-    or a.size == b.size and any i in 1..a.size {
-      a[i - 1] == b[i]
-        and a[i] == b[i - 1]
-        and every j in 0..a.size { j == i - 1 or j == i or a[j] == b[j] }
-    }
 }
 
 spec fn adjusted(adjustments: [Adjustment], position: Int) -> Int {
