@@ -24,7 +24,7 @@ The proofs are about the functions in site/src/rules, for calls that return.
 | Each movement is applied exactly once. | A line never holds two receipts, or two shipments, with one reference, and an open count accepts any other. On a counted line, each movement since the records changes what was expected if it came before the count, and otherwise what's on hand. | Reading the log, and finding each row's line and time. |
 | An empty cell is uncounted, and is never written off. | A blank entry reads as no count. A line with no count is in no adjustment and no mix-up. | That emptying a cell on the page removes its count. |
 | Large differences are recounted. | A count can't close while a line is due a recount. Sending a line back empties its cell, and a line that has come back isn't due again. | Which differences are large. |
-| Pairing loses nothing. | A pair joins a shortage to an overage. A line's pairs and adjustment add up to its difference, and no more is written off than went missing. Adjustments are valued at cost, with the largest first. | Which pairs are chosen, the totals, and all that's drawn or downloaded. |
+| Pairing loses nothing. | A pair joins a shortage to an overage. A line's pairs and adjustment add up to its difference, and no more is written off than went missing. Adjustments are valued at cost, with the largest first. The net change is what all the differences are worth at cost, however they're paired. | Which pairs are chosen, the other totals, and all that's drawn or downloaded. |
 | Different items never pair on their names if one costs more than twice the other. | In every pair, the SKUs are the same, or have two neighboring characters swapped, or else neither line costs more than twice the other. A shortage is written off in full if all the overages are of other, unswapped SKUs that cost under half as much. | That like names within twice the cost do pair, and that wrong shelves and swapped SKUs pair at any cost. Reading the costs from the list. |
 
 The hiding keeps honest counters from being swayed, and isn't a lock. The quantities are in the browser's storage, where its developer tools can read them. Whether a line comes back also says whether it was close, so someone who kept changing a count and checking it could work the record out.

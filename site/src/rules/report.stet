@@ -4,6 +4,7 @@ import ./likeness { is_same_or_swapped }
 import ./line { Finding }
 import ./mixups { Split, find_mixups, may_pair }
 import ./netting { Pair, explained }
+import ./report_proofs { values_add_up, worth_of_pairs }
 
 // A write-off has negative `units`.
 pub data Adjustment { position: Size, units: Int, value: Money }
@@ -48,6 +49,9 @@ pub fn Report.new(findings: [Finding], splits: [Split]) -> Report {
     finding.difference() == explained(result.pairs, i) + adjusted(result.adjustments, i)
   }
 
+  // The net change is what the differences are worth, however they're paired.
+  claim if result.net_change() returns net { net.units == worth(findings) }
+
   claim every it in result.adjustments {
     it.value == findings[it.position].line.item.cost * it.units
   }
@@ -72,6 +76,7 @@ pub fn Report.new(findings: [Finding], splits: [Split]) -> Report {
   }
 
   adjustments.sort_by(it => -it.value.abs().units)
+  proof values_add_up(findings, netting.pairs, adjustments)
   Report { findings, pairs: netting.pairs, adjustments }
 }
 
@@ -80,8 +85,12 @@ spec fn is_far_cheaper_item(over: Finding, short: Finding) -> Bool {
     and over.line.item.cost * 2 < short.line.item.cost
 }
 
-spec fn adjusted(adjustments: [Adjustment], position: Int) -> Int {
+pub spec fn adjusted(adjustments: [Adjustment], position: Int) -> Int {
   adjustments.sum(it => if it.position == position { it.units } else { 0 })
+}
+
+pub spec fn worth(findings: [Finding]) -> Int {
+  findings.sum(it => it.line.item.cost.units * it.difference())
 }
 
 pub fn Report.losses(self) -> Money { @adjustments.filter(it => it.units < 0).sum(it => it.value) }
@@ -93,7 +102,14 @@ pub fn Report.cost_gap(self, pair: Pair) -> Money {
 }
 
 pub fn Report.cost_gaps(self) -> Money { @pairs.sum(pair => @cost_gap(pair)) }
-pub fn Report.net_change(self) -> Money { @losses() + @surplus() + @cost_gaps() }
+
+pub fn Report.net_change(self) -> Money {
+  claim result.units
+    == @adjustments.sum(it => if it.units != 0 { it.value.units } else { 0 })
+      + worth_of_pairs(@findings, @pairs)
+
+  @losses() + @surplus() + @cost_gaps()
+}
 
 pub fn Report.units_mixed_up(self, position: Size) -> Int {
   @pairs.sum(pair => if pair.short == position or pair.over == position { pair.units } else { 0 })
