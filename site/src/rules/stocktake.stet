@@ -43,6 +43,23 @@ fn has_no_repeats(movements: [Movement]) -> Bool {
 pub fn Stocktake.new(settings: Settings, records: [Record]) -> Stocktake {
   claim not result.is_closed
   claim every _, line in result.lines { line.count is none }
+  claim result.settings == settings
+
+  // Each record has its line, item and quantity. A stock list can't repeat a place, but if a caller
+  // does, the last record stands.
+  claim every i, record in records {
+    if every later in i + 1..records.size { records[later].place != record.place } {
+      result.lines.get(record.place) == untouched_line(record.item, is_found: false)
+        and result.on_record.get(record.place) == record.on_record
+    }
+  }
+
+  // There are no other lines or quantities.
+  claim every place, _ in result.lines {
+    any record in records { record.place == place }
+  }
+
+  claim every place, _ in result.on_record { result.lines.has(place) }
 
   var lines = Map<Place, Line>(), on_record = Map<Place, OnRecord>()
   for record in records {
@@ -51,6 +68,11 @@ pub fn Stocktake.new(settings: Settings, records: [Record]) -> Stocktake {
   }
 
   Stocktake { settings, lines, on_record }
+}
+
+// Every field is spelled out, so that a change to Line's defaults doesn't change the claims.
+spec fn untouched_line(item: Item, is_found: Bool) -> Line {
+  Line { item, is_found, count: none, first_count: none, movements: [] }
 }
 
 // Fills in a cell, or empties it if the count is none.
@@ -190,6 +212,7 @@ pub fn Stocktake.findings(self) -> List<Finding>? {
     findings.size == @lines.size and every i, finding in findings {
       finding.place == @lines.key_at(i)
         and finding.line == @lines.value_at(i)
+        and finding.on_record == (@on_record.get(finding.place) else 0)
         and (finding.reckoning is none) == (finding.line.count is none)
     }
   }
