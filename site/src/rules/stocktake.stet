@@ -77,7 +77,8 @@ spec fn untouched_line(item: Item, is_found: Bool) -> Line {
 
 // Fills in a cell, or empties it if the count is none.
 pub fn Stocktake.set_count(edit self, place: Place, count: Count?) fails Refusal {
-  claim if old @is_closed { fails }
+  spec is_in_time = if count is some(made) { made.at >= (old @settings).records_at } else { true }
+  claim succeeds == (not old @is_closed and (old @lines).has(place) and is_in_time)
   claim if fails { identical(self, old self) }
   claim if succeeds { @lines[place] == Line { ..(old @lines)[place], count } }
   claim @changes_only(place, old self)
@@ -89,7 +90,14 @@ pub fn Stocktake.set_count(edit self, place: Place, count: Count?) fails Refusal
 }
 
 pub fn Stocktake.set_time(edit self, place: Place, at: Moment) fails Refusal {
-  claim if old @is_closed { identical(self, old self) }
+  spec is_counted = (old @lines).get(place)?.count is not none
+  claim succeeds == (not old @is_closed and is_counted and at >= @settings.records_at)
+  claim if fails { identical(self, old self) }
+  claim if succeeds and (old @lines)[place].count is some(was) {
+    retimed = Count { entry: was.entry, units: was.units, at, is_time_typed: true }
+    @lines[place] == Line { ..(old @lines)[place], count: retimed }
+  }
+
   claim @changes_only(place, old self)
 
   count = @lines.get(place)?.count else fail Refusal.not_counted
@@ -107,8 +115,7 @@ pub fn Stocktake.add_movement(edit self, place: Place, movement: Movement) fails
     @lines[place].movements == (old @lines)[place].movements + [movement]
   }
 
-  claim if succeeds { @lines[place].count == (old @lines)[place].count }
-
+  claim if succeeds { differ_only_in_movements(@lines[place], (old @lines)[place]) }
   claim @changes_only(place, old self)
 
   if @is_closed { fail Refusal.closed }
@@ -121,7 +128,13 @@ pub fn Stocktake.add_movement(edit self, place: Place, movement: Movement) fails
 }
 
 pub fn Stocktake.remove_movement(edit self, place: Place, movement: Movement) fails Refusal {
-  claim if old @is_closed { fails and identical(self, old self) }
+  claim succeeds == (not old @is_closed and (old @lines).has(place))
+  claim if fails { identical(self, old self) }
+  claim if succeeds {
+    @lines[place].movements == (old @lines)[place].movements.filter(other => other != movement)
+  }
+
+  claim if succeeds { differ_only_in_movements(@lines[place], (old @lines)[place]) }
   claim @changes_only(place, old self)
 
   if @is_closed { fail Refusal.closed }
@@ -132,7 +145,9 @@ pub fn Stocktake.remove_movement(edit self, place: Place, movement: Movement) fa
 
 // Adds a line for goods that turned up where the records have none.
 pub fn Stocktake.add_found(edit self, place: Place, item: Item) fails Refusal {
-  claim if old @is_closed or (old @lines).has(place) { fails and identical(self, old self) }
+  claim succeeds == (not old @is_closed and not (old @lines).has(place))
+  claim if fails { identical(self, old self) }
+  claim if succeeds { @lines.get(place) == untouched_line(item, true) }
   claim @changes_only(place, old self)
 
   if @is_closed { fail Refusal.closed }
@@ -141,7 +156,9 @@ pub fn Stocktake.add_found(edit self, place: Place, item: Item) fails Refusal {
 }
 
 pub fn Stocktake.remove_found(edit self, place: Place) fails Refusal {
-  claim if old @is_closed { fails and identical(self, old self) }
+  spec is_spare = (old @lines).get(place) is some(was) and was.is_found and was.movements.size == 0
+  claim succeeds == (not old @is_closed and is_spare)
+  claim if fails { identical(self, old self) } else { not @lines.has(place) }
   claim @changes_only(place, old self)
 
   if @is_closed { fail Refusal.closed }
@@ -157,6 +174,10 @@ spec fn Stocktake.changes_only(self, place: Place, before: Stocktake) -> Bool {
     and every other: Place {
       other == place or @lines.get(other) == before.lines.get(other)
     }
+}
+
+spec fn differ_only_in_movements(a: Line, b: Line) -> Bool {
+  a == Line { ..b, movements: a.movements }
 }
 
 // A line is sent back only once, so that nobody can find its quantity by trial and error.
