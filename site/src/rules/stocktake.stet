@@ -180,9 +180,27 @@ spec fn differ_only_in_movements(a: Line, b: Line) -> Bool {
   a == Line { ..b, movements: a.movements }
 }
 
+// A first count is due a recount if it's out by over the percentage, or by over the value.
+spec fn Stocktake.needs_recount(self, place: Place, line: Line) -> Bool {
+  opaque
+
+  count = line.count else return false
+  moved =
+    line.movements.sum(m => if @settings.records_at <= m.at <= count.at { m.change() } else { 0 })
+  expected = (@on_record.get(place) else 0) + moved
+  gap = (count.units - expected).abs()
+  is_many = 100 * gap > @settings.tolerance.percent * expected.abs()
+  is_dear = gap * line.item.cost.units > @value_limit()
+  line.first_count is none and (is_many or is_dear)
+}
+
+// The limit is a whole amount, and Money's units are ten-thousandths.
+spec fn Stocktake.value_limit(self) -> Int { @settings.tolerance.value * 10_000 }
+
 // A line is sent back only once, so that nobody can find its quantity by trial and error.
 fn Stocktake.is_recount_due(self, place: Place, line: Line) -> Bool {
   claim if result { line.count is not none and line.first_count is none }
+  claim result == @needs_recount(place, line)
 
   reckoning = @finding(place, line).reckoning else return false
   not line.is_recount() and @settings.tolerance.is_exceeded(reckoning, line.item.cost)
@@ -194,14 +212,21 @@ pub fn Stocktake.send_back(edit self) -> Int {
   claim if old @is_closed { identical(self, old self) }
   claim @is_closed == old @is_closed and @on_record == old @on_record
   claim every place, line in old @lines {
-    if (old self).is_recount_due(place, line) returns is_due {
-      recount = Line { ..line, count: none, first_count: line.count }
-      @lines.get(place) == if is_due and not @is_closed { recount } else { line }
-    }
+    is_due = (old self).needs_recount(place, line)
+    recount = Line { ..line, count: none, first_count: line.count }
+    @lines.get(place) == if is_due and not @is_closed { recount } else { line }
   }
+
+  claim @settings == old @settings and every place, _ in @lines { (old @lines).has(place) }
+
+  // The count can then be closed, and the page goes on to close it if this returns 0.
+  claim @is_closed or every place, line in @lines { not @needs_recount(place, line) }
+  claim (result == 0) == (@lines == old @lines)
 
   if @is_closed { return 0 }
   due = @lines.filter((place, line) => @is_recount_due(place, line))
+  prove every place, line in @lines { due.has(place) == @needs_recount(place, line) }
+  prove if due.size > 0 { @lines.get(due.key_at(0))?.count is not none }
   for place, line in due {
     invariant every other, was in old @lines {
       if due.has(other) and not _rest.has(other) {
@@ -219,8 +244,16 @@ pub fn Stocktake.send_back(edit self) -> Int {
 
 // No large difference reaches the report from a first count.
 pub fn Stocktake.close(edit self) fails Refusal {
-  claim succeeds == every place, line in old @lines { not (old self).is_recount_due(place, line) }
+  claim succeeds == every place, line in old @lines { not (old self).needs_recount(place, line) }
   claim identical(self, Stocktake { ..old self, is_closed: succeeds or old @is_closed })
+
+  // Goods that are worth over the limit are never written off, or on, after just one look.
+  claim if succeeds and @findings() returns some(findings) {
+    every it in findings {
+      it.line.first_count is not none
+        or it.difference().abs() * it.line.item.cost.units <= @value_limit()
+    }
+  }
 
   if @lines.any((place, line) => @is_recount_due(place, line)) { fail Refusal.recounts_due }
   @is_closed = true

@@ -64,6 +64,32 @@ expect not is_sent_back(each(90, 100, 110), 1)
 expect is_sent_back(each(98, 102), 25.01)
 expect not is_sent_back(98, 25)
 
+test "the percentage is of what was expected after the movements" {
+  var stocktake = begin([record(tea, 100), record(jam, 10)])
+  stocktake.add_movement(tea, shipment(90, 5))
+  stocktake.add_movement(jam, receipt(90, 5))
+  stocktake.set_count(tea, counted(8))
+  stocktake.set_count(jam, counted(98))
+  expect stocktake.send_back() == 1 and stocktake.lines[tea].is_recount()
+}
+
+test "a bare shelf comes back if its record is below zero" {
+  var stocktake = begin([record(tea, -3), record(jam, 0)])
+  stocktake.set_count(tea, counted(0))
+  stocktake.set_count(jam, counted(0))
+  expect stocktake.send_back() == 1 and stocktake.lines[tea].is_recount()
+}
+
+test "a found item comes back even if it's free, and is then all surplus" {
+  var stocktake = begin([record(tea, 40)])
+  stocktake.add_found(jam, record(jam, 0, cost: 0).item)
+  expect differences(stocktake) == [none, none]
+  stocktake.set_count(jam, counted(1))
+  expect stocktake.send_back() == 1
+  stocktake.set_count(jam, counted(3))
+  expect differences(stocktake) == [none, 3]
+}
+
 test "a large difference comes back once, and the recount is final" {
   var stocktake = begin([record(tea, 40), record(jam, 20)])
   stocktake.set_count(tea, counted(4))
