@@ -3,6 +3,7 @@ import icons { Icon }
 import site
 import widgets/dialog
 import widgets/toasts
+import ./rules/stocktake { Stocktake }
 import ./state
 import ./views/closed { Closed }
 import ./views/counting { Counting }
@@ -13,6 +14,10 @@ const config = site.Config { base: "./" }
 // Neither of these can be undone.
 claim before state.close() { dialog.confirm returned true }
 claim before state.discard() { dialog.confirm returned true }
+
+// No view can peek at the records by closing or checking a copy of the count.
+claim never uses Stocktake.close except [state.close]
+claim never uses Stocktake.send_back except [state.send_back]
 
 view Page() {
   <div class="app">

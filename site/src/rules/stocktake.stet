@@ -5,6 +5,8 @@ import ./line { Finding, Line }
 import ./movement { Count, Movement, reckon }
 import ./tolerance { Tolerance }
 
+part stocktake_proofs
+
 // Records do go below zero, as when a shipment is posted before its receipt.
 pub type OnRecord = Int where -max_units <= it <= max_units
 
@@ -31,6 +33,19 @@ pub type Stocktake {
   on_record: Map<Place, OnRecord>,
 }
   claim every _, line in @lines { has_no_repeats(line.movements) }
+  // These also bind any method that's added later. Closing is final, the records never change, and
+  // no line of the stock list is lost.
+  claim every method {
+    if old @is_closed { identical(self, old self) }
+  }
+  claim every method { @settings == old @settings and @on_record == old @on_record }
+  claim every method except [close] { @is_closed == old @is_closed }
+  claim every method {
+    every place, was in old @lines {
+      was.is_found
+        or @lines.get(place) is some(line) and line.item == was.item and not line.is_found
+    }
+  }
 
 pub Stocktake is Json
 

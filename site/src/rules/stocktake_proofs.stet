@@ -1,0 +1,43 @@
+// Shows that an edit tells nothing of the records, by making it on two counts that differ in them.
+part of stocktake
+
+// These are all the changes to a count but `send_back` and `close`, which have to use its records.
+pub type Edit =
+  | set_count(Count?)
+  | set_time(Moment)
+  | add_movement(Movement)
+  | remove_movement(Movement)
+  | add_found(Item)
+  | remove_found
+
+// Whatever the records expect, an edit leaves the same sheet, and gets the same refusal or none.
+pub fn edits_are_blind(
+  take stocktake: Stocktake,
+  other_records: Map<Place, OnRecord>,
+  place: Place,
+  change: Edit,
+) -> Bool fails nothing {
+  claim result
+
+  var twin = Stocktake { ..stocktake, on_record: other_records }
+  refusal = attempt(edit stocktake, place, change)
+  twin_refusal = attempt(edit twin, place, change)
+  refusal == twin_refusal and stocktake.lines == twin.lines
+}
+
+fn attempt(edit stocktake: Stocktake, place: Place, change: Edit) -> Refusal? {
+  {
+    match change {
+      :set_count(count) => stocktake.set_count(place, count)
+      :set_time(at) => stocktake.set_time(place, at)
+      :add_movement(movement) => stocktake.add_movement(place, movement)
+      :remove_movement(movement) => stocktake.remove_movement(place, movement)
+      :add_found(item) => stocktake.add_found(place, item)
+      :remove_found => stocktake.remove_found(place)
+    }
+  } catch refusal {
+    return refusal
+  }
+
+  none
+}
