@@ -16,12 +16,22 @@ pub spec fn may_pair(a: Finding, b: Finding) -> Bool {
   is_same_or_swapped(a.place.sku, b.place.sku) or max(first, second) <= 2 * min(first, second)
 }
 
+spec fn cause_of(short: Finding, over: Finding) -> Cause {
+  if short.place.sku == over.place.sku { :wrong_shelf } else { :lookalike }
+}
+
+spec fn is_split(short: Finding, over: Finding, splits: [Split]) -> Bool {
+  splits.has(Split { short: short.place, over: over.place })
+}
+
 // The same item on another shelf is the surest explanation, so it goes first, and it may explain
 // just part of a difference. Lookalikes have to match exactly, or a chance overage could hide a
 // loss.
 pub fn find_mixups(findings: [Finding], splits: [Split]) -> Netting {
   claim result.differences == findings.map(finding => finding.difference())
   claim every it in result.pairs { may_pair(findings[it.short], findings[it.over]) }
+  claim every it in result.pairs { it.cause == cause_of(findings[it.short], findings[it.over]) }
+  claim every it in result.pairs { not is_split(findings[it.short], findings[it.over], splits) }
 
   var netting = Netting(findings.map(finding => finding.difference()))
   suspects = find_suspects(findings, splits)
@@ -41,6 +51,8 @@ const passes = [(Cause.wrong_shelf, true), (Cause.wrong_shelf, false), (Cause.lo
 // Lists the most alike first, and of those, the nearest on the sheet.
 fn find_suspects(findings: [Finding], splits: [Split]) -> List<Suspect> {
   claim every it in result { may_pair(findings[it.short], findings[it.over]) }
+  claim every it in result { it.cause == cause_of(findings[it.short], findings[it.over]) }
+  claim every it in result { not is_split(findings[it.short], findings[it.over], splits) }
 
   labels = findings.map(it => Label(it.place.sku, it.line.item.name, it.line.item.cost))
   overages = positions(findings, difference => difference > 0)

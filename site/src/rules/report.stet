@@ -3,7 +3,7 @@ import ./item { Money }
 import ./likeness { is_same_or_swapped }
 import ./line { Finding }
 import ./mixups { Split, find_mixups, may_pair }
-import ./netting { Pair, explained }
+import ./netting { Pair, explained, misplaced }
 import ./report_proofs { values_add_up, worth_of_pairs }
 
 // A write-off has negative `units`.
@@ -30,6 +30,26 @@ pub fn Report.new(findings: [Finding], splits: [Split]) -> Report {
 
   // Different items never pair on their names if one costs over twice the other.
   claim every it in result.pairs { may_pair(findings[it.short], findings[it.over]) }
+
+  // A wrong shelf has one SKU, and lookalikes have two.
+  claim every it in result.pairs {
+    (it.cause == :wrong_shelf) == (findings[it.short].place.sku == findings[it.over].place.sku)
+  }
+
+  // A pair that was turned down stays apart.
+  claim every it in result.pairs {
+    every split in splits {
+      split.short != findings[it.short].place or split.over != findings[it.over].place
+    }
+  }
+
+  // Lookalikes match exactly, in what the wrong shelves leave of both differences.
+  claim every it in result.pairs {
+    if it.cause == :lookalike {
+      findings[it.short].difference() - misplaced(result.pairs, it.short) == -it.units
+        and findings[it.over].difference() - misplaced(result.pairs, it.over) == it.units
+    }
+  }
 
   // A loss never drops out of the report behind other goods that are worth under half as much.
   claim every i, short in findings {
