@@ -24,6 +24,36 @@ spec fn is_split(short: Finding, over: Finding, splits: [Split]) -> Bool {
   splits.has(Split { short: short.place, over: over.place })
 }
 
+spec fn may_be_misplaced(short: Finding, over: Finding, splits: [Split]) -> Bool {
+  short.difference() < 0 < over.difference()
+    and short.place.sku == over.place.sku
+    and not is_split(short, over, splits)
+}
+
+spec fn wrong_shelf(short: Size, over: Size) -> Suspect {
+  Suspect { short, over, cause: :wrong_shelf, likeness: 100 }
+}
+
+spec fn has_wrong_shelves(
+  suspects: [Suspect],
+  findings: [Finding],
+  short: Size,
+  overages: [Size],
+) -> Bool {
+  every over in overages {
+    if findings.get(short)?.place.sku == findings.get(over)?.place.sku {
+      suspects.has(wrong_shelf(short, over))
+    }
+  }
+}
+
+// If this is a wrong shelf, one of its lines has nothing left to pair.
+spec fn is_settled(it: Suspect, netting: Netting) -> Bool {
+  it.cause != :wrong_shelf
+    or (netting.left.get(it.short) else 0) >= 0
+    or (netting.left.get(it.over) else 0) <= 0
+}
+
 // The same item on another shelf is the surest explanation, so it goes first, and it may explain
 // just part of a difference. Lookalikes have to match exactly, or a chance overage could hide a
 // loss.
@@ -32,11 +62,30 @@ pub fn find_mixups(findings: [Finding], splits: [Split]) -> Netting {
   claim every it in result.pairs { may_pair(findings[it.short], findings[it.over]) }
   claim every it in result.pairs { it.cause == cause_of(findings[it.short], findings[it.over]) }
   claim every it in result.pairs { not is_split(findings[it.short], findings[it.over], splits) }
+  claim every short, missing in result.left {
+    every over, spare in result.left {
+      if missing < 0 < spare {
+        not may_be_misplaced(findings[short], findings[over], splits)
+      }
+    }
+  }
 
   var netting = Netting(findings.map(finding => finding.difference()))
   suspects = find_suspects(findings, splits)
-  for (cause, must_match) in passes {
-    for suspect in suspects {
+  for pass, (cause, must_match) in passes {
+    invariant if pass > 1 {
+      every it in suspects { is_settled(it, netting) }
+    }
+
+    for at, suspect in suspects {
+      invariant if pass > 1 {
+        every it in suspects { is_settled(it, netting) }
+      }
+
+      invariant if pass == 1 {
+        every it in suspects[..at] { is_settled(it, netting) }
+      }
+
       if suspect.cause != cause { continue }
       if must_match and not netting.cancels_out(suspect.short, suspect.over) { continue }
       netting.pair(suspect.short, suspect.over, cause)
@@ -53,12 +102,28 @@ fn find_suspects(findings: [Finding], splits: [Split]) -> List<Suspect> {
   claim every it in result { may_pair(findings[it.short], findings[it.over]) }
   claim every it in result { it.cause == cause_of(findings[it.short], findings[it.over]) }
   claim every it in result { not is_split(findings[it.short], findings[it.over], splits) }
+  claim every short in 0..findings.size {
+    every over in 0..findings.size {
+      if may_be_misplaced(findings[short], findings[over], splits) {
+        result.has(wrong_shelf(short, over))
+      }
+    }
+  }
 
   labels = findings.map(it => Label(it.place.sku, it.line.item.name, it.line.item.cost))
+  shortages = positions(findings, difference => difference < 0)
   overages = positions(findings, difference => difference > 0)
   var suspects = List<Suspect>()
-  for short in positions(findings, difference => difference < 0) {
-    for over in overages {
+  for done, short in shortages {
+    invariant every it in shortages[..done] { has_wrong_shelves(suspects, findings, it, overages) }
+
+    for at, over in overages {
+      invariant every it in shortages[..done] {
+        has_wrong_shelves(suspects, findings, it, overages)
+      }
+
+      invariant has_wrong_shelves(suspects, findings, short, overages[..at])
+
       if findings[short].place.sku == findings[over].place.sku {
         suspects.push(Suspect { short, over, cause: :wrong_shelf, likeness: 100 })
       } else if labels[short].likeness(labels[over]) is some(likeness) {
@@ -77,6 +142,10 @@ fn find_suspects(findings: [Finding], splits: [Split]) -> List<Suspect> {
 }
 
 fn positions(findings: [Finding], is_wanted: fn(Int) -> Bool) -> List<Size> {
+  claim every position, finding in findings {
+    if is_wanted(finding.difference()) { result.has(position) }
+  }
+
   var found = List<Size>()
   for position, finding in findings {
     if is_wanted(finding.difference()) { found.push(position) }

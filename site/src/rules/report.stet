@@ -51,6 +51,14 @@ pub fn Report.new(findings: [Finding], splits: [Split]) -> Report {
     }
   }
 
+  // An item is never written off here and written on there, unless that pair was turned down.
+  claim every loss in result.adjustments {
+    every gain in result.adjustments {
+      (short, over) = (findings[loss.position].place, findings[gain.position].place)
+      if loss.units < 0 < gain.units and short.sku == over.sku { splits.has(Split { short, over }) }
+    }
+  }
+
   // A loss never drops out of the report behind other goods that are worth under half as much.
   claim every i, short in findings {
     if every over in findings { over.difference() <= 0 or is_far_cheaper_item(over, short) } {
@@ -96,6 +104,7 @@ pub fn Report.new(findings: [Finding], splits: [Split]) -> Report {
   }
 
   adjustments.sort_by(it => -it.value.abs().units)
+  prove every it in adjustments { it.units == netting.left[it.position] }
   proof values_add_up(findings, netting.pairs, adjustments)
   Report { findings, pairs: netting.pairs, adjustments }
 }
