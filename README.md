@@ -39,6 +39,7 @@ The hiding keeps honest counters from being swayed, and isn't a lock. The quanti
 - **`3+4` is refused** for an item that comes in cases, since it could mean 7, or 3 cases and 4. Quantities are whole numbers.
 - **A wrong shelf** is one SKU that's short here and over there, and may explain part of a difference. **Lookalikes** have to match exactly in what's left. Either their SKUs have two neighboring characters swapped, or their names share at least half their words, and not just a size. SKUs are compared byte by byte, so a swap is only judged reliably in ASCII characters.
 - **Names only make lookalikes if the dearer line's unit cost is at most twice the cheaper's,** to all four decimal places, whichever line is short. So a cost of 0 pairs only with another 0. A line that this keeps from one partner can pair with another, or else what's left of its difference is an adjustment. Wrong shelves and swapped SKUs pair whatever they cost.
+- **Pairs are made in this order:** wrong shelves whose whole differences match, other wrong shelves, and then lookalikes, the most alike first. In a tie, the lines that are nearest in the stock list go first, with found lines at its end.
 - **Someone should look over each pair,** since unrelated differences on similar items of similar cost can still match by chance. Any pair can be turned down.
 - **Costs have four decimal places,** and are rounded further only to be shown, so a total may be a little off the sum of its rounded rows.
 - **A browser keeps one count,** which its tabs share. Two devices can't share one. It's tested with 3,000 lines.
