@@ -68,6 +68,11 @@ fn judge(
   recorded: [Movement],
   edit seen: List<Movement>,
 ) -> Verdict {
+  spec is_new = not (recorded + old seen).any(other => other.is_same_document(movement))
+  claim (result is :already_recorded) == recorded.has(movement)
+  claim if is_new { result == :new(place, movement) } else { result is not :new(_, _) }
+  claim seen == if is_new { old seen + [movement] } else { old seen }
+
   if recorded.has(movement) { return :already_recorded }
   if recorded.any(other => other.is_same_document(movement)) {
     return :refused(

@@ -1,5 +1,5 @@
 import messages
-import ../rules/examples { jam, minute, receipt, shipment, tea }
+import ../rules/examples { begin, counted, jam, minute, receipt, record, shipment, tea }
 import ../rules/item { Item }
 
 // The records were taken at 08:00, and it's now 09:00.
@@ -69,4 +69,42 @@ test "a SKU that looks like a heading doesn't make its row a header" {
 
 test "an unquoted 1,200 isn't read as 1" {
   expect read("Ref,Time,SKU,Qty\nX,8:10,TEA,-1,200").rows[0].verdict is :refused(_)
+}
+
+type Minute = Int where -5 <= it <= 5
+type Crate = Int where 1 <= it <= 20
+data Delivery { is_tea: Bool, direction: Direction, units: Crate, at: Minute }
+type Deliveries = List<Delivery> where it.size <= 8
+type PasteSizes = List<u8> where it.size <= 3
+
+test "a log that's pasted again as it grows moves each row once" (
+  deliveries: Deliveries,
+  sizes: PasteSizes,
+) {
+  rows = List.filled_by(deliveries.size, i => {
+    it = deliveries[i]
+    "D{i},{minute(it.at)},{it.direction.name},{if it.is_tea { "TEA" } else { "JAM" }},{it.units}"
+  })
+
+  var stocktake = begin([record(tea, 5000, cost: 0), record(jam, 5000)])
+  for size in sizes.map(it => min(Int(it), rows.size)) + [rows.size] {
+    context = Context { now: minute(60), day: none }
+    log = read_log(rows[..size].join("\n"), stocktake.lines, context)
+    expect log.leftover == ""
+    for (place, movement) in log.new_movements() { stocktake.add_movement(place, movement) }
+  }
+
+  // The tea is counted truly at minute 2. What moved before minute 0 is in the records.
+  var seen = 5000, held = 5000
+  for it in deliveries.filter(it => it.is_tea and it.at >= 0) {
+    change = if it.direction == :receipt { Int(it.units) } else { 0 - it.units }
+    held += change
+    if it.at <= 2 { seen += change }
+  }
+
+  stocktake.set_count(tea, counted(seen, at: 2))
+  stocktake.close()
+  expect stocktake.findings()?.first()?.reckoning is some(sums)
+    and sums.difference == 0
+    and sums.on_hand == held
 }

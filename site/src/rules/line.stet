@@ -21,6 +21,10 @@ pub fn Line.has_close_call(self) -> Bool {
 
 // A new entry is a new look at the shelf, unless its time was typed, as from a paper sheet.
 pub fn Line.stamp(self, entry: Str, units: Units, now: Moment) -> Count {
+  claim result.entry == entry and result.units == units
+  claim result.is_time_typed == (@count?.is_time_typed else false)
+  claim if result.is_time_typed { @count?.at == result.at } else { result.at == now }
+
   match @count {
     some(earlier) if earlier.is_time_typed => Count { ..earlier, entry, units }
     else => Count { entry, units, at: now }

@@ -122,8 +122,17 @@ pub spec fn worth(findings: [Finding]) -> Int {
   findings.sum(it => it.line.item.cost.units * it.difference())
 }
 
-pub fn Report.losses(self) -> Money { @adjustments.filter(it => it.units < 0).sum(it => it.value) }
-pub fn Report.surplus(self) -> Money { @adjustments.filter(it => it.units > 0).sum(it => it.value) }
+pub fn Report.losses(self) -> Money {
+  claim result.units == @adjustments.sum(it => if it.units < 0 { it.value.units } else { 0 })
+
+  @adjustments.filter(it => it.units < 0).sum(it => it.value)
+}
+
+pub fn Report.surplus(self) -> Money {
+  claim result.units == @adjustments.sum(it => if it.units > 0 { it.value.units } else { 0 })
+
+  @adjustments.filter(it => it.units > 0).sum(it => it.value)
+}
 
 // A mix-up loses no units, but it changes the stock's value if the two items' costs differ.
 pub fn Report.cost_gap(self, pair: Pair) -> Money {
