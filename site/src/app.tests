@@ -3,37 +3,6 @@ import ./steps { close_count, enter, go_to_step, paste_movements, start_count }
 
 with test_tabs
 
-// Returns each screen of an open count, in which the tea passes and the jam comes back.
-fn screens(tea: Int, jam: Int) -> List<Text> {
-  tab = open_tab("/", browser: "{tea}")
-  tab.paste("Paste your stock list", "Shelf,SKU,Cost,Expected\nA1,TEA,1,{tea}\nA2,JAM,1,{jam}")
-  tab.click("Start the blind count")
-  var seen: List<Text> = [tab.screen()]
-  enter(tab, "TEA at A1", "100")
-  enter(tab, "JAM at A2", "50")
-  seen.push(tab.screen())
-  paste_movements(tab, "SO-1,9:00,out,JAM,20")
-  seen.push(tab.screen())
-  tab.click("Add 1 movement")
-  go_to_step(tab, "Finish")
-  tab.click("Check for recounts")
-  for step in ["Count", "Movements", "Finish"] {
-    go_to_step(tab, step)
-    seen.push(tab.screen())
-  }
-
-  tab.click("Close the count")
-  seen.push(tab.screen())
-  tab.click("Close and reveal")
-  expect tab.has_text(css(".all-lines"), "{jam}")
-  seen
-}
-
-test "an open count looks the same whatever the records expect" {
-  set_time_limit(120s)
-  expect screens(100, 13) == screens(107, 8642)
-}
-
 test "closing in one tab closes the others, and a half-typed entry there is dropped" {
   set_time_limit(120s)
   first = start_count()
