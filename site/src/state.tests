@@ -1,7 +1,7 @@
-import test_tabs { css, open_tab }
+import test_tabs { BrowserTab, css, open_tab }
 import ./rules/examples
 import ./rules/stocktake { Record }
-import ./steps { close_count, enter }
+import ./steps { close_count, enter, paste_movements, start_count, stock_list }
 
 // Every name is like every other, and a third of the lines differ, which is hard work for pairing.
 fn warehouse(size: Int) -> Stocktake {
@@ -25,4 +25,47 @@ test "a count of 3,000 lines can be typed into and closed" with test_tabs {
   for i in 0..4 { enter(tab, "Hex bolt zinc M{i} at A{i}", "9c7") }
   close_count(tab)
   expect tab.texts(css(".stats dd"))[..5] == ["−$12.00", "on 4 lines", "$0.00", "on 0 lines", "500"]
+}
+
+// Takes steps in another tab while this one misses the news, as a frozen tab does.
+fn unknown_to(tab: BrowserTab, steps: fn(BrowserTab)) {
+  other = open_tab("/", browser: "other")
+  other.store(:unsent, "stocktake", tab.stored(:unsent, "stocktake"))
+  steps(other)
+  tab.store(:unsent, "stocktake", other.stored(:unsent, "stocktake"), is_heard: false)
+}
+
+test "a tab that's behind can't add a movement again, or half of its paste" with test_tabs {
+  set_time_limit(120s)
+  tab = start_count()
+  paste_movements(tab, "SO-1,9:00,out,SOY,3\nPO-1,9:00,in,OAT,24")
+  unknown_to(tab, other => {
+    paste_movements(other, "PO-1,9:00,in,OAT,24")
+    other.click("Add 1 movement")
+  })
+
+  tab.click("Add 2 movements")
+  expect tab.is_visible("That movement is already recorded.")
+  expect tab.texts(css(".moved")) == ["+24 at 9:00 AM"]
+  tab.click("Add 1 movement")
+  expect tab.texts(css(".moved")) == ["+24 at 9:00 AM", "−3 at 9:00 AM"]
+}
+
+test "a tab that's behind can't change a count that's been closed" with test_tabs {
+  set_time_limit(120s)
+  tab = start_count()
+  unknown_to(tab, close_count)
+  enter(tab, "Oat milk at A2", "48")
+  expect tab.is_visible("This count is closed.")
+  tab.reload()
+  expect tab.is_visible("5 uncounted")
+}
+
+test "a tab that's behind can't start a count over another" with test_tabs {
+  set_time_limit(120s)
+  tab = open_tab("/")
+  tab.paste("Paste your stock list", stock_list)
+  unknown_to(tab, other => other.click("Try the practice stockroom"))
+  tab.click("Start the blind count")
+  expect tab.texts(css("h1")) == ["Practice stockroom"]
 }

@@ -1,5 +1,5 @@
 import test_tabs { BrowserTab, css, role }
-import ../steps { start_count, stock_list }
+import ../steps { close_count, enter, go_to_step, start_count, stock_list }
 
 with test_tabs
 
@@ -39,4 +39,23 @@ test "a line isn't added twice, or without its item" {
   expect tab.texts(role(:alert)) == ["Pick an item from the list, or type its SKU."]
   fill_in(tab, "b1", "green")
   expect tab.texts(role(:alert)) == ["That item already has a line on that shelf."]
+}
+
+test "goods that are found explain their own shelf's shortage, once they're counted" {
+  set_time_limit(120s)
+  tab = start_count()
+  enter(tab, "Oat milk at A2", "45")
+  for shelf in ["C1", "C2"] {
+    tab.click("Add a found item")
+    fill_in(tab, shelf, "oat")
+  }
+
+  enter(tab, "Oat milk at C1", "3")
+  go_to_step(tab, "Finish")
+  tab.click("Check for recounts")
+  enter(tab, "Oat milk at C1", "3")
+  close_count(tab)
+  expect tab.texts(css(".mixups .advice")) == ["Move 3 back to A2, or transfer the record to C1."]
+  expect tab.is_visible("There’s nothing to write off, or to write on.")
+  expect tab.is_visible("5 uncounted")
 }
