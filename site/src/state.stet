@@ -66,7 +66,17 @@ pub fn remove_movement(place: Place, movement: Movement) {
 }
 
 pub fn send_back() -> Int { change(it => it.send_back()) else 0 }
-pub fn close() { change(it => it.close()) }
+
+pub fn close() {
+  // Another tab may have pasted rows since this one asked whether to close.
+  @saved_log.read_again()
+  if not @pasted_log.is_blank() {
+    toasts.show("The count is still open, since more rows have been pasted.", kind: :error)
+    return
+  }
+
+  change(it => it.close())
+}
 
 pub fn add_split(split: Split) {
   @saved.change(it => if not it.splits.has(split) { it.splits.push(split) })

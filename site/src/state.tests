@@ -61,6 +61,14 @@ test "a tab that's behind can't change a count that's been closed" with test_tab
   expect tab.is_visible("5 uncounted")
 }
 
+test "a tab that's behind can't close while rows are waiting" with test_tabs {
+  set_time_limit(120s)
+  tab = start_count()
+  tab.store(:unsent, "pasted-log", `"SO-1,9:00,out,OAT,4"`, is_heard: false)
+  close_count(tab)
+  expect tab.is_visible("Some pasted rows haven’t been added")
+}
+
 test "a tab that's behind can't start a count over another" with test_tabs {
   set_time_limit(120s)
   tab = open_tab("/")

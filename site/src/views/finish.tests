@@ -1,5 +1,5 @@
 import test_tabs { css, open_tab, role }
-import ../steps { enter, go_to_step, paste_movements, start_count }
+import ../steps { close_count, enter, go_to_step, paste_movements, start_count }
 
 with test_tabs
 
@@ -55,4 +55,20 @@ test "a wild count from another tab can't slip in while the question is open" {
   first.click("Close and reveal")
   expect first.is_visible("Some lines have to be recounted first.")
   expect first.is_visible(role(:tab, "Count"))
+}
+
+test "rows that another tab pastes while the question is open hold up the close" {
+  set_time_limit(120s)
+  first = start_count()
+  enter(first, "Oat milk at A2", "44")
+  go_to_step(first, "Finish")
+  first.click("Close the count")
+  paste_movements(open_tab("/"), "SO-1,9:00,out,OAT,4")
+  first.click("Close and reveal")
+  expect first.texts(css(".adjustments .signed")) == []
+  expect first.is_visible("The count is still open, since more rows have been pasted.")
+  first.click("Show the rows")
+  first.click("Add 1 movement")
+  close_count(first)
+  expect first.is_visible("There’s nothing to write off, or to write on.")
 }
