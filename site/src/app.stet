@@ -12,8 +12,8 @@ import ./views/setup { Setup }
 const config = site.Config { base: "./" }
 
 // Neither of these can be undone.
-claim before state.close() { dialog.confirm returned true }
-claim before state.discard() { dialog.confirm returned true }
+claim before state.close(_) { dialog.confirm returned true }
+claim before state.discard(_) { dialog.confirm returned true }
 
 // No view can peek at the records by closing or checking a copy of the count.
 claim never uses Stocktake.close except [state.close]
@@ -43,11 +43,12 @@ view Page() {
 action ask_to_discard() {
   skip if running
 
+  number = state.count_number
   is_sure = await dialog.confirm(
     "Discard this count?",
     detail: "This browser keeps one count at a time. Its entries, movements and report will be erased.",
     accept: "Discard it",
     is_destructive: true,
   )
-  if is_sure { state.discard() }
+  if is_sure { state.discard(number) }
 }

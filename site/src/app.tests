@@ -12,6 +12,25 @@ test "closing in one tab closes the others, and a half-typed entry there is drop
   expect second.is_visible("5 uncounted") and second.count(css(".count-cell")) == 0
 }
 
+test "a yes that was meant for one count doesn't close or discard the next" {
+  set_time_limit(120s)
+  (question, yes) = each(("Close the count", "Close and reveal"), ("New count", "Discard it"))
+  first = start_count()
+  go_to_step(first, "Finish")
+  first.click(question)
+
+  // The next count has the same name, time and list.
+  second = open_tab("/")
+  second.click("New count")
+  second.click("Discard it")
+  enter(start_count(), "Oat milk at A2", "48")
+  first.click(yes)
+  expect second.is_visible("1 of 5 counted")
+  expect first.is_visible("That count was discarded in another tab, so nothing has been changed.")
+  close_count(first)
+  expect second.is_visible("4 uncounted")
+}
+
 test "a saved count that can't be read is reported" {
   set_time_limit(120s)
   tab = open_tab("/")

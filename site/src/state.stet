@@ -9,10 +9,12 @@ import ./rules/movement { Count, Movement }
 import ./rules/report { Report }
 import ./rules/stocktake { Refusal, Stocktake }
 
+// `count_number` goes up at each discard, so that it tells one count from the next.
 data Saved is Json {
   stocktake: Stocktake? = none,
   splits: List<Split> = [],
   is_practice: Bool = false,
+  count_number: Int = 0,
 }
 
 // A count is hours of work, so it's kept in the area that outlasts a crash.
@@ -23,6 +25,7 @@ live saved_log = storage.slot<Text>("pasted-log", "", area: :unsent)
 
 pub live pasted_log = @saved_log.value
 pub live current = @saved.value.stocktake
+pub live count_number = @saved.value.count_number
 pub live is_practice = @saved.value.is_practice
 pub live splits = @saved.value.splits
 pub live report = @current?.findings().map(findings => Report(findings, @splits))
@@ -32,14 +35,24 @@ pub live is_unreadable = @saved.is_unreadable
 pub fn begin(stocktake: Stocktake, is_practice: Bool = false) -> ignorable Bool {
   @saved.change(it => {
     if it.stocktake is not none { return false }
-    it = Saved { stocktake, is_practice }
+    it = Saved { stocktake, is_practice, count_number: it.count_number }
     true
   })
 }
 
-pub fn discard() {
-  @saved.set(Saved {})
+pub fn discard(number: Int) {
+  if not is_still_current(number) { return }
+  @saved.set(Saved { count_number: number + 1 })
   set_pasted_log("")
+}
+
+// A question can stay open while another tab replaces the count that it's about. If one has, this
+// says so and returns false.
+fn is_still_current(number: Int) -> Bool {
+  @saved.read_again()
+  if number == @count_number { return true }
+  toasts.show("That count was discarded in another tab, so nothing has been changed.", kind: :error)
+  false
 }
 
 pub fn set_count(place: Place, count: Count?) -> Bool {
@@ -67,7 +80,9 @@ pub fn remove_movement(place: Place, movement: Movement) {
 
 pub fn send_back() -> Int { change(it => it.send_back()) else 0 }
 
-pub fn close() {
+pub fn close(number: Int) {
+  if not is_still_current(number) { return }
+
   // Another tab may have pasted rows since this one asked whether to close.
   @saved_log.read_again()
   if not @pasted_log.is_blank() {

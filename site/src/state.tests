@@ -77,3 +77,12 @@ test "a tab that's behind can't start a count over another" with test_tabs {
   tab.click("Start the blind count")
   expect tab.texts(css("h1")) == ["Practice stockroom"]
 }
+
+test "a count that was saved before counts had numbers can be closed" with test_tabs {
+  set_time_limit(120s)
+  tab = open_tab("/")
+  earlier = `{"splits":[],"is_practice":false,"stocktake":` + json.encode(warehouse(6)) + "}"
+  tab.store(:unsent, "stocktake", earlier)
+  close_count(tab)
+  expect tab.is_visible("4 of 6")
+}

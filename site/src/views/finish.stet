@@ -31,10 +31,11 @@ pub view Finish(stocktake: Stocktake, on.show_lines: Showing, on.show_movements)
   action close() {
     skip if running
 
+    number = state.count_number
     if not passes_check() { return }
     warning = closing_warning(@uncounted, @movements)
     if await dialog.confirm("Close the count?", detail: warning, accept: "Close and reveal") {
-      state.close()
+      state.close(number)
     }
   }
 
