@@ -5,6 +5,8 @@ import ./likeness { Label, is_same_or_swapped }
 import ./line { Finding }
 import ./netting { Cause, Netting }
 
+part mixups_proofs
+
 // Someone has said that this shortage has nothing to do with this overage.
 pub data Split is Json { short: Place, over: Place }
 
@@ -30,30 +32,6 @@ spec fn may_be_misplaced(short: Finding, over: Finding, splits: [Split]) -> Bool
     and not is_split(short, over, splits)
 }
 
-spec fn wrong_shelf(short: Size, over: Size) -> Suspect {
-  Suspect { short, over, cause: :wrong_shelf, likeness: 100 }
-}
-
-spec fn has_wrong_shelves(
-  suspects: [Suspect],
-  findings: [Finding],
-  short: Size,
-  overages: [Size],
-) -> Bool {
-  every over in overages {
-    if findings.get(short)?.place.sku == findings.get(over)?.place.sku {
-      suspects.has(wrong_shelf(short, over))
-    }
-  }
-}
-
-// If this is a wrong shelf, one of its lines has nothing left to pair.
-spec fn is_settled(it: Suspect, netting: Netting) -> Bool {
-  it.cause != :wrong_shelf
-    or (netting.left.get(it.short) else 0) >= 0
-    or (netting.left.get(it.over) else 0) <= 0
-}
-
 // The same item on another shelf is the surest explanation, so it goes first, and it may explain
 // just part of a difference. Lookalikes have to match exactly, or a chance overage could hide a
 // loss.
@@ -73,17 +51,14 @@ pub fn find_mixups(findings: [Finding], splits: [Split]) -> Netting {
   var netting = Netting(findings.map(finding => finding.difference()))
   suspects = find_suspects(findings, splits)
   for pass, (cause, must_match) in passes {
-    invariant if pass > 1 {
-      every it in suspects { is_settled(it, netting) }
-    }
-
     for at, suspect in suspects {
-      invariant if pass > 1 {
-        every it in suspects { is_settled(it, netting) }
-      }
-
+      // The second pass settles each wrong shelf, and the last can't undo that.
       invariant if pass == 1 {
         every it in suspects[..at] { is_settled(it, netting) }
+      }
+
+      invariant if pass > 1 {
+        every it in suspects { is_settled(it, netting) }
       }
 
       if suspect.cause != cause { continue }
@@ -115,9 +90,12 @@ fn find_suspects(findings: [Finding], splits: [Split]) -> List<Suspect> {
   overages = positions(findings, difference => difference > 0)
   var suspects = List<Suspect>()
   for done, short in shortages {
+    // Without this one, here and below, the proof needs a long search.
+    invariant every it in suspects { is_plausible(it, findings) }
     invariant every it in shortages[..done] { has_wrong_shelves(suspects, findings, it, overages) }
 
     for at, over in overages {
+      invariant every it in suspects { is_plausible(it, findings) }
       invariant every it in shortages[..done] {
         has_wrong_shelves(suspects, findings, it, overages)
       }
