@@ -37,6 +37,15 @@ test "a document moves each line once, but may move several lines" {
   expect differences(stocktake) == [0, 2]
 }
 
+test "a saved count that repeats a movement isn't loaded" {
+  var stocktake = begin([record(tea, 40)])
+  stocktake.add_movement(tea, receipt(10, 5))
+  stocktake.add_movement(tea, receipt(3, 6, reference: "PO-2"))
+  saved = json.encode(stocktake)
+  expect json.try_decode<Stocktake>(saved) == stocktake
+  expect json.try_decode<Stocktake>(saved.replace("PO-2", "PO-1")) is none
+}
+
 test "a count can't be older than the records" {
   var stocktake = begin([record(tea, 40)])
   expect stocktake.set_count(tea, counted(40, at: -1)) fails Refusal.before_records
