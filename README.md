@@ -16,23 +16,28 @@ It's written in Stet, whose pages are experimental, and it has only been tried i
 
 ## The rules that it keeps
 
-The proofs are about the functions in site/src/rules, for calls that return.
+The proofs are about the functions in site/src/rules, unless a row says otherwise, and cover calls that return. That the page passes them the right values, saves their results, and draws or downloads them rightly is only tested.
 
 | Rule | Proved | Only tested |
 |-|-|-|
-| Expected quantities stay hidden until the count is closed. | An open count gives out no findings, which are what the report is made from. A closed one refuses changes to its counts, movements and lines. | That nothing else shows them. They're in a private field, and two counts with different records draw the same screens. |
-| Each movement is applied exactly once. | A line never holds two receipts, or two shipments, with one reference, and an open count accepts any other. On a counted line, each movement since the records changes what was expected if it came before the count, and otherwise what's on hand. | Reading the log, and finding each row's line and time. |
-| An empty cell is uncounted, and is never written off. | A blank entry reads as no count. A line with no count is in no adjustment and no mix-up. | That emptying a cell on the page removes its count. |
-| Large differences are recounted. | A count can't close while a line is due a recount. Sending a line back empties its cell, and a line that has come back isn't due again. | Which differences are large. |
-| Pairing loses nothing. | A pair joins a shortage to an overage. A line's pairs and adjustment add up to its difference, and no more is written off than went missing. Adjustments are valued at cost, with the largest first. The net change is what all the differences are worth at cost, however they're paired. | Which pairs are chosen, the other totals, and all that's drawn or downloaded. |
-| Different items never pair on their names if one costs more than twice the other. | In every pair, the SKUs are the same, or have two neighboring characters swapped, or else neither line costs more than twice the other. A shortage is written off in full if all the overages are of other, unswapped SKUs that cost under half as much. | That like names within twice the cost do pair, and that wrong shelves and swapped SKUs pair at any cost. Reading the costs from the list. |
+| Expected quantities stay hidden until the count is closed. | An open count gives out no findings, which are what the report is made from. Changing a count, a time, a movement or a found line gives the same lines, or the same refusal, whatever the records expect. The page only closes a count after a yes, and the compiler checks that no view closes or checks a copy. | That nothing else shows them. They're in a private field, and three counts with different records draw the same text at each step, in the dialogs, in a search and on the printed sheet. Each step and dialog also has the same classes, styles, tooltips and labels. |
+| A count starts from its records. | A new count has an uncounted line for each record, with its item and expected quantity, and no other lines. No change alters those items or quantities, or removes those lines. | Reading the stock list, which refuses a shelf and SKU that come twice. |
+| A change does just what it says. | An open count accepts any count of one of its lines, and any time for that count, unless it's from before the records. A new time leaves the units alone. A found item can be added wherever it has no line, starts uncounted, and can be removed while it has no movements. None of these touches another line, and one that's refused changes nothing. A closed count never changes. | What an entry such as `3c4` comes to. Tabs that work at once, or have fallen behind. |
+| Each movement is applied exactly once. | A line never holds two receipts, or two shipments, with one reference, and an open count accepts any other. Adding or removing one changes nothing else. On a counted line, each movement since the records changes what was expected if it came before the count, and otherwise what's on hand. In reading/, the check for repeats skips only an exact copy. | Reading the log, and finding each row's line and time. That a paste's new rows are added together or not at all. |
+| An empty cell is uncounted, and is never written off. | A blank entry reads as no count, and an open count lets any line be emptied. A line with no count is in no adjustment and no mix-up. | That emptying a cell on the page removes its count. |
+| Large differences are recounted. | A line is due a recount just when it hasn't come back before, and its count is out by over the percentage or over the value, allowing for movements. A check empties just those cells. A count can close just when no line is due, so a difference that's worth over the limit is only reported of a line that came back. | The number of lines that the page says came back. |
+| Mix-ups are wrong shelves or lookalikes. | A wrong shelf has one SKU, and lookalikes have two. Lookalikes match exactly, in what the wrong shelves leave of both differences. A pair that was turned down stays apart. Otherwise, a SKU is never written off on one shelf and written on at another. | Which names are alike, that lookalikes need like names or swapped SKUs, that they do pair, and which of several partners is chosen. |
+| Pairing loses nothing. | A pair joins a shortage to an overage. A line's pairs and adjustment add up to its difference, and no more is written off than went missing. Adjustments are valued at cost, with the largest first. The losses and the surplus are the sums of what's written off and on. The net change is what all the differences are worth at cost, however they're paired. | The report's other figures, and its notes. |
+| Different items never pair on their names if one costs more than twice the other. | In every pair, the SKUs are the same, or have two neighboring characters swapped, or else neither line costs more than twice the other. A shortage is written off in full if all the overages are of other, unswapped SKUs that cost under half as much. Wrong shelves pair at any cost. | That like names within twice the cost do pair, and that swapped SKUs pair at any cost. Reading the costs from the list. |
+
+Three things are checked as the page runs. A saved count is only loaded if its numbers are in range and no line repeats a movement. A yes to closing or discarding is ignored if another tab has discarded that count. And a count isn't closed while any tab has pasted rows waiting.
 
 The hiding keeps honest counters from being swayed, and isn't a lock. The quantities are in the browser's storage, where its developer tools can read them. Whether a line comes back also says whether it was close, so someone who kept changing a count and checking it could work the record out.
 
 ## What the brief left open
 
-- **A difference is large** if it's over 10% of what was expected, or is worth over 50. Both can be set. The recount is final, and one that's left empty is uncounted.
-- **Closing is final.** A movement that was forgotten can't be added afterward, so the page won't close while pasted rows or unsaved entries are waiting.
+- **A difference is large** if it's over 10% of what was expected, or is worth over 50. Both can be set. Where none were expected, as for a found item, any difference is large. The recount is final, and one that's left empty is uncounted.
+- **Closing is final.** A movement that was forgotten can't be added afterward, so the page won't close while pasted rows are waiting, or while this tab has unsaved entries. Another tab's unsaved entries are dropped.
 - **A movement from before the records were taken** is already in them, and isn't applied again. One at the very time of a count is before it, and one within two minutes is flagged. Once a count has run past midnight, a time needs its day.
 - **A movement is known by its reference, type and line.** An exact copy of a recorded one is skipped. A second lot on the same line needs a reference of its own.
 - **Retyping a count gives it a new time,** unless its time was set by hand.
