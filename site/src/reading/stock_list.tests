@@ -43,3 +43,10 @@ test "an unquoted 1,200 isn't read as 1" {
   list = read_stock_list("{header}\nA1,TEA,Tea,6,2,1,200", ".")
   expect list.records == [] and list.problems.size == 1
 }
+
+test "stray quotation marks don't turn rows, and their quantities, into an item's name" {
+  rows = "A1,TEA,\"Best tea,6,2,73\nA2,JAM,Jam,6,2,61\nA3,PIPE,Pipe 3/4\",,1,17"
+  list = read_stock_list("{header}\n{rows}", ".")
+  expect list.records == []
+  expect list.problems == ["Row 2 runs on into the next. Check its quotation marks."]
+}
