@@ -23,11 +23,23 @@ pub fn split_rows(text: Str) -> Pasted fails Unreadable {
     }
 
     if not has_row { break }
+    if reader.row.any(cell => holds_rows(cell, separator, reader.row.size)) {
+      fail Unreadable {
+        reason: "Row {reader.line} runs on into the next. Check its quotation marks.",
+      }
+    }
+
     cells = reader.row.map(cell => Text(unicode.trim(cell)))
     if cells.any(cell => not cell.is_empty()) { rows.push(Row { number: reader.line, cells }) }
   }
 
   Pasted { separator, rows }
+}
+
+// Two stray quotes, such as ditto marks, make one cell of all that's between them. That has about a
+// row's worth of separators, where a description of two lines has few.
+fn holds_rows(cell: Str, separator: csv.Separator, row_size: Int) -> Bool {
+  cell.has('\n') and 2 * cell.bytes.count(byte => byte == separator) >= row_size
 }
 
 pub fn Pasted.text(self) -> Text {
