@@ -108,3 +108,12 @@ test "a log that's pasted again as it grows moves each row once" (
     and sums.difference == 0
     and sums.on_hand == held
 }
+
+test "a log's own decimal mark counts for more than the browser's" {
+  log = read("X;8:20;out;TEA;2.000\nY;8:20;out;TEA;4,00")
+  expect log.new_movements().map(it => Int(it.1.units)) == [2000, 4]
+}
+
+test "a quantity of 2 4 isn't read as 24" {
+  expect read("X,8:20,out,TEA,2 4").new_movements() == []
+}

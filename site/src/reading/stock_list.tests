@@ -50,3 +50,13 @@ test "stray quotation marks don't turn rows, and their quantities, into an item'
   expect list.records == []
   expect list.problems == ["Row 2 runs on into the next. Check its quotation marks."]
 }
+
+test "a list's own decimal mark counts for more than the browser's" {
+  list = read_stock_list("Shelf;SKU;Cost;Qty\nA1;GIN;2,50;2.000\nA2;NUT;1,125;50", ".")
+  expect list.records.map(it => "{it.on_record} at {it.item.cost}")
+    == ["2000 at 2.5000", "50 at 1.1250"]
+}
+
+test "an expected quantity of 3 4 isn't read as 34" {
+  expect read_stock_list("{header}\nA1,TEA,Tea,6,2,3 4", ".").records == []
+}
