@@ -60,3 +60,23 @@ test "a list's own decimal mark counts for more than the browser's" {
 test "an expected quantity of 3 4 isn't read as 34" {
   expect read_stock_list("{header}\nA1,TEA,Tea,6,2,3 4", ".").records == []
 }
+
+type Thousandths = Int where 0 <= it <= 1_000_000_000
+
+test "a list that shows its decimal mark reads the same in any browser" (
+  cost: Thousandths,
+  on_record: OnRecord,
+) {
+  (mark, group) = each((".", ","), (",", "."), (",", " "), (",", "\u{202f}"), (".", ""))
+  whole_cost = (cost / 1000).with_commas().replace(",", group)
+  quantity = on_record.with_commas().replace(",", group)
+  rows = "A1;NUT;{whole_cost}{mark}{(cost % 1000).zero_pad(3)};{quantity}\nA2;GIN;2{mark}50;1"
+  list = read_stock_list("Shelf;SKU;Cost;Qty\n{rows}", each(".", ","))
+  expect list.problems == []
+  expect list.records[0].item.cost.units == cost * 10 and list.records[0].on_record == on_record
+}
+
+test "two numbers in a cell are only joined as thousands" (first: u16, second: u16) {
+  list = read_stock_list("{header}\nA1,TEA,Tea,6,2,{first} {second}", each(".", ","))
+  expect list.problems.is_empty() == (first <= 999 and 100 <= second <= 999)
+}
