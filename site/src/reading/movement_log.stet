@@ -5,7 +5,7 @@ import ../rules/entry { read_entry }
 import ../rules/item { Place, SomeUnits }
 import ../rules/line { Line }
 import ../rules/movement { Direction, Movement, close_call }
-import ./numbers { read_whole }
+import ./numbers { read_whole, shared_mark }
 import ./pasted { Pasted, Row, Unreadable, as_code, shelf_headings, sku_headings, split_rows }
 import ./times { read_time }
 
@@ -33,12 +33,15 @@ pub fn read_log(text: Str, lines: Map<Place, Line>, context: Context) -> Movemen
   pasted = split_rows(text)
   named = if pasted.rows is [first, ..] { find_columns(first) } else { none }
   header_size = if named is none { 0 } else { 1 }
+  columns = named else Columns {}
+  quantities = pasted.rows.map(row => row.cell(columns.quantity))
+  decimal_mark = shared_mark(quantities, locale.decimal_mark())
   var rows = List<LogRow>(), leftover: List<Row> = pasted.rows[..header_size]
   var seen = Map<Place, List<Movement>>()
   for row in pasted.rows[header_size..] {
     verdict: Verdict = {
       if named is not none { row.check_width(pasted.rows[0]) }
-      (place, movement) = read_row(row, named else Columns {}, lines, context)
+      (place, movement) = read_row(row, columns, decimal_mark, lines, context)
       judge(place, movement, lines[place].movements, edit seen.get_or_insert(place, []))
     } catch error {
       :refused(error.reason)
@@ -106,6 +109,7 @@ fn find_columns(header: Row) -> Columns? {
 fn read_row(
   row: Row,
   columns: Columns,
+  decimal_mark: Str,
   lines: Map<Place, Line>,
   context: Context,
 ) -> (Place, Movement) fails Unreadable {
@@ -118,7 +122,7 @@ fn read_row(
   if at > context.now + close_call { fail Unreadable { reason: "That time hasn’t come yet." } }
   place = find_place(as_code(row.cell(columns.sku)), as_code(row.cell(columns.shelf)), lines)
   quantity = row.cell(columns.quantity)
-  units = read_units(quantity, lines[place].item.case_size) else fail Unreadable {
+  units = read_units(quantity, lines[place].item.case_size, decimal_mark) else fail Unreadable {
     reason: "It needs a quantity, such as 24, or 2 cases if the item has them.",
   }
 
@@ -149,9 +153,9 @@ fn find_place(sku: Str, shelf: Str, lines: Map<Place, Line>) -> Place fails Unre
   }
 }
 
-fn read_units(quantity: Str, case_size: SomeUnits?) -> SomeUnits? {
+fn read_units(quantity: Str, case_size: SomeUnits?, decimal_mark: Str) -> SomeUnits? {
   unsigned = quantity.strip_prefix("-") else quantity.strip_prefix("+") else quantity
-  if read_whole(unsigned, locale.decimal_mark()) is some(units) { return SomeUnits.of(units) }
+  if read_whole(unsigned, decimal_mark) is some(units) { return SomeUnits.of(units) }
   SomeUnits.of(try (read_entry(unsigned, case_size) catch _ { none }))
 }
 

@@ -1,23 +1,44 @@
 // Reads numbers as spreadsheets write them, such as "$1,234.50" and "1.234,50 €".
 import ../rules/item { Money }
 
-// `usual_mark` is the reader's decimal mark. It only matters for a number such as "1,250".
+// `usual_mark` is the decimal mark to assume. It only matters for a number such as "1,250".
 pub fn read_amount(text: Str, usual_mark: Str) -> Money? {
-  var bare: Text = text
-  for sign in ["$", "€", "£", "¥", "₹", " ", "\u{a0}", "\u{202f}"] { bare = bare.replace(sign, "") }
-  unsigned = bare.strip_prefix("-") else bare
+  (is_negative, unsigned) = without_signs(text)
   mark = decimal_mark(unsigned, usual_mark)
   (whole, fraction) = unsigned.cut_text(mark)
   digits = try ungrouped(whole, other_mark(mark))
   decimals = fraction else ""
   if not is_digits("{digits}{decimals}") { return none }
   amount = try Money.from_float(try "0{digits}.{decimals}0".to_float(), :half_even)
-  if bare.starts_with("-") { -amount } else { amount }
+  if is_negative { -amount } else { amount }
 }
 
 pub fn read_whole(text: Str, usual_mark: Str) -> Int? {
   amount = try read_amount(text, usual_mark)
   if amount.round(0, :down) == amount { amount.to_int(:down) } else { none }
+}
+
+// A list that writes "2,50" doesn't mean a thousand by "1,125", whoever reads it. The reader's mark
+// is for numbers that show neither mark, or both.
+pub fn shared_mark(numbers: [Text], readers_mark: Str) -> Text {
+  var shown = List<Text>()
+  for text in numbers {
+    (_, number) = without_signs(text)
+    mark = decimal_mark(number, ".")
+    if mark == decimal_mark(number, ",") and read_amount(text, mark) is not none {
+      shown.push(mark)
+    }
+  }
+
+  if shown.has(readers_mark) { readers_mark } else { shown.first() else readers_mark }
+}
+
+// Returns whether it has a minus sign, and the number without that or its currency.
+fn without_signs(text: Str) -> (Bool, Text) {
+  var bare: Text = text
+  for sign in ["$", "€", "£", "¥", "₹", "\u{a0}", "\u{202f}"] { bare = bare.replace(sign, " ") }
+  if bare.trim().strip_prefix("-") is some(rest) { return (true, rest.trim()) }
+  (false, bare.trim())
 }
 
 fn decimal_mark(number: Str, usual_mark: Str) -> Text {
@@ -34,7 +55,8 @@ fn other_mark(mark: Str) -> Text {
 }
 
 fn ungrouped(whole: Str, separator: Str) -> Text? {
-  groups = whole.split_text(separator).list()
+  groups = whole.replace(" ", separator).split_text(separator).list()
+  if groups.size > 1 and groups[0].size > 3 { return none }
   if groups[1..].all(group => group.size == 3) { groups.join("") } else { none }
 }
 
@@ -48,3 +70,6 @@ expect read_amount("1,250", ".") == 1250 and read_amount("1,250", ",") == 1.25
 expect read_amount(each("", "-", "n/a", "1e5", "1.2.3", "1,2.5"), ".") is none
 expect read_whole(each("-1200", "-1,200", "-1200.00"), ".") == -1200
 expect read_whole("2.5", ".") is none
+expect read_amount(each("-$5", "$ -5", "- 5 €"), ".") == -5
+expect shared_mark(["1,250", "40", "n.a."], ",") == ","
+expect shared_mark(["2,50", "2.50"], ".") == "."
