@@ -117,3 +117,17 @@ test "a log's own decimal mark counts for more than the browser's" {
 test "a quantity of 2 4 isn't read as 24" {
   expect read("X,8:20,out,TEA,2 4").new_movements() == []
 }
+
+test "yesterday's receipt isn't taken for today's because its date has an unknown heading" {
+  log = read("Ref,Posting date,Time,Type,SKU,Qty\nPO-2,2027-01-14,8:30,in,TEA,4")
+  expect log.new_movements() == []
+}
+
+test "two cases aren't taken for two units because the word has its own column" {
+  expect read("Ref,Time,Type,SKU,Qty,UOM\nPO-2,8:30,in,TEA,2,CS").new_movements() == []
+}
+
+test "a receipt isn't taken for a shipment because its type has an unknown heading" {
+  log = read("Ref,Time,In/Out,SKU,Qty\nPO-2,8:30,In,TEA,4", direction: :shipment)
+  expect log.new_movements() == []
+}
