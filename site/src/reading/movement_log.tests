@@ -131,3 +131,31 @@ test "a receipt isn't taken for a shipment because its type has an unknown headi
   log = read("Ref,Time,In/Out,SKU,Qty\nPO-2,8:30,In,TEA,4", direction: :shipment)
   expect log.new_movements() == []
 }
+
+test "whichever heading is unknown, a row is read as it was meant, or else refused" {
+  (day, at) = each(("2027-01-15", 30), ("1/14/27", 30 - 24 * 60))
+  (unit, units) = each(("each", 2), ("Cases", 12))
+  direction = each(Direction.receipt, Direction.shipment)
+  place = each(tea, Place { shelf: "B2", sku: "TEA" })
+
+  // Each column comes with whether the row would mean the same without it.
+  (unknown, is_spare) = each(
+    ("Ref", false),
+    ("Date", at == 30),
+    ("Time", false),
+    ("Type", direction == :shipment),
+    ("SKU", false),
+    ("Qty", false),
+    ("Bin", place == tea),
+    ("Note", true),
+  )
+  header = "Ref,Date,Time,Type,SKU,Qty,Bin,UOM,Best before,Price,Note".replace(unknown, "Other")
+  row = "X,{day},8:30,{direction.name},TEA,2,{place.shelf},{unit},2027-06-01,100,Left at door"
+  log = read("{header}\n{row}", direction: :shipment)
+  if is_spare and unit == "each" {
+    movement = Movement { reference: "X", direction, units, at: minute(at) }
+    expect log.new_movements() == [(place, movement)]
+  } else {
+    expect log.new_movements() == [] and log.leftover.contains(row)
+  }
+}
