@@ -1,13 +1,13 @@
 // Reads pasted receipts and shipments, and says what would become of each row.
 import locale
 import time { Date }
-import ../rules/entry { read_entry }
+import ../rules/entry { means_cases, read_entry }
 import ../rules/item { Place, SomeUnits }
 import ../rules/line { Line }
 import ../rules/movement { Direction, Movement, close_call }
 import ./numbers { read_whole, shared_mark }
 import ./pasted { Pasted, Row, Unreadable, as_code, shelf_headings, sku_headings, split_rows }
-import ./times { read_time }
+import ./times { leading_date, read_time }
 
 // `day` and `direction` are for the rows that don't give their own.
 pub data Context { now: Moment, day: Date?, direction: Direction? = none }
@@ -26,6 +26,10 @@ type Columns {
   sku: Int? = 3,
   quantity: Int? = 4,
   shelf: Int? = 5,
+}
+
+fn Columns.has(self, column: Int) -> Bool {
+  [@reference, @date, @time, @direction, @sku, @quantity, @shelf].has(column)
 }
 
 pub fn read_log(text: Str, lines: Map<Place, Line>, context: Context) -> MovementLog
@@ -127,7 +131,49 @@ fn read_row(
   }
 
   direction = read_direction(row.cell(columns.direction), quantity, context.direction)
+  check_other_columns(row, columns, place, direction, lines, context)
   (place, Movement { reference, direction, units, at })
+}
+
+// What a row seems to leave out may be under a heading that isn't known, such as "Posting date".
+fn check_other_columns(
+  row: Row,
+  columns: Columns,
+  place: Place,
+  direction: Direction,
+  lines: Map<Place, Line>,
+  context: Context,
+) fails Unreadable {
+  has_no_date = leading_date("{row.cell(columns.date)} {row.cell(columns.time)}") is none
+  has_no_type = row.cell(columns.direction).is_empty()
+  has_no_shelf = row.cell(columns.shelf).is_empty()
+  has_no_unit = not row.cell(columns.quantity).lower_ascii().bytes.any(byte => byte is 'a'..='z')
+  for column, cell in row.cells {
+    if columns.has(column) { continue }
+    if has_no_date and is_another_day(cell, context) { fail unread(cell, "Date") }
+    if has_no_type and direction_named(cell) is some(other) and other != direction {
+      fail unread(cell, "Type")
+    }
+
+    elsewhere = Place { shelf: as_code(cell), sku: place.sku }
+    if has_no_shelf and elsewhere != place and lines.has(elsewhere) { fail unread(cell, "Shelf") }
+    if has_no_unit and lines[place].item.case_size is not none and means_cases(cell) {
+      fail Unreadable { reason: "It says “{cell}”, so add “cases” or “units” to its quantity." }
+    }
+  }
+}
+
+fn unread(cell: Str, heading: Str) -> Unreadable {
+  Unreadable {
+    reason: "Is “{cell}” its {heading.lower_ascii()}? Head that column “{heading}”, or leave it out.",
+  }
+}
+
+// An expiry date, or a code such as 01-02-03, isn't a day on which the goods could have moved.
+fn is_another_day(cell: Str, context: Context) -> Bool {
+  day = leading_date(cell) else return false
+  today = locale.local_date(context.now) else return false
+  day != context.day and day <= today and day.year >= today.year - 1
 }
 
 fn find_place(sku: Str, shelf: Str, lines: Map<Place, Line>) -> Place fails Unreadable {
@@ -161,15 +207,22 @@ fn read_units(quantity: Str, case_size: SomeUnits?, decimal_mark: Str) -> SomeUn
 
 fn read_direction(word: Str, quantity: Str, usual: Direction?) -> Direction fails Unreadable {
   is_negative = quantity.starts_with("-")
-  match word.lower_ascii() {
-    "receipt" | "received" | "in" | "inbound" | "purchase" => {
-      if is_negative { fail Unreadable { reason: "A receipt can’t be negative." } }
-      :receipt
+  match direction_named(word) {
+    some(:receipt) if is_negative => fail Unreadable { reason: "A receipt can’t be negative." }
+    some(direction) => direction
+    none if not word.is_empty() => {
+      fail Unreadable { reason: "Its type has to be “receipt” or “shipment”." }
     }
+    none if is_negative => :shipment
+    none if quantity.starts_with("+") => :receipt
+    none => usual else fail Unreadable { reason: "Say whether it’s a receipt or a shipment." }
+  }
+}
+
+fn direction_named(word: Str) -> Direction? {
+  match word.lower_ascii() {
+    "receipt" | "received" | "in" | "inbound" | "purchase" => :receipt
     "shipment" | "shipped" | "out" | "outbound" | "sale" | "pick" | "dispatch" => :shipment
-    "" if is_negative => :shipment
-    "" if quantity.starts_with("+") => :receipt
-    "" => usual else fail Unreadable { reason: "Say whether it’s a receipt or a shipment." }
-    else => fail Unreadable { reason: "Its type has to be “receipt” or “shipment”." }
+    else => none
   }
 }

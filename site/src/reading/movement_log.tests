@@ -159,3 +159,8 @@ test "whichever heading is unknown, a row is read as it was meant, or else refus
     expect log.new_movements() == [] and log.leftover.contains(row)
   }
 }
+
+test "a row that says its own day, type, shelf and unit isn't doubted" {
+  log = read("X,2027-01-15 8:30,in,TEA,2 cases,A1,2027-01-14,shipped,B2,CS")
+  expect log.new_movements() == [(tea, receipt(12, 30, reference: "X"))]
+}

@@ -6,8 +6,8 @@ import ./pasted { Unreadable }
 // A time with no date is on `usual_day`, and one with no offset is in the reader's zone.
 pub fn read_time(text: Str, usual_day: Date?) -> Moment fails Unreadable {
   if time.parse(text) is some(moment) { return moment }
-  spaced = text.lower_ascii().replace("t", " ").replace(",", " ").replace("\u{202f}", " ")
-  (first_word, rest) = spaced.trim().cut(' ')
+  spaced = with_spaces(text)
+  (first_word, rest) = spaced.cut(' ')
   date = read_date(first_word)
   of_day = read_time_of_day(if date is none { spaced } else { rest else "" })
     else fail Unreadable { reason: "It needs a time, such as 14:05 or 2027-03-01 14:05." }
@@ -16,6 +16,12 @@ pub fn read_time(text: Str, usual_day: Date?) -> Moment fails Unreadable {
     else fail Unreadable { reason: "This count has run past midnight, so say which day it’s from." }
   locale.moment_at(day, of_day)
     else fail Unreadable { reason: "This browser’s time zone isn’t known." }
+}
+
+pub fn leading_date(text: Str) -> Date? { read_date(with_spaces(text).cut(' ').0) }
+
+fn with_spaces(text: Str) -> Text {
+  text.lower_ascii().replace("t", " ").replace(",", " ").replace("\u{202f}", " ").trim()
 }
 
 fn read_date(text: Str) -> Date? {

@@ -28,6 +28,11 @@ pub fn read_entry(text: Str, case_size: SomeUnits?) -> Units? fails Problem {
   add_up(tokens, case_size)
 }
 
+// With no number before it, a lone "C" is likelier to be a zone or a class.
+pub fn means_cases(word: Str) -> Bool {
+  word.size > 1 and (tokenize(word) catch _ { return false }) is [:cases]
+}
+
 fn add_up(tokens: [Token], case_size: SomeUnits?) -> Units fails Problem {
   var total = 0, sign = 1, at = 0
   loop {
