@@ -120,3 +120,18 @@ test "a wrong shelf pairs whatever its lines cost" {
   ]
   expect adjustments(tab) == []
 }
+
+test "items with no names don't pair because their SKUs begin alike" {
+  set_time_limit(120s)
+  tab = start_count(list: "Shelf,SKU,Unit cost,Expected\nA1,SKU-1001,12,50\nZ9,SKU-7350,9,50")
+  enter(tab, "SKU-1001 at A1", "47")
+  enter(tab, "SKU-7350 at Z9", "53")
+  close_count(tab)
+  expect totals(tab) == ["−$36.00", "+$27.00", "0", "−$9.00"]
+}
+
+test "spare paint doesn't hide missing gin because both come by the litre" {
+  set_time_limit(120s)
+  tab = count_and_close([("A1,G,Gin 1 litre,12,50", 47), ("Z9,P,Paint 1 litre,9,50", 53)])
+  expect totals(tab) == ["−$36.00", "+$27.00", "0", "−$9.00"]
+}
