@@ -12,3 +12,25 @@ expect by_code("K-4512", each("K-4513", "K-2514", "K-5421", "K-451")) is none
 
 // Swapped SKUs keep their rank among the lookalikes, whatever they cost.
 expect Label("4512", "Red pen", 1).likeness(Label("4521", "Blue pen", each(0, 1, 900))) == 50
+
+const sizes: List<Str> = [
+  "#g", "# fl oz", "# Grams", "# kilos", "# lbs", "#-ounce", "# litre", "# liters", "# ltr",
+  "# gallon", "# pints", "# inches", "# feet", "# metres", "(#-pack)", "# pcs.", "# count", "# кг",
+  "box of #", "large", "size XXL",
+]
+
+test "a size never makes two things alike, or keeps two kinds of one thing apart" (number: u16) {
+  size = sizes[each(0..sizes.size)].replace("#", "{number}")
+  expect by_name("Gin {size}", "Paint {size}") is none
+  expect by_name("Dry gin {size}", "Sloe gin {size}") is not none
+}
+
+test "items that are named by their SKUs are only as alike as those are" (first: u16, second: u16) {
+  prefix = each("SKU-", "acme-hdw-", "PART/")
+  (a, b) = ("{prefix}{first}", "{prefix}{second}")
+  likeness = Label(a.upper_ascii(), a, 1).likeness(Label(b.upper_ascii(), b, 1))
+  expect (likeness is none) == (by_code(a, b) is none)
+}
+
+// A list whose only column for them is Item has its names for SKUs.
+expect Label("OAT MILK", "OAT MILK", 1).likeness(Label("SOY MILK", "SOY MILK", 1)) == 50
