@@ -3,10 +3,15 @@ import text_search
 import ./item { Cost }
 
 // What tells an item from others. It's worked out once, since each item is compared with many.
-pub type Label { sku: Text, words: List<Text>, cost: Cost }
+pub type Label { sku: Text, words: List<Text> = [], telling_words: List<Text> = [], cost: Cost }
 
 pub fn Label.new(sku: Str, name: Str, cost: Cost) -> Label {
   claim result.sku == sku and result.cost == cost
+
+  // An item with no name goes by its code, whose prefix the whole catalog may share.
+  if not sku.has(' ') and text_search.fold(name) == text_search.fold(sku) {
+    return Label { sku, cost }
+  }
 
   var spaced = text_search.fold(name)
   for mark in [",", "-", "/", "(", ")"] { spaced = spaced.replace(mark, " ") }
@@ -15,7 +20,7 @@ pub fn Label.new(sku: Str, name: Str, cost: Cost) -> Label {
     if not words.has(word) { words.push(word) }
   }
 
-  Label { sku, words, cost }
+  Label { sku, words, telling_words: words.filter(word => is_telling(word)), cost }
 }
 
 // Returns a score up to 100 for lookalikes, and none for items that nobody would confuse.
@@ -26,17 +31,25 @@ pub fn Label.likeness(self, other: Label) -> Int? {
 
   shared = @words.count(word => other.words.has(word))
   score = shared * 100 / max(1, max(@words.size, other.words.size))
-  names_agree = score >= 50 and @words.any(word => is_telling(word) and other.words.has(word))
+  names_agree = score >= 50 and @telling_words.any(word => other.words.has(word))
 
   // A phone shares its words with its case, but nobody takes one for the other.
   costs_agree = @cost <= other.cost * 2 and other.cost <= @cost * 2
   if (names_agree and costs_agree) or has_swapped_neighbors(@sku, other.sku) { score } else { none }
 }
 
-// A size such as "500g" or "1 kg" doesn't make tea look like rice.
+// A size such as "500g", "1 kg" or "12 pack" doesn't make tea look like rice.
 fn is_telling(word: Str) -> Bool {
-  word.size >= 3 and not word.bytes.any(byte => byte.is_digit())
+  bare = word.strip_suffix(".") else word
+  is_size = size_words.has(bare) or size_words.has(bare.strip_suffix("s") else bare)
+  bare.size >= 3 and not is_size and not bare.bytes.any(byte => byte.is_digit())
 }
+
+const size_words: List<Str> = [
+  "gram", "kg", "kilo", "kilogram", "lb", "pound", "ounce", "litre", "liter", "ltr", "gal",
+  "gallon", "pint", "quart", "inch", "inches", "foot", "feet", "yard", "metre", "meter", "pack",
+  "box", "pc", "piece", "count", "dozen", "size", "small", "medium", "large", "xxl", "кг", "мл",
+]
 
 pub spec fn is_same_or_swapped(a: [u8], b: [u8]) -> Bool {
   a == b
