@@ -51,3 +51,7 @@ test "cases and loose units add up" (cases: u8, size: u8, loose: u16) {
 test "no text makes it panic" (text: Text, case_size: SomeUnits?) {
   _ = read_entry(text, case_size) catch _ { none }
 }
+
+test "three plus four loose isn't taken for seven" {
+  expect read_entry("3 plus 4 loose", 12) fails Problem.unclear_cases
+}
