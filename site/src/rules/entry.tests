@@ -55,3 +55,13 @@ test "no text makes it panic" (text: Text, case_size: SomeUnits?) {
 test "three plus four loose isn't taken for seven" {
   expect read_entry("3 plus 4 loose", 12) fails Problem.unclear_cases
 }
+
+test "if the word for cases is left out, they're never counted as units" (cases: u8, loose: u8) {
+  rest = "{each("+", "plus", "and", "&")} {loose} {each("", "loose", "singles", "ea", "units")}"
+  expect read_entry("{cases} {rest}", 12) fails Problem.unclear_cases
+
+  // Either word settles it, and so does an item that has no cases.
+  expect read_entry("{cases} cases {rest}", 12) == Int(cases) * 12 + loose
+  expect read_entry("{cases} loose {rest}", 12) == Int(cases) + loose
+  expect read_entry("{cases} {rest}", none) == Int(cases) + loose
+}
