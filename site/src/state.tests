@@ -86,3 +86,14 @@ test "a count that was saved before counts had numbers can be closed" with test_
   close_count(tab)
   expect tab.is_visible("4 of 6")
 }
+
+test "a cell shows the units that were saved, even if its entry would now be refused"
+    with test_tabs {
+  set_time_limit(120s)
+  var earlier = warehouse(1)
+  count = Count { ..examples.counted(7), entry: "3 + 4 loose" }
+  earlier.set_count(Place { shelf: "A0", sku: "K0" }, count)
+  tab = open_tab("/")
+  tab.store(:unsent, "stocktake", json.encode(Saved { stocktake: earlier }))
+  expect tab.texts(css(".total")) == ["= 7"]
+}

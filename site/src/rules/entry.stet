@@ -21,10 +21,8 @@ pub fn read_entry(text: Str, case_size: SomeUnits?) -> Units? fails Problem {
   tokens = tokenize(text)
 
   // People write "3+4" both for three cases and four, and for two piles that make seven.
-  if case_size is not none and tokens is [:number(_), :plus, :number(_)] {
-    fail Problem.unclear_cases
-  }
-
+  is_bare_sum = tokens is [:number(_), :plus, :number(_)] | [:number(_), :plus, :number(_), :loose]
+  if is_bare_sum and case_size is not none { fail Problem.unclear_cases }
   add_up(tokens, case_size)
 }
 
