@@ -88,3 +88,17 @@ test "a date's day and month are in the reader's order" {
   tab.click("Add 1 movement")
   expect tab.texts(css(".timing")) == ["Line not counted yet"]
 }
+
+test "Undo doesn't put a movement into the next count" {
+  set_time_limit(120s)
+  tab = start_count()
+  paste_movements(tab, "PO-1,9:00,in,OAT,24")
+  tab.click("Add 1 movement")
+  tab.click("Remove PO-1 of Oat milk at A2")
+  tab.click("New count")
+  tab.click("Discard it")
+  _ = start_count()
+  tab.click("Undo")
+  go_to_step(tab, "Finish")
+  expect tab.is_visible("0 movements added")
+}
