@@ -1,7 +1,7 @@
-import test_tabs { BrowserTab, css, open_tab }
+import test_tabs { BrowserTab, css, in_row, open_tab, role }
 import ./rules/examples
 import ./rules/stocktake { Record }
-import ./steps { close_count, enter, paste_movements, start_count, stock_list }
+import ./steps { close_count, enter, go_to_step, paste_movements, start_count, stock_list }
 
 // Every name is like every other, and a third of the lines differ, which is hard work for pairing.
 fn warehouse(size: Int) -> Stocktake {
@@ -96,4 +96,81 @@ test "a cell shows the units that were saved, even if its entry would now be ref
   tab = open_tab("/")
   tab.store(:unsent, "stocktake", json.encode(Saved { stocktake: earlier }))
   expect tab.texts(css(".total")) == ["= 7"]
+}
+
+type Step = count | fill | time | found | add_rows | remove_row | check | close | split | pair_again
+
+// Does all of a step but its last press, and returns what's to be pressed.
+fn prepare(tab: BrowserTab, step: Step) -> Text {
+  enter(tab, "Oat milk at A2", "47")
+  enter(tab, "Soy milk at A2", "37")
+  split = "Not a mix-up: OAT at A2 and SOY at A2"
+  match step {
+    :count => {
+      tab.type("Count of Oat milk at A2", "4c")
+      "All lines"
+    }
+    :fill => {
+      for button in ["New count", "Discard it", "Try the practice stockroom"] { tab.click(button) }
+      "Count the rest for me"
+    }
+    :time => {
+      tab.click(in_row("Oat milk", css(".count-time")))
+      "Save the time"
+    }
+    :found => {
+      tab.click("Add a found item")
+      tab.type(role(:field, "Item"), "OAT")
+      tab.type("Found on shelf", "C1")
+      "Add the line"
+    }
+    :add_rows => {
+      paste_movements(tab, "PO-2,9:00,in,OAT,6")
+      "Add 1 movement"
+    }
+    :remove_row => {
+      add_receipt(tab)
+      "Remove PO-1 of Oat milk at A2"
+    }
+    :check | :close => {
+      go_to_step(tab, "Finish")
+      if step == :check { "Check for recounts" } else { "Close the count" }
+    }
+    :split => {
+      close_count(tab)
+      split
+    }
+    :pair_again => {
+      close_count(tab)
+      tab.click(split)
+      "Pair them again"
+    }
+  }
+}
+
+fn add_receipt(tab: BrowserTab) {
+  paste_movements(tab, "PO-1,9:00,in,OAT,24")
+  tab.click("Add 1 movement")
+}
+
+test "no step that was meant for one count changes the next" with test_tabs {
+  set_time_limit(180s)
+  tab = start_count()
+  button = prepare(tab, Step.all[each(0..Step.all.size)])
+
+  // The next count has the same lines, and something for each step to change.
+  other = open_tab("/", browser: "other")
+  other.paste("Paste your stock list", stock_list)
+  other.click("Start the blind count")
+  enter(other, "Oat milk at A2", "5")
+  add_receipt(other)
+  next = json.decode<Saved>(other.stored(:unsent, "stocktake") else "")
+  split = Split { short: examples.tea, over: examples.jam }
+  text = json.encode(Saved { ..next, splits: [split], count_number: 2 })
+  tab.store(:unsent, "stocktake", text, is_heard: false)
+
+  tab.click(button)
+  expect tab.stored(:unsent, "stocktake") == text
+  expect tab.is_visible("That count was discarded in another tab, so nothing has been changed.")
+  expect tab.count(role(:dialog)) == 0 and not tab.is_visible("No more lines need a recount.")
 }
