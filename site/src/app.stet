@@ -33,7 +33,7 @@ view Page() {
         report={report}
         settings={stocktake.settings}
       />
-      some(stocktake) => <Counting stocktake={stocktake}/>
+      some(stocktake) => <Counting key={state.count_number} stocktake={stocktake}/>
     }
     <dialog.ConfirmDialog/>
     <toasts.ToastList/>

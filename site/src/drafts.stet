@@ -11,7 +11,7 @@ pub data Draft { text: Text, was_refused: Bool = false }
 pub var all = Map<Place, Draft>()
 
 task forget_with_their_count {
-  restart on state.current?.settings
+  restart on state.count_number
 
   @all.clear()
 }

@@ -46,7 +46,7 @@ pub fn discard(number: Int) {
   set_pasted_log("")
 }
 
-// A question can stay open while another tab replaces the count that it's about. If one has, this
+// Another tab can replace a count while this one is asking about it, or is frozen. If one has, this
 // says so and returns false.
 fn is_still_current(number: Int) -> Bool {
   @saved.read_again()
@@ -74,11 +74,11 @@ pub fn add_movements(movements: [(Place, Movement)]) -> Bool {
   change(it => for (place, movement) in movements { it.add_movement(place, movement) }) is not none
 }
 
-pub fn remove_movement(place: Place, movement: Movement) {
-  change(it => it.remove_movement(place, movement))
+pub fn remove_movement(place: Place, movement: Movement) -> Bool {
+  change(it => it.remove_movement(place, movement)) is not none
 }
 
-pub fn send_back() -> Int { change(it => it.send_back()) else 0 }
+pub fn send_back() -> Int? { change(it => it.send_back()) }
 
 pub fn close(number: Int) {
   if not is_still_current(number) { return }
@@ -94,10 +94,13 @@ pub fn close(number: Int) {
 }
 
 pub fn add_split(split: Split) {
+  if not is_still_current(@count_number) { return }
   @saved.change(it => if not it.splits.has(split) { it.splits.push(split) })
 }
 
-pub fn forget_splits() { @saved.change(it => it.splits.clear()) }
+pub fn forget_splits() {
+  if is_still_current(@count_number) { @saved.change(it => it.splits.clear()) }
+}
 
 pub fn count_the_rest() {
   now = Clock.now()
@@ -107,6 +110,7 @@ pub fn count_the_rest() {
 // Changes the newest saved count, which another tab may have closed or discarded. If the change is
 // refused, this says why and returns none.
 fn change<R: Owned>(make: pure fn(edit Stocktake) -> R fails Refusal) -> ignorable R? {
+  if not is_still_current(@count_number) { return none }
   @saved.change(it => {
     if edit it.stocktake is some(stocktake) {
       some(make(edit stocktake))

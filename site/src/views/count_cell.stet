@@ -12,7 +12,12 @@ pub fn cell_id(place: Place) -> HtmlName { "count-{codec.hex(place.id())}" }
 pub view CountCell(place: Place, line: Line, on.move: Int) {
   live draft = drafts.all.get(place)
   live text = @draft?.text else line.count?.entry else ""
-  live total = if @draft is none { line.count?.units } else { read_entry(@text, line.item.case_size) catch _ { none } }
+  live total = if @draft is none {
+    line.count?.units
+  } else {
+    read_entry(@text, line.item.case_size) catch _ { none }
+  }
+
   live problem = if @draft?.was_refused == true { find_problem(@text, line) } else { none }
 
   fn leave(rows: Int) {

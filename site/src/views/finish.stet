@@ -19,7 +19,7 @@ pub view Finish(stocktake: Stocktake, on.show_lines: Showing, on.show_movements)
 
   // Returns true if no line came back.
   fn passes_check() -> Bool {
-    sent = state.send_back()
+    sent = state.send_back() else return false
     if sent > 0 {
       toasts.show("{lines(sent)} came back for a recount.", kind: :warning)
       on.show_lines(:recounts)

@@ -67,7 +67,7 @@ pub view Movements(stocktake: Stocktake) {
             else => <button
               class="ghost icon small"
               aria-label="Remove {movement.reference} of {row.name} at {row.place.shelf}"
-              on.click={remove(row, stocktake.settings)}
+              on.click={remove(row)}
             >
               <Icon name={icons.x}/>
             </button>
@@ -98,14 +98,15 @@ view TimingCell(row: MovementRow, settings: Settings) {
   </span>
 }
 
-action remove(row: MovementRow, settings: Settings) {
+action remove(row: MovementRow) {
   overlap if running
 
-  state.remove_movement(row.place, row.movement)
+  number = state.count_number
+  if not state.remove_movement(row.place, row.movement) { return }
   is_undone = await toasts.show_with_button("Removed {row.movement.reference}.", "Undo")
 
   // The toast can outlast its count.
-  if is_undone and state.current?.settings == settings {
+  if is_undone and state.count_number == number {
     _ = state.add_movements([(row.place, row.movement)])
   }
 }
