@@ -59,3 +59,11 @@ test "goods that are found explain their own shelf's shortage, once they're coun
   expect tab.is_visible("There’s nothing to write off, or to write on.")
   expect tab.is_visible("5 uncounted")
 }
+
+test "typing SKU 100 doesn't add the item whose SKU is 1100" {
+  set_time_limit(120s)
+  tab = start_count(list: "Shelf,SKU,Item,Cost,Qty\nA1,1100,Gin,12,50\nA2,100,Paint,9,50")
+  tab.click("Add a found item")
+  fill_in(tab, "B1", "100")
+  expect tab.is_visible("Count of Paint at B1")
+}
