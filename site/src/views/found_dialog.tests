@@ -67,3 +67,17 @@ test "typing SKU 100 doesn't add the item whose SKU is 1100" {
   fill_in(tab, "B1", "100")
   expect tab.is_visible("Count of Paint at B1")
 }
+
+test "each item is added by its own SKU, however many others contain it" {
+  set_time_limit(120s)
+
+  // The longer SKUs come first, and there are more of them than are suggested.
+  skus = List.filled_by(40, i => "P{40 - i}") + [Text("P"), Text("ART")]
+  rows = skus.map(sku => "A1,{sku},Part {sku},1,5")
+  tab = start_count(list: "Shelf,SKU,Item,Cost,Qty\n{rows.join("\n")}")
+  for sku in ["P40", "p4", "P", "art"] {
+    tab.click("Add a found item")
+    fill_in(tab, "B1", sku)
+    expect tab.name_of(css(":focus")) == "Count of Part {sku.upper_ascii()} at B1"
+  }
+}
