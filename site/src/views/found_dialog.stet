@@ -19,7 +19,11 @@ pub view FoundDialog(stocktake: Stocktake, on.add: Place, on.close) {
   var problem: Text? = none
   live items = Map.of_pairs(stocktake.lines.map((place, line) => (place.sku, line.item)))
   live choices = @items.map((sku, item) => Choice { sku, item })
-  live matches = @choices.filter(choice => text_search.contains(choice.label(), @search))
+
+  // Enter picks the first match, so that has to be the item whose SKU was typed.
+  live matches = @choices
+    .filter(choice => text_search.contains(choice.label(), @search))
+    .sorted_by(choice => choice.sku != as_code(@search))
   live chosen =
     @choices.first_where(choice => choice.label() == @search or choice.sku == as_code(@search))
 
