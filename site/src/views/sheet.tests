@@ -1,5 +1,5 @@
 import test_tabs { css, open_tab, role, wait }
-import ../steps { enter, start_count, stock_list }
+import ../steps { close_count, enter, go_to_step, paste_movements, start_count, stock_list }
 
 with test_tabs
 
@@ -96,4 +96,15 @@ test "the keys alone walk down a sheet that's longer than the window" {
   }
 
   expect tab.is_focused("Count of Nuts at C30") and tab.is_visible("35 of 205 counted")
+}
+
+test "goods that arrive after the last entry was typed aren't written off" {
+  set_time_limit(120s)
+  tab = start_count()
+  tab.type("Count of Oat milk at A2", "48")
+  wait(1h)
+  paste_movements(tab, "PO-1,9:30,in,OAT,4")
+  tab.click("Add 1 movement")
+  close_count(tab)
+  expect tab.is_visible("There’s nothing to write off, or to write on.")
 }
