@@ -108,3 +108,18 @@ test "goods that arrive after the last entry was typed aren't written off" {
   close_count(tab)
   expect tab.is_visible("There’s nothing to write off, or to write on.")
 }
+
+test "a count has the time of its last keystroke, however it's saved" {
+  set_time_limit(120s)
+  tab = start_count()
+  tab.type("Count of Oat milk at A2", "3c")
+  wait(5m)
+  tab.press("4")
+  wait(1h)
+  match each("enter", "down", "up", "tab", "click") {
+    "click" => tab.click("All lines")
+    key => tab.press(key)
+  }
+
+  expect tab.texts(css(".count-time")) == ["9:05 AM"]
+}
