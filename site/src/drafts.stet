@@ -6,7 +6,7 @@ import ./rules/line { Line }
 import ./state
 
 // Half an entry isn't called a mistake until someone tries to save it.
-pub data Draft { text: Text, was_refused: Bool = false }
+pub data Draft { text: Text, typed_at: Moment, was_refused: Bool = false }
 
 pub var all = Map<Place, Draft>()
 
@@ -16,19 +16,20 @@ task forget_with_their_count {
   @all.clear()
 }
 
-pub fn write(place: Place, text: Str) { @all[place] = Draft { text } }
+pub fn write(place: Place, text: Str) { @all[place] = Draft { text, typed_at: Clock.now() } }
 pub fn drop(place: Place) { @all.swap_remove(place) }
 
 // Returns false if the cell has an entry that couldn't be saved.
 pub fn save(place: Place, line: Line) -> ignorable Bool {
-  entry = Text((@all.get(place) else return true).text.trim())
+  draft = copy (@all.get(place) else return true)
+  entry = draft.text.trim()
   units = read_entry(entry, line.item.case_size) catch _ {
     @all[place].was_refused = true
     return false
   }
 
-  now = Clock.now()
-  count = units.map(total => line.stamp(entry, total, now))
+  // Goods may have moved since, if the entry was left in its cell.
+  count = units.map(total => line.stamp(entry, total, draft.typed_at))
   if not state.set_count(place, count) { return false }
   drop(place)
   true
