@@ -72,3 +72,14 @@ test "rows that another tab pastes while the question is open hold up the close"
   close_count(first)
   expect first.is_visible("There’s nothing to write off, or to write on.")
 }
+
+test "a reload doesn't let a count close on a number that was being corrected" {
+  set_time_limit(120s)
+  tab = start_count()
+  enter(tab, "Oat milk at A2", "45")
+  enter(tab, "Oat milk at A2", "4+0")
+  tab.reload()
+  expect tab.value("Count of Oat milk at A2") == "4+0"
+  go_to_step(tab, "Finish")
+  expect tab.is_disabled("Close the count")
+}
