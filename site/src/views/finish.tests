@@ -83,3 +83,28 @@ test "a reload doesn't let a count close on a number that was being corrected" {
   go_to_step(tab, "Finish")
   expect tab.is_disabled("Close the count")
 }
+
+test "whatever becomes of its tab, what was typed is kept, and holds up the close" {
+  set_time_limit(180s)
+  tab = start_count()
+  other = open_tab("/")
+  go_to_step(other, "Finish")
+  other.click("Close the count")
+  (entry, is_refused) = each(("4c", false), ("4+0", true))
+  tab.type("Count of Oat milk at A2", entry)
+  if is_refused { tab.press("enter") }
+  match each("reloaded", "closed", "left open") {
+    "reloaded" => tab.reload()
+    "closed" => tab.close()
+    else => {}
+  }
+
+  other.click("Close and reveal")
+  expect other.is_visible("Some entries aren’t saved")
+  other.click("Show the sheet")
+  expect other.value("Count of Oat milk at A2") == entry
+  expect other.has_text(css(".count-cell small"), "Not saved")
+  other.press_in("Count of Oat milk at A2", if is_refused { "escape" } else { "enter" })
+  close_count(other)
+  expect other.is_visible(if is_refused { "0 of 0" } else { "1 of 1" })
+}
