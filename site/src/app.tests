@@ -3,11 +3,14 @@ import ./steps { close_count, enter, go_to_step, paste_movements, start_count }
 
 with test_tabs
 
-test "closing in one tab closes the others, and a half-typed entry there is dropped" {
+test "closing in one tab closes the others, once a half-typed entry there is dropped" {
   set_time_limit(120s)
   first = start_count()
   second = open_tab("/")
   second.type("Count of Oat milk at A2", "4")
+  go_to_step(first, "Finish")
+  expect first.is_disabled("Close the count")
+  second.press("escape")
   close_count(first)
   expect second.is_visible("5 uncounted") and second.count(css(".count-cell")) == 0
 }
@@ -37,6 +40,14 @@ test "a saved count that can't be read is reported" {
   tab.store(:unsent, "stocktake", "damaged")
   tab.reload()
   expect tab.is_visible("This browser had a saved count, but it couldn’t be read.")
+}
+
+test "an unreadable count's unsaved entries don't follow into the next count" {
+  set_time_limit(120s)
+  tab = start_count()
+  enter(tab, "Oat milk at A2", "lots")
+  tab.store(:unsent, "stocktake", "damaged")
+  expect start_count().value("Count of Oat milk at A2") == ""
 }
 
 test "a count that the browser couldn't store doesn't pass in silence" {

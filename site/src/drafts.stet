@@ -1,30 +1,43 @@
-// What's been typed into cells and not yet saved. It's kept here, since a row that scrolls out of
-// view loses its own vars.
+// What's been typed into cells and isn't yet a count. It's stored, so that it outlasts a reload,
+// and so that no other tab closes the count without it.
+import json { Json }
+import storage
 import ./rules/entry { read_entry }
 import ./rules/item { Place }
 import ./rules/line { Line }
 import ./state
 
 // Half an entry isn't called a mistake until someone tries to save it.
-pub data Draft { text: Text, typed_at: Moment, was_refused: Bool = false }
-
-pub var all = Map<Place, Draft>()
-
-task forget_with_their_count {
-  restart on state.count_number
-
-  @all.clear()
+pub data Draft is Json {
+  text: Text,
+  typed_at: Moment,
+  count_number: Int,
+  was_refused: Bool = false,
 }
 
-pub fn write(place: Place, text: Str) { @all[place] = Draft { text, typed_at: Clock.now() } }
-pub fn drop(place: Place) { @all.swap_remove(place) }
+live stored = storage.slot("drafts", Map<Place, Draft>(), area: :unsent)
+
+// A tab that's behind can still write a draft for a count or a line that has gone.
+pub live all = @stored.value.filter((place, draft) => {
+  draft.count_number == state.count_number and state.current?.lines.has(place) == true
+})
+
+pub fn write(place: Place, text: Str) {
+  put(place, Draft { text, typed_at: Clock.now(), count_number: state.count_number })
+}
+
+fn put(place: Place, draft: Draft) { @stored.change(it => it[place] = copy draft) }
+
+pub fn drop(place: Place) { _ = @stored.change(it => it.swap_remove(place)) }
+pub fn drop_all() { @stored.set(Map()) }
+pub fn read_again() { @stored.read_again() }
 
 // Returns false if the cell has an entry that couldn't be saved.
 pub fn save(place: Place, line: Line) -> ignorable Bool {
   draft = copy (@all.get(place) else return true)
   entry = draft.text.trim()
   units = read_entry(entry, line.item.case_size) catch _ {
-    @all[place].was_refused = true
+    put(place, Draft { ..draft, was_refused: true })
     return false
   }
 

@@ -2,6 +2,7 @@
 import json { Json }
 import storage
 import widgets/toasts
+import ./drafts
 import ./practice
 import ./rules/item { Item, Place }
 import ./rules/mixups { Split }
@@ -33,17 +34,22 @@ pub live is_unreadable = @saved.is_unreadable
 
 // If another tab has just begun a count, that one is kept, and this returns false.
 pub fn begin(stocktake: Stocktake, is_practice: Bool = false) -> ignorable Bool {
-  @saved.change(it => {
+  has_begun = @saved.change(it => {
     if it.stocktake is not none { return false }
     it = Saved { stocktake, is_practice, count_number: it.count_number }
     true
   })
+
+  // A count that couldn't be read was never discarded, so it may have left drafts.
+  if has_begun { drafts.drop_all() }
+  has_begun
 }
 
 pub fn discard(number: Int) {
   if not is_still_current(number) { return }
   @saved.set(Saved { count_number: number + 1 })
   set_pasted_log("")
+  drafts.drop_all()
 }
 
 // Another tab can replace a count while this one is asking about it, or is frozen. If one has, this
@@ -83,14 +89,16 @@ pub fn send_back() -> Int? { change(it => it.send_back()) }
 pub fn close(number: Int) {
   if not is_still_current(number) { return }
 
-  // Another tab may have pasted rows since this one asked whether to close.
+  // Another tab may have pasted rows, or begun an entry, since this one asked whether to close.
   @saved_log.read_again()
+  drafts.read_again()
   if not @pasted_log.is_blank() {
     toasts.show("The count is still open, since more rows have been pasted.", kind: :error)
-    return
+  } else if not drafts.all.is_empty() {
+    toasts.show("The count is still open, since an entry hasn’t been saved.", kind: :error)
+  } else {
+    change(it => it.close())
   }
-
-  change(it => it.close())
 }
 
 pub fn add_split(split: Split) {

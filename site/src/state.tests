@@ -69,6 +69,17 @@ test "a tab that's behind can't close while rows are waiting" with test_tabs {
   expect tab.is_visible("Some pasted rows haven’t been added")
 }
 
+test "a tab that's behind can't close while an entry is waiting" with test_tabs {
+  set_time_limit(120s)
+  tab = start_count()
+  enter(tab, "Oat milk at A2", "lots")
+  waiting = tab.stored(:unsent, "drafts")
+  tab.press("escape")
+  tab.store(:unsent, "drafts", waiting, is_heard: false)
+  close_count(tab)
+  expect tab.is_visible("Some entries aren’t saved")
+}
+
 test "a tab that's behind can't start a count over another" with test_tabs {
   set_time_limit(120s)
   tab = open_tab("/")

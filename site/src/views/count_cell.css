@@ -8,3 +8,4 @@ input { width: 100%; height: 2.5rem; font: 16px var(--font-code); scroll-margin-
 .total { font-size: 1.05rem; font-weight: 700; font-variant-numeric: tabular-nums; color: var(--foreground) }
 .total.muted { font-size: .85rem; font-weight: 400; color: var(--muted-foreground) }
 small { grid-column: 1 / -1; color: var(--short); white-space: normal }
+.count-cell:focus-within .waiting { display: none }

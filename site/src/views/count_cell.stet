@@ -52,7 +52,11 @@ pub view CountCell(place: Place, line: Line, on.move: Int) {
         "= ?"
       }
     </span>
-    if @problem is some(problem) { <small role="alert">"Not saved. {problem.advice}"</small> }
+    if @problem is some(problem) {
+      <small role="alert">"Not saved. {problem.advice}"</small>
+    } else if @draft is not none {
+      <small class="waiting">"Not saved yet. Press Enter in this cell."</small>
+    }
   </div>
 }
 

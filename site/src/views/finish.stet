@@ -10,7 +10,7 @@ import ./sheet { Showing }
 import ./wording { lines }
 
 pub view Finish(stocktake: Stocktake, on.show_lines: Showing, on.show_movements) {
-  live unsaved = drafts.all.keys().filter(place => stocktake.lines.has(place))
+  live unsaved = drafts.all.keys()
   live is_blocked = not @unsaved.is_empty() or not state.pasted_log.is_blank()
   live uncounted = stocktake.lines.count((_, line) => line.count is none)
   live waiting = stocktake.lines.count((_, line) => line.is_recount() and line.count is none)
