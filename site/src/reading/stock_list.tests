@@ -80,3 +80,7 @@ test "two numbers in a cell are only joined as thousands" (first: u16, second: u
   list = read_stock_list("{header}\nA1,TEA,Tea,6,2,{first} {second}", each(".", ","))
   expect list.problems.is_empty() == (first <= 999 and 100 <= second <= 999)
 }
+
+test "a tab in one name doesn't make a CSV file unreadable" {
+  expect read_stock_list("{header}\nA1,TEA,Tea\t,6,2,40", ".").problems == []
+}
