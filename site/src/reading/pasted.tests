@@ -31,7 +31,13 @@ test "each row of a paste is read as a row, or else the paste is refused" (
 
 test "a cell that's properly quoted is read whole" {
   separator: csv.Separator = each(',', ';', '\t')
-  name: Text = each("Pipe 3/4\"", "Nuts, bolts, pins, nails", "Tea, green\n50 bags")
+  name: Text = each(
+    "Pipe 3/4\"",
+    "Nuts, bolts, pins, nails",
+    "Tea; green",
+    "Tea\tgreen",
+    "Tea, green\n50 bags",
+  )
   pasted = Pasted {
     separator,
     rows: [
