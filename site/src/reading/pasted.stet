@@ -9,7 +9,11 @@ pub data Pasted { separator: csv.Separator, rows: List<Row> }
 pub data Unreadable { reason: Text }
 
 pub fn split_rows(text: Str) -> Pasted fails Unreadable {
-  separator: csv.Separator = if text.trim().has('\t') { '\t' } else { csv.guess_separator(text) }
+  separator: csv.Separator = if is_from_spreadsheet(text) {
+    '\t'
+  } else {
+    csv.guess_separator(text)
+  }
 
   // A name such as `Pipe 3/4"` has a quote of its own.
   leniency = csv.Leniency { quotes: :allow_bare, trim_around_quotes: separator != '\t' }
@@ -34,6 +38,13 @@ pub fn split_rows(text: Str) -> Pasted fails Unreadable {
   }
 
   Pasted { separator, rows }
+}
+
+// Copied cells have tabs between them, though a title may come first. A CSV file may have a stray
+// one.
+fn is_from_spreadsheet(text: Str) -> Bool {
+  lines = text.trim().lines()
+  lines.first()?.has('\t') == true or 2 * lines.count(line => line.has('\t')) > lines.size
 }
 
 // Two stray quotes, such as ditto marks, make one cell of all that's between them. That has about a

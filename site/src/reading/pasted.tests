@@ -48,3 +48,5 @@ test "a cell that's properly quoted is read whole" {
 
   expect split_rows(pasted.text()) == pasted
 }
+
+expect split_rows("Shipments, Monday\nS1\t3/1/27, 9:00\nS2\t3/1/27, 9:05").separator == '\t'
