@@ -20,34 +20,50 @@ The proofs are about the functions in site/src/rules, unless a row says otherwis
 
 | Rule | Proved | Only tested |
 |-|-|-|
-| Expected quantities stay hidden until the count is closed. | An open count gives out no findings, which are what the report is made from. Changing a count, a time, a movement or a found line gives the same lines, or the same refusal, whatever the records expect. The page only closes a count after a yes, and the compiler checks that no view closes or checks a copy. | That nothing else shows them. They're in a private field, and three counts with different records draw the same text at each step, in the dialogs, in a search and on the printed sheet. Each step and dialog also has the same classes, styles, tooltips and labels. |
+| Expected quantities stay hidden until the count is closed. | An open count gives out no findings, which are what the report is made from. Changing a count, a time, a movement or a found line gives the same lines, or the same refusal, whatever the records expect. The page only closes a count after a yes, and the compiler checks that no view closes or checks a copy. | That nothing else shows them. They're in a private field, though any code could read them from a count's JSON. Three counts with different records draw the same text at each step, in the dialogs, in a search and on the printed sheet. Each step and dialog also has the same classes, styles, tooltips and labels. |
 | A count starts from its records. | A new count has an uncounted line for each record, with its item and expected quantity, and no other lines. No change alters those items or quantities, or removes those lines. | Reading the stock list, which refuses a shelf and SKU that come twice. |
-| A change does just what it says. | An open count accepts any count of one of its lines, and any time for that count, unless it's from before the records. A new time leaves the units alone. A found item can be added wherever it has no line, starts uncounted, and can be removed while it has no movements. None of these touches another line, and one that's refused changes nothing. A closed count never changes. | What an entry such as `3c4` comes to. Tabs that work at once, or have fallen behind. |
-| Each movement is applied exactly once. | A line never holds two receipts, or two shipments, with one reference, and an open count accepts any other. Adding or removing one changes nothing else. On a counted line, each movement since the records changes what was expected if it came before the count, and otherwise what's on hand. In reading/, the check for repeats skips only an exact copy. | Reading the log, and finding each row's line and time. That a paste's new rows are added together or not at all. |
+| A change does just what it says. | An open count accepts any count of one of its lines, and any time for that count, unless it's from before the records. A new time leaves the units alone. A found item can be added wherever it has no line, starts uncounted, and can be removed while it has no movements. None of these touches another line, and one that's refused changes nothing. A closed count never changes. | What an entry such as `3c4` comes to, and the time that it gets. The shelf order. Tabs that work at once, or have fallen behind. |
+| Each movement is applied exactly once. | A line never holds two receipts, or two shipments, with one reference, and an open count accepts any other. Adding or removing one changes nothing else. On a counted line, each movement since the records changes what was expected if it came before the count, and otherwise what's on hand. In reading/, the check for repeats skips only an exact copy. | Reading the log, and finding each row's line and time. That a paste's new rows are added together or not at all. Nothing stops one reference from being added to two shelves. |
 | An empty cell is uncounted, and is never written off. | A blank entry reads as no count, and an open count lets any line be emptied. A line with no count is in no adjustment and no mix-up. | That emptying a cell on the page removes its count. |
 | Large differences are recounted. | A line is due a recount just when it hasn't come back before, and its count is out by over the percentage or over the value, allowing for movements. A check empties just those cells. A count can close just when no line is due, so a difference that's worth over the limit is only reported of a line that came back. | The number of lines that the page says came back. |
 | Mix-ups are wrong shelves or lookalikes. | A wrong shelf has one SKU, and lookalikes have two. Lookalikes match exactly, in what the wrong shelves leave of both differences. A pair that was turned down stays apart. Otherwise, a SKU is never written off on one shelf and written on at another. | Which names are alike, that lookalikes need like names or swapped SKUs, that they do pair, and which of several partners is chosen. |
 | Pairing loses nothing. | A pair joins a shortage to an overage. A line's pairs and adjustment add up to its difference, and no more is written off than went missing. Adjustments are valued at cost, with the largest first. The losses and the surplus are the sums of what's written off and on. The net change is what all the differences are worth at cost, however they're paired. | The report's other figures, and its notes. |
 | Different items never pair on their names if one costs more than twice the other. | In every pair, the SKUs are the same, or have two neighboring characters swapped, or else neither line costs more than twice the other. A shortage is written off in full if all the overages are of other, unswapped SKUs that cost under half as much. Wrong shelves pair at any cost. | That like names within twice the cost do pair, and that swapped SKUs pair at any cost. Reading the costs from the list. |
 
-Three things are checked as the page runs. A saved count is only loaded if its numbers are in range and no line repeats a movement. A yes to closing or discarding is ignored if another tab has discarded that count. And a count isn't closed while any tab has pasted rows waiting.
+Three things are checked as the page runs. A saved count is only loaded if its numbers are in range and no line repeats a movement. A change that was meant for one count is ignored if that count has been discarded. And a count isn't closed while any tab has pasted rows or unsaved entries waiting.
 
 The hiding keeps honest counters from being swayed, and isn't a lock. The quantities are in the browser's storage, where its developer tools can read them. Whether a line comes back also says whether it was close, so someone who kept changing a count and checking it could work the record out.
 
 ## What the brief left open
 
 - **A difference is large** if it's over 10% of what was expected, or is worth over 50. Both can be set. Where none were expected, as for a found item, any difference is large. The recount is final, and one that's left empty is uncounted.
-- **Closing is final.** A movement that was forgotten can't be added afterward, so the page won't close while pasted rows are waiting, or while this tab has unsaved entries. Another tab's unsaved entries are dropped.
+- **Closing is final.** A movement that was forgotten can't be added afterward, so the page won't close while pasted rows or unsaved entries are waiting. Both outlast a reload, and every tab sees them.
 - **A movement from before the records were taken** is already in them, and isn't applied again. One at the very time of a count is before it, and one within two minutes is flagged. Once a count has run past midnight, a time needs its day.
 - **A movement is known by its reference, type and line.** An exact copy of a recorded one is skipped. A second lot on the same line needs a reference of its own.
-- **Retyping a count gives it a new time,** unless its time was set by hand.
-- **`3+4` is refused** for an item that comes in cases, since it could mean 7, or 3 cases and 4. Quantities are whole numbers.
-- **A wrong shelf** is one SKU that's short here and over there, and may explain part of a difference. **Lookalikes** have to match exactly in what's left. Either their SKUs have two neighboring characters swapped, or their names share at least half their words, and not just a size. SKUs are compared byte by byte, so a swap is only judged reliably in ASCII characters.
+- **A log's other columns are ignored, unless one contradicts what had to be assumed.** A row with no date is refused if such a column has another recent day, and likewise for its type, its shelf, and a word for cases.
+- **A count has the time of its last keystroke.** So retyping it gives it a new time, unless its time was set by hand.
+- **A number such as `1,250` follows the others in its paste.** It's 1.25 if they're written like `2,50`. If they don't settle it, the browser's language does.
+- **`3+4` and `3 plus 4 loose` are refused** for an item that comes in cases, since they could mean 7, or 3 cases and 4. Quantities are whole numbers.
+- **A wrong shelf** is one SKU that's short here and over there, and may explain part of a difference. **Lookalikes** have to match exactly in what's left. Either their SKUs have two neighboring characters swapped, or their names share at least half their words, and not just a size. Words such as "litre" and "pack" are known as sizes from a list that's nearly all English. A SKU with no spaces doesn't count as a name. SKUs are compared byte by byte, so a swap is only judged reliably in ASCII characters.
 - **Names only make lookalikes if the dearer line's unit cost is at most twice the cheaper's,** to all four decimal places, whichever line is short. So a cost of 0 pairs only with another 0. A line that this keeps from one partner can pair with another, or else what's left of its difference is an adjustment. Wrong shelves and swapped SKUs pair whatever they cost.
 - **Pairs are made in this order:** wrong shelves whose whole differences match, other wrong shelves, and then lookalikes, the most alike first. In a tie, the lines that are nearest in the stock list go first, with found lines at its end.
 - **Someone should look over each pair,** since unrelated differences on similar items of similar cost can still match by chance. Any pair can be turned down.
 - **Costs have four decimal places,** and are rounded further only to be shown, so a total may be a little off the sum of its rounded rows.
 - **A browser keeps one count,** which its tabs share. Two devices can't share one. It's tested with 3,000 lines.
+
+## Questions for the owner
+
+Each of these can give a wrong report, and breaks no claim.
+
+1. **Should a loss be written off while another of its item's shelves is uncounted?** If 20 tea are on the wrong shelf, and that shelf's cell is left empty, they're written off at their own, with a note. The brief says that an empty cell never produces a write-off, so such a loss could be listed apart.
+2. **Should a correction keep its count's time?** Mending a typo or a refused entry at 10:00 moves a 9:00 count past a 9:30 receipt, which is then written off. The page could ask whether the shelf was counted again.
+3. **Should a recount that's far from both the record and the first count be final?** With 48 expected and 40 counted, a recount of `4`, meaning cases, writes off 44. It could come back once more.
+4. **Should a check wait for the movements?** One that's made before they're pasted sends true counts back, and pasting them doesn't restore those counts.
+5. **Should the page question one reference on two shelves?** A row that's pasted again with its shelf corrected is applied at both, unless the first is removed. One order can also really be picked from two.
+6. **Should the preview warn of a doubtful time?** `2:05` is in the morning, and `01/03` is January in an American browser, so either can be added as new and then not applied. A movement in the records' own minute is applied, though it may be in them. An hour that the clocks repeat is taken as the first.
+7. **Is a sale of −2 a return?** It's read as 2 shipped, since many logs sign their shipments. It could be refused where the others are positive.
+8. **Should the setup say how it read the list?** With both Location and Bin, Location is the shelf. An unquoted `1,200` is read as 1 if its row leaves off the last column. It could name the columns and the decimal mark that it used.
+9. **Should a chance pair be able to hide a large loss?** As the rules ask, two missing $900 phones, SKU 1012, pair with two spare pens, SKU 1021, for real losses of $0.00. Numbered catalogs are full of such swaps. "Red wine" also pairs with "Red paint". A pair that changes the value by over the limit could wait for a yes.
 
 ## The code
 

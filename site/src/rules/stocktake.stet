@@ -212,7 +212,7 @@ spec fn Stocktake.needs_recount(self, place: Place, line: Line) -> Bool {
 // The limit is a whole amount, and Money's units are ten-thousandths.
 spec fn Stocktake.value_limit(self) -> Int { @settings.tolerance.value * 10_000 }
 
-// A line is sent back only once, so that nobody can find its quantity by trial and error.
+// A line is sent back only once, so that a real loss doesn't keep the count open.
 fn Stocktake.is_recount_due(self, place: Place, line: Line) -> Bool {
   claim if result { line.count is not none and line.first_count is none }
   claim result == @needs_recount(place, line)
@@ -274,7 +274,7 @@ pub fn Stocktake.close(edit self) fails Refusal {
   @is_closed = true
 }
 
-// This is the only function that gives out an expected quantity.
+// Only this function, and the JSON that a count is saved as, give out an expected quantity.
 pub fn Stocktake.findings(self) -> List<Finding>? {
   claim (result is none) == not @is_closed
   claim if result is some(findings) {
