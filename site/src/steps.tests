@@ -10,6 +10,13 @@ pub const stock_list = """
   B1,TEA,Green tea,6,3.00,24
   """
 
+pub const short_list = """
+  Shelf,SKU,Item,Case size,Unit cost,Expected
+  A1,OAT,Oat milk,12,2,48
+  A2,TEA,Green tea,6,3,70
+  B1,TEA,Green tea,6,3,24
+  """
+
 pub fn start_count(list: Str = stock_list) -> BrowserTab {
   tab = open_tab("/")
   tab.paste("Paste your stock list", list)
@@ -28,6 +35,11 @@ pub fn go_to_step(tab: BrowserTab, step: Str) { tab.click(role(:tab, step)) }
 pub fn paste_movements(tab: BrowserTab, log: Str) {
   go_to_step(tab, "Movements")
   tab.paste("Paste receipts and shipments", log)
+}
+
+pub fn check_for_recounts(tab: BrowserTab) {
+  go_to_step(tab, "Finish")
+  tab.click("Check for recounts")
 }
 
 pub fn close_count(tab: BrowserTab) {
