@@ -28,6 +28,9 @@ pub fn Report.new(findings: [Finding], splits: [Split]) -> Report {
       and over.difference > 0
   }
 
+  // An item isn't adjusted on any shelf while one of its lines is uncounted.
+  claim every it in result.adjustments { not is_partly_uncounted(findings, it.position) }
+
   // Different items never pair on their names if one costs over twice the other.
   claim every it in result.pairs { may_pair(findings[it.short], findings[it.over]) }
 
@@ -107,6 +110,12 @@ pub fn Report.new(findings: [Finding], splits: [Split]) -> Report {
   prove every it in adjustments { it.units == netting.left[it.position] }
   proof values_add_up(findings, netting.pairs, adjustments)
   Report { findings, pairs: netting.pairs, adjustments }
+}
+
+spec fn is_partly_uncounted(findings: [Finding], position: Int) -> Bool {
+  any other in findings {
+    other.reckoning is none and other.place.sku == findings.get(position)?.place.sku
+  }
 }
 
 spec fn is_far_cheaper_item(over: Finding, short: Finding) -> Bool {
