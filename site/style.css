@@ -57,7 +57,7 @@ textarea.paste { field-sizing: fixed; width: 100%; height: 8.5rem; font: .8rem/1
 @media screen {
   .sheet { max-height: max(24rem, 100dvh - 19.5rem) }
   main:has(.tip) .sheet { max-height: max(24rem, 100dvh - 24rem) }
-  .adjustments { max-height: 80dvh }
+  .adjustments, .held-back { max-height: 80dvh }
 }
 
 @media screen and (width <= 48rem) {

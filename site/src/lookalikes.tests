@@ -1,7 +1,7 @@
 // How items' costs bear on the mix-ups, from a pasted list to the report.
 import csv
 import test_tabs { BrowserTab, css }
-import ./steps { close_count, enter, go_to_step, start_count }
+import ./steps { close_count, enter, go_to_step, start_count, totals }
 
 with test_tabs
 
@@ -26,9 +26,6 @@ fn fill_empty_cells(tab: BrowserTab, rows: [(Str, Int)]) {
     }
   }
 }
-
-// These are the real losses, the surplus, the number of mix-ups and the net change.
-fn totals(tab: BrowserTab) -> List<Text> { tab.texts(css(".stats dt + dd"))[..4] }
 
 fn mixups(tab: BrowserTab) -> List<Text> { tab.texts(css(".mixups .badge, .mixups .advice")) }
 

@@ -1,4 +1,5 @@
-// The report as a CSV file, with a row for each line. The adjustments come first, by value.
+// The report as a CSV file, with a row for each line. The adjustments come first, and then what's
+// held back, each by value.
 import csv
 import ./rules/report { Adjustment, Report }
 import ./views/wording { notes }
@@ -9,23 +10,27 @@ const headings: List<Text> = [
   "Expected", "Counted", "Difference", "Moved after", "On hand", "Counted at", "Notes",
 ]
 
-pub fn report_csv(report: Report) -> Text {
+pub fn report_csv(report: Report, currency: Str) -> Text {
   var writer = csv.Writer.for_people(',', columns: [:words, :words, :words])
   writer.write_row(headings)
   for adjustment in report.adjustments {
-    writer.write_row(cells(report, adjustment.position, adjustment))
+    writer.write_row(cells(report, adjustment.position, adjustment, currency))
   }
 
-  adjusted = Set.of(report.adjustments.map(it => it.position))
+  for held in report.held_back {
+    writer.write_row(cells(report, held.position, none, currency))
+  }
+
+  written = Set.of((report.adjustments + report.held_back).map(it => it.position))
   for position in 0..report.findings.size {
-    if not adjusted.has(position) { writer.write_row(cells(report, position, none)) }
+    if not written.has(position) { writer.write_row(cells(report, position, none, currency)) }
   }
 
   // Excel needs this mark to read the file as UTF-8.
   "\u{feff}{writer.take_text()}"
 }
 
-fn cells(report: Report, position: Size, adjustment: Adjustment?) -> List<Text> {
+fn cells(report: Report, position: Size, adjustment: Adjustment?, currency: Str) -> List<Text> {
   finding = report.findings[position]
   sums = Workings(finding)
   [
@@ -43,7 +48,7 @@ fn cells(report: Report, position: Size, adjustment: Adjustment?) -> List<Text> 
     figure(sums.moved_after),
     figure(sums.on_hand),
     finding.line.count.map(count => "{count.at}") else "",
-    (notes(report, position) + partners(report, position)).join(" "),
+    (notes(report, position, currency) + partners(report, position)).join(" "),
   ]
 }
 

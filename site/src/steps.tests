@@ -1,5 +1,5 @@
 // What a person does on the page, for the page tests to share.
-import test_tabs { BrowserTab, open_tab, role, wait }
+import test_tabs { BrowserTab, css, open_tab, role, wait }
 
 pub const stock_list = """
   Shelf,SKU,Item,Case size,Unit cost,Expected
@@ -47,6 +47,9 @@ pub fn close_count(tab: BrowserTab) {
   tab.click("Close the count")
   tab.click("Close and reveal")
 }
+
+// These are the real losses, the surplus, the number of mix-ups and the net change.
+pub fn totals(tab: BrowserTab) -> List<Text> { tab.texts(css(".stats dt + dd"))[..4] }
 
 // Worked out by hand, its differences are these.
 //     Green tea at A1   73 expected, 68 counted, and then 10 shipped   -5

@@ -19,6 +19,22 @@ test "what no mix-up explains is listed by value, largest first" {
   expect report.cost_gaps() == -4.5 and report.net_change() == -19.5
 }
 
+test "a lookalike pairs before anything is held back, and ties are in the list's order" {
+  report = Report(
+    [
+      finding("A1", "Oat milk", -6),
+      finding("A2", "Oat milk", none),
+      finding("A3", "Soy milk", 6),
+      finding("C1", "Tea", -2),
+      finding("B1", "Tea", -2),
+      finding("B2", "Tea", none),
+    ],
+    [],
+  )
+  expect report.pairs.map(it => (it.short, it.over)) == [(0, 2)] and report.adjustments == []
+  expect report.held_back.map(it => (it.position, it.units)) == [(3, -2), (4, -2)]
+}
+
 expect Report([], []).net_change() == 0
 
 table Product | title: Str | cost: item.Cost {
@@ -27,13 +43,14 @@ table Product | title: Str | cost: item.Cost {
   tea         | "Tea"      | 7
 }
 
-test "pairing never changes the net value" (lines: List<(Product, i8?)>) {
+test "pairing never changes the net value, with what's held back" (lines: List<(Product, i8?)>) {
   findings = List.filled_by(lines.size, i => {
     (product, gap) = lines[i]
     finding("A{i}", product.title, gap.map(units => Int(units) % 5), cost: product.cost)
   })
 
-  expect Report(findings, []).net_change()
+  report = Report(findings, [])
+  expect report.net_change() + report.held_back_total()
     == findings.sum(it => it.line.item.cost * it.difference())
 }
 

@@ -1,19 +1,22 @@
-// What's left to write off or write on, once the mix-ups are set aside.
+// What's left to write off, write on or hold back, once the mix-ups are set aside.
 import fields
 import extra/data_table { column }
 import ../rules/item { Money }
-import ../rules/report { Report }
+import ../rules/report { Adjustment, Report }
 import ./parts { LineName, Signed }
 import ./wording { notes, signed, signed_money }
 
 data AdjustmentRow is fields.Fields { position: Size, units: Int, value: Money }
 
-pub view Adjustments(report: Report, currency: Str) {
-  live rows = report.adjustments.map(it => AdjustmentRow {
-    position: it.position,
-    units: it.units,
-    value: it.value,
-  })
+pub view Adjustments(
+  report: Report,
+  listed: [Adjustment],
+  label: Str,
+  class: Literal,
+  currency: Str,
+) {
+  live rows =
+    listed.map(it => AdjustmentRow { position: it.position, units: it.units, value: it.value })
 
   live largest = @rows.first()?.value.abs() else 0
   live columns = [
@@ -26,13 +29,13 @@ pub view Adjustments(report: Report, currency: Str) {
 
   <data_table.Table
     table={@table}
-    label="Adjustments"
-    class="ledger adjustments"
+    label={label}
+    class="ledger {class}"
     empty="There’s nothing to write off, or to write on."
   >
     view cell(row, field) {
       match field {
-        "item" => <NameCell report={report} position={row.position}/>
+        "item" => <NameCell report={report} position={row.position} currency={currency}/>
         "units" => <Signed sign={row.units}>{signed(row.units)}</Signed>
         "value" => <Signed sign={row.units}>{signed_money(row.value, currency)}</Signed>
         else => <ValueBar value={row.value} largest={@largest}/>
@@ -41,9 +44,9 @@ pub view Adjustments(report: Report, currency: Str) {
   </data_table.Table>
 }
 
-view NameCell(report: Report, position: Size) {
+view NameCell(report: Report, position: Size, currency: Str) {
   live finding = report.findings[position]
-  live sentences = notes(report, position)
+  live sentences = notes(report, position, currency)
 
   <div class="name-cell">
     <LineName

@@ -25,7 +25,9 @@ pub view Closed(report: Report, settings: Settings) {
         <button on.click={Window.print()}><Icon name={icons.printer}/>"Print"</button>
         <button
           class="primary"
-          on.click={Files.download(File([report_csv(report)], "{settings.title}.csv"))}
+          on.click={Files.download(
+            File([report_csv(report, settings.currency)], "{settings.title}.csv")
+          )}
         >
           <Icon name={icons.download}/>"Download CSV"
         </button>
@@ -44,8 +46,15 @@ pub view Closed(report: Report, settings: Settings) {
         <h2>"Adjustments"</h2>
         <p>"What no mix-up explains, with the largest value first."</p>
       </hgroup>
-      <Adjustments report={report} currency={settings.currency}/>
+      <Adjustments
+        report={report}
+        listed={report.adjustments}
+        label="Adjustments"
+        class="adjustments"
+        currency={settings.currency}
+      />
     </section>
+    if not report.held_back.is_empty() { <HeldBack report={report} currency={settings.currency}/> }
     <section class="stack screen-only">
       <hgroup>
         <h2>"Every line"</h2>
@@ -54,6 +63,26 @@ pub view Closed(report: Report, settings: Settings) {
       <AllLines report={report}/>
     </section>
   </main>
+}
+
+view HeldBack(report: Report, currency: Str) {
+  <section class="stack">
+    <hgroup>
+      <h2>"Held back"</h2>
+      <p>
+        "An uncounted shelf could explain these, so they aren’t adjusted. They come to "
+        <b class="held-total">{signed_money(report.held_back_total(), currency)}</b>
+        ", which isn’t in the totals above."
+      </p>
+    </hgroup>
+    <Adjustments
+      report={report}
+      listed={report.held_back}
+      label="Held back"
+      class="held-back"
+      currency={currency}
+    />
+  </section>
 }
 
 view Totals(report: Report, currency: Str) {

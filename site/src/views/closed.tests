@@ -38,6 +38,7 @@ test "a doubtful loss says why it's doubtful" {
   paste_movements(tab, "SO-1,9:01,out,TEA,3,A1")
   tab.click("Add 1 movement")
   close_count(tab)
-  expect tab.texts(css(".adjustments .notes"))
-    == ["Goods moved close to the time of the count. This item wasn’t counted at B1."]
+  expect tab.texts(css(".held-back .notes")) == [
+    "Goods moved close to the time of the count. Held back −3 (−$9.00), since this item wasn’t counted at B1.",
+  ]
 }

@@ -62,7 +62,7 @@ pub view Finish(stocktake: Stocktake, on.show_lines: Showing, on.show_movements)
           button="Count them"
           on.click={on.show_lines(:uncounted)}
         >
-          "You can close without them. Their records stay as they are, and nothing is written off."
+          "You can close without them. Their items then aren’t written off, or on, at any shelf."
         </Check>
       }
       if state.pasted_log.is_blank() {

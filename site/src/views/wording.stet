@@ -24,7 +24,7 @@ fn sign(number: Int) -> Str {
 pub fn lines(count: Int) -> Text { count.with_noun("line", "lines") }
 
 // Says what someone should know before they post a line's adjustment.
-pub fn notes(report: Report, position: Size) -> List<Text> {
+pub fn notes(report: Report, position: Size, currency: Str) -> List<Text> {
   finding = report.findings[position]
   var sentences = List<Text>()
   if finding.line.first_count is some(first) {
@@ -44,7 +44,12 @@ pub fn notes(report: Report, position: Size) -> List<Text> {
     sentences.push("Goods moved close to the time of the count.")
   }
 
-  if finding.difference() < 0 and report.uncounted_shelves(finding.place.sku) is [shelf, ..] {
+  if report.held_back.first_where(it => it.position == position) is some(held) {
+    amount = "{signed(held.units)} ({signed_money(held.value, currency)})"
+    shelves = report.uncounted_shelves(finding.place.sku).join(" or ")
+    sentences.push("Held back {amount}, since this item wasn’t counted at {shelves}.")
+  } else if finding.difference() < 0
+      and report.uncounted_shelves(finding.place.sku) is [shelf, ..] {
     sentences.push("This item wasn’t counted at {shelf}.")
   }
 
