@@ -37,6 +37,11 @@ pub fn paste_movements(tab: BrowserTab, log: Str) {
   tab.paste("Paste receipts and shipments", log)
 }
 
+pub fn add_movement(tab: BrowserTab, row: Str) {
+  paste_movements(tab, row)
+  tab.click("Add 1 movement")
+}
+
 pub fn check_for_recounts(tab: BrowserTab) {
   go_to_step(tab, "Finish")
   tab.click("Check for recounts")
