@@ -1,5 +1,5 @@
 // Each test plays one scene on counts that differ only in their records, and compares the pages.
-import test_tabs { BrowserTab, css, open_tab, role }
+import test_tabs { BrowserTab, css, open_tab, role, wait }
 import ./steps { close_count, enter, go_to_step, paste_movements }
 
 with test_tabs
@@ -163,6 +163,26 @@ test "the dialog for a count's time is blind" {
     expect tab.texts(css(".count-time")) == ["9:00 AM", "8:30 AM"]
     seen
   })
+}
+
+test "the question about a retyping is blind" {
+  set_time_limit(180s)
+  tabs = any_records.map(records => {
+    tab = open_tab("/", browser: "{records.tea}")
+    tab.paste("Paste your stock list", records.as_list())
+    start_and_count(tab)
+    tab
+  })
+
+  wait(1h)
+  seen = tabs.map(tab => {
+    enter(tab, "TEA at A1", "13")
+    asking = inspect(tab)
+    tab.click("Correction keep 9:00 AM")
+    [asking, inspect(tab)]
+  })
+
+  for pages in seen[1..] { expect pages == seen[0] }
 }
 
 test "the movements are blind, even if they ship more than the records have" {

@@ -4,15 +4,26 @@ import json { Json }
 import storage
 import ./rules/entry { read_entry }
 import ./rules/item { Place }
-import ./rules/line { Line }
+import ./rules/line { Line, Retyping, Typed }
 import ./state
 
-// Half an entry isn't called a mistake until someone tries to save it.
+// Half an entry isn't called a mistake until someone tries to save it. `refused_at` keeps the time
+// of the cell's first refused entry while it's being mended.
 pub data Draft is Json {
   text: Text,
   typed_at: Moment,
   count_number: Int,
   was_refused: Bool = false,
+  refused_at: Moment? = none,
+}
+
+// Returns the time that a correction would keep, if this can't be saved without an answer.
+pub fn Draft.time_in_question(self, line: Line) -> Moment? {
+  if @text.is_blank() or @was_refused {
+    none
+  } else {
+    line.time_in_question(@typed_at, @refused_at)
+  }
 }
 
 live stored = storage.slot("drafts", Map<Place, Draft>(), area: :unsent)
@@ -23,7 +34,12 @@ pub live all = @stored.value.filter((place, draft) => {
 })
 
 pub fn write(place: Place, text: Str) {
-  put(place, Draft { text, typed_at: Clock.now(), count_number: state.count_number })
+  refused_at = match @all.get(place) {
+    some(earlier) if earlier.was_refused => some(earlier.refused_at else earlier.typed_at)
+    earlier => earlier?.refused_at
+  }
+
+  put(place, Draft { text, typed_at: Clock.now(), count_number: state.count_number, refused_at })
 }
 
 fn put(place: Place, draft: Draft) { @stored.change(it => it[place] = copy draft) }
@@ -33,7 +49,7 @@ pub fn drop_all() { @stored.set(Map()) }
 pub fn read_again() { @stored.read_again() }
 
 // Returns false if the cell has an entry that couldn't be saved.
-pub fn save(place: Place, line: Line) -> ignorable Bool {
+pub fn save(place: Place, line: Line, answer: Retyping? = none) -> ignorable Bool {
   draft = copy (@all.get(place) else return true)
   entry = draft.text.trim()
   units = read_entry(entry, line.item.case_size) catch _ {
@@ -41,9 +57,15 @@ pub fn save(place: Place, line: Line) -> ignorable Bool {
     return false
   }
 
-  // Goods may have moved since, if the entry was left in its cell.
-  count = units.map(total => line.stamp(entry, total, draft.typed_at))
-  if not state.set_count(place, count) { return false }
-  drop(place)
-  true
+  if answer is none and draft.time_in_question(line) is not none { return false }
+  is_saved = if units is some(total) {
+    // Goods may have moved since, if the entry was left in its cell.
+    typed = Typed { entry, units: total, at: draft.typed_at, refused_at: draft.refused_at }
+    state.save_entry(place, typed, answer)
+  } else {
+    state.remove_count(place)
+  }
+
+  if is_saved { drop(place) }
+  is_saved
 }

@@ -5,8 +5,9 @@ import widgets/toasts
 import ./drafts
 import ./practice
 import ./rules/item { Item, Place }
+import ./rules/line { Retyping, Typed }
 import ./rules/mixups { Split }
-import ./rules/movement { Count, Movement }
+import ./rules/movement { Movement }
 import ./rules/report { Report }
 import ./rules/stocktake { Refusal, Stocktake }
 
@@ -61,9 +62,11 @@ fn is_still_current(number: Int) -> Bool {
   false
 }
 
-pub fn set_count(place: Place, count: Count?) -> Bool {
-  change(it => it.set_count(place, count)) is not none
+pub fn save_entry(place: Place, typed: Typed, answer: Retyping?) -> Bool {
+  change(it => it.enter(place, typed, answer)) is not none
 }
+
+pub fn remove_count(place: Place) -> Bool { change(it => it.set_count(place, none)) is not none }
 
 pub fn set_time(place: Place, at: Moment) { change(it => it.set_time(place, at)) }
 

@@ -1,5 +1,6 @@
-import test_tabs { BrowserTab, css, in_row, open_tab, role }
+import test_tabs { BrowserTab, css, in_row, open_tab, role, wait }
 import ./rules/examples
+import ./rules/movement { Count }
 import ./rules/stocktake { Record }
 import ./steps { close_count, enter, go_to_step, paste_movements, start_count, stock_list }
 
@@ -49,6 +50,22 @@ test "a tab that's behind can't add a movement again, or half of its paste" with
   expect tab.texts(css(".moved")) == ["+24 at 9:00 AM"]
   tab.click("Add 1 movement")
   expect tab.texts(css(".moved")) == ["+24 at 9:00 AM", "−3 at 9:00 AM"]
+}
+
+test "a correction in a tab that's behind keeps the time that another tab set" with test_tabs {
+  set_time_limit(120s)
+  tab = start_count()
+  enter(tab, "Oat milk at A2", "84")
+  wait(1h)
+  enter(tab, "Oat milk at A2", "48")
+  unknown_to(tab, other => {
+    other.click(css(".count-time"))
+    other.type("Date and time", "2027-03-01T09:20")
+    other.click("Save the time")
+  })
+
+  tab.click("Correction keep 9:00 AM")
+  expect tab.texts(css(".count-time")) == ["9:20 AM"] and tab.is_visible("= 48")
 }
 
 test "a tab that's behind can't change a count that's been closed" with test_tabs {

@@ -1,7 +1,7 @@
 // A count, from its start to its close. The expected quantities are private to this file.
 import json { Json }
 import ./item { Item, Place, max_units }
-import ./line { Finding, Line }
+import ./line { Finding, Line, Retyping, Typed }
 import ./movement { Count, Movement, reckon }
 import ./tolerance { Tolerance }
 
@@ -20,6 +20,7 @@ pub table Refusal | reason: Str {
   no_such_line    | "That line is no longer on the sheet."
   not_counted     | "That line no longer has a count."
   before_records  | "That time is before the records were taken."
+  unanswered      | "Say whether that’s a correction, or was counted again."
   repeated        | "That movement is already recorded."
   recounts_due    | "Some lines have to be recounted first."
   line_exists     | "That item already has a line on that shelf."
@@ -102,6 +103,43 @@ pub fn Stocktake.set_count(edit self, place: Place, count: Count?) fails Refusal
   if not @lines.has(place) { fail Refusal.no_such_line }
   if count is some(made) and made.at < @settings.records_at { fail Refusal.before_records }
   @lines[place].count = count
+}
+
+// Saves what was typed into a cell, with the time that the answer calls for.
+pub fn Stocktake.enter(edit self, place: Place, typed: Typed, answer: Retyping?) fails Refusal {
+  spec was = (old @lines).get(place)?.count
+  spec earlier = was?.at else typed.refused_at else typed.at
+  spec keeps_time = answer == :correction or answer is none and was?.is_time_typed == true
+  spec at = if keeps_time { earlier } else { typed.at }
+  spec is_settled = answer is not none or typed.at <= earlier + 2m
+  claim succeeds
+    == (not old @is_closed
+      and (old @lines).has(place)
+      and is_settled
+      and at >= @settings.records_at)
+  claim if fails { identical(self, old self) }
+  claim if succeeds {
+    is_time_typed = keeps_time and was?.is_time_typed == true
+    count = Count { entry: typed.entry, units: typed.units, at, is_time_typed }
+    @lines[place] == Line { ..(old @lines)[place], count }
+  }
+
+  claim @changes_only(place, old self)
+
+  // A correction never changes a count's time, and only counting again moves it on by over two
+  // minutes.
+  claim if was is some(before) {
+    @lines.get(place)?.count is some(after) and match answer {
+      some(:correction) => after.at == before.at
+      some(:counted_again) => true
+      none => after.at <= before.at + 2m
+    }
+  }
+
+  if @is_closed { fail Refusal.closed }
+  line = @lines.get(place) else fail Refusal.no_such_line
+  count = line.stamp(typed, answer) else fail Refusal.unanswered
+  @set_count(place, count)
 }
 
 pub fn Stocktake.set_time(edit self, place: Place, at: Moment) fails Refusal {

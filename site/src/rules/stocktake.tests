@@ -1,4 +1,4 @@
-import ./examples { begin, counted, jam, receipt, record, shipment, tea }
+import ./examples { begin, counted, jam, minute, receipt, record, shipment, tea }
 import ./item { Cost }
 
 fn differences(take stocktake: Stocktake) -> List<Int?> {
@@ -49,6 +49,16 @@ test "a saved count that repeats a movement isn't loaded" {
 test "a count can't be older than the records" {
   var stocktake = begin([record(tea, 40)])
   expect stocktake.set_count(tea, counted(40, at: -1)) fails Refusal.before_records
+}
+
+test "a retyping needs no answer for just two minutes, and keeps a time that was set by hand" {
+  var stocktake = begin([record(tea, 40)])
+  is_time_typed = each(false, true)
+  stocktake.set_count(tea, Count { ..counted(4, at: 10), is_time_typed })
+  typed = Typed { entry: "40", units: 40, at: minute(12) }
+  expect stocktake.enter(tea, Typed { ..typed, at: typed.at + 1ms }, none) fails Refusal.unanswered
+  stocktake.enter(tea, typed, none)
+  expect stocktake.lines[tea].count?.at == minute(if is_time_typed { 10 } else { 12 })
 }
 
 test "only a found item's line can be removed, and not with a movement on it" {

@@ -4,6 +4,7 @@ part of stocktake
 // These are all the changes to a count but `send_back` and `close`, which have to use its records.
 pub type Edit =
   | set_count(Count?)
+  | enter(Typed, Retyping?)
   | set_time(Moment)
   | add_movement(Movement)
   | remove_movement(Movement)
@@ -29,6 +30,7 @@ fn attempt(edit stocktake: Stocktake, place: Place, change: Edit) -> Refusal? {
   {
     match change {
       :set_count(count) => stocktake.set_count(place, count)
+      :enter(typed, answer) => stocktake.enter(place, typed, answer)
       :set_time(at) => stocktake.set_time(place, at)
       :add_movement(movement) => stocktake.add_movement(place, movement)
       :remove_movement(movement) => stocktake.remove_movement(place, movement)

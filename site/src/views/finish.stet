@@ -4,6 +4,7 @@ import locale
 import widgets/dialog
 import widgets/toasts
 import ../drafts
+import ../rules/item { Place }
 import ../rules/stocktake { Stocktake }
 import ../state
 import ./sheet { Showing }
@@ -11,6 +12,12 @@ import ./wording { lines }
 
 pub view Finish(stocktake: Stocktake, on.show_lines: Showing, on.show_movements) {
   live unsaved = drafts.all.keys()
+  live unanswered = @unsaved.filter(place => {
+    stocktake.lines.get(place) is some(line)
+      and drafts.all[place].time_in_question(line) is not none
+  })
+
+  live to_mend = @unsaved.filter(place => not @unanswered.has(place))
   live is_blocked = not @unsaved.is_empty() or not state.pasted_log.is_blank()
   live uncounted = stocktake.lines.count((_, line) => line.count is none)
   live waiting = stocktake.lines.count((_, line) => line.is_recount() and line.count is none)
@@ -48,7 +55,10 @@ pub view Finish(stocktake: Stocktake, on.show_lines: Showing, on.show_movements)
           button="Show the sheet"
           on.click={on.show_lines(:uncounted)}
         >
-          "Mend or empty {locale.list(@unsaved.map(place => "{place.sku} at {place.shelf}"))}."
+          if not @to_mend.is_empty() { "Mend or empty {listed(@to_mend)}. " }
+          if not @unanswered.is_empty() {
+            "Say whether you corrected {listed(@unanswered)}, or counted again."
+          }
         </Check>
       }
       if @uncounted == 0 {
@@ -125,6 +135,8 @@ view Check(is_done: Bool, title: Str, button: Str = "", children: view(), on.cli
     }
   </li>
 }
+
+fn listed(places: [Place]) -> Text { locale.list(places.map(it => "{it.sku} at {it.shelf}")) }
 
 fn closing_warning(uncounted: Int, movements: Int) -> Text {
   var warning =

@@ -50,7 +50,9 @@ pub view Sheet(stocktake: Stocktake, edit showing: Showing) {
   fn move(from: SheetRow, step: Int) {
     matching = @table.matching_rows()
     position = matching.find(from) else return
-    if matching.get(position + step) is some(next) { go_to(next.place) }
+
+    // At the sheet's end, this brings the focus back from the cell's question.
+    go_to(matching.get(position + step)?.place else from.place)
   }
 
   // A row that's out of view isn't drawn, so it has to be revealed before it can take the focus.
@@ -98,7 +100,12 @@ pub view Sheet(stocktake: Stocktake, edit showing: Showing) {
         match field {
           "name" => <NameCell place={row.place} line={line} settings={stocktake.settings}/>
           "count" => <div on.focusin={@visited.add(row.place)}>
-            <CountCell place={row.place} line={line} on.move={move(row, value)}/>
+            <CountCell
+              place={row.place}
+              line={line}
+              settings={stocktake.settings}
+              on.move={move(row, value)}
+            />
           </div>
           "picture" => <ShelfPicture
             place={row.place}

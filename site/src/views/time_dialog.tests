@@ -8,17 +8,22 @@ fn set_time(tab: BrowserTab, time: Str) {
   tab.click("Save the time")
 }
 
-test "a new entry gets a new time, unless the time was typed" {
+test "a time that was set by hand is asked about too, and a correction keeps it" {
   set_time_limit(120s)
   tab = start_count()
   enter(tab, "Oat milk at A2", "47")
   wait(10m)
   enter(tab, "Oat milk at A2", "46")
+  tab.click("Counted again at 9:10 AM")
   expect tab.texts(css(".count-time")) == ["9:10 AM"]
   tab.click(css(".count-time"))
   set_time(tab, "09:04")
   enter(tab, "Oat milk at A2", "48")
+  tab.click("Correction keep 9:04 AM")
   expect tab.texts(css(".count-time")) == ["9:04 AM"]
+  enter(tab, "Oat milk at A2", "48")
+  tab.click("Counted again at 9:10 AM")
+  expect tab.texts(css(".count-time")) == ["9:10 AM"]
 }
 
 test "a time has to be between the records and now" {
