@@ -121,6 +121,33 @@ test "a large difference comes back once, and the recount is final" {
   expect differences(stocktake) == [-30, none]
 }
 
+// With 48 on record, these are right, close, far out, and apart by just what's shipped.
+const looks: List<u8> = [48, 46, 42, 40, 34, 4]
+
+test "a count only closes on a large difference that two counts found, or else the third" (
+  choices: [u8; 3],
+  shipped_at: u8,
+) {
+  var stocktake = begin([record(tea, 48)]), gaps = List<Int>()
+  shipped = shipment(6, Int(shipped_at) % 4 * 10)
+  stocktake.add_movement(tea, shipped)
+  for round, choice in choices {
+    count = counted(looks[Int(choice) % looks.size], at: round * 10 + 5)
+    expected = if shipped.at < count.at { 42 } else { 48 }
+    gap = count.units - expected
+    is_final = gap.abs() * 10 <= expected or gaps.has(gap) or round == 2
+    stocktake.set_count(tea, count)
+    if is_final {
+      expect stocktake.send_back() == 0 and differences(stocktake) == [gap]
+      return
+    }
+
+    expect stocktake.close() fails Refusal.recounts_due
+    expect stocktake.send_back() == 1 and differences(stocktake) == [none]
+    gaps.push(gap)
+  }
+}
+
 test "a movement between the two counts comes before the one that's used" {
   var stocktake = begin([record(tea, 40)])
   stocktake.set_count(tea, counted(4, at: 30))
