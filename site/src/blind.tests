@@ -1,6 +1,6 @@
 // Each test plays one scene on counts that differ only in their records, and compares the pages.
 import test_tabs { BrowserTab, css, open_tab, role, wait }
-import ./steps { close_count, enter, go_to_step, paste_movements }
+import ./steps { check_for_recounts, close_count, enter, go_to_step, paste_movements }
 
 with test_tabs
 
@@ -211,7 +211,16 @@ test "a check tells which lines came back, and not by how much or which way" {
       seen.push(tab.screen())
     }
 
-    // This recount is exact for one set of records.
+    // Whatever the records, the first of these agrees with the first count, and the other doesn't.
+    for recount in ["50", "500"] {
+      enter(tab, "JAM at A2", recount)
+      check_for_recounts(tab)
+      seen.push(inspect(tab))
+      go_to_step(tab, "Count")
+    }
+
+    // This third count is exact for one set of records.
+    expect tab.value("Count of JAM at A2") == ""
     enter(tab, "JAM at A2", "8622")
     tab.click("All lines")
     seen.push(inspect(tab))

@@ -46,7 +46,7 @@ test "what's held back is listed apart, and is outside the totals" {
   expect held_back(tab) == ["A2", "−20", "−$60.00"]
   expect tab.texts(css(".held-total, .held-back .notes")) == [
     "−$60.00",
-    "The recount agreed. Held back −20 (−$60.00), since this item wasn’t counted at B1.",
+    "The first count was 50. The recount agreed. Held back −20 (−$60.00), since this item wasn’t counted at B1.",
   ]
 }
 

@@ -47,7 +47,7 @@ test "spare phone cases don't hide missing phones, on the page or in the downloa
   tab.click("Download CSV")
   rows = csv.rows(tab.downloads()[0].text(), ',')
   expect rows[1..].map(cells => "{cells[..6].join("|")}|{cells[14]}") == [
-    "A1|P1|Nova 15 phone|short|-2|-1800.0000|The recount agreed.",
+    "A1|P1|Nova 15 phone|short|-2|-1800.0000|The first count was 8. The recount agreed.",
     "Z9|C7|Nova 15 phone case|over|2|8.0000|",
   ]
 }

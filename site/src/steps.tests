@@ -61,7 +61,7 @@ pub fn totals(tab: BrowserTab) -> List<Text> { tab.texts(css(".stats dt + dd"))[
 //     Green tea at B1   24 expected, 26 counted                        +2
 //     Oat milk          48 and 24 received, 69 counted                 -3
 //     Soy milk          36 expected, 39 counted                        +3
-//     Saffron           17 expected, 91 counted, 19 recounted          +2
+//     Saffron           17 expected, 91 counted, and then 19 twice     +2
 //     Caviar            9 expected, uncounted, and 1 shipped
 pub fn worked_example() -> BrowserTab {
   tab = start_count(list: "{stock_list}\nC1,CAV,Caviar,,90,9")
@@ -77,9 +77,11 @@ pub fn worked_example() -> BrowserTab {
     "PO-1,9:05,in,OAT,24\nSO-1,9:20,out,TEA,10,A1\nSO-1,9:20,out,CAV,1\nSO-0,8:00,out,TEA,7,A1",
   )
   tab.click("Add 4 movements")
-  go_to_step(tab, "Finish")
-  tab.click("Check for recounts")
-  enter(tab, "Saffron at A10", "19")
+  for _ in 0..2 {
+    check_for_recounts(tab)
+    enter(tab, "Saffron at A10", "19")
+  }
+
   close_count(tab)
   tab
 }

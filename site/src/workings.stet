@@ -5,7 +5,7 @@ import ./rules/line { Finding }
 
 pub type Outcome = agrees | short | over | uncounted
 
-// An uncounted line has no figures but its record.
+// An uncounted line has no figures but its record, and any counts that were sent back.
 pub data Workings is fields.Fields {
   place: Place,
   name: Text,
@@ -17,6 +17,7 @@ pub data Workings is fields.Fields {
   difference: Int? = none,
   moved_after: Int? = none,
   on_hand: Int? = none,
+  earlier_counts: Text,
 }
 
 pub fn Workings.new(finding: Finding) -> Workings {
@@ -25,6 +26,7 @@ pub fn Workings.new(finding: Finding) -> Workings {
     name: finding.line.item.name,
     outcome: :uncounted,
     on_record: finding.on_record,
+    earlier_counts: finding.earlier.map(it => "{it.counted}").join(", then "),
   }
 
   sums = finding.reckoning else return uncounted

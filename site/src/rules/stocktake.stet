@@ -2,7 +2,7 @@
 import json { Json }
 import ./item { Item, Place, max_units }
 import ./line { Finding, Line, Retyping, Typed }
-import ./movement { Count, Movement, reckon }
+import ./movement { Count, Movement, Reckoning, reckon }
 import ./tolerance { Tolerance }
 
 part stocktake_proofs
@@ -88,7 +88,7 @@ pub fn Stocktake.new(settings: Settings, records: [Record]) -> Stocktake {
 
 // Every field is spelled out, so that a change to Line's defaults doesn't change the claims.
 spec fn untouched_line(item: Item, is_found: Bool) -> Line {
-  Line { item, is_found, count: none, first_count: none, movements: [] }
+  Line { item, is_found, count: none, first_count: none, second_count: none, movements: [] }
 }
 
 // Fills in a cell, or empties it if the count is none.
@@ -233,30 +233,45 @@ spec fn differ_only_in_movements(a: Line, b: Line) -> Bool {
   a == Line { ..b, movements: a.movements }
 }
 
-// A first count is due a recount if it's out by over the percentage, or by over the value.
+// A first count is due a recount if its difference is large. So is a second, unless it has the same
+// difference as the first.
 spec fn Stocktake.needs_recount(self, place: Place, line: Line) -> Bool {
   opaque
 
   count = line.count else return false
-  moved =
-    line.movements.sum(m => if @settings.records_at <= m.at <= count.at { m.change() } else { 0 })
-  expected = (@on_record.get(place) else 0) + moved
-  gap = (count.units - expected).abs()
-  is_many = 100 * gap > @settings.tolerance.percent * expected.abs()
-  is_dear = gap * line.item.cost.units > @value_limit()
-  line.first_count is none and (is_many or is_dear)
+  expected = @expected_at(place, line, count.at)
+  is_agreed = line.first_count is some(first)
+    and first.units - @expected_at(place, line, first.at) == count.units - expected
+  line.second_count is none
+    and not is_agreed
+    and @is_large(count.units - expected, expected, line.item)
+}
+
+spec fn Stocktake.expected_at(self, place: Place, line: Line, at: Moment) -> Int {
+  moved = line.movements.sum(m => if @settings.records_at <= m.at <= at { m.change() } else { 0 })
+  (@on_record.get(place) else 0) + moved
+}
+
+// A difference is large if it's over the percentage, or over the value.
+spec fn Stocktake.is_large(self, difference: Int, expected: Int, item: Item) -> Bool {
+  is_many = 100 * difference.abs() > @settings.tolerance.percent * expected.abs()
+  is_dear = difference.abs() * item.cost.units > @value_limit()
+  is_many or is_dear
 }
 
 // The limit is a whole amount, and Money's units are ten-thousandths.
 spec fn Stocktake.value_limit(self) -> Int { @settings.tolerance.value * 10_000 }
 
-// A line is sent back only once, so that a real loss doesn't keep the count open.
+// A line is sent back at most twice, so that a real loss doesn't keep the count open.
 fn Stocktake.is_recount_due(self, place: Place, line: Line) -> Bool {
-  claim if result { line.count is not none and line.first_count is none }
+  claim if result { line.count is not none and line.second_count is none }
   claim result == @needs_recount(place, line)
 
-  reckoning = @finding(place, line).reckoning else return false
-  not line.is_recount() and @settings.tolerance.is_exceeded(reckoning, line.item.cost)
+  if line.second_count is not none { return false }
+  latest = @reckoning(place, line, line.count else return false)
+  if not @settings.tolerance.is_exceeded(latest, line.item.cost) { return false }
+  first = line.first_count else return true
+  @reckoning(place, line, first).difference != latest.difference
 }
 
 // Turns each large difference into an empty recount cell, and returns how many there were. That a
@@ -266,7 +281,13 @@ pub fn Stocktake.send_back(edit self) -> Int {
   claim @is_closed == old @is_closed and @on_record == old @on_record
   claim every place, line in old @lines {
     is_due = (old self).needs_recount(place, line)
-    recount = Line { ..line, count: none, first_count: line.count }
+    recount = Line {
+      ..line,
+      count: none,
+      first_count: if line.first_count is none { line.count } else { line.first_count },
+      second_count: if line.first_count is none { none } else { line.count },
+    }
+
     @lines.get(place) == if is_due and not @is_closed { recount } else { line }
   }
 
@@ -283,28 +304,30 @@ pub fn Stocktake.send_back(edit self) -> Int {
   for place, line in due {
     invariant every other, was in old @lines {
       if due.has(other) and not _rest.has(other) {
-        @lines.get(other) == Line { ..was, count: none, first_count: was.count }
+        @lines.get(other) == was.sent_back()
       } else {
         @lines.get(other) == was
       }
     }
 
-    @lines[place] = Line { ..line, count: none, first_count: line.count }
+    @lines[place] = line.sent_back()
   }
 
   due.size
 }
 
-// No large difference reaches the report from a first count.
 pub fn Stocktake.close(edit self) fails Refusal {
   claim succeeds == every place, line in old @lines { not (old self).needs_recount(place, line) }
   claim identical(self, Stocktake { ..old self, is_closed: succeeds or old @is_closed })
 
-  // Goods that are worth over the limit are never written off, or on, after just one look.
+  // A large difference only reaches the report if two counts agreed on it, or it's the third's.
   claim if succeeds and @findings() returns some(findings) {
     every it in findings {
-      it.line.first_count is not none
-        or it.difference().abs() * it.line.item.cost.units <= @value_limit()
+      if it.reckoning is some(last) and @is_large(last.difference, last.expected, it.line.item) {
+        it.line.second_count is not none
+          or it.line.first_count is some(first)
+            and first.units - @expected_at(it.place, it.line, first.at) == last.difference
+      }
     }
   }
 
@@ -340,9 +363,16 @@ pub fn Stocktake.findings(self) -> List<Finding>? {
 }
 
 fn Stocktake.finding(self, place: Place, line: Line) -> Finding {
-  // A found item's line has no record, which means that none were expected there.
-  on_record = @on_record.get(place) else 0
-  reckoning =
-    line.count.map(count => reckon(on_record, @settings.records_at, line.movements, count))
-  Finding { place, line, on_record, reckoning }
+  reckoning = line.count.map(count => @reckoning(place, line, count))
+  var earlier = List<Reckoning>()
+  if line.first_count is some(first) { earlier.push(@reckoning(place, line, first)) }
+  if line.second_count is some(second) { earlier.push(@reckoning(place, line, second)) }
+  Finding { place, line, on_record: @record_of(place), reckoning, earlier }
 }
+
+fn Stocktake.reckoning(self, place: Place, line: Line, count: Count) -> Reckoning {
+  reckon(@record_of(place), @settings.records_at, line.movements, count)
+}
+
+// A found item's line has no record, which means that none were expected there.
+fn Stocktake.record_of(self, place: Place) -> Int { @on_record.get(place) else 0 }

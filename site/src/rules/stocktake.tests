@@ -106,16 +106,21 @@ test "a found item comes back even if it's free, and is then all surplus" {
   stocktake.set_count(jam, counted(1))
   expect stocktake.send_back() == 1
   stocktake.set_count(jam, counted(3))
+  expect stocktake.send_back() == 1
+  stocktake.set_count(jam, counted(3))
   expect differences(stocktake) == [none, 3]
 }
 
-test "a large difference comes back once, and the recount is final" {
+test "a large difference comes back twice at most, and the third count is final" {
   var stocktake = begin([record(tea, 40), record(jam, 20)])
   stocktake.set_count(tea, counted(4))
   expect stocktake.close() fails Refusal.recounts_due
   expect stocktake.send_back() == 1
   expect stocktake.lines[tea].first_count == counted(4)
   expect differences(stocktake) == [none, none]
+  stocktake.set_count(tea, counted(11, at: 40))
+  expect stocktake.send_back() == 1
+  expect stocktake.lines[tea].second_count == counted(11, at: 40)
   stocktake.set_count(tea, counted(10, at: 50))
   expect stocktake.send_back() == 0
   expect differences(stocktake) == [-30, none]

@@ -19,6 +19,7 @@ pub view AllLines(report: Report) {
     column("difference", "Difference"),
     column("moved_after", "Moved after"),
     column("on_hand", "On hand"),
+    column("earlier_counts", "Earlier counts", sortable: false),
   ]
   live table = data_table.table(@rows, row => row.place.id(), @columns)
 

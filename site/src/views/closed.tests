@@ -12,8 +12,10 @@ test "the totals and adjustments are those that were worked out by hand" {
   ]
   expect tab.texts(css(".adjustments .item-name b")) == ["Saffron", "Green tea"]
   expect tab.texts(css(".adjustments .signed")) == ["+2", "+$24.00", "−3", "−$9.00"]
-  expect tab.texts(css(".adjustments .notes"))
-    == ["The first count was 91.", "A mix-up explains 2 of 5."]
+  expect tab.texts(css(".adjustments .notes")) == [
+    "The earlier counts were 91 and 19. The third count agreed with the second.",
+    "A mix-up explains 2 of 5.",
+  ]
 
   [surplus, loss] = tab.bounding_boxes(css(".bar")) else panic("each adjustment has a bar")
   expect (loss.width / surplus.width - 9.0 / 24.0).abs() < 0.01

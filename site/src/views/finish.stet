@@ -101,14 +101,15 @@ pub view Finish(stocktake: Stocktake, on.show_lines: Showing, on.show_movements)
           button="Recount them"
           on.click={on.show_lines(:recounts)}
         >
-          "A recount that’s left empty is uncounted, and its first count isn’t used."
+          "A recount that’s left empty is uncounted, and the earlier counts aren’t used."
         </Check>
       }
     </ul>
     <p class="muted">
-      "A line comes back once if it’s out by over {@tolerance.percent}%, or by over "
+      "A line comes back if it’s out by over {@tolerance.percent}%, or by over "
       "{locale.money(@tolerance.value, stocktake.settings.currency, decimals: 0)}. "
-      "You aren’t told by how much, or which way."
+      "You aren’t told by how much, or which way. "
+      "A recount that’s still out comes back once more, unless it agrees with the first count."
     </p>
     <div class="row">
       <button

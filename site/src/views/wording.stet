@@ -1,6 +1,7 @@
 // How times, amounts and notes are written on the page.
 import locale
 import ../rules/item { Money }
+import ../rules/line { Finding }
 import ../rules/report { Report }
 import ../rules/stocktake { Settings }
 
@@ -26,15 +27,7 @@ pub fn lines(count: Int) -> Text { count.with_noun("line", "lines") }
 // Says what someone should know before they post a line's adjustment.
 pub fn notes(report: Report, position: Size, currency: Str) -> List<Text> {
   finding = report.findings[position]
-  var sentences = List<Text>()
-  if finding.line.first_count is some(first) {
-    sentences.push(match finding.line.count {
-      none => "The recount wasn’t done, so the first count of {first.units} isn’t used."
-      some(count) if count.units == first.units => "The recount agreed."
-      some(_) => "The first count was {first.units}."
-    })
-  }
-
+  var sentences = recount_notes(finding)
   mixed_up = report.units_mixed_up(position)
   if mixed_up > 0 {
     sentences.push("A mix-up explains {mixed_up} of {finding.difference().abs()}.")
@@ -51,6 +44,33 @@ pub fn notes(report: Report, position: Size, currency: Str) -> List<Text> {
   } else if finding.difference() < 0
       and report.uncounted_shelves(finding.place.sku) is [shelf, ..] {
     sentences.push("This item wasn’t counted at {shelf}.")
+  }
+
+  sentences
+}
+
+// Counts agree if their differences do, since goods may have moved between them.
+fn recount_notes(finding: Finding) -> List<Text> {
+  var sentences = List<Text>()
+  match finding.earlier {
+    [first] => {
+      last = finding.reckoning
+        else return ["The recount wasn’t done, so the first count of {first.counted} isn’t used."]
+      sentences.push("The first count was {first.counted}.")
+      if last.difference == first.difference { sentences.push("The recount agreed.") }
+    }
+    [first, second] => {
+      counts = "{first.counted} and {second.counted}"
+      last = finding.reckoning
+        else return ["The third count wasn’t done, so the earlier counts of {counts} aren’t used."]
+      sentences.push("The earlier counts were {counts}.")
+      if last.difference == second.difference {
+        sentences.push("The third count agreed with the second.")
+      } else if last.difference == first.difference {
+        sentences.push("The third count agreed with the first.")
+      }
+    }
+    else => {}
   }
 
   sentences
