@@ -1,0 +1,22 @@
+import test_tabs { css, wait }
+import ../steps { add_movement, paste_movements, short_list, start_count }
+
+with test_tabs
+
+const at_a2 = "R1,9:05,receipt,TEA,2,A2"
+const at_b1 = "R1,9:05,receipt,TEA,2,B1"
+
+test "a receipt that's pasted again with another shelf isn't applied at both" {
+  set_time_limit(120s)
+  tab = start_count(list: short_list)
+  wait(10m)
+  add_movement(tab, at_a2)
+  paste_movements(tab, at_b1)
+  expect tab.texts(css(".preview li")) == [
+    "Row 1 It’s already recorded at A2. Remove that movement, or give this one its own reference.",
+  ]
+  expect tab.is_disabled("Add 0 movements")
+  tab.click("Remove R1 of Green tea at A2")
+  tab.click("Add 1 movement")
+  expect tab.texts(css(".shelf-tag")) == ["B1"]
+}
