@@ -2,7 +2,9 @@ import test_tabs { BrowserTab, css, in_row, open_tab, role, wait }
 import ./rules/examples
 import ./rules/movement { Count }
 import ./rules/stocktake { Record }
-import ./steps { close_count, enter, go_to_step, paste_movements, start_count, stock_list }
+import ./steps {
+  add_movement, close_count, enter, go_to_step, paste_movements, start_count, stock_list,
+}
 
 // Every name is like every other, and a third of the lines differ, which is hard work for pairing.
 fn warehouse(size: Int) -> Stocktake {
@@ -50,6 +52,16 @@ test "a tab that's behind can't add a movement again, or half of its paste" with
   expect tab.texts(css(".moved")) == ["+24 at 9:00 AM"]
   tab.click("Add 1 movement")
   expect tab.texts(css(".moved")) == ["+24 at 9:00 AM", "−3 at 9:00 AM"]
+}
+
+test "a tab that's behind can't add a movement again on another shelf" with test_tabs {
+  set_time_limit(120s)
+  tab = start_count()
+  paste_movements(tab, "R1,9:00,in,TEA,2,B1")
+  unknown_to(tab, other => add_movement(other, "R1,9:00,in,TEA,2,A1"))
+  tab.click("Add 1 movement")
+  expect tab.texts(css(".shelf-tag")) == ["A1"]
+  expect tab.has_text(css(".preview"), "already recorded at A1.")
 }
 
 test "a correction in a tab that's behind keeps the time that another tab set" with test_tabs {

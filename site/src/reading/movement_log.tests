@@ -109,6 +109,53 @@ test "a log that's pasted again as it grows moves each row once" (
     and sums.on_hand == held
 }
 
+// These are few, so that two rows often differ in just one thing.
+type Shelf = Int where 1 <= it <= 3
+type Variation = nothing_else | reference | time | direction | sku | quantity
+data Lot { shelf: Shelf, variation: Variation }
+type Lots = List<Lot> where it.size <= 4
+
+fn Lot.row(self) -> Text {
+  cells = match @variation {
+    :nothing_else => "R1,8:05,in,TEA,2"
+    :reference => "R2,8:05,in,TEA,2"
+    :time => "R1,8:06,in,TEA,2"
+    :direction => "R1,8:05,out,TEA,2"
+    :sku => "R1,8:05,in,JAM,2"
+    :quantity => "R1,8:05,in,TEA,3"
+  }
+
+  "{cells},A{@shelf}"
+}
+
+test "a row is refused for its shelf just when the paste leaves out a recorded twin" (
+  first: Lots,
+  second: Lots,
+) {
+  places = List.filled_by(6, i => Place { shelf: "A{i % 3 + 1}", sku: ["TEA", "JAM"][i % 2] })
+  var stocktake = begin(places.map(place => record(place, 10))), recorded = List<Lot>()
+  context = Context { now: minute(60), day: time.date(minute(0)) }
+  pastes: List<List<Lot>> = [first, second, second + first.filter(lot => lot.shelf != 3)]
+  for lots in pastes {
+    log = read_log(lots.map(lot => lot.row()).join("\n"), stocktake.lines, context)
+    var added = List<Lot>()
+    for i, lot in lots {
+      twins = recorded.filter(it => it.variation == lot.variation and not lots.has(it))
+      reason = if log.rows[i].verdict is :refused(why) { why } else { Text("") }
+      if twins.is_empty() or recorded.has(lot) {
+        expect not reason.contains("recorded at")
+      } else {
+        expect twins.any(twin => reason.contains("recorded at A{twin.shelf}."))
+      }
+
+      if log.rows[i].verdict is :new(_, _) { added.push(lot) }
+    }
+
+    for (place, movement) in log.new_movements() { stocktake.add_movement(place, movement) }
+    recorded.extend(added)
+  }
+}
+
 test "a log's own decimal mark counts for more than the browser's" {
   log = read("X;8:20;out;TEA;2.000\nY;8:20;out;TEA;4,00")
   expect log.new_movements().map(it => Int(it.1.units)) == [2000, 4]

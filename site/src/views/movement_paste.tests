@@ -20,3 +20,36 @@ test "a receipt that's pasted again with another shelf isn't applied at both" {
   tab.click("Add 1 movement")
   expect tab.texts(css(".shelf-tag")) == ["B1"]
 }
+
+test "Undo doesn't bring back a movement that has since been added for another shelf" {
+  set_time_limit(120s)
+  tab = start_count(list: short_list)
+  wait(10m)
+  add_movement(tab, at_a2)
+  tab.click("Remove R1 of Green tea at A2")
+  add_movement(tab, at_b1)
+  tab.click("Undo")
+  expect tab.texts(css(".shelf-tag")) == ["B1"]
+}
+
+test "a paste with both shelves adds the second, and Undo then brings back either" {
+  set_time_limit(120s)
+  tab = start_count(list: short_list)
+  wait(10m)
+  add_movement(tab, at_a2)
+  paste_movements(tab, "{at_a2}\n{at_b1}")
+  expect tab.texts(css(".preview .badge")) == ["Skipped", "New"]
+  tab.click("Add 1 movement")
+  tab.click("Remove R1 of Green tea at {each("A2", "B1")}")
+  tab.click("Undo")
+  expect tab.texts(css(".shelf-tag")).sorted() == ["A2", "B1"]
+}
+
+test "a reference can bring another quantity to another shelf" {
+  set_time_limit(120s)
+  tab = start_count(list: short_list)
+  wait(10m)
+  add_movement(tab, at_a2)
+  add_movement(tab, "R1,9:05,receipt,TEA,3,B1")
+  expect tab.texts(css(".moved")) == ["+2 at 9:05 AM", "+3 at 9:05 AM"]
+}
