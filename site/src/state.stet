@@ -10,6 +10,7 @@ import ./rules/mixups { Split }
 import ./rules/movement { Movement }
 import ./rules/report { Report }
 import ./rules/stocktake { Refusal, Stocktake }
+import ./rules/twins { unlisted_shelves }
 
 // `count_number` goes up at each discard, so that it tells one count from the next.
 data Saved is Json {
@@ -78,9 +79,15 @@ pub fn remove_found(place: Place) { change(it => it.remove_found(place)) }
 
 pub fn set_pasted_log(text: Str) { @saved_log.set(text) }
 
-// Adds them all, or else none.
-pub fn add_movements(movements: [(Place, Movement)]) -> Bool {
-  change(it => for (place, movement) in movements { it.add_movement(place, movement) }) is not none
+// Adds them all, or else none. Their recorded twins have to be among those that are `listed`.
+pub fn add_movements(movements: [(Place, Movement)], listed: [(Place, Movement)]) -> Bool {
+  change(it => {
+    twins = unlisted_shelves(it.lines, listed)
+    for (place, movement) in movements {
+      if twins.has((place.sku, movement)) { fail Refusal.has_twin }
+      it.add_movement(place, movement)
+    }
+  }) is not none
 }
 
 pub fn remove_movement(place: Place, movement: Movement) -> Bool {

@@ -5,6 +5,7 @@ import ../rules/entry { means_cases, read_entry }
 import ../rules/item { Place, SomeUnits }
 import ../rules/line { Line }
 import ../rules/movement { Direction, Movement, close_call }
+import ../rules/twins { unlisted_shelves }
 import ./numbers { read_whole, shared_mark }
 import ./pasted { Pasted, Row, Unreadable, as_code, shelf_headings, sku_headings, split_rows }
 import ./times { leading_date, read_time }
@@ -15,8 +16,11 @@ pub data Context { now: Moment, day: Date?, direction: Direction? = none }
 pub type Verdict = new(Place, Movement) | already_recorded | refused(reason: Text)
 pub data LogRow { row: Row, verdict: Verdict }
 
-// `leftover` is the refused rows, as text that can be mended and read again.
-pub data MovementLog { rows: List<LogRow>, leftover: Text }
+// `leftover` is the refused rows, as text that can be mended and read again. `listed` has every
+// movement that could be read, whatever its verdict.
+pub data MovementLog { rows: List<LogRow>, leftover: Text, listed: List<(Place, Movement)> }
+
+type Reading = read(Place, Movement) | failed(reason: Text)
 
 type Columns {
   reference: Int? = 0,
@@ -40,15 +44,38 @@ pub fn read_log(text: Str, lines: Map<Place, Line>, context: Context) -> Movemen
   columns = named else Columns {}
   quantities = pasted.rows.map(row => row.cell(columns.quantity))
   decimal_mark = shared_mark(quantities, locale.decimal_mark())
-  var rows = List<LogRow>(), leftover: List<Row> = pasted.rows[..header_size]
-  var seen = Map<Place, List<Movement>>()
-  for row in pasted.rows[header_size..] {
-    verdict: Verdict = {
+  body = pasted.rows[header_size..]
+  readings = body.map(row => {
+    {
       if named is not none { row.check_width(pasted.rows[0]) }
       (place, movement) = read_row(row, columns, decimal_mark, lines, context)
-      judge(place, movement, lines[place].movements, edit seen.get_or_insert(place, []))
+      Reading.read(place, movement)
     } catch error {
-      :refused(error.reason)
+      Reading.failed(error.reason)
+    }
+  })
+
+  var listed = List<(Place, Movement)>()
+  for reading in readings {
+    if reading is :read(place, movement) { listed.push((place, movement)) }
+  }
+
+  twins = unlisted_shelves(lines, listed)
+  var rows = List<LogRow>(), leftover: List<Row> = pasted.rows[..header_size]
+  var seen = Map<Place, List<Movement>>()
+  for i, row in body {
+    verdict: Verdict = match readings[i] {
+      :failed(reason) => :refused(reason)
+      :read(place, movement) => {
+        twin_shelf = twins.get((place.sku, movement))
+        judge(
+          place,
+          movement,
+          lines[place].movements,
+          twin_shelf,
+          edit seen.get_or_insert(place, []),
+        )
+      }
     }
 
     if verdict is :refused(_) { leftover.push(row) }
@@ -56,7 +83,7 @@ pub fn read_log(text: Str, lines: Map<Place, Line>, context: Context) -> Movemen
   }
 
   if leftover.size == header_size { leftover.clear() }
-  MovementLog { rows, leftover: Pasted { ..pasted, rows: leftover }.text() }
+  MovementLog { rows, leftover: Pasted { ..pasted, rows: leftover }.text(), listed }
 }
 
 pub fn MovementLog.new_movements(self) -> List<(Place, Movement)> {
@@ -73,14 +100,22 @@ fn judge(
   place: Place,
   movement: Movement,
   recorded: [Movement],
+  twin_shelf: Text?,
   edit seen: List<Movement>,
 ) -> Verdict {
-  spec is_new = not (recorded + old seen).any(other => other.is_same_document(movement))
+  spec is_new =
+    twin_shelf is none and not (recorded + old seen).any(other => other.is_same_document(movement))
   claim (result is :already_recorded) == recorded.has(movement)
   claim if is_new { result == :new(place, movement) } else { result is not :new(_, _) }
   claim seen == if is_new { old seen + [movement] } else { old seen }
 
   if recorded.has(movement) { return :already_recorded }
+  if twin_shelf is some(shelf) {
+    return :refused(
+      "It’s already recorded at {shelf}. Remove that movement, or give this one its own reference."
+    )
+  }
+
   if recorded.any(other => other.is_same_document(movement)) {
     return :refused(
       "It’s recorded with another time or quantity. Remove that one, or give this its own reference."

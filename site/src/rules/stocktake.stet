@@ -22,6 +22,7 @@ pub table Refusal | reason: Str {
   before_records  | "That time is before the records were taken."
   unanswered      | "Say whether that’s a correction, or was counted again."
   repeated        | "That movement is already recorded."
+  has_twin        | "That movement is already recorded on another shelf."
   recounts_due    | "Some lines have to be recounted first."
   line_exists     | "That item already has a line on that shelf."
   line_needed     | "Only a found item with no movements can be taken off the sheet."

@@ -49,7 +49,7 @@ pub view MovementPaste(stocktake: Stocktake) {
 
   fn add(log: MovementLog) {
     movements = log.new_movements()
-    if not state.add_movements(movements) { return }
+    if not state.add_movements(movements, log.listed) { return }
     if log.leftover.is_empty() { clear() } else { state.set_pasted_log(log.leftover) }
     toasts.show("Added {movements.size.with_noun("movement", "movements")}.", kind: :success)
   }

@@ -67,7 +67,7 @@ pub view Movements(stocktake: Stocktake) {
             else => <button
               class="ghost icon small"
               aria-label="Remove {movement.reference} of {row.name} at {row.place.shelf}"
-              on.click={remove(row)}
+              on.click={remove(row, @rows.map(it => (it.place, it.movement)))}
             >
               <Icon name={icons.x}/>
             </button>
@@ -98,7 +98,8 @@ view TimingCell(row: MovementRow, settings: Settings) {
   </span>
 }
 
-action remove(row: MovementRow) {
+// Undo may put it back beside a twin that's in `recorded`, but not one that's been added since.
+action remove(row: MovementRow, recorded: List<(Place, Movement)>) {
   overlap if running
 
   number = state.count_number
@@ -107,6 +108,6 @@ action remove(row: MovementRow) {
 
   // The toast can outlast its count.
   if is_undone and state.count_number == number {
-    _ = state.add_movements([(row.place, row.movement)])
+    _ = state.add_movements([(row.place, row.movement)], recorded)
   }
 }
