@@ -1,5 +1,5 @@
 import test_tabs { css, wait }
-import ../steps { add_movement, paste_movements, short_list, start_count }
+import ../steps { add_movement, close_count, enter, paste_movements, short_list, start_count }
 
 with test_tabs
 
@@ -52,4 +52,23 @@ test "a reference can bring another quantity to another shelf" {
   add_movement(tab, at_a2)
   add_movement(tab, "R1,9:05,receipt,TEA,3,B1")
   expect tab.texts(css(".moved")) == ["+2 at 9:05 AM", "+3 at 9:05 AM"]
+}
+
+const sale = "S1,9:05,sale,OAT,5"
+const refund = "S2,9:06,sale,OAT,-2"
+
+test "a return among positive sales isn't shipped, and can be entered as a receipt" {
+  set_time_limit(120s)
+  tab = start_count(list: short_list)
+  wait(10m)
+  enter(tab, "Oat milk at A1", "45")
+  paste_movements(tab, "{sale}\n{refund}")
+  reason = "It’s negative, and came with positive shipments. Enter a return as a receipt, with no minus sign."
+  expect tab.texts(css(".preview li"))[0] == "Row 2 {reason}"
+  tab.click("Add 1 movement")
+  expect tab.texts(css(".preview li")) == ["Row 1 {reason}"]
+  tab.type("Paste receipts and shipments", "S2,9:06,receipt,OAT,2")
+  tab.click("Add 1 movement")
+  close_count(tab)
+  expect tab.is_visible("1 of 1")
 }
