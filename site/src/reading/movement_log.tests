@@ -156,6 +156,32 @@ test "a row is refused for its shelf just when the paste leaves out a recorded t
   }
 }
 
+// Rows with no type or sign are shipments here. JAM is refused, since it needs a shelf.
+table Signing | cells: Str | is_readable: Bool | is_positive_shipment: Bool
+    | is_negative_shipment: Bool {
+  sale          | "sale,TEA,5"       | true  | true  | false
+  plus_sale     | "out,TEA,+1 case"  | true  | true  | false
+  bare          | ",TEA,5"           | true  | true  | false
+  unplaced_sale | "sale,JAM,2 cases" | false | true  | false
+  minus_sale    | "sale,TEA,-2"      | true  | false | true
+  minus         | ",TEA,-2"          | true  | false | true
+  no_sale       | "sale,TEA,0"       | false | false | false
+  receipt       | "in,TEA,5"         | true  | false | false
+  plus          | ",TEA,+5"          | true  | false | false
+}
+
+type Signings = List<Signing> where it.size <= 5
+
+test "a negative shipment is refused just when its paste has a positive one" (signings: Signings) {
+  rows = List.filled_by(signings.size, i => "S{i},8:20,{signings[i].cells}")
+  log = read(rows.join("\n"), direction: :shipment)
+  has_positive = signings.any(it => it.is_positive_shipment)
+  for i, it in signings {
+    is_accepted = it.is_readable and not (it.is_negative_shipment and has_positive)
+    expect (log.rows[i].verdict is :new(_, _)) == is_accepted
+  }
+}
+
 test "a log's own decimal mark counts for more than the browser's" {
   log = read("X;8:20;out;TEA;2.000\nY;8:20;out;TEA;4,00")
   expect log.new_movements().map(it => Int(it.1.units)) == [2000, 4]

@@ -1,5 +1,7 @@
-import test_tabs { css, wait }
-import ../steps { add_movement, close_count, enter, paste_movements, short_list, start_count }
+import test_tabs { css, open_tab, wait }
+import ../steps {
+  add_movement, close_count, enter, go_to_step, paste_movements, short_list, start_count,
+}
 
 with test_tabs
 
@@ -71,4 +73,28 @@ test "a return among positive sales isn't shipped, and can be entered as a recei
   tab.click("Add 1 movement")
   close_count(tab)
   expect tab.is_visible("1 of 1")
+}
+
+test "a return that's left in the box stays refused, in any tab, whatever else is mended" {
+  set_time_limit(180s)
+  first = start_count(list: short_list)
+  wait(10m)
+  (flawed, mended) = each(
+    ("S2,9:06,,OAT,-2", refund),
+    (",9:06,sale,OAT,-2", refund),
+    ("S2,906,sale,OTA,-2", refund),
+    ("S2,9:06,sale,TEA,-2", "S2,9:06,sale,TEA,-2,A2"),
+  )
+  paste_movements(first, "S1,9:05,,OAT,5\n{flawed}")
+  first.type("Rows with no type or sign are", "Shipments")
+  first.click(css(".movements button.primary"))
+  expect first.texts(css(".moved")) == ["−5 at 9:05 AM"]
+  first.close()
+
+  tab = open_tab("/")
+  go_to_step(tab, "Movements")
+  tab.type("Paste receipts and shipments", "{mended}\n{at_a2}")
+  tab.click("Add 1 movement")
+  expect tab.has_text(css(".preview"), "Enter a return as a receipt")
+  expect tab.is_disabled("Add 0 movements")
 }
