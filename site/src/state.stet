@@ -4,6 +4,7 @@ import storage
 import widgets/toasts
 import ./drafts
 import ./practice
+import ./reading/movement_log { LikelyReturn, MovementLog }
 import ./rules/item { Item, Place }
 import ./rules/line { Retyping, Typed }
 import ./rules/mixups { Split }
@@ -26,7 +27,11 @@ live saved = storage.slot("stocktake", Saved {}, area: :unsent)
 // Rows that haven't been added are saved too, since a forgotten shipment would look like a loss.
 live saved_log = storage.slot<Text>("pasted-log", "", area: :unsent)
 
+// These go with the rows, since the positive shipments that gave them away may have left the box.
+live saved_returns = storage.slot("likely-returns", List<LikelyReturn>(), area: :unsent)
+
 pub live pasted_log = @saved_log.value
+pub live likely_returns = @saved_returns.value
 pub live current = @saved.value.stocktake
 pub live count_number = @saved.value.count_number
 pub live is_practice = @saved.value.is_practice
@@ -77,7 +82,16 @@ pub fn add_found(place: Place, item: Item) -> Bool {
 
 pub fn remove_found(place: Place) { change(it => it.remove_found(place)) }
 
-pub fn set_pasted_log(text: Str) { @saved_log.set(text) }
+// Emptying the box ends a paste.
+pub fn set_pasted_log(text: Str) {
+  @saved_log.set(text)
+  if text.is_blank() { @saved_returns.set([]) }
+}
+
+pub fn keep_leftover(log: MovementLog) {
+  @saved_returns.set(log.returns)
+  @saved_log.set(log.leftover)
+}
 
 // Adds them all, or else none. Their recorded twins have to be among those that are `listed`.
 pub fn add_movements(movements: [(Place, Movement)], listed: [(Place, Movement)]) -> Bool {

@@ -1,4 +1,5 @@
 // Reads pasted receipts and shipments, and says what would become of each row.
+import json { Json }
 import locale
 import time { Date }
 import ../rules/entry { means_cases, read_entry }
@@ -10,15 +11,35 @@ import ./numbers { read_whole, shared_mark }
 import ./pasted { Pasted, Row, Unreadable, as_code, shelf_headings, sku_headings, split_rows }
 import ./times { leading_date, read_time }
 
-// `day` and `direction` are for the rows that don't give their own.
-pub data Context { now: Moment, day: Date?, direction: Direction? = none }
+// `day` and `direction` are for the rows that don't give their own. `returns` are those that
+// were found in this paste before its other rows were added.
+pub data Context {
+  now: Moment,
+  day: Date?,
+  direction: Direction? = none,
+  returns: List<LikelyReturn> = [],
+}
+
+// A negative shipment that was pasted with a positive one. These are its cells, since it may have
+// other faults that keep it from being read.
+pub data LikelyReturn is Json { reference: Text, time: Text, sku: Text }
+
+// It's still known once its reference, or else its other cells, have been mended.
+fn LikelyReturn.is_same_row(self, other: LikelyReturn) -> Bool {
+  @reference == other.reference or @time == other.time and @sku == other.sku
+}
 
 pub type Verdict = new(Place, Movement) | already_recorded | refused(reason: Text)
 pub data LogRow { row: Row, verdict: Verdict }
 
 // `leftover` is the refused rows, as text that can be mended and read again. `listed` has every
 // movement that could be read, whatever its verdict.
-pub data MovementLog { rows: List<LogRow>, leftover: Text, listed: List<(Place, Movement)> }
+pub data MovementLog {
+  rows: List<LogRow>,
+  leftover: Text,
+  listed: List<(Place, Movement)>,
+  returns: List<LikelyReturn>,
+}
 
 type Reading = read(Place, Movement) | failed(reason: Text)
 
@@ -61,11 +82,16 @@ pub fn read_log(text: Str, lines: Map<Place, Line>, context: Context) -> Movemen
   }
 
   twins = unlisted_shelves(lines, listed)
+  has_positive = body.any(row => is_positive_shipment(row, columns, decimal_mark, context))
+  var returns = List<LikelyReturn>()
   var rows = List<LogRow>(), leftover: List<Row> = pasted.rows[..header_size]
   var seen = Map<Place, List<Movement>>()
   for i, row in body {
+    likely_return = find_return(row, columns, has_positive, context)
+    if likely_return is some(found) { returns.push(found) }
     verdict: Verdict = match readings[i] {
       :failed(reason) => :refused(reason)
+      :read(place, movement) if likely_return is not none => refuse_return(movement, lines[place])
       :read(place, movement) => {
         twin_shelf = twins.get((place.sku, movement))
         judge(
@@ -83,7 +109,7 @@ pub fn read_log(text: Str, lines: Map<Place, Line>, context: Context) -> Movemen
   }
 
   if leftover.size == header_size { leftover.clear() }
-  MovementLog { rows, leftover: Pasted { ..pasted, rows: leftover }.text(), listed }
+  MovementLog { rows, leftover: Pasted { ..pasted, rows: leftover }.text(), listed, returns }
 }
 
 pub fn MovementLog.new_movements(self) -> List<(Place, Movement)> {
@@ -130,6 +156,42 @@ fn judge(
 
   seen.push(movement)
   :new(place, movement)
+}
+
+// A row counts even if it's refused, since it still shows how its log is signed. Any case size will
+// do for that.
+fn is_positive_shipment(row: Row, columns: Columns, decimal_mark: Str, context: Context) -> Bool {
+  quantity = row.cell(columns.quantity)
+  not quantity.starts_with("-")
+    and is_shipment(row, columns, context)
+    and read_units(quantity, 1, decimal_mark) is not none
+}
+
+fn is_shipment(row: Row, columns: Columns, context: Context) -> Bool {
+  (word, quantity) = (row.cell(columns.direction), row.cell(columns.quantity))
+  (read_direction(word, quantity, context.direction) catch _ { return false }) == :shipment
+}
+
+fn find_return(row: Row, columns: Columns, has_positive: Bool, context: Context) -> LikelyReturn? {
+  is_negative = row.cell(columns.quantity).starts_with("-")
+  if not is_negative or not is_shipment(row, columns, context) { return none }
+  found = LikelyReturn {
+    reference: as_code(row.cell(columns.reference)),
+    time: "{row.cell(columns.date)} {row.cell(columns.time)}",
+    sku: as_code(row.cell(columns.sku)),
+  }
+
+  if has_positive or context.returns.any(it => it.is_same_row(found)) { found } else { none }
+}
+
+// An earlier paste may have had this row with no positive one, and so shipped it.
+fn refuse_return(movement: Movement, line: Line) -> Verdict {
+  var reason = "It’s negative, and came with positive shipments. Enter a return as a receipt, with no minus sign."
+  if line.movements.has(movement) {
+    reason.add(" If this row was added before, remove that shipment.")
+  }
+
+  :refused(reason)
 }
 
 // Returns none if the row isn't a header.

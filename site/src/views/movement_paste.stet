@@ -26,6 +26,7 @@ pub view MovementPaste(stocktake: Stocktake) {
     now: @now,
     day: if @is_first_day { @first_day } else { @chosen_day },
     direction: @direction,
+    returns: state.likely_returns,
   }
 
   live reading = Reading.read(read_log(state.pasted_log, stocktake.lines, @context)) catch error {
@@ -50,7 +51,7 @@ pub view MovementPaste(stocktake: Stocktake) {
   fn add(log: MovementLog) {
     movements = log.new_movements()
     if not state.add_movements(movements, log.listed) { return }
-    if log.leftover.is_empty() { clear() } else { state.set_pasted_log(log.leftover) }
+    if log.leftover.is_empty() { clear() } else { state.keep_leftover(log) }
     toasts.show("Added {movements.size.with_noun("movement", "movements")}.", kind: :success)
   }
 

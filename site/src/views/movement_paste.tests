@@ -98,3 +98,28 @@ test "a return that's left in the box stays refused, in any tab, whatever else i
   expect tab.has_text(css(".preview"), "Enter a return as a receipt")
   expect tab.is_disabled("Add 0 movements")
 }
+
+test "a log whose shipments are all negative is shipped, even after one that had a return" {
+  set_time_limit(120s)
+  tab = start_count(list: short_list)
+  wait(10m)
+  enter(tab, "Oat milk at A1", "41")
+  if each(false, true) {
+    add_movement(tab, "S1,9:05,sale,TEA,5,A2\n{refund}")
+    tab.click("Clear the box")
+  }
+
+  paste_movements(tab, "S1,9:05,sale,OAT,-5\n{refund}")
+  tab.click("Add 2 movements")
+  close_count(tab)
+  expect tab.is_visible("1 of 1")
+}
+
+test "a return that was shipped on its own is pointed out when its log has grown" {
+  set_time_limit(120s)
+  tab = start_count(list: short_list)
+  wait(10m)
+  add_movement(tab, refund)
+  paste_movements(tab, "{refund}\n{sale}")
+  expect tab.has_text(css(".preview"), "If this row was added before, remove that shipment.")
+}
