@@ -123,3 +123,19 @@ test "a return that was shipped on its own is pointed out when its log has grown
   paste_movements(tab, "{refund}\n{sale}")
   expect tab.has_text(css(".preview"), "If this row was added before, remove that shipment.")
 }
+
+test "a shipment at 2:15 that meant 14:15 isn't ignored in silence" {
+  set_time_limit(120s)
+  tab = start_count(list: short_list)
+  wait(6h)
+  enter(tab, "Oat milk at A1", "44")
+  paste_movements(tab, "S1,2:15,shipment,OAT,4")
+  expect tab.texts(css(".preview li")) == [
+    "Too early S1: −4 of OAT at A1, 2:15 AM. It’s from before the records, and won’t be applied.",
+  ]
+  tab.type("Paste receipts and shipments", "S1,14:15,shipment,OAT,4")
+  expect tab.texts(css(".preview li")) == ["New S1: −4 of OAT at A1, 2:15 PM"]
+  tab.click("Add 1 movement")
+  close_count(tab)
+  expect tab.is_visible("1 of 1")
+}
