@@ -139,3 +139,30 @@ test "a shipment at 2:15 that meant 14:15 isn't ignored in silence" {
   close_count(tab)
   expect tab.is_visible("1 of 1")
 }
+
+test "the preview warns of just the rows that the report doesn't apply" {
+  set_time_limit(120s)
+  tab = start_count(list: "Shelf,SKU,Unit cost,Expected\nA1,OAT,0,100000")
+  wait(6h)
+  enter(tab, "OAT at A1", "100000")
+  times: List<Str> = [
+    "9:00", "8:59:59", "2:15 PM", "2:15", "3/1/27 10:00", "1/3/27 10:00", "12:30", "12:30 AM",
+    "2027-03-01T08:30:00-01:00", "2027-03-01T09:30:00+01:00",
+  ]
+
+  // Each row brings its own power of two, so that a sum tells which rows are in it.
+  log = List.filled_by(times.size, i => "R{i},{times[i]},receipt,OAT,{1 << i}").join("\n")
+  paste_movements(tab, log)
+  warned = tab.texts(css(".preview li")).filter(row => row.contains("won’t be applied"))
+  var promised = 0
+  for i in 0..times.size {
+    if not warned.any(row => row.contains("R{i}:")) { promised += 1 << i }
+  }
+
+  tab.click("Add {times.size} movements")
+  paste_movements(tab, log)
+  expect tab.texts(css(".preview li")).count(row => row.contains("won’t be applied")) == warned.size
+  tab.click("Clear the box")
+  close_count(tab)
+  expect tab.texts(css(".all-lines tbody tr > :nth-child(4)")) == ["+{promised.with_commas()}"]
+}
