@@ -29,7 +29,7 @@ fn LikelyReturn.is_same_row(self, other: LikelyReturn) -> Bool {
   @reference == other.reference or @time == other.time and @sku == other.sku
 }
 
-pub type Verdict = new(Place, Movement) | already_recorded | refused(reason: Text)
+pub type Verdict = new(Place, Movement) | already_recorded(Movement) | refused(reason: Text)
 pub data LogRow { row: Row, verdict: Verdict }
 
 // `leftover` is the refused rows, as text that can be mended and read again. `listed` has every
@@ -131,11 +131,11 @@ fn judge(
 ) -> Verdict {
   spec is_new =
     twin_shelf is none and not (recorded + old seen).any(other => other.is_same_document(movement))
-  claim (result is :already_recorded) == recorded.has(movement)
+  claim (result is :already_recorded(_)) == recorded.has(movement)
   claim if is_new { result == :new(place, movement) } else { result is not :new(_, _) }
   claim seen == if is_new { old seen + [movement] } else { old seen }
 
-  if recorded.has(movement) { return :already_recorded }
+  if recorded.has(movement) { return :already_recorded(movement) }
   if twin_shelf is some(shelf) {
     return :refused(
       "It’s already recorded at {shelf}. Remove that movement, or give this one its own reference."

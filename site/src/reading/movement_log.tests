@@ -31,7 +31,8 @@ test "a row with no type takes the one that was chosen, unless it has a sign" {
 }
 
 test "what's recorded is recognized however it's written" {
-  expect read("po-1,2027-01-15 08:10,in,tea,4c,A1").rows[0].verdict == :already_recorded
+  expect read("po-1,2027-01-15 08:10,in,tea,4c,A1").rows[0].verdict
+    == :already_recorded(receipt(24, 10))
 }
 
 test "a row that would need a guess is refused" {

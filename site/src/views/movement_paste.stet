@@ -2,7 +2,7 @@
 import locale
 import time { Date }
 import widgets/toasts
-import ../reading/movement_log { Context, LogRow, MovementLog, read_log }
+import ../reading/movement_log { Context, LogRow, MovementLog, Verdict, read_log }
 import ../rules/movement { Direction }
 import ../rules/stocktake { Settings, Stocktake }
 import ../state
@@ -94,7 +94,8 @@ pub view MovementPaste(stocktake: Stocktake) {
           <button on.click={clear()}>"Clear the box"</button>
         </div>
         <ul class="preview" aria-label="Preview" tabindex="0">
-          for it in log.rows.sorted_by(it => it.verdict is not :refused(_)) key it.row.number {
+          for it in log.rows.sorted_by(it => rank(it.verdict, stocktake.settings))
+              key it.row.number {
             <PreviewRow log_row={it} settings={stocktake.settings}/>
           }
         </ul>
@@ -103,16 +104,34 @@ pub view MovementPaste(stocktake: Stocktake) {
   </section>
 }
 
+// The rows that need a look come first, since a long preview scrolls.
+fn rank(verdict: Verdict, settings: Settings) -> Int {
+  match verdict {
+    :refused(_) => 0
+    :new(_, movement) if movement.at < settings.records_at => 1
+    else => 2
+  }
+}
+
+const too_early = "It’s from before the records, and won’t be applied."
+
 view PreviewRow(log_row: LogRow, settings: Settings) {
   <li>
     match log_row.verdict {
       :new(place, movement) => {
-        <span class="badge success">"New"</span>
+        is_early = movement.at < settings.records_at
+        if is_early {
+          <span class="badge warning">"Too early"</span>
+        } else {
+          <span class="badge success">"New"</span>
+        }
         " {movement.reference}: {signed(movement.change())} of {place.sku} at {place.shelf}, {time_text(movement.at, settings)}"
+        if is_early { ". {too_early}" }
       }
-      :already_recorded => {
+      :already_recorded(movement) => {
         <span class="badge">"Skipped"</span>
         " Row {log_row.row.number} is already recorded."
+        if movement.at < settings.records_at { " {too_early}" }
       }
       :refused(reason) => {
         <span class="badge danger">"Row {log_row.row.number}"</span>

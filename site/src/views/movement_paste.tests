@@ -154,6 +154,7 @@ test "the preview warns of just the rows that the report doesn't apply" {
   log = List.filled_by(times.size, i => "R{i},{times[i]},receipt,OAT,{1 << i}").join("\n")
   paste_movements(tab, log)
   warned = tab.texts(css(".preview li")).filter(row => row.contains("won’t be applied"))
+  expect tab.texts(css(".preview li"))[..warned.size] == warned
   var promised = 0
   for i in 0..times.size {
     if not warned.any(row => row.contains("R{i}:")) { promised += 1 << i }
