@@ -48,8 +48,8 @@ test "a third count is final, and so is a recount that's close or that agrees" {
   }
 
   close_count(tab)
-  expect tab.texts(css(".all-lines tbody tr:first-child > :last-child"))
-    == [if counts.size == 3 { "40, then 4" } else { "40" }]
+  expect tab.texts(css(".all-lines .item-name small"))[0]
+    == "OAT · first counted {if counts.size == 3 { "40, then 4" } else { "40" }}"
   tab.click("Download CSV")
   cells = csv.rows(tab.downloads()[0].text(), ',')[1]
   expect cells[3..6].join("|") == result and cells[14] == note

@@ -19,14 +19,13 @@ pub view AllLines(report: Report) {
     column("difference", "Difference"),
     column("moved_after", "Moved after"),
     column("on_hand", "On hand"),
-    column("earlier_counts", "Earlier counts", sortable: false),
   ]
   live table = data_table.table(@rows, row => row.place.id(), @columns)
 
   <data_table.DataTable table={@table} label="Every line" class="ledger all-lines">
     view cell(row, field) {
       match field {
-        "name" => <LineName shelf={row.place.shelf} name={row.name} detail={row.place.sku}/>
+        "name" => <LineName shelf={row.place.shelf} name={row.name} detail={detail(row)}/>
         "outcome" => <span
           class="badge"
           class.danger={row.outcome == :short}
@@ -44,6 +43,11 @@ pub view AllLines(report: Report) {
       }
     }
   </data_table.DataTable>
+}
+
+fn detail(row: Workings) -> Text {
+  if row.earlier_counts.is_empty() { return row.place.sku }
+  "{row.place.sku} · first counted {row.earlier_counts}"
 }
 
 view Moved(units: Int?) {

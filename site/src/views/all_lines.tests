@@ -10,13 +10,14 @@ test "the table shows each line's sums" {
   rows =
     List.filled_by(6, i => tab.texts(css(".all-lines tbody tr:nth-child({i + 1}) > *")).join("|"))
   expect rows == [
-    "A1 Green tea TEA|Short|73||73|68|−5|−10|58|",
-    "A2 Oat milk OAT|Short|48|+24|72|69|−3||69|",
-    "A2 Soy milk SOY|Over|36||36|39|+3||39|",
-    "A10 Saffron SAF|Over|17||17|19|+2||19|91, then 19",
-    "B1 Green tea TEA|Over|24||24|26|+2||26|",
-    "C1 Caviar CAV|Uncounted|9|||||||",
+    "A1 Green tea TEA|Short|73||73|68|−5|−10|58",
+    "A2 Oat milk OAT|Short|48|+24|72|69|−3||69",
+    "A2 Soy milk SOY|Over|36||36|39|+3||39",
+    "A10 Saffron SAF · first counted 91, then 19|Over|17||17|19|+2||19",
+    "B1 Green tea TEA|Over|24||24|26|+2||26",
+    "C1 Caviar CAV|Uncounted|9||||||",
   ]
+  expect not tab.overflows_horizontally(css(".all-lines"))
 }
 
 test "the download has the same sums, with the adjustments first" {
