@@ -3,7 +3,8 @@ import ./rules/examples
 import ./rules/movement { Count }
 import ./rules/stocktake { Record }
 import ./steps {
-  add_movement, close_count, enter, go_to_step, paste_movements, start_count, stock_list,
+  add_movement, check_for_recounts, close_count, enter, go_to_step, paste_movements, start_count,
+  stock_list,
 }
 
 // Every name is like every other, and a third of the lines differ, which is hard work for pairing.
@@ -125,6 +126,37 @@ test "a count that was saved before counts had numbers can be closed" with test_
   tab.store(:unsent, "stocktake", earlier)
   close_count(tab)
   expect tab.is_visible("4 of 6")
+}
+
+test "a count that was saved before there were third counts follows today's rules" with test_tabs {
+  set_time_limit(120s)
+  spare = Place { shelf: "B1", sku: "TEA" }
+  var earlier = examples.begin([examples.record(examples.tea, 48), examples.record(spare, 5)])
+  earlier.set_count(examples.tea, examples.counted(40))
+  _ = earlier.send_back()
+  earlier.set_count(examples.tea, examples.counted(4))
+  text = json.encode(Saved { stocktake: earlier }).replace(`"second_count":null,`, "")
+  expect not text.contains("second_count")
+
+  tab = open_tab("/")
+  tab.store(:unsent, "stocktake", text)
+  check_for_recounts(tab)
+  expect tab.is_visible("1 line came back for a recount.")
+  tab.store(:unsent, "stocktake", text.replace(`"is_closed":false`, `"is_closed":true`))
+  expect tab.texts(css(".held-back .signed")) == ["−44", "−$44.00"]
+}
+
+test "an entry that an earlier release refused can be corrected" with test_tabs {
+  set_time_limit(120s)
+  tab = start_count()
+  enter(tab, "Oat milk at A2", "3+12")
+  text = (tab.stored(:unsent, "drafts") else "").replace(`,"refused_at":null`, "")
+  expect not text.contains("refused_at")
+  tab.store(:unsent, "drafts", text)
+  wait(1h)
+  enter(tab, "Oat milk at A2", "48")
+  tab.click("Correction keep 9:00 AM")
+  expect tab.texts(css(".count-time")) == ["9:00 AM"]
 }
 
 test "a cell shows the units that were saved, even if its entry would now be refused"
