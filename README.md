@@ -3,9 +3,9 @@
 A stocktaking sheet that hides what the records expect, allows for goods that move while you count, and tells likely mix-ups from real losses. It runs in the browser, with no server. To see it work, press **Try the practice stockroom**, which draws shelves for you to count.
 
 1. **Set up.** Paste a stock list, or choose a CSV file, which is read without being shown. It needs the columns Shelf, SKU, Unit cost and Expected, and may have Item and Case size.
-2. **Count** in shelf order. Type `40`, `3 cases plus 4`, `3c4` or `5x8 - 1`, and press Enter. Each count gets a time, which you can correct if you counted on the printed sheet. **Add a found item** is for goods on a shelf that doesn't list them.
+2. **Count** in shelf order. Type `40`, `3 cases plus 4`, `3c4` or `5x8 - 1`, and press Enter. Each count gets a time, which you can correct if you counted on the printed sheet. If you retype an entry later, its cell asks whether that's a correction or was counted again. Tap an answer, or Tab to it and press Enter. **Add a found item** is for goods on a shelf that doesn't list them.
 3. **Paste movements,** as Reference, Time, Type, SKU, Quantity and Shelf, or in any order under a header. Rows that can't be used stay in the box, and say why.
-4. **Finish.** Large differences come back as empty recount cells. Then close the count, for a report of the likely mix-ups and the remaining adjustments, which you can print or download.
+4. **Finish.** Large differences come back as empty recount cells. Then close the count, for a report of the likely mix-ups, the remaining adjustments and what's held back, which you can print or download.
 
 It's written in Stet, whose pages are experimental, and it has only been tried in Chromium.
 
@@ -22,13 +22,14 @@ The proofs are about the functions in site/src/rules, unless a row says otherwis
 |-|-|-|
 | Expected quantities stay hidden until the count is closed. | An open count gives out no findings, which are what the report is made from. Changing a count, a time, a movement or a found line gives the same lines, or the same refusal, whatever the records expect. The page only closes a count after a yes, and the compiler checks that no view closes or checks a copy. | That nothing else shows them. They're in a private field, though any code could read them from a count's JSON. Three counts with different records draw the same text at each step, in the dialogs, in a search and on the printed sheet. Each step and dialog also has the same classes, styles, tooltips and labels. |
 | A count starts from its records. | A new count has an uncounted line for each record, with its item and expected quantity, and no other lines. No change alters those items or quantities, or removes those lines. | Reading the stock list, which refuses a shelf and SKU that come twice. |
-| A change does just what it says. | An open count accepts any count of one of its lines, and any time for that count, unless it's from before the records. A new time leaves the units alone. A found item can be added wherever it has no line, starts uncounted, and can be removed while it has no movements. None of these touches another line, and one that's refused changes nothing. A closed count never changes. | What an entry such as `3c4` comes to, and the time that it gets. The shelf order. Tabs that work at once, or have fallen behind. |
-| Each movement is applied exactly once. | A line never holds two receipts, or two shipments, with one reference, and an open count accepts any other. Adding or removing one changes nothing else. On a counted line, each movement since the records changes what was expected if it came before the count, and otherwise what's on hand. In reading/, the check for repeats skips only an exact copy. | Reading the log, and finding each row's line and time. That a paste's new rows are added together or not at all. Nothing stops one reference from being added to two shelves. |
-| An empty cell is uncounted, and is never written off. | A blank entry reads as no count, and an open count lets any line be emptied. A line with no count is in no adjustment and no mix-up. | That emptying a cell on the page removes its count. |
-| Large differences are recounted. | A line is due a recount just when it hasn't come back before, and its count is out by over the percentage or over the value, allowing for movements. A check empties just those cells. A count can close just when no line is due, so a difference that's worth over the limit is only reported of a line that came back. | The number of lines that the page says came back. |
+| A change does just what it says. | An open count accepts any count of one of its lines, and any time for that count, unless it's from before the records. A new time leaves the units alone. A found item can be added wherever it has no line, starts uncounted, and can be removed while it has no movements. None of these touches another line, and one that's refused changes nothing. A closed count never changes. | What an entry such as `3c4` comes to. The shelf order. Tabs that work at once, or have fallen behind. |
+| A correction never changes a count's time. | An entry that's typed over two minutes after its cell's time is only saved with an answer. A correction keeps the count's time, or the refused entry's if there's no count. Counting again takes the retyping's. | Noting when each entry was typed or refused. That the cell asks, that each button gives its own answer, and that the close waits for one. |
+| Each movement is applied exactly once. | A line never holds two receipts, or two shipments, with one reference, and an open count accepts any other. Adding or removing one changes nothing else. On a counted line, each movement since the records changes what was expected if it came before the count, and otherwise what's on hand. In reading/, the check for repeats skips only an exact copy. The search for movements on other shelves finds just those that a paste leaves out. | Reading the log, and finding each row's line and time. That a paste's new rows are added together or not at all. Refusing a row that's on another shelf, or a likely return. The warning for a row from before the records. |
+| An empty cell is uncounted, and is never written off. | A blank entry reads as no count, and an open count lets any line be emptied. A line with no count is in no mix-up, and its SKU has no adjustment on any shelf. No other SKU is held back. | That emptying a cell on the page removes its count. The uncounted shelves that the report names. |
+| Large differences are recounted. | A line is due a recount just when its difference is large, and is the first count's, or is the second's and isn't the same as the first's. Each allows for the movements at its own time. A check empties just those cells. A count can close just when no line is due, so it only closes on a large difference if two counts agreed on it, or it's the third count's. | The number of lines that the page says came back. What the report says of the earlier counts. |
 | Mix-ups are wrong shelves or lookalikes. | A wrong shelf has one SKU, and lookalikes have two. Lookalikes match exactly, in what the wrong shelves leave of both differences. A pair that was turned down stays apart. Otherwise, a SKU is never written off on one shelf and written on at another. | Which names are alike, that lookalikes need like names or swapped SKUs, that they do pair, and which of several partners is chosen. |
-| Pairing loses nothing. | A pair joins a shortage to an overage. A line's pairs and adjustment add up to its difference, and no more is written off than went missing. Adjustments are valued at cost, with the largest first. The losses and the surplus are the sums of what's written off and on. The net change is what all the differences are worth at cost, however they're paired. | The report's other figures, and its notes. |
-| Different items never pair on their names if one costs more than twice the other. | In every pair, the SKUs are the same, or have two neighboring characters swapped, or else neither line costs more than twice the other. A shortage is written off in full if all the overages are of other, unswapped SKUs that cost under half as much. Wrong shelves pair at any cost. | That like names within twice the cost do pair, and that swapped SKUs pair at any cost. Reading the costs from the list. |
+| Pairing loses nothing. | A pair joins a shortage to an overage. A line's pairs, and what's adjusted or held back, add up to its difference, and no more is written off than went missing. Both lists are valued at cost, with the largest first. The losses and the surplus are the sums of what's written off and on. The net change is what all the differences are worth at cost, however they're paired, less the total that's held back. | The order of rows of equal value. The report's other figures, and its notes. |
+| Different items never pair on their names if one costs more than twice the other. | In every pair, the SKUs are the same, or have two neighboring characters swapped, or else neither line costs more than twice the other. A shortage is written off or held back in full if all the overages are of other, unswapped SKUs that cost under half as much. Wrong shelves pair at any cost. | That like names within twice the cost do pair, and that swapped SKUs pair at any cost. Reading the costs from the list. |
 
 Three things are checked as the page runs. A saved count is only loaded if its numbers are in range and no line repeats a movement. A change that was meant for one count is ignored if that count has been discarded. And a count isn't closed while any tab has pasted rows or unsaved entries waiting.
 
@@ -36,12 +37,18 @@ The hiding keeps honest counters from being swayed, and isn't a lock. The quanti
 
 ## What the brief left open
 
-- **A difference is large** if it's over 10% of what was expected, or is worth over 50. Both can be set. Where none were expected, as for a found item, any difference is large. The recount is final, and one that's left empty is uncounted.
+- **A difference is large** if it's over 10% of what was expected, or is worth over 50. Both can be set. Where none were expected, as for a found item, any difference is large, so found items are recounted.
+- **A recount comes back once more** if its difference is still large, and isn't exactly the first count's. The third count is final. A recount or a third count that's left empty is uncounted. The report gives the earlier counts, and says that the last agreed with one if their differences are equal.
+- **While any line of a SKU is uncounted, its differences are held back,** short or over, once the pairs have been made. That line may be an empty recount or found item. They're listed apart, largest value first, with their total and the uncounted shelves, and are outside the adjustments, real losses, surplus and net change. In the download they follow the adjustments, with empty adjustment cells and a note. In both lists, ties are in the stock list's order.
 - **Closing is final.** A movement that was forgotten can't be added afterward, so the page won't close while pasted rows or unsaved entries are waiting. Both outlast a reload, and every tab sees them.
-- **A movement from before the records were taken** is already in them, and isn't applied again. One at the very time of a count is before it, and one within two minutes is flagged. Once a count has run past midnight, a time needs its day.
+- **A closed count's report follows today's rules,** whichever release closed it. It isn't reopened for a third count.
+- **A movement from before the records were taken** is already in them, and isn't applied again, as the preview warns. One at the very time of a count is before it, and one within two minutes is flagged. Once a count has run past midnight, a time needs its day.
 - **A movement is known by its reference, type and line.** An exact copy of a recorded one is skipped. A second lot on the same line needs a reference of its own.
+- **A row that matches a recorded movement in all but its shelf is refused,** unless its paste also has that recorded row. Likewise, Undo won't bring back a movement that has since been added for another shelf.
+- **A negative shipment is refused if its paste also has a positive one,** since it's likely to be a return, which is entered as a receipt. That holds even if either row is already recorded, or has another fault. It stays refused once the other rows are added, until the box is emptied. A log whose shipments are all negative ships them.
 - **A log's other columns are ignored, unless one contradicts what had to be assumed.** A row with no date is refused if such a column has another recent day, and likewise for its type, its shelf, and a word for cases.
-- **A count has the time of its last keystroke.** So retyping it gives it a new time, unless its time was set by hand.
+- **A count has the time of its last keystroke.** So retyping it within two minutes gives it a new time, unless its time was set by hand.
+- **A saved or refused entry that's retyped over two minutes after its time is asked about,** even if its text is the same, or its time was set by hand. It's unsaved until it's answered, or taken back with Escape. Emptying a cell, or first filling one, asks nothing. If the retyping is refused, the question waits until it's mended, and still offers the earlier time. Each answer shows the time that it would give.
 - **A number such as `1,250` follows the others in its paste.** It's 1.25 if they're written like `2,50`. If they don't settle it, the browser's language does.
 - **`3+4` and `3 plus 4 loose` are refused** for an item that comes in cases, since they could mean 7, or 3 cases and 4. Quantities are whole numbers.
 - **A wrong shelf** is one SKU that's short here and over there, and may explain part of a difference. **Lookalikes** have to match exactly in what's left. Either their SKUs have two neighboring characters swapped, or their names share at least half their words, and not just a size. Words such as "litre" and "pack" are known as sizes from a list that's nearly all English. A SKU with no spaces doesn't count as a name. SKUs are compared byte by byte, so a swap is only judged reliably in ASCII characters.
@@ -51,19 +58,15 @@ The hiding keeps honest counters from being swayed, and isn't a lock. The quanti
 - **Costs have four decimal places,** and are rounded further only to be shown, so a total may be a little off the sum of its rounded rows.
 - **A browser keeps one count,** which its tabs share. Two devices can't share one. It's tested with 3,000 lines.
 
-## Questions for the owner
+## Limits
 
-Each of these can give a wrong report, and breaks no claim.
+The owner has let these stand. Each can give a wrong report, and breaks no claim.
 
-1. **Should a loss be written off while another of its item's shelves is uncounted?** If 20 tea are on the wrong shelf, and that shelf's cell is left empty, they're written off at their own, with a note. The brief says that an empty cell never produces a write-off, so such a loss could be listed apart.
-2. **Should a correction keep its count's time?** Mending a typo or a refused entry at 10:00 moves a 9:00 count past a 9:30 receipt, which is then written off. The page could ask whether the shelf was counted again.
-3. **Should a recount that's far from both the record and the first count be final?** With 48 expected and 40 counted, a recount of `4`, meaning cases, writes off 44. It could come back once more.
-4. **Should a check wait for the movements?** One that's made before they're pasted sends true counts back, and pasting them doesn't restore those counts.
-5. **Should the page question one reference on two shelves?** A row that's pasted again with its shelf corrected is applied at both, unless the first is removed. One order can also really be picked from two.
-6. **Should the preview warn of a doubtful time?** `2:05` is in the morning, and `01/03` is January in an American browser, so either can be added as new and then not applied. A movement in the records' own minute is applied, though it may be in them. An hour that the clocks repeat is taken as the first.
-7. **Is a sale of −2 a return?** It's read as 2 shipped, since many logs sign their shipments. It could be refused where the others are positive.
-8. **Should the setup say how it read the list?** With both Location and Bin, Location is the shelf. An unquoted `1,200` is read as 1 if its row leaves off the last column. It could name the columns and the decimal mark that it used.
-9. **Should a chance pair be able to hide a large loss?** As the rules ask, two missing $900 phones, SKU 1012, pair with two spare pens, SKU 1021, for real losses of $0.00. Numbered catalogs are full of such swaps. "Red wine" also pairs with "Red paint". A pair that changes the value by over the limit could wait for a yes.
+- **A check doesn't wait for the movements.** One that's made before they're pasted sends true counts back, and pasting them doesn't restore those counts.
+- **A doubtful time is only warned of if it's from before the records.** `2:05` is in the morning, and `01/03` is January in an American browser. A movement in the records' own minute is applied, though it may be in them. An hour that the clocks repeat is taken as the first.
+- **A second lot that's identical to a recorded one is skipped,** unless it has a reference of its own.
+- **The setup doesn't say how it read the list.** With both Location and Bin, Location is the shelf. An unquoted `1,200` is read as 1 if its row leaves off the last column.
+- **A chance pair can hide a large loss.** Two missing $900 phones, SKU 1012, pair with two spare pens, SKU 1021, for real losses of $0.00. Numbered catalogs are full of such swaps. "Red wine" also pairs with "Red paint".
 
 ## The code
 
@@ -71,4 +74,5 @@ In site/src, rules/ has the rules, reading/ reads pasted text, state.stet saves 
 
 It uses Stet's look, icons, data tables, tabs, dialogs, toasts, combobox and uploads. These parts were left:
 - **The data table's `grid`** has a cursor, and opens a cell to edit it. Here every cell is a field, so that one tap brings up a phone's keyboard, and an entry that's refused can wait in its cell while you count on.
+- **A dialog** isn't used to ask about a retyping, since the question has to wait in its cell, through a reload or while you count on.
 - **Shortcuts, menus and tooltips** had nothing to do, since the only keys are a cell's, and each screen has room for its few buttons.
