@@ -26,7 +26,11 @@ test "a count of 3,000 lines can be typed into and closed" with test_tabs {
   set_time_limit(180s)
   tab = open_tab("/")
   tab.store(:unsent, "stocktake", json.encode(Saved { stocktake: warehouse(3000) }))
-  for i in 0..4 { enter(tab, "Hex bolt zinc M{i} at A{i}", "9c7") }
+  for i in 0..4 {
+    enter(tab, "Hex bolt zinc M{i} at A{i}", "9c7")
+    tab.click("Correction keep 8:30 AM")
+  }
+
   close_count(tab)
   expect tab.texts(css(".stats dd"))[..5] == ["−$12.00", "on 4 lines", "$0.00", "on 0 lines", "500"]
 }
