@@ -7,6 +7,14 @@ A stocktaking sheet that hides what the records expect, allows for goods that mo
 3. **Paste movements,** as Reference, Time, Type, SKU, Quantity and Shelf, or in any order under a header. Rows that can't be used stay in the box, and say why.
 4. **Finish.** Large differences come back as empty recount cells. Then close the count, for a report of the likely mix-ups, the remaining adjustments and what's held back, which you can print or download.
 
+A team can count on their own devices, by passing files, which you send however you like.
+
+1. **Hand out.** Under **Team**, the lead gives a counter's name and a first and last shelf, and downloads a sheet of that range's empty cells. While it's out, the lead can't type in those cells or close the count, but can download it again or take it back.
+2. **Count.** The counter presses **Open a sheet** on the first screen, and counts as above. **Hand in** locks the sheet, and downloads a file for the lead.
+3. **Bring in.** The lead chooses that file under **Team**, looks over the preview, and accepts it. The report names who made each count.
+
+**Each device's clock is trusted.** A count has the time on its counter's device, which decides the movements that came before it, so check the clocks before you start.
+
 It's written in Stet, whose pages are experimental, and it has only been tried in Chromium.
 
     stet run --watch    # serves the page, with Node 22.15 or later
@@ -56,7 +64,25 @@ The hiding keeps honest counters from being swayed, and isn't a lock. The quanti
 - **Pairs are made in this order:** wrong shelves whose whole differences match, other wrong shelves, and then lookalikes, the most alike first. In a tie, the lines that are nearest in the stock list go first, with found lines at its end.
 - **Someone should look over each pair,** since unrelated differences on similar items of similar cost can still match by chance. Any pair can be turned down.
 - **Costs have four decimal places,** and are rounded further only to be shown, so a total may be a little off the sum of its rounded rows.
-- **A browser keeps one count,** which its tabs share. Two devices can't share one. It's tested with 3,000 lines.
+- **A browser keeps one count, or one counter's sheet,** which its tabs share. It's tested with 3,000 lines.
+
+## Counting as a team
+
+These must always hold:
+- Nothing that's handed out, or shown on a counter's device, gives an expected quantity or an earlier count.
+- A line is out on one sheet at most, and no count closes while a sheet is out.
+- A sheet comes in once at most. It never changes a count that's already there, and each count that it brings keeps its units and time.
+
+And these are the other rules:
+- **A sheet has its range's empty cells,** recounts included, but not those that are out or have an unsaved entry. The first and last shelves have to be on the count. A blank name, or a sheet with no lines, is refused.
+- **A recount needs fresh eyes.** A line is left out, and the page says so, if a count of it by that name was sent back. Names ignore case and outer spaces. A count that the lead emptied or retyped is no longer anyone's.
+- **A sheet's file names every item and line of the count,** so that a found item can be any on the stock list, wherever the count had no line for it. One that's downloaded again knows of the lines that have been found since.
+- **A sheet is opened from the first screen,** so a count or a sheet that's already in that browser has to be discarded first, which asks. A file that's been handed in doesn't open there, since it has counts.
+- **Handing in is final.** It waits for unsaved entries, says how many cells are empty, and asks. The file can be downloaded again until the sheet is discarded.
+- **A file is refused** if it's unreadable, hasn't been handed in, is from another count, or its sheet was taken back or is already in. Otherwise it's applied all at once. Its empty cells are free again, and its found items get their lines, counted or not.
+- **A count isn't used** if it's timed before the records, or over two minutes ahead of the lead's clock, or is for a found item that has a line by now, even an empty one. Counts are never added together.
+- **What's accepted is what was previewed.** The lead's clock is read as the file is chosen. The numbers counted and empty include the found items, and the counts that aren't used.
+- **A correction, or a change of time, keeps the counter's name.** Any other retyping drops it, even one within two minutes, which asks nothing. The download's last column, "Counted by", is for the count that's used, and its notes name the earlier ones.
 
 ## Limits
 
