@@ -10,7 +10,9 @@ input { width: 100%; height: 2.5rem; font: 16px var(--font-code); scroll-margin-
 small { grid-column: 1 / -1; color: var(--short); white-space: normal }
 .count-cell:focus-within .waiting { display: none }
 
-.question { grid-column: 1 / -1; display: flex; flex-direction: row; flex-wrap: wrap; gap: .5rem; min-width: 0; margin: .4rem 0; padding: 0; border: 0; border-radius: var(--radius); outline-offset: 3px; scroll-margin-block: 5.5rem }
-legend { margin-bottom: .35rem; padding: 0; font-size: .85rem; font-weight: 400; color: var(--amber); white-space: normal }
+.question { grid-column: 1 / -1; display: flex; flex-direction: row; flex-wrap: wrap; gap: .5rem; min-width: 0; margin: .25rem 0; padding: .5rem; border: 0; border-radius: var(--radius); outline-offset: 0; scroll-margin-block: 5.5rem }
+
+/* A legend that doesn't float sits on the fieldset's edge, where the outline is. */
+legend { float: left; width: 100%; margin: 0; padding: 0; font-size: .85rem; font-weight: 400; color: var(--amber); white-space: normal }
 button { flex: 1; flex-direction: column; gap: 0; height: auto; min-height: 2.75rem }
 button span { font-size: .8rem; font-weight: 400; color: var(--muted-foreground) }

@@ -137,3 +137,15 @@ test "one tap gives either answer on a phone" {
   tab.tap("{answer} {time}")
   expect tab.texts(css(".count-time")) == [time] and not is_asking(tab)
 }
+
+test "the question's outline has room around its text" {
+  set_time_limit(120s)
+  tab = start_count(list: short_list)
+  tab.resize(each(360, 1100), 740)
+  enter(tab, "Oat milk at A1", "84")
+  wait(1h)
+  enter(tab, "Oat milk at A1", "48")
+  (outline, text) = (tab.bounding_box(css(".question:focus")), tab.bounding_box(css("legend")))
+  expect text.x - outline.x >= 6.0 and text.y - outline.y >= 6.0
+  expect (outline.x + outline.width) - (text.x + text.width) >= 6.0
+}
