@@ -8,10 +8,17 @@ import ./workings { Workings }
 const headings: List<Text> = [
   "Shelf", "SKU", "Item", "Result", "Adjustment", "Adjustment value", "Records", "Moved before",
   "Expected", "Counted", "Difference", "Moved after", "On hand", "Counted at", "Notes",
+  "Counted by",
 ]
 
+// A spreadsheet mustn't take these for numbers or dates.
+table column_format(heading: Str) -> csv.ColumnFormat {
+  "Shelf" or "SKU" or "Item" or "Counted by" => :words
+  else => :general
+}
+
 pub fn report_csv(report: Report, currency: Str) -> Text {
-  var writer = csv.Writer.for_people(',', columns: [:words, :words, :words])
+  var writer = csv.Writer.for_people(',', columns: headings.map(it => column_format(it)))
   writer.write_row(headings)
   for adjustment in report.adjustments {
     writer.write_row(cells(report, adjustment.position, adjustment, currency))
@@ -49,6 +56,7 @@ fn cells(report: Report, position: Size, adjustment: Adjustment?, currency: Str)
     figure(sums.on_hand),
     finding.line.count.map(count => "{count.at}") else "",
     (notes(report, position, currency) + partners(report, position)).join(" "),
+    finding.line.count?.counter else "",
   ]
 }
 

@@ -1,3 +1,4 @@
+import csv
 import test_tabs { BrowserTab, css, in_row, open_tab, role, wait }
 import ./rules/examples
 import ./rules/movement { Count }
@@ -249,4 +250,32 @@ test "no step that was meant for one count changes the next" with test_tabs {
   expect tab.stored(:unsent, "stocktake") == text
   expect tab.is_visible("That count was discarded in another tab, so nothing has been changed.")
   expect tab.count(role(:dialog)) == 0 and not tab.is_visible("No more lines need a recount.")
+}
+
+test "the report names who made each count, and a spreadsheet can't run a name" with test_tabs {
+  set_time_limit(120s)
+  (spare, jam) = (Place { shelf: "B1", sku: "TEA" }, examples.jam)
+  var made = examples.begin([examples.tea, spare, jam].map(place => examples.record(place, 48)))
+  made.set_count(examples.tea, examples.counted(30))
+  _ = made.send_back()
+  made.set_count(examples.tea, Count { ..examples.counted(4), counter: "Blue" })
+  _ = made.send_back()
+  made.set_count(examples.tea, Count { ..examples.counted(45), counter: "Green" })
+  made.set_count(spare, Count { ..examples.counted(50), counter: "=1+1" })
+  made.set_count(jam, examples.counted(48))
+  made.close()
+
+  tab = open_tab("/")
+  tab.store(:unsent, "stocktake", json.encode(Saved { stocktake: made }))
+  expect tab.texts(css(".mixups small")) == ["TEA · counted by Green", "TEA · counted by =1+1"]
+  expect tab.texts(css(".adjustments small")) == [
+    "TEA · counted by Green",
+    "The earlier counts were 30 and 4 (by Blue). A mix-up explains 2 of 3.",
+  ]
+  expect tab.texts(css(".all-lines .item-name small")) == [
+    "TEA · counted by Green · first counted 30, then 4 (by Blue)", "JAM", "TEA · counted by =1+1",
+  ]
+  tab.click("Download CSV")
+  rows = csv.rows(tab.downloads()[0].text(), ',')
+  expect rows.map(cells => cells[15..].join("|")) == ["Counted by", "Green", "'=1+1", ""]
 }

@@ -2,6 +2,7 @@
 import fields
 import ./rules/item { Place }
 import ./rules/line { Finding }
+import ./views/wording { count_text, with_counter }
 
 pub type Outcome = agrees | short | over | uncounted
 
@@ -9,6 +10,7 @@ pub type Outcome = agrees | short | over | uncounted
 pub data Workings is fields.Fields {
   place: Place,
   name: Text,
+  detail: Text,
   outcome: Outcome,
   on_record: Int,
   moved_before: Int? = none,
@@ -24,9 +26,10 @@ pub fn Workings.new(finding: Finding) -> Workings {
   uncounted = Workings {
     place: finding.place,
     name: finding.line.item.name,
+    detail: with_counter(finding.place.sku, finding.line.count),
     outcome: :uncounted,
     on_record: finding.on_record,
-    earlier_counts: finding.earlier.map(it => "{it.counted}").join(", then "),
+    earlier_counts: finding.line.earlier_counts().map(count_text).join(", then "),
   }
 
   sums = finding.reckoning else return uncounted

@@ -17,6 +17,10 @@ pub data Line is Json {
 
 pub fn Line.is_recount(self) -> Bool { @first_count is not none }
 
+pub fn Line.earlier_counts(self) -> List<Count> {
+  [@first_count, @second_count].filter_map(count => count)
+}
+
 pub fn Line.sent_back(self) -> Line {
   if @is_recount() {
     Line { ..self, count: none, second_count: @count }
@@ -56,7 +60,7 @@ pub fn Line.stamp(self, typed: Typed, answer: Retyping?) -> Count? {
     some(:counted_again) => new_look
     none if @time_in_question(typed.at, typed.refused_at) is not none => none
     // A time that was set by hand, as from a paper sheet, is only given up when someone says so.
-    none => if corrected.is_time_typed { corrected } else { new_look }
+    none => if corrected.is_time_typed { Count { ..corrected, counter: none } } else { new_look }
   }
 }
 

@@ -11,8 +11,15 @@ pub Direction is Json
 
 pub data Movement is Json { reference: Text, direction: Direction, units: SomeUnits, at: Moment }
 
-// `entry` is what was typed, and `units` is what it came to.
-pub data Count is Json { entry: Text, units: Units, at: Moment, is_time_typed: Bool = false }
+// `entry` is what was typed, and `units` is what it came to. Only a count that came in on a sheet
+// has a `counter`.
+pub data Count is Json {
+  entry: Text,
+  units: Units,
+  at: Moment,
+  is_time_typed: Bool = false,
+  counter: Text? = none,
+}
 
 pub fn Movement.change(self) -> Int {
   claim result.abs() == @units and (result > 0) == (@direction == :receipt)

@@ -121,7 +121,8 @@ pub fn Stocktake.enter(edit self, place: Place, typed: Typed, answer: Retyping?)
   claim if fails { identical(self, old self) }
   claim if succeeds {
     is_time_typed = keeps_time and was?.is_time_typed == true
-    count = Count { entry: typed.entry, units: typed.units, at, is_time_typed }
+    counter = if answer == :correction { was?.counter } else { none }
+    count = Count { entry: typed.entry, units: typed.units, at, is_time_typed, counter }
     @lines[place] == Line { ..(old @lines)[place], count }
   }
 
@@ -148,7 +149,14 @@ pub fn Stocktake.set_time(edit self, place: Place, at: Moment) fails Refusal {
   claim succeeds == (not old @is_closed and is_counted and at >= @settings.records_at)
   claim if fails { identical(self, old self) }
   claim if succeeds and (old @lines)[place].count is some(was) {
-    retimed = Count { entry: was.entry, units: was.units, at, is_time_typed: true }
+    retimed = Count {
+      entry: was.entry,
+      units: was.units,
+      at,
+      is_time_typed: true,
+      counter: was.counter,
+    }
+
     @lines[place] == Line { ..(old @lines)[place], count: retimed }
   }
 

@@ -169,3 +169,13 @@ test "a late paste can send back a line that had passed" {
   stocktake.add_movement(tea, receipt(24, 10))
   expect stocktake.close() fails Refusal.recounts_due
 }
+
+test "a correction or a new time keeps the counter's name, and any other retyping drops it" {
+  var stocktake = begin([record(tea, 40)])
+  stocktake.set_count(tea, Count { ..counted(4), counter: "Red" })
+  stocktake.set_time(tea, minute(30))
+  expect stocktake.lines[tea].count?.counter == "Red"
+  answer: Retyping? = each(none, some(:correction), some(:counted_again))
+  stocktake.enter(tea, Typed { entry: "40", units: 40, at: minute(31) }, answer)
+  expect (stocktake.lines[tea].count?.counter == "Red") == (answer == :correction)
+}

@@ -4,7 +4,7 @@ import extra/data_table { column }
 import ../rules/item { Money }
 import ../rules/report { Adjustment, Report }
 import ./parts { LineName, Signed }
-import ./wording { notes, signed, signed_money }
+import ./wording { notes, signed, signed_money, with_counter }
 
 data AdjustmentRow is fields.Fields { position: Size, units: Int, value: Money }
 
@@ -52,7 +52,7 @@ view NameCell(report: Report, position: Size, currency: Str) {
     <LineName
       shelf={@finding.place.shelf}
       name={@finding.line.item.name}
-      detail={@finding.place.sku}
+      detail={with_counter(@finding.place.sku, @finding.line.count)}
     />
     if not @sentences.is_empty() { <small class="muted notes">{@sentences.join(" ")}</small> }
   </div>

@@ -46,8 +46,8 @@ pub view AllLines(report: Report) {
 }
 
 fn detail(row: Workings) -> Text {
-  if row.earlier_counts.is_empty() { return row.place.sku }
-  "{row.place.sku} · first counted {row.earlier_counts}"
+  if row.earlier_counts.is_empty() { return row.detail }
+  "{row.detail} · first counted {row.earlier_counts}"
 }
 
 view Moved(units: Int?) {

@@ -6,7 +6,7 @@ import ../rules/netting { Pair }
 import ../rules/report { Report }
 import ../state
 import ./parts { LineName, Signed }
-import ./wording { signed, signed_money }
+import ./wording { signed, signed_money, with_counter }
 
 pub view MixupCards(report: Report, currency: Str) {
   if report.pairs.is_empty() { <p class="muted">"No shortage is matched by an overage."</p> }
@@ -61,7 +61,7 @@ view MixupCard(report: Report, pair: Pair, currency: Str) {
 
 view Side(finding: Finding) {
   <div class="mixup-side">
-    <LineName shelf={finding.place.shelf} name={finding.line.item.name} detail={finding.place.sku}/>
+    <LineName shelf={finding.place.shelf} name={finding.line.item.name} detail={with_counter(finding.place.sku, finding.line.count)}/>
     <Signed sign={finding.difference()}>{signed(finding.difference())}</Signed>
   </div>
 }

@@ -13,7 +13,7 @@ import ./found_dialog { FoundDialog }
 import ./parts { LineName }
 import ./practice_parts { PracticeTip, ShelfPicture }
 import ./time_dialog { TimeDialog }
-import ./wording { time_text }
+import ./wording { time_text, with_counter }
 
 pub table Showing | label: Str      | when_empty: Str {
   everything      | "All lines"     | "This sheet has no lines."
@@ -141,7 +141,7 @@ view NameCell(place: Place, line: Line, settings: Settings) {
     <LineName
       shelf={place.shelf}
       name={line.item.name}
-      detail="{place.sku} · {packing(line.item)}"
+      detail={with_counter("{place.sku} · {packing(line.item)}", line.count)}
     />
     if state.is_practice {
       <ShelfPicture place={place} line={line} records_at={settings.records_at}/>

@@ -2,6 +2,7 @@
 import locale
 import ../rules/item { Money }
 import ../rules/line { Finding }
+import ../rules/movement { Count }
 import ../rules/report { Report }
 import ../rules/stocktake { Settings }
 
@@ -23,6 +24,15 @@ fn sign(number: Int) -> Str {
 }
 
 pub fn lines(count: Int) -> Text { count.with_noun("line", "lines") }
+
+// Adds the name of whoever made a count to a line's detail, unless it was typed here.
+pub fn with_counter(detail: Str, count: Count?) -> Text {
+  if count?.counter is some(name) { "{detail} · counted by {name}" } else { detail }
+}
+
+pub fn count_text(count: Count) -> Text {
+  if count.counter is some(name) { "{count.units} (by {name})" } else { "{count.units}" }
+}
 
 // Says what someone should know before they post a line's adjustment.
 pub fn notes(report: Report, position: Size, currency: Str) -> List<Text> {
@@ -52,15 +62,15 @@ pub fn notes(report: Report, position: Size, currency: Str) -> List<Text> {
 // Counts agree if their differences do, since goods may have moved between them.
 fn recount_notes(finding: Finding) -> List<Text> {
   var sentences = List<Text>()
+  counts = finding.line.earlier_counts().map(count_text).join(" and ")
   match finding.earlier {
     [first] => {
       last = finding.reckoning
-        else return ["The recount wasn’t done, so the first count of {first.counted} isn’t used."]
-      sentences.push("The first count was {first.counted}.")
+        else return ["The recount wasn’t done, so the first count of {counts} isn’t used."]
+      sentences.push("The first count was {counts}.")
       if last.difference == first.difference { sentences.push("The recount agreed.") }
     }
     [first, second] => {
-      counts = "{first.counted} and {second.counted}"
       last = finding.reckoning
         else return ["The third count wasn’t done, so the earlier counts of {counts} aren’t used."]
       sentences.push("The earlier counts were {counts}.")
