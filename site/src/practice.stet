@@ -88,6 +88,7 @@ pub fn on_shelf(place: Place, delay: Duration? = none) -> Units {
 
 pub fn count_the_rest(edit stocktake: Stocktake, now: Moment) fails Refusal {
   for place, line in stocktake.lines.filter((_, line) => line.count is none) {
+    if stocktake.out_on.has(place) { continue }
     units = on_shelf(place)
     stocktake.set_count(place, Count {
       entry: as_entry(units, line.item.case_size),

@@ -1,4 +1,5 @@
 // Short ways to write the values that the rules' tests use. Times are minutes after the records.
+import ./handout { Assignment }
 import ./item { Cost, Item, Place, SomeUnits, Units }
 import ./line { Finding, Line }
 import ./movement { Count, Movement, reckon }
@@ -31,6 +32,10 @@ pub fn begin(records: [Record]) -> Stocktake {
     Settings { title: "Test", records_at: minute(0), currency: "USD", tolerance: usual_tolerance },
     records,
   )
+}
+
+pub fn assign(counter: Str, first_shelf: Str, last_shelf: Str) -> Assignment {
+  Assignment { counter, first_shelf, last_shelf }
 }
 
 // A line on which 100 were expected. A difference of none leaves it uncounted.

@@ -9,6 +9,10 @@ pub fn in_shelf_order(places: [Place]) -> List<Place> {
   keyed.map(((_, place)) => place)
 }
 
+pub fn is_between(shelf: Str, first: Str, last: Str) -> Bool {
+  sort_key(first) <= sort_key(shelf) <= sort_key(last)
+}
+
 const digits = ascii_set("0123456789")
 const number_width = 20
 

@@ -1,11 +1,14 @@
 // A count, from its start to its close. The expected quantities are private to this file.
 import json { Json }
+import ./handout { Assignment, Handout, SheetId, Stage }
 import ./item { Item, Place, max_units }
 import ./line { Finding, Line, Retyping, Typed }
 import ./movement { Count, Movement, Reckoning, reckon }
+import ./shelf_order { is_between }
 import ./tolerance { Tolerance }
 
 part stocktake_proofs
+part stocktake_sheets
 
 // Records do go below zero, as when a shipment is posted before its receipt.
 pub type OnRecord = Int where -max_units <= it <= max_units
@@ -15,26 +18,43 @@ pub data Record { place: Place, item: Item, on_record: OnRecord }
 // `records_at` is when the expected quantities were true.
 pub data Settings is Json { title: Text, records_at: Moment, currency: Text, tolerance: Tolerance }
 
-pub table Refusal | reason: Str {
-  closed          | "This count is closed."
-  no_such_line    | "That line is no longer on the sheet."
-  not_counted     | "That line no longer has a count."
-  before_records  | "That time is before the records were taken."
-  unanswered      | "Say whether that’s a correction, or was counted again."
-  repeated        | "That movement is already recorded."
-  has_twin        | "That movement is already recorded on another shelf."
-  recounts_due    | "Some lines have to be recounted first."
-  line_exists     | "That item already has a line on that shelf."
-  line_needed     | "Only a found item with no movements can be taken off the sheet."
+pub table Refusal  | reason: Str {
+  closed           | "This count is closed."
+  no_such_line     | "That line is no longer on the sheet."
+  not_counted      | "That line no longer has a count."
+  before_records   | "That time is before the records were taken."
+  unanswered       | "Say whether that’s a correction, or was counted again."
+  repeated         | "That movement is already recorded."
+  has_twin         | "That movement is already recorded on another shelf."
+  recounts_due     | "Some lines have to be recounted first."
+  line_exists      | "That item already has a line on that shelf."
+  line_needed      | "Only a found item with no movements can be taken off the sheet."
+  line_is_out      | "That line is out on a counter’s sheet."
+  sheets_out       | "The count can’t close while a sheet is out."
+  sheet_exists     | "That sheet has already been handed out."
+  no_name          | "Give the counter’s name."
+  no_free_lines    | "Every line on those shelves is counted, is already out, or has an unsaved entry."
+  needs_fresh_eyes | "That counter has counted every free line there, and a recount needs fresh eyes."
+  other_count      | "That sheet is from another count."
+  taken_back       | "That sheet was taken back."
+  already_in       | "That sheet is already in."
 }
 
+// `sheets` keeps those that have ended too. `out_on` gives a line one sheet at most.
 pub type Stocktake {
   pub readonly settings: Settings,
   pub readonly lines: Map<Place, Line>,
   pub readonly is_closed: Bool = false,
+  pub readonly sheets: Map<SheetId, Handout> = Map(),
+  pub readonly out_on: Map<Place, SheetId> = Map(),
   on_record: Map<Place, OnRecord>,
 }
   claim every _, line in @lines { has_no_repeats(line.movements) }
+  // No count is closed while a sheet is out, and a line that's out has no count to overwrite.
+  claim every _, handout in @sheets { not (@is_closed and handout.stage == :out) }
+  claim every place, id in @out_on {
+    @sheets.get(id)?.stage == :out and @lines.get(place) is some(line) and line.count is none
+  }
   // These also bind any method that's added later. Closing is final, the records never change, and
   // no line of the stock list is lost.
   claim every method {
@@ -48,6 +68,13 @@ pub type Stocktake {
         or @lines.get(place) is some(line) and line.item == was.item and not line.is_found
     }
   }
+  // A line stays on its sheet for as long as that's out, and a sheet that has ended stays ended.
+  claim every method {
+    every place, id in old @out_on { @out_on.get(place) == id or @sheets.get(id)?.stage != :out }
+  }
+  claim every method {
+    every id, was in old @sheets { was.stage == :out or @sheets.get(id) == was }
+  }
 
 pub Stocktake is Json
 
@@ -58,7 +85,7 @@ fn has_no_repeats(movements: [Movement]) -> Bool {
 }
 
 pub fn Stocktake.new(settings: Settings, records: [Record]) -> Stocktake {
-  claim not result.is_closed
+  claim not result.is_closed and result.sheets.is_empty()
   claim every _, line in result.lines { line.count is none }
   claim result.settings == settings
 
@@ -95,13 +122,14 @@ spec fn untouched_line(item: Item, is_found: Bool) -> Line {
 // Fills in a cell, or empties it if the count is none.
 pub fn Stocktake.set_count(edit self, place: Place, count: Count?) fails Refusal {
   spec is_in_time = if count is some(made) { made.at >= (old @settings).records_at } else { true }
-  claim succeeds == (not old @is_closed and (old @lines).has(place) and is_in_time)
+  claim succeeds == ((old self).is_free(place) and is_in_time)
   claim if fails { identical(self, old self) }
   claim if succeeds { @lines[place] == Line { ..(old @lines)[place], count } }
   claim @changes_only(place, old self)
 
   if @is_closed { fail Refusal.closed }
   if not @lines.has(place) { fail Refusal.no_such_line }
+  if @out_on.has(place) { fail Refusal.line_is_out }
   if count is some(made) and made.at < @settings.records_at { fail Refusal.before_records }
   @lines[place].count = count
 }
@@ -113,11 +141,7 @@ pub fn Stocktake.enter(edit self, place: Place, typed: Typed, answer: Retyping?)
   spec keeps_time = answer == :correction or answer is none and was?.is_time_typed == true
   spec at = if keeps_time { earlier } else { typed.at }
   spec is_settled = answer is not none or typed.at <= earlier + 2m
-  claim succeeds
-    == (not old @is_closed
-      and (old @lines).has(place)
-      and is_settled
-      and at >= @settings.records_at)
+  claim succeeds == ((old self).is_free(place) and is_settled and at >= @settings.records_at)
   claim if fails { identical(self, old self) }
   claim if succeeds {
     is_time_typed = keeps_time and was?.is_time_typed == true
@@ -219,20 +243,27 @@ pub fn Stocktake.add_found(edit self, place: Place, item: Item) fails Refusal {
 
 pub fn Stocktake.remove_found(edit self, place: Place) fails Refusal {
   spec is_spare = (old @lines).get(place) is some(was) and was.is_found and was.movements.size == 0
-  claim succeeds == (not old @is_closed and is_spare)
+  claim succeeds == ((old self).is_free(place) and is_spare)
   claim if fails { identical(self, old self) } else { not @lines.has(place) }
   claim @changes_only(place, old self)
 
   if @is_closed { fail Refusal.closed }
   line = @lines.get(place) else fail Refusal.no_such_line
+  if @out_on.has(place) { fail Refusal.line_is_out }
   if not line.is_found or not line.movements.is_empty() { fail Refusal.line_needed }
   @lines.swap_remove(place)
+}
+
+spec fn Stocktake.is_free(self, place: Place) -> Bool {
+  not @is_closed and @lines.has(place) and not @out_on.has(place)
 }
 
 spec fn Stocktake.changes_only(self, place: Place, before: Stocktake) -> Bool {
   @settings == before.settings
     and @is_closed == before.is_closed
     and @on_record == before.on_record
+    and @sheets == before.sheets
+    and @out_on == before.out_on
     and every other: Place {
       other == place or @lines.get(other) == before.lines.get(other)
     }
@@ -288,6 +319,7 @@ fn Stocktake.is_recount_due(self, place: Place, line: Line) -> Bool {
 pub fn Stocktake.send_back(edit self) -> Int {
   claim if old @is_closed { identical(self, old self) }
   claim @is_closed == old @is_closed and @on_record == old @on_record
+  claim @sheets == old @sheets and @out_on == old @out_on
   claim every place, line in old @lines {
     is_due = (old self).needs_recount(place, line)
     recount = Line {
@@ -326,7 +358,8 @@ pub fn Stocktake.send_back(edit self) -> Int {
 }
 
 pub fn Stocktake.close(edit self) fails Refusal {
-  claim succeeds == every place, line in old @lines { not (old self).needs_recount(place, line) }
+  spec is_settled = every place, line in old @lines { not (old self).needs_recount(place, line) }
+  claim succeeds == (is_settled and every _, handout in old @sheets { handout.stage != :out })
   claim identical(self, Stocktake { ..old self, is_closed: succeeds or old @is_closed })
 
   // A large difference only reaches the report if two counts agreed on it, or it's the third's.
@@ -340,6 +373,7 @@ pub fn Stocktake.close(edit self) fails Refusal {
     }
   }
 
+  if @sheets.any((_, handout) => handout.stage == :out) { fail Refusal.sheets_out }
   if @lines.any((place, line) => @is_recount_due(place, line)) { fail Refusal.recounts_due }
   @is_closed = true
 }

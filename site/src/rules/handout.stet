@@ -1,0 +1,30 @@
+// The lead's record of a sheet that was handed out to a counter.
+import json { Json }
+import unicode
+import ./line { Line }
+
+// This is random, so that it also tells a sheet from those of every other count.
+pub type SheetId = Text
+
+// Who is to count, and from which shelf to which.
+pub data Assignment is Json { counter: Text, first_shelf: Text, last_shelf: Text }
+
+pub type Stage = out | taken_back | brought_in
+
+pub Stage is Json
+
+// A count's sheets are numbered from 1, so that people can tell them apart.
+pub data Handout is Json { number: Int, assignment: Assignment, stage: Stage }
+
+pub fn Assignment.has_name(self) -> Bool { not unicode.trim(@counter).is_empty() }
+
+// Says whether a count of the line that was sent back has this counter's name.
+pub fn Assignment.has_counted(self, line: Line) -> Bool {
+  claim result
+    == (line.first_count?.counter is some(first) and is_same_name(first, @counter)
+      or line.second_count?.counter is some(second) and is_same_name(second, @counter))
+
+  line.earlier_counts().any(count => count.counter is some(name) and is_same_name(name, @counter))
+}
+
+fn is_same_name(a: Str, b: Str) -> Bool { unicode.name_key(a) == unicode.name_key(b) }
