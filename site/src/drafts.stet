@@ -2,9 +2,9 @@
 // and so that no other tab closes the count without it.
 import json { Json }
 import storage
+import ./rules/cell { Cell, Retyping, Typed, time_in_question }
 import ./rules/entry { read_entry }
 import ./rules/item { Place }
-import ./rules/line { Line, Retyping, Typed }
 import ./state
 
 // Half an entry isn't called a mistake until someone tries to save it. `refused_at` keeps the time
@@ -18,11 +18,11 @@ pub data Draft is Json {
 }
 
 // Returns the time that a correction would keep, if this can't be saved without an answer.
-pub fn Draft.time_in_question(self, line: Line) -> Moment? {
+pub fn Draft.time_in_question(self, cell: Cell) -> Moment? {
   if @text.is_blank() or @was_refused {
     none
   } else {
-    line.time_in_question(@typed_at, @refused_at)
+    time_in_question(cell.count, @typed_at, @refused_at)
   }
 }
 
@@ -30,7 +30,7 @@ live stored = storage.slot("drafts", Map<Place, Draft>(), area: :unsent)
 
 // A tab that's behind can still write a draft for a count or a line that has gone.
 pub live all = @stored.value.filter((place, draft) => {
-  draft.count_number == state.count_number and state.current?.lines.has(place) == true
+  draft.count_number == state.count_number and state.cells.has(place)
 })
 
 pub fn write(place: Place, text: Str) {
@@ -49,15 +49,15 @@ pub fn drop_all() { @stored.set(Map()) }
 pub fn read_again() { @stored.read_again() }
 
 // Returns false if the cell has an entry that couldn't be saved.
-pub fn save(place: Place, line: Line, answer: Retyping? = none) -> ignorable Bool {
+pub fn save(place: Place, cell: Cell, answer: Retyping? = none) -> ignorable Bool {
   draft = copy (@all.get(place) else return true)
   entry = draft.text.trim()
-  units = read_entry(entry, line.item.case_size) catch _ {
+  units = read_entry(entry, cell.label.case_size) catch _ {
     put(place, Draft { ..draft, was_refused: true })
     return false
   }
 
-  if answer is none and draft.time_in_question(line) is not none { return false }
+  if answer is none and draft.time_in_question(cell) is not none { return false }
   is_saved = if units is some(total) {
     // Goods may have moved since, if the entry was left in its cell.
     typed = Typed { entry, units: total, at: draft.typed_at, refused_at: draft.refused_at }

@@ -14,7 +14,7 @@ const headings: List<Text> = [
 // A spreadsheet mustn't take these for numbers or dates.
 table column_format(heading: Str) -> csv.ColumnFormat {
   "Shelf" or "SKU" or "Item" or "Counted by" => :words
-  else => :general
+  else                                       => :general
 }
 
 pub fn report_csv(report: Report, currency: Str) -> Text {

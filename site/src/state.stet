@@ -5,8 +5,8 @@ import widgets/toasts
 import ./drafts
 import ./practice
 import ./reading/movement_log { LikelyReturn, MovementLog }
-import ./rules/item { Item, Place }
-import ./rules/line { Retyping, Typed }
+import ./rules/cell { Cell, Retyping, Typed }
+import ./rules/item { Place }
 import ./rules/mixups { Split }
 import ./rules/movement { Movement }
 import ./rules/report { Report }
@@ -38,6 +38,12 @@ pub live is_practice = @saved.value.is_practice
 pub live splits = @saved.value.splits
 pub live report = @current?.findings().map(findings => Report(findings, @splits))
 pub live is_unreadable = @saved.is_unreadable
+pub live cells = @current?.cells() else Map<Place, Cell>()
+
+// The SKU and label of each item that can be found.
+pub live labels = @current?.items().map((sku, item) => (sku, item.label())) else []
+
+pub fn has_line(place: Place) -> Bool { @cells.has(place) }
 
 // If another tab has just begun a count, that one is kept, and this returns false.
 pub fn begin(stocktake: Stocktake, is_practice: Bool = false) -> ignorable Bool {
@@ -76,8 +82,11 @@ pub fn remove_count(place: Place) -> Bool { change(it => it.set_count(place, non
 
 pub fn set_time(place: Place, at: Moment) { change(it => it.set_time(place, at)) }
 
-pub fn add_found(place: Place, item: Item) -> Bool {
-  change(it => it.add_found(place, item)) is not none
+pub fn add_found(place: Place) -> Bool {
+  change(it => {
+    item = it.items().get(place.sku) else fail Refusal.no_such_item
+    it.add_found(place, item)
+  }) is not none
 }
 
 pub fn remove_found(place: Place) { change(it => it.remove_found(place)) }

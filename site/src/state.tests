@@ -1,6 +1,7 @@
 import csv
 import test_tabs { BrowserTab, css, in_row, open_tab, role, wait }
 import ./rules/examples
+import ./rules/item { Item }
 import ./rules/movement { Count }
 import ./rules/stocktake { Record }
 import ./steps {
@@ -273,7 +274,9 @@ test "the report names who made each count, and a spreadsheet can't run a name" 
     "The earlier counts were 30 and 4 (by Blue). A mix-up explains 2 of 3.",
   ]
   expect tab.texts(css(".all-lines .item-name small")) == [
-    "TEA · counted by Green · first counted 30, then 4 (by Blue)", "JAM", "TEA · counted by =1+1",
+    "TEA · counted by Green · first counted 30, then 4 (by Blue)",
+    "JAM",
+    "TEA · counted by =1+1",
   ]
   tab.click("Download CSV")
   rows = csv.rows(tab.downloads()[0].text(), ',')

@@ -1,6 +1,6 @@
+import ./cell { Typed }
 import ./examples { assign, begin, counted, jam, minute, receipt, record, tea }
 import ./item { Place }
-import ./line { Typed }
 import ./movement { Count }
 import ./stocktake { Refusal, Stocktake }
 

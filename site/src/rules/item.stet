@@ -14,6 +14,11 @@ pub type Cost = Money where 0 <= it <= 1_000_000
 // An item with no `case_size` only comes loose.
 pub data Item is Json { name: Text, case_size: SomeUnits?, cost: Cost }
 
+// All that a counter is told of an item.
+pub data Label is Json { name: Text, case_size: SomeUnits? }
+
+pub fn Item.label(self) -> Label { Label { name: @name, case_size: @case_size } }
+
 // One item on one shelf. A sheet has one line for each place.
 pub data Place is Json { shelf: Text, sku: Text }
 

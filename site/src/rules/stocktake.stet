@@ -1,8 +1,9 @@
 // A count, from its start to its close. The expected quantities are private to this file.
 import json { Json }
+import ./cell { Cell, Retyping, Typed, stamp }
 import ./handout { Assignment, Handout, SheetId, Stage }
 import ./item { Item, Place, max_units }
-import ./line { Finding, Line, Retyping, Typed }
+import ./line { Finding, Line }
 import ./movement { Count, Movement, Reckoning, reckon }
 import ./shelf_order { is_between }
 import ./tolerance { Tolerance }
@@ -21,6 +22,7 @@ pub data Settings is Json { title: Text, records_at: Moment, currency: Text, tol
 pub table Refusal  | reason: Str {
   closed           | "This count is closed."
   no_such_line     | "That line is no longer on the sheet."
+  no_such_item     | "That item isn’t on the stock list."
   not_counted      | "That line no longer has a count."
   before_records   | "That time is before the records were taken."
   unanswered       | "Say whether that’s a correction, or was counted again."
@@ -119,6 +121,21 @@ spec fn untouched_line(item: Item, is_found: Bool) -> Line {
   Line { item, is_found, count: none, first_count: none, second_count: none, movements: [] }
 }
 
+pub fn Stocktake.cells(self) -> Map<Place, Cell> {
+  Map.of_pairs(@lines.map((place, line) => {
+    label = line.item.label()
+    (
+      place,
+      Cell { label, is_found: line.is_found, is_recount: line.is_recount(), count: line.count },
+    )
+  }))
+}
+
+// Gives the item that each SKU is when it's found, which is that of its last line.
+pub fn Stocktake.items(self) -> Map<Text, Item> {
+  Map.of_pairs(@lines.map((place, line) => (place.sku, line.item)))
+}
+
 // Fills in a cell, or empties it if the count is none.
 pub fn Stocktake.set_count(edit self, place: Place, count: Count?) fails Refusal {
   spec is_in_time = if count is some(made) { made.at >= (old @settings).records_at } else { true }
@@ -164,7 +181,7 @@ pub fn Stocktake.enter(edit self, place: Place, typed: Typed, answer: Retyping?)
 
   if @is_closed { fail Refusal.closed }
   line = @lines.get(place) else fail Refusal.no_such_line
-  count = line.stamp(typed, answer) else fail Refusal.unanswered
+  count = stamp(line.count, typed, answer) else fail Refusal.unanswered
   @set_count(place, count)
 }
 

@@ -2,30 +2,29 @@
 import browser
 import codec
 import ../drafts
+import ../rules/cell { Cell, Retyping }
 import ../rules/entry { Problem, read_entry }
 import ../rules/item { Place }
-import ../rules/line { Line, Retyping }
-import ../rules/stocktake { Settings }
 import ./wording { time_text }
 
 pub fn cell_id(place: Place) -> HtmlName { "count-{codec.hex(place.id())}" }
 fn question_id(place: Place) -> HtmlName { "retyped-{codec.hex(place.id())}" }
 
 // `on.move` asks for the cell that's this many rows down.
-pub view CountCell(place: Place, line: Line, settings: Settings, on.move: Int) {
+pub view CountCell(place: Place, cell: Cell, records_at: Moment, on.move: Int) {
   live draft = drafts.all.get(place)
-  live text = @draft?.text else line.count?.entry else ""
+  live text = @draft?.text else cell.count?.entry else ""
   live total = if @draft is none {
-    line.count?.units
+    cell.count?.units
   } else {
-    read_entry(@text, line.item.case_size) catch _ { none }
+    read_entry(@text, cell.label.case_size) catch _ { none }
   }
 
-  live problem = if @draft?.was_refused == true { find_problem(@text, line) } else { none }
-  live earlier_time = @draft?.time_in_question(line)
+  live problem = if @draft?.was_refused == true { find_problem(@text, cell) } else { none }
+  live earlier_time = @draft?.time_in_question(cell)
 
   fn leave(rows: Int) {
-    if drafts.save(place, line) {
+    if drafts.save(place, cell) {
       on.move(rows)
     } else if @earlier_time is not none {
       // The question takes the focus, and not an answer, so that a second Enter chooses nothing.
@@ -34,7 +33,7 @@ pub view CountCell(place: Place, line: Line, settings: Settings, on.move: Int) {
   }
 
   fn save_as(answer: Retyping) {
-    if drafts.save(place, line, answer: answer) { on.move(1) }
+    if drafts.save(place, cell, answer: answer) { on.move(1) }
   }
 
   fn cancel() {
@@ -42,12 +41,12 @@ pub view CountCell(place: Place, line: Line, settings: Settings, on.move: Int) {
     Window.focus(cell_id(place))
   }
 
-  <div class="count-cell" class.recount={line.is_recount()} on.keydown.escape={cancel()}>
+  <div class="count-cell" class.recount={cell.is_recount} on.keydown.escape={cancel()}>
     <input
       id={cell_id(place)}
-      aria-label="Count of {line.item.name} at {place.shelf}"
+      aria-label="Count of {cell.label.name} at {place.shelf}"
       aria-invalid={@problem is not none}
-      placeholder={if line.is_recount() { "Count this again" } else { " " }}
+      placeholder={if cell.is_recount { "Count this again" } else { " " }}
       autocomplete="off"
       autocapitalize="none"
       spellcheck="false"
@@ -55,7 +54,7 @@ pub view CountCell(place: Place, line: Line, settings: Settings, on.move: Int) {
       value={@text}
       on.focus={browser.event_of(event.handle)?.target?.as<HTMLInputElement>()?.select()}
       on.input={drafts.write(place, value)}
-      on.blur={drafts.save(place, line)}
+      on.blur={drafts.save(place, cell)}
       on.keydown.enter.prevent={leave(1)}
       on.keydown.down.prevent={leave(1)}
       on.keydown.up.prevent={leave(-1)}
@@ -75,10 +74,10 @@ pub view CountCell(place: Place, line: Line, settings: Settings, on.move: Int) {
       <fieldset id={question_id(place)} class="question" tabindex="-1">
         <legend>"Not saved yet. Is this a correction, or was it counted again?"</legend>
         <button on.click={save_as(:correction)}>
-          "Correction " <span>"keep {time_text(earlier, settings)}"</span>
+          "Correction " <span>"keep {time_text(earlier, records_at)}"</span>
         </button>
         <button on.click={save_as(:counted_again)}>
-          "Counted again " <span>"at {time_text(draft.typed_at, settings)}"</span>
+          "Counted again " <span>"at {time_text(draft.typed_at, records_at)}"</span>
         </button>
       </fieldset>
     } else if @draft is not none {
@@ -87,7 +86,7 @@ pub view CountCell(place: Place, line: Line, settings: Settings, on.move: Int) {
   </div>
 }
 
-fn find_problem(text: Str, line: Line) -> Problem? {
-  _ = read_entry(text, line.item.case_size) catch problem { return problem }
+fn find_problem(text: Str, cell: Cell) -> Problem? {
+  _ = read_entry(text, cell.label.case_size) catch problem { return problem }
   none
 }

@@ -3,6 +3,7 @@ import icons { Icon }
 import locale
 import widgets/tabs
 import ../rules/stocktake { Stocktake }
+import ../state
 import ./finish { Finish }
 import ./movements { Movements }
 import ./sheet { Sheet, Showing }
@@ -26,7 +27,7 @@ pub view Counting(stocktake: Stocktake) {
           " The records of {locale.date_time(stocktake.settings.records_at)} are hidden."
         </p>
       </hgroup>
-      <Progress stocktake={stocktake}/>
+      <Progress/>
     </header>
     <tabs.Tabs
       id="steps"
@@ -40,7 +41,11 @@ pub view Counting(stocktake: Stocktake) {
     </tabs.Tabs>
     <tabs.Panel id="steps">
       match @step {
-        :count => <Sheet stocktake={stocktake} showing={edit @showing}/>
+        :count => <Sheet
+          cells={state.cells}
+          records_at={stocktake.settings.records_at}
+          showing={edit @showing}
+        />
         :movements => <Movements stocktake={stocktake}/>
         :finish => <Finish
           stocktake={stocktake}
@@ -52,11 +57,11 @@ pub view Counting(stocktake: Stocktake) {
   </main>
 }
 
-view Progress(stocktake: Stocktake) {
-  live counted = stocktake.lines.count((_, line) => line.count is not none)
+view Progress() {
+  live counted = state.cells.count((_, cell) => cell.count is not none)
 
   <label class="count-progress">
-    <span><b>"{@counted} of {stocktake.lines.size}"</b>" counted"</span>
-    <progress max={stocktake.lines.size} value={@counted}></progress>
+    <span><b>"{@counted} of {state.cells.size}"</b>" counted"</span>
+    <progress max={state.cells.size} value={@counted}></progress>
   </label>
 }

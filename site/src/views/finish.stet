@@ -13,8 +13,7 @@ import ./wording { lines }
 pub view Finish(stocktake: Stocktake, on.show_lines: Showing, on.show_movements) {
   live unsaved = drafts.all.keys()
   live unanswered = @unsaved.filter(place => {
-    stocktake.lines.get(place) is some(line)
-      and drafts.all[place].time_in_question(line) is not none
+    state.cells.get(place) is some(cell) and drafts.all[place].time_in_question(cell) is not none
   })
 
   live to_mend = @unsaved.filter(place => not @unanswered.has(place))

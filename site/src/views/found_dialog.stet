@@ -3,22 +3,21 @@ import text_search
 import widgets/combobox
 import widgets/dialog
 import ../reading/pasted { as_code }
-import ../rules/item { Item, Place }
-import ../rules/stocktake { Refusal, Stocktake }
+import ../rules/item { Place }
+import ../rules/stocktake { Refusal }
 import ../state
 
 const max_suggestions = 30
 
-data Choice { sku: Text, item: Item }
+data Choice { sku: Text, name: Text }
 
-fn Choice.label(self) -> Text { "{@item.name} ({@sku})" }
+fn Choice.label(self) -> Text { "{@name} ({@sku})" }
 
-pub view FoundDialog(stocktake: Stocktake, on.add: Place, on.close) {
+pub view FoundDialog(on.add: Place, on.close) {
   var shelf = ""
   var search = ""
   var problem: Text? = none
-  live items = Map.of_pairs(stocktake.lines.map((place, line) => (place.sku, line.item)))
-  live choices = @items.map((sku, item) => Choice { sku, item })
+  live choices = state.labels.map(((sku, label)) => Choice { sku, name: label.name })
 
   // Enter picks the first match, so that has to be the item whose SKU was typed.
   live matches = @choices
@@ -36,9 +35,9 @@ pub view FoundDialog(stocktake: Stocktake, on.add: Place, on.close) {
     place = Place { shelf: as_code(@shelf), sku: choice.sku }
     if place.shelf.is_empty() {
       @problem = "Say which shelf it’s on."
-    } else if stocktake.lines.has(place) {
+    } else if state.has_line(place) {
       @problem = Refusal.line_exists.reason
-    } else if state.add_found(place, choice.item) {
+    } else if state.add_found(place) {
       on.add(place)
     }
   }

@@ -61,7 +61,11 @@ view MixupCard(report: Report, pair: Pair, currency: Str) {
 
 view Side(finding: Finding) {
   <div class="mixup-side">
-    <LineName shelf={finding.place.shelf} name={finding.line.item.name} detail={with_counter(finding.place.sku, finding.line.count)}/>
+    <LineName
+      shelf={finding.place.shelf}
+      name={finding.line.item.name}
+      detail={with_counter(finding.place.sku, finding.line.count)}
+    />
     <Signed sign={finding.difference()}>{signed(finding.difference())}</Signed>
   </div>
 }

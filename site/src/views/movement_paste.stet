@@ -125,7 +125,7 @@ view PreviewRow(log_row: LogRow, settings: Settings) {
         } else {
           <span class="badge success">"New"</span>
         }
-        " {movement.reference}: {signed(movement.change())} of {place.sku} at {place.shelf}, {time_text(movement.at, settings)}"
+        " {movement.reference}: {signed(movement.change())} of {place.sku} at {place.shelf}, {time_text(movement.at, settings.records_at)}"
         if is_early { ". {too_early}" }
       }
       :already_recorded(movement) => {

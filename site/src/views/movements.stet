@@ -61,7 +61,8 @@ pub view Movements(stocktake: Stocktake) {
               detail="{movement.direction.label} {movement.reference}"
             />
             "movement.at" => <span class="moved">
-              <b>{signed(movement.change())}</b>" at {time_text(movement.at, stocktake.settings)}"
+              <b>{signed(movement.change())}</b>
+              " at {time_text(movement.at, stocktake.settings.records_at)}"
             </span>
             "timing" => <TimingCell row={row} settings={stocktake.settings}/>
             else => <button
@@ -85,9 +86,13 @@ view TimingCell(row: MovementRow, settings: Settings) {
       <span class="badge">"Already in the records"</span>
     } else if row.counted_at is some(counted_at) {
       if row.movement.timing(settings.records_at, counted_at) == :before_count {
-        <span class="badge hue-1">"Before the {time_text(counted_at, settings)} count"</span>
+        <span class="badge hue-1">
+          "Before the {time_text(counted_at, settings.records_at)} count"
+        </span>
       } else {
-        <span class="badge hue-4">"After the {time_text(counted_at, settings)} count"</span>
+        <span class="badge hue-4">
+          "After the {time_text(counted_at, settings.records_at)} count"
+        </span>
       }
       if row.movement.is_close_call(counted_at) {
         " "<small class="warning">"A close call. Check both times."</small>

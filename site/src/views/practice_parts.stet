@@ -3,8 +3,8 @@ import icons { Icon }
 import locale
 import time
 import ../practice
+import ../rules/cell { Cell }
 import ../rules/item { Place }
-import ../rules/line { Line }
 import ../state
 
 pub view PracticeButton() {
@@ -50,10 +50,10 @@ pub view PracticeTip() {
 }
 
 // A counted line's shelf is drawn as its counter saw it.
-pub view ShelfPicture(place: Place, line: Line, records_at: Moment) {
-  live delay = line.count.map(count => count.at - records_at)
+pub view ShelfPicture(place: Place, cell: Cell, records_at: Moment) {
+  live delay = cell.count.map(count => count.at - records_at)
   live goods =
-    practice.cases_and_loose(practice.on_shelf(place, delay: @delay), line.item.case_size)
+    practice.cases_and_loose(practice.on_shelf(place, delay: @delay), cell.label.case_size)
 
   <span
     class="shelf"

@@ -3,10 +3,9 @@ import fields
 import icons { Icon }
 import extra/data_table { column }
 import ../drafts
-import ../rules/item { Item, Place }
-import ../rules/line { Line }
+import ../rules/cell { Cell }
+import ../rules/item { Label, Place }
 import ../rules/shelf_order { in_shelf_order }
-import ../rules/stocktake { Settings, Stocktake }
 import ../state
 import ./count_cell { CountCell, cell_id }
 import ./found_dialog { FoundDialog }
@@ -23,15 +22,15 @@ pub table Showing | label: Str      | when_empty: Str {
 
 data SheetRow is fields.Fields { place: Place, name: Text }
 
-pub view Sheet(stocktake: Stocktake, edit showing: Showing) {
+pub view Sheet(cells: Map<Place, Cell>, records_at: Moment, edit showing: Showing) {
   // A line stays under "Left to count" once it's visited, so that no row jumps while someone types.
   var visited = Set<Place>()
   var timed_place: Place? = none
   var is_adding = false
-  live places = stocktake.lines.keys()
+  live places = cells.keys()
   live walk = in_shelf_order(@places)
-  live shown = @walk.filter(place => is_shown(place, stocktake.lines[place]))
-  live rows = @shown.map(place => SheetRow { place, name: stocktake.lines[place].item.name })
+  live shown = @walk.filter(place => is_shown(place, cells[place]))
+  live rows = @shown.map(place => SheetRow { place, name: cells[place].label.name })
   live columns = [
     column("name", "Shelf and item", sortable: false, also_shows: ["place.shelf", "place.sku"]),
     column("count", "Count", width: 310, has_data: false),
@@ -39,11 +38,11 @@ pub view Sheet(stocktake: Stocktake, edit showing: Showing) {
   ]
   live table = data_table.table(@rows, row => row.place.id(), @columns, is_paged: false)
 
-  fn is_shown(place: Place, line: Line) -> Bool {
+  fn is_shown(place: Place, cell: Cell) -> Bool {
     match @showing {
       :everything => true
-      :uncounted => line.count is none or @visited.has(place) or drafts.all.has(place)
-      :recounts => line.is_recount()
+      :uncounted => cell.count is none or @visited.has(place) or drafts.all.has(place)
+      :recounts => cell.is_recount
     }
   }
 
@@ -96,26 +95,22 @@ pub view Sheet(stocktake: Stocktake, edit showing: Showing) {
       class="ledger sheet"
     >
       view cell(row, field) {
-        line = stocktake.lines.get(row.place) else return
+        cell = cells.get(row.place) else return
         match field {
-          "name" => <NameCell place={row.place} line={line} settings={stocktake.settings}/>
+          "name" => <NameCell place={row.place} cell={cell} records_at={records_at}/>
           "count" => <div on.focusin={@visited.add(row.place)}>
             <CountCell
               place={row.place}
-              line={line}
-              settings={stocktake.settings}
+              cell={cell}
+              records_at={records_at}
               on.move={move(row, value)}
             />
           </div>
-          "picture" => <ShelfPicture
-            place={row.place}
-            line={line}
-            records_at={stocktake.settings.records_at}
-          />
+          "picture" => <ShelfPicture place={row.place} cell={cell} records_at={records_at}/>
           else => <TimeCell
             place={row.place}
-            line={line}
-            settings={stocktake.settings}
+            cell={cell}
+            records_at={records_at}
             on.edit={@timed_place = row.place}
           />
         }
@@ -123,42 +118,37 @@ pub view Sheet(stocktake: Stocktake, edit showing: Showing) {
     </data_table.Table>
     <EntryHint/>
     if @is_adding {
-      <FoundDialog stocktake={stocktake} on.add={show_found(value)} on.close={@is_adding = false}/>
+      <FoundDialog on.add={show_found(value)} on.close={@is_adding = false}/>
     }
-    if @timed_place is some(place) and stocktake.lines.get(place) is some(line) {
-      <TimeDialog
-        place={place}
-        line={line}
-        records_at={stocktake.settings.records_at}
-        on.close={@timed_place = none}
-      />
+    if @timed_place is some(place) and cells.get(place) is some(cell) {
+      <TimeDialog place={place} cell={cell} records_at={records_at} on.close={@timed_place = none}/>
     }
   </div>
 }
 
-view NameCell(place: Place, line: Line, settings: Settings) {
+view NameCell(place: Place, cell: Cell, records_at: Moment) {
   <div class="name-cell">
     <LineName
       shelf={place.shelf}
-      name={line.item.name}
-      detail={with_counter("{place.sku} · {packing(line.item)}", line.count)}
+      name={cell.label.name}
+      detail={with_counter("{place.sku} · {packing(cell.label)}", cell.count)}
     />
     if state.is_practice {
-      <ShelfPicture place={place} line={line} records_at={settings.records_at}/>
+      <ShelfPicture place={place} cell={cell} records_at={records_at}/>
     }
   </div>
 }
 
 // An uncounted line has no time, so one that was added by mistake is removed from here.
-view TimeCell(place: Place, line: Line, settings: Settings, on.edit) {
-  if line.count is some(count) {
+view TimeCell(place: Place, cell: Cell, records_at: Moment, on.edit) {
+  if cell.count is some(count) {
     <button class="count-time ghost small" title="Change the time" on.click={on.edit()}>
-      {time_text(count.at, settings)}<Icon name={icons.pencil}/>
+      {time_text(count.at, records_at)}<Icon name={icons.pencil}/>
     </button>
-  } else if line.is_found {
+  } else if cell.is_found {
     <button
       class="ghost small"
-      aria-label="Remove {line.item.name} from {place.shelf}"
+      aria-label="Remove {cell.label.name} from {place.shelf}"
       on.click={
         drafts.drop(place)
         state.remove_found(place)
@@ -176,6 +166,6 @@ view EntryHint() {
   </small>
 }
 
-fn packing(item: Item) -> Text {
-  if item.case_size is some(size) { "cases of {size}" } else { "loose" }
+fn packing(label: Label) -> Text {
+  if label.case_size is some(size) { "cases of {size}" } else { "loose" }
 }

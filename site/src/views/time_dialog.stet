@@ -1,12 +1,12 @@
 // Corrects the time of a count, as for one that was made on paper and typed in later.
 import locale
 import widgets/dialog
+import ../rules/cell { Cell }
 import ../rules/item { Place }
-import ../rules/line { Line }
 import ../state
 
-pub view TimeDialog(place: Place, line: Line, records_at: Moment, on.close) {
-  var counted_at = line.count?.at.round_down(1m)
+pub view TimeDialog(place: Place, cell: Cell, records_at: Moment, on.close) {
+  var counted_at = cell.count?.at.round_down(1m)
   var problem: Text? = none
 
   fn save() {
@@ -23,7 +23,7 @@ pub view TimeDialog(place: Place, line: Line, records_at: Moment, on.close) {
 
   <dialog.Dialog aria-label="Time of the count" on.close={on.close()}>
     <form on.submit={save()}>
-      <h2>"When was {line.item.name} counted at {place.shelf}?"</h2>
+      <h2>"When was {cell.label.name} counted at {place.shelf}?"</h2>
       <p class="muted">"The time decides which receipts and shipments came before the count."</p>
       <label>
         "Date and time"

@@ -4,12 +4,11 @@ import ../rules/item { Money }
 import ../rules/line { Finding }
 import ../rules/movement { Count }
 import ../rules/report { Report }
-import ../rules/stocktake { Settings }
 
 // The day is left out if it's the one on which the count began.
-pub fn time_text(at: Moment, settings: Settings) -> Text {
+pub fn time_text(at: Moment, records_at: Moment) -> Text {
   time = locale.moment_time(at)
-  if locale.local_date(at) == locale.local_date(settings.records_at) { return time }
+  if locale.local_date(at) == locale.local_date(records_at) { return time }
   "{locale.moment_date(at, :month_and_day)}, {time}"
 }
 
