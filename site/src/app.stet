@@ -11,9 +11,10 @@ import ./views/setup { Setup }
 
 const config = site.Config { base: "./" }
 
-// Neither of these can be undone.
+// None of these can be undone.
 claim before state.close(_) { dialog.confirm returned true }
 claim before state.discard(_) { dialog.confirm returned true }
+claim before state.take_back(_) { dialog.confirm returned true }
 
 // No view can peek at the records by closing or checking a copy of the count.
 claim never uses Stocktake.close except [state.close]
@@ -44,9 +45,15 @@ action ask_to_discard() {
   skip if running
 
   number = state.count_number
+  var warning =
+    "This browser keeps one count at a time. Its entries, movements and report will be erased."
+  if state.current?.sheets_out().is_empty() == false {
+    warning.add(" The sheets that are out can’t be brought in afterward.")
+  }
+
   is_sure = await dialog.confirm(
     "Discard this count?",
-    detail: "This browser keeps one count at a time. Its entries, movements and report will be erased.",
+    detail: warning,
     accept: "Discard it",
     is_destructive: true,
   )

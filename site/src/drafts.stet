@@ -28,9 +28,9 @@ pub fn Draft.time_in_question(self, cell: Cell) -> Moment? {
 
 live stored = storage.slot("drafts", Map<Place, Draft>(), area: :unsent)
 
-// A tab that's behind can still write a draft for a count or a line that has gone.
+// A tab that's behind can still write a draft for a count or a line that has gone, or gone out.
 pub live all = @stored.value.filter((place, draft) => {
-  draft.count_number == state.count_number and state.cells.has(place)
+  draft.count_number == state.count_number and state.cells.get(place)?.access == :open
 })
 
 pub fn write(place: Place, text: Str) {
@@ -47,6 +47,12 @@ fn put(place: Place, draft: Draft) { @stored.change(it => it[place] = copy draft
 pub fn drop(place: Place) { _ = @stored.change(it => it.swap_remove(place)) }
 pub fn drop_all() { @stored.set(Map()) }
 pub fn read_again() { @stored.read_again() }
+
+// This stops a draft for a line that's out from showing up once the line is back.
+pub fn drop_hidden() {
+  read_again()
+  if @all.size < @stored.value.size { @stored.set(@all) }
+}
 
 // Returns false if the cell has an entry that couldn't be saved.
 pub fn save(place: Place, cell: Cell, answer: Retyping? = none) -> ignorable Bool {

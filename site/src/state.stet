@@ -5,7 +5,9 @@ import widgets/toasts
 import ./drafts
 import ./practice
 import ./reading/movement_log { LikelyReturn, MovementLog }
+import ./rules/blank_sheet { BlankSheet }
 import ./rules/cell { Cell, Retyping, Typed }
+import ./rules/handout { Assignment, SheetId }
 import ./rules/item { Place }
 import ./rules/mixups { Split }
 import ./rules/movement { Movement }
@@ -115,6 +117,37 @@ pub fn add_movements(movements: [(Place, Movement)], listed: [(Place, Movement)]
 
 pub fn remove_movement(place: Place, movement: Movement) -> Bool {
   change(it => it.remove_movement(place, movement)) is not none
+}
+
+// Returns the lines that were left out for fresh eyes, or none if the sheet was refused.
+pub fn hand_out(id: SheetId, assignment: Assignment) -> List<Place>? {
+  if not is_still_current(@count_number) { return none }
+  drafts.read_again()
+  unsaved = Set.of(drafts.all.keys())
+  change(it => it.hand_out(id, assignment, unsaved))
+}
+
+// Says why, and returns none, if counting this sheet would be wasted work.
+pub fn blank_sheet(id: SheetId) -> BlankSheet? {
+  if not is_still_current(@count_number) { return none }
+  if @saved.has_failed {
+    toasts.show(
+      "The sheet can’t be downloaded until this browser can save the count.",
+      kind: :error,
+    )
+    return none
+  }
+
+  BlankSheet(try @current, id) catch refusal {
+    toasts.show(refusal.reason, kind: :error)
+    none
+  }
+}
+
+pub fn take_back(id: SheetId) {
+  if not is_still_current(@count_number) { return }
+  drafts.drop_hidden()
+  change(it => it.take_back(id))
 }
 
 pub fn send_back() -> Int? { change(it => it.send_back()) }

@@ -2,8 +2,11 @@
 import ./item { Label, Units }
 import ./movement { Count }
 
+// On the lead's page, a cell that's out has the name of the counter who has it.
+pub type Access = open | out(counter: Text)
+
 // It has no room for a cost, a movement or an earlier count.
-pub data Cell { label: Label, is_found: Bool, is_recount: Bool, count: Count? }
+pub data Cell { label: Label, is_found: Bool, is_recount: Bool, count: Count?, access: Access }
 
 // An entry that's ready to save. If it mends one that was refused, `refused_at` is that one's time.
 pub data Typed { entry: Text, units: Units, at: Moment, refused_at: Moment? = none }

@@ -122,13 +122,21 @@ spec fn untouched_line(item: Item, is_found: Bool) -> Line {
 }
 
 pub fn Stocktake.cells(self) -> Map<Place, Cell> {
-  Map.of_pairs(@lines.map((place, line) => {
-    label = line.item.label()
-    (
-      place,
-      Cell { label, is_found: line.is_found, is_recount: line.is_recount(), count: line.count },
-    )
-  }))
+  Map.of_pairs(@lines.map((place, line) => (place, @cell(place, line))))
+}
+
+fn Stocktake.cell(self, place: Place, line: Line) -> Cell {
+  Cell {
+    label: line.item.label(),
+    is_found: line.is_found,
+    is_recount: line.is_recount(),
+    count: line.count,
+    access: if @out_on.get(place) is some(id) {
+      :out(@sheets[id].assignment.counter)
+    } else {
+      :open
+    },
+  }
 }
 
 // Gives the item that each SKU is when it's found, which is that of its last line.

@@ -7,11 +7,13 @@ import ../state
 import ./finish { Finish }
 import ./movements { Movements }
 import ./sheet { Sheet, Showing }
+import ./team { Team }
 
 table Step  | label: Str {
   count     | "Count"
   movements | "Movements"
   finish    | "Finish"
+  team      | "Team"
 }
 
 pub view Counting(stocktake: Stocktake) {
@@ -31,7 +33,7 @@ pub view Counting(stocktake: Stocktake) {
     </header>
     <tabs.Tabs
       id="steps"
-      class="steps screen-only"
+      class="steps with-team screen-only"
       aria-label="Steps"
       items={Step.all}
       selected={@step}
@@ -51,7 +53,9 @@ pub view Counting(stocktake: Stocktake) {
           stocktake={stocktake}
           on.show_lines={(@step, @showing) = (:count, value)}
           on.show_movements={@step = :movements}
+          on.show_sheets={@step = :team}
         />
+        :team => <Team stocktake={stocktake}/>
       }
     </tabs.Panel>
   </main>

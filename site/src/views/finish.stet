@@ -4,13 +4,12 @@ import locale
 import widgets/dialog
 import widgets/toasts
 import ../drafts
-import ../rules/item { Place }
 import ../rules/stocktake { Stocktake }
 import ../state
 import ./sheet { Showing }
-import ./wording { lines }
+import ./wording { lines, listed }
 
-pub view Finish(stocktake: Stocktake, on.show_lines: Showing, on.show_movements) {
+pub view Finish(stocktake: Stocktake, on.show_lines: Showing, on.show_movements, on.show_sheets) {
   live unsaved = drafts.all.keys()
   live unanswered = @unsaved.filter(place => {
     state.cells.get(place) is some(cell) and drafts.all[place].time_in_question(cell) is not none
@@ -21,6 +20,7 @@ pub view Finish(stocktake: Stocktake, on.show_lines: Showing, on.show_movements)
   live uncounted = stocktake.lines.count((_, line) => line.count is none)
   live waiting = stocktake.lines.count((_, line) => line.is_recount() and line.count is none)
   live movements = stocktake.lines.map((_, line) => line.movements.size).sum()
+  live sheets_out = stocktake.sheets_out().size
   live tolerance = stocktake.settings.tolerance
 
   // Returns true if no line came back.
@@ -58,6 +58,16 @@ pub view Finish(stocktake: Stocktake, on.show_lines: Showing, on.show_movements)
           if not @unanswered.is_empty() {
             "Say whether you corrected {listed(@unanswered)}, or counted again."
           }
+        </Check>
+      }
+      if @sheets_out > 0 {
+        <Check
+          is_done={false}
+          title="{@sheets_out.with_noun("sheet is", "sheets are")} out"
+          button="Show the sheets"
+          on.click={on.show_sheets()}
+        >
+          "The count can’t close until each is brought in or taken back."
         </Check>
       }
       if @uncounted == 0 {
@@ -119,7 +129,7 @@ pub view Finish(stocktake: Stocktake, on.show_lines: Showing, on.show_movements)
       >
         <Icon name={icons.repeat}/>"Check for recounts"
       </button>
-      <button class="primary" disabled={@is_blocked} on.click={close()}>
+      <button class="primary" disabled={@is_blocked or @sheets_out > 0} on.click={close()}>
         <Icon name={icons.eye}/>"Close the count"
       </button>
     </div>
@@ -135,8 +145,6 @@ view Check(is_done: Bool, title: Str, button: Str = "", children: view(), on.cli
     }
   </li>
 }
-
-fn listed(places: [Place]) -> Text { locale.list(places.map(it => "{it.sku} at {it.shelf}")) }
 
 fn closing_warning(uncounted: Int, movements: Int) -> Text {
   var warning =

@@ -47,7 +47,7 @@ pub view Sheet(cells: Map<Place, Cell>, records_at: Moment, edit showing: Showin
   }
 
   fn move(from: SheetRow, step: Int) {
-    matching = @table.matching_rows()
+    matching = @table.matching_rows().filter(row => cells[row.place].access == :open)
     position = matching.find(from) else return
 
     // At the sheet's end, this brings the focus back from the cell's question.
@@ -98,6 +98,9 @@ pub view Sheet(cells: Map<Place, Cell>, records_at: Moment, edit showing: Showin
         cell = cells.get(row.place) else return
         match field {
           "name" => <NameCell place={row.place} cell={cell} records_at={records_at}/>
+          "count" if cell.access is :out(counter) => <span class="badge holder">
+            "Out with {counter}"
+          </span>
           "count" => <div on.focusin={@visited.add(row.place)}>
             <CountCell
               place={row.place}
@@ -145,7 +148,7 @@ view TimeCell(place: Place, cell: Cell, records_at: Moment, on.edit) {
     <button class="count-time ghost small" title="Change the time" on.click={on.edit()}>
       {time_text(count.at, records_at)}<Icon name={icons.pencil}/>
     </button>
-  } else if cell.is_found {
+  } else if cell.is_found and cell.access == :open {
     <button
       class="ghost small"
       aria-label="Remove {cell.label.name} from {place.shelf}"

@@ -1,6 +1,7 @@
 // How times, amounts and notes are written on the page.
 import locale
-import ../rules/item { Money }
+import ../rules/handout { Assignment }
+import ../rules/item { Money, Place }
 import ../rules/line { Finding }
 import ../rules/movement { Count }
 import ../rules/report { Report }
@@ -23,6 +24,13 @@ fn sign(number: Int) -> Str {
 }
 
 pub fn lines(count: Int) -> Text { count.with_noun("line", "lines") }
+
+pub fn listed(places: [Place]) -> Text { locale.list(places.map(it => "{it.sku} at {it.shelf}")) }
+
+pub fn shelf_range(assignment: Assignment) -> Text {
+  (first, last) = (assignment.first_shelf, assignment.last_shelf)
+  if first == last { first } else { "{first} to {last}" }
+}
 
 // Adds the name of whoever made a count to a line's detail, unless it was typed here.
 pub fn with_counter(detail: Str, count: Count?) -> Text {

@@ -1,0 +1,47 @@
+// What a lead and the counters do, for the page tests to share. The clock starts at 9:00.
+import test_tabs { BrowserTab, TestFile, css, role }
+import ./steps { go_to_step, start_count }
+
+pub const team_list = """
+  Shelf,SKU,Item,Case size,Unit cost,Expected
+  A1,OAT,Oat milk,12,2,48
+  A2,TEA,Green tea,6,3,70
+  A10,RICE,Rice,,5,30
+  B1,TEA,Green tea,6,3,24
+  """
+
+pub fn start_lead() -> BrowserTab { start_count(list: team_list) }
+
+pub fn ask_for_sheet(lead: BrowserTab, counter: Str, first: Str, last: Str) {
+  go_to_step(lead, "Team")
+  lead.type(role(:field, "First shelf"), first)
+  lead.type(role(:field, "Last shelf"), last)
+  lead.press("tab")
+  lead.type("Counter’s name", counter)
+  lead.click("Download the sheet")
+}
+
+pub fn hand_out(lead: BrowserTab, counter: Str, first: Str, last: Str) -> TestFile {
+  earlier = lead.downloads().size
+  ask_for_sheet(lead, counter, first, last)
+  lead.downloads()[earlier]
+}
+
+// `sheet` is as in "Red’s sheet 1".
+pub fn take_back(lead: BrowserTab, sheet: Str) {
+  go_to_step(lead, "Team")
+  lead.click("Take back: {sheet}")
+  lead.click("Take it back")
+}
+
+pub fn sheets_out(lead: BrowserTab) -> List<Text> {
+  go_to_step(lead, "Team")
+  lead.texts(css(".sheets-out li > div"))
+}
+
+pub fn add_found(tab: BrowserTab, shelf: Str, sku: Str) {
+  tab.click("Add a found item")
+  tab.type(role(:field, "Item"), sku)
+  tab.type("Found on shelf", shelf)
+  tab.click("Add the line")
+}
