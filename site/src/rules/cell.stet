@@ -3,7 +3,7 @@ import ./item { Label, Units }
 import ./movement { Count }
 
 // On the lead's page, a cell that's out has the name of the counter who has it.
-pub type Access = open | out(counter: Text)
+pub type Access = open | out(counter: Text) | handed_in
 
 // It has no room for a cost, a movement or an earlier count.
 pub data Cell { label: Label, is_found: Bool, is_recount: Bool, count: Count?, access: Access }

@@ -1,7 +1,9 @@
-// The lead's record of a sheet that was handed out to a counter.
+// The lead's record of a sheet that was handed out to a counter, and what the counter hands in.
 import json { Json }
 import unicode
+import ./item { Place }
 import ./line { Line }
+import ./movement { Count }
 
 // This is random, so that it also tells a sheet from those of every other count.
 pub type SheetId = Text
@@ -15,6 +17,9 @@ pub Stage is Json
 
 // A count's sheets are numbered from 1, so that people can tell them apart.
 pub data Handout is Json { number: Int, assignment: Assignment, stage: Stage }
+
+// `found` has the lines that the counter added. A cell that's empty isn't in `counts`.
+pub data FilledSheet is Json { id: SheetId, found: Set<Place>, counts: Map<Place, Count> }
 
 pub fn Assignment.has_name(self) -> Bool { not unicode.trim(@counter).is_empty() }
 
