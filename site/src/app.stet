@@ -6,7 +6,7 @@ import widgets/toasts
 import ./rules/stocktake { Stocktake }
 import ./state
 import ./views/closed { Closed }
-import ./views/counting { Counting }
+import ./views/counting { Counting, CountersSheet }
 import ./views/setup { Setup }
 
 const config = site.Config { base: "./" }
@@ -26,9 +26,12 @@ view Page() {
       <span class="brand"><Icon name={icons.clipboard_list}/>"Blind Stock Count"</span>
       if state.current is not none {
         <button class="small" on.click={ask_to_discard()}>"New count"</button>
+      } else if state.tally is not none {
+        <button class="small" on.click={ask_to_discard_sheet()}>"New sheet"</button>
       }
     </header>
     match state.current {
+      none if state.tally is some(tally) => <CountersSheet key={state.count_number} tally={tally}/>
       none => <Setup/>
       some(stocktake) if state.report is some(report) => <Closed
         report={report}
@@ -54,6 +57,19 @@ action ask_to_discard() {
   is_sure = await dialog.confirm(
     "Discard this count?",
     detail: warning,
+    accept: "Discard it",
+    is_destructive: true,
+  )
+  if is_sure { state.discard(number) }
+}
+
+action ask_to_discard_sheet() {
+  skip if running
+
+  number = state.count_number
+  is_sure = await dialog.confirm(
+    "Discard this sheet?",
+    detail: "This browser keeps one sheet at a time. Its entries will be erased.",
     accept: "Discard it",
     is_destructive: true,
   )

@@ -15,3 +15,10 @@ pub fn download_blank(sheet: BlankSheet) {
   name = "{sheet.title} - sheet {sheet.number} for {sheet.assignment.counter}.json"
   Files.download(File([json.encode(SheetFile.blank_sheet(sheet))], name))
 }
+
+pub const file_types = ".json,application/json"
+
+// Returns none for any other file, or one that's been cut short.
+pub fn read_sheet_file(file: File) -> SheetFile? {
+  json.try_decode<SheetFile>(try await Files.read_text(file))
+}

@@ -13,14 +13,17 @@ import ./rules/mixups { Split }
 import ./rules/movement { Movement }
 import ./rules/report { Report }
 import ./rules/stocktake { Refusal, Stocktake }
+import ./rules/tally { Tally }
 import ./rules/twins { unlisted_shelves }
 
+// A browser has a lead's `stocktake` or a counter's `tally`, and never both.
 // `count_number` goes up at each discard, so that it tells one count from the next.
 data Saved is Json {
   stocktake: Stocktake? = none,
   splits: List<Split> = [],
   is_practice: Bool = false,
   count_number: Int = 0,
+  tally: Tally? = none,
 }
 
 // A count is hours of work, so it's kept in the area that outlasts a crash.
@@ -35,23 +38,34 @@ live saved_returns = storage.slot("likely-returns", List<LikelyReturn>(), area: 
 pub live pasted_log = @saved_log.value
 pub live likely_returns = @saved_returns.value
 pub live current = @saved.value.stocktake
+pub live tally = @saved.value.tally
 pub live count_number = @saved.value.count_number
 pub live is_practice = @saved.value.is_practice
 pub live splits = @saved.value.splits
 pub live report = @current?.findings().map(findings => Report(findings, @splits))
 pub live is_unreadable = @saved.is_unreadable
-pub live cells = @current?.cells() else Map<Place, Cell>()
+pub live cells = @current?.cells() else @tally?.cells() else Map<Place, Cell>()
 
 // The SKU and label of each item that can be found.
-pub live labels = @current?.items().map((sku, item) => (sku, item.label())) else []
+pub live labels = @current?.items().map((sku, item) => (sku, item.label()))
+  else @tally?.sheet.labels.map((sku, label) => (sku, label))
+  else []
 
-pub fn has_line(place: Place) -> Bool { @cells.has(place) }
+pub fn has_line(place: Place) -> Bool {
+  @cells.has(place) or @tally?.sheet.other_lines.has(place) == true
+}
 
-// If another tab has just begun a count, that one is kept, and this returns false.
 pub fn begin(stocktake: Stocktake, is_practice: Bool = false) -> ignorable Bool {
+  begin_work(Saved { stocktake, is_practice })
+}
+
+pub fn open_sheet(sheet: BlankSheet) -> Bool { begin_work(Saved { tally: Tally(sheet) }) }
+
+// If another tab has just begun a count or a sheet, that one is kept, and this returns false.
+fn begin_work(work: Saved) -> Bool {
   has_begun = @saved.change(it => {
-    if it.stocktake is not none { return false }
-    it = Saved { stocktake, is_practice, count_number: it.count_number }
+    if it.stocktake is not none or it.tally is not none { return false }
+    it = Saved { ..work, count_number: it.count_number }
     true
   })
 
@@ -77,21 +91,27 @@ fn is_still_current(number: Int) -> Bool {
 }
 
 pub fn save_entry(place: Place, typed: Typed, answer: Retyping?) -> Bool {
-  change(it => it.enter(place, typed, answer)) is not none
+  change_cell(it => it.enter(place, typed, answer), it => it.enter(place, typed, answer))
 }
 
-pub fn remove_count(place: Place) -> Bool { change(it => it.set_count(place, none)) is not none }
+pub fn remove_count(place: Place) -> Bool {
+  change_cell(it => it.set_count(place, none), it => it.set_count(place, none))
+}
 
-pub fn set_time(place: Place, at: Moment) { change(it => it.set_time(place, at)) }
+pub fn set_time(place: Place, at: Moment) {
+  change_cell(it => it.set_time(place, at), it => it.set_time(place, at))
+}
 
 pub fn add_found(place: Place) -> Bool {
-  change(it => {
-    item = it.items().get(place.sku) else fail Refusal.no_such_item
-    it.add_found(place, item)
-  }) is not none
+  change_cell(
+    it => it.add_found(place, it.items().get(place.sku) else fail Refusal.no_such_item),
+    it => it.add_found(place),
+  )
 }
 
-pub fn remove_found(place: Place) { change(it => it.remove_found(place)) }
+pub fn remove_found(place: Place) {
+  change_cell(it => it.remove_found(place), it => it.remove_found(place))
+}
 
 // Emptying the box ends a paste.
 pub fn set_pasted_log(text: Str) {
@@ -181,17 +201,33 @@ pub fn count_the_rest() {
   change(it => practice.count_the_rest(edit it, now))
 }
 
-// Changes the newest saved count, which another tab may have closed or discarded. If the change is
-// refused, this says why and returns none.
 fn change<R: Owned>(make: pure fn(edit Stocktake) -> R fails Refusal) -> ignorable R? {
-  if not is_still_current(@count_number) { return none }
-  @saved.change(it => {
+  change_saved(it => {
+    if edit it.stocktake is some(stocktake) { make(edit stocktake) } else { fail Refusal.closed }
+  })
+}
+
+// Changes the count or the sheet, whichever this browser has.
+fn change_cell(
+  in_count: pure fn(edit Stocktake) fails Refusal,
+  in_sheet: pure fn(edit Tally) fails Refusal,
+) -> ignorable Bool {
+  change_saved(it => {
     if edit it.stocktake is some(stocktake) {
-      some(make(edit stocktake))
+      in_count(edit stocktake)
+    } else if edit it.tally is some(sheet) {
+      in_sheet(edit sheet)
     } else {
       fail Refusal.closed
     }
-  }) catch refusal {
+  }) is not none
+}
+
+// Changes the newest saved work, which another tab may have closed or discarded. If the change is
+// refused, this says why and returns none.
+fn change_saved<R: Owned>(make: pure fn(edit Saved) -> R fails Refusal) -> ignorable R? {
+  if not is_still_current(@count_number) { return none }
+  @saved.change(it => some(make(edit it))) catch refusal {
     toasts.show(refusal.reason, kind: :error)
     none
   }

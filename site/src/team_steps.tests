@@ -1,5 +1,5 @@
 // What a lead and the counters do, for the page tests to share. The clock starts at 9:00.
-import test_tabs { BrowserTab, TestFile, css, role }
+import test_tabs { BrowserTab, TestFile, css, open_tab, role }
 import ./steps { go_to_step, start_count }
 
 pub const team_list = """
@@ -37,6 +37,18 @@ pub fn take_back(lead: BrowserTab, sheet: Str) {
 pub fn sheets_out(lead: BrowserTab) -> List<Text> {
   go_to_step(lead, "Team")
   lead.texts(css(".sheets-out li > div"))
+}
+
+pub fn choose_sheet(tab: BrowserTab, file: TestFile) {
+  tab.add_file(file.name, "application/json", file.body)
+  tab.type(css(".open-sheet input"), file.name)
+}
+
+// Opens the sheet in the browser that has this name.
+pub fn open_sheet(browser: Str, file: TestFile) -> BrowserTab {
+  tab = open_tab("/", browser: browser)
+  choose_sheet(tab, file)
+  tab
 }
 
 pub fn add_found(tab: BrowserTab, shelf: Str, sku: Str) {

@@ -38,6 +38,7 @@ pub table Refusal  | reason: Str {
   no_free_lines    | "Every line on those shelves is counted, is already out, or has an unsaved entry."
   needs_fresh_eyes | "That counter has counted every free line there, and a recount needs fresh eyes."
   handed_in        | "This sheet has been handed in."
+  unreadable       | "That file isn’t a count sheet, or it’s damaged."
   other_count      | "That sheet is from another count."
   taken_back       | "That sheet was taken back."
   already_in       | "That sheet is already in."

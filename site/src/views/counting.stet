@@ -1,13 +1,15 @@
-// The screen for a count that's open.
+// The screens for a count that's open, and for a counter's sheet.
 import icons { Icon }
 import locale
 import widgets/tabs
 import ../rules/stocktake { Stocktake }
+import ../rules/tally { Tally }
 import ../state
 import ./finish { Finish }
 import ./movements { Movements }
 import ./sheet { Sheet, Showing }
 import ./team { Team }
+import ./wording { shelf_range }
 
 table Step  | label: Str {
   count     | "Count"
@@ -58,6 +60,22 @@ pub view Counting(stocktake: Stocktake) {
         :team => <Team stocktake={stocktake}/>
       }
     </tabs.Panel>
+  </main>
+}
+
+pub view CountersSheet(tally: Tally) {
+  var showing = Showing.everything
+  live assignment = tally.sheet.assignment
+
+  <main class="stack">
+    <header class="title-bar">
+      <hgroup>
+        <h1>"{@assignment.counter}’s sheet"</h1>
+        <p>"{tally.sheet.title} · {shelf_range(@assignment)} · sheet {tally.sheet.number}"</p>
+      </hgroup>
+      <Progress/>
+    </header>
+    <Sheet cells={state.cells} records_at={tally.sheet.records_at} showing={edit @showing}/>
   </main>
 }
 

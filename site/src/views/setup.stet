@@ -6,6 +6,7 @@ import ../reading/stock_list { StockList, read_stock_list }
 import ../rules/stocktake { Settings, Stocktake }
 import ../rules/tolerance { Percent, Tolerance, WholeAmount, usual_tolerance }
 import ../state
+import ./open_sheet { OpenSheet }
 import ./practice_parts { PracticeButton }
 
 const currencies: List<Text> = [
@@ -53,6 +54,7 @@ view Introduction() {
       </li>
     </ul>
     <PracticeButton/>
+    <OpenSheet/>
   </section>
 }
 
