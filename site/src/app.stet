@@ -14,6 +14,7 @@ const config = site.Config { base: "./" }
 // None of these can be undone.
 claim before state.close(_) { dialog.confirm returned true }
 claim before state.discard(_) { dialog.confirm returned true }
+claim before state.hand_in(_) { dialog.confirm returned true }
 claim before state.take_back(_) { dialog.confirm returned true }
 
 // No view can peek at the records by closing or checking a copy of the count.
@@ -67,9 +68,15 @@ action ask_to_discard_sheet() {
   skip if running
 
   number = state.count_number
+  risk = if state.tally?.is_handed_in == true {
+    "Make sure that the lead has its file."
+  } else {
+    "It hasn’t been handed in."
+  }
+
   is_sure = await dialog.confirm(
     "Discard this sheet?",
-    detail: "This browser keeps one sheet at a time. Its entries will be erased.",
+    detail: "This browser keeps one sheet at a time, so its entries will be erased. {risk}",
     accept: "Discard it",
     is_destructive: true,
   )

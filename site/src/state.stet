@@ -170,6 +170,23 @@ pub fn take_back(id: SheetId) {
   change(it => it.take_back(id))
 }
 
+// Locks the counter's sheet, and returns it.
+pub fn hand_in(number: Int) -> Tally? {
+  if not is_still_current(number) { return none }
+
+  // Another tab may have begun an entry since this one asked.
+  drafts.read_again()
+  if not drafts.all.is_empty() {
+    toasts.show("The sheet wasn’t handed in, since an entry hasn’t been saved.", kind: :error)
+    return none
+  }
+
+  @saved.change(it => {
+    if edit it.tally is some(sheet) { sheet.hand_in() }
+    copy it.tally
+  })
+}
+
 pub fn send_back() -> Int? { change(it => it.send_back()) }
 
 pub fn close(number: Int) {

@@ -51,6 +51,13 @@ pub fn open_sheet(browser: Str, file: TestFile) -> BrowserTab {
   tab
 }
 
+pub fn hand_in(tab: BrowserTab) -> TestFile {
+  go_to_step(tab, "Hand in")
+  tab.click("Hand in the sheet")
+  tab.click("Lock and download")
+  tab.downloads().last() else panic("handing in downloads a file")
+}
+
 pub fn add_found(tab: BrowserTab, shelf: Str, sku: Str) {
   tab.click("Add a found item")
   tab.type(role(:field, "Item"), sku)

@@ -47,6 +47,7 @@ pub view CountCell(place: Place, cell: Cell, records_at: Moment, on.move: Int) {
       aria-label="Count of {cell.label.name} at {place.shelf}"
       aria-invalid={@problem is not none}
       placeholder={if cell.is_recount { "Count this again" } else { " " }}
+      disabled={cell.access != :open}
       autocomplete="off"
       autocapitalize="none"
       spellcheck="false"

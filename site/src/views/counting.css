@@ -1,5 +1,7 @@
 .count-progress { width: 14rem }
 
+.handed-in { display: flex; flex-wrap: wrap; gap: .5rem 1rem; align-items: center; justify-content: space-between }
+
 .steps { counter-reset: step }
 .steps :global([role=tab])::before { counter-increment: step; content: counter(step) / ""; display: inline-grid; place-items: center; width: 1.35rem; height: 1.35rem; border-radius: 50%; background: var(--border); font-size: .75rem; font-weight: 700 }
 .steps :global([aria-selected=true])::before { background: var(--primary); color: var(--primary-foreground) }

@@ -4,8 +4,9 @@ import locale
 import widgets/tabs
 import ../rules/stocktake { Stocktake }
 import ../rules/tally { Tally }
+import ../sheet_file { download_filled }
 import ../state
-import ./finish { Finish }
+import ./finish { Finish, HandIn }
 import ./movements { Movements }
 import ./sheet { Sheet, Showing }
 import ./team { Team }
@@ -63,7 +64,13 @@ pub view Counting(stocktake: Stocktake) {
   </main>
 }
 
+table CountersStep | label: Str {
+  count            | "Count"
+  hand_in          | "Hand in"
+}
+
 pub view CountersSheet(tally: Tally) {
+  var step = CountersStep.count
   var showing = Showing.everything
   live assignment = tally.sheet.assignment
 
@@ -75,7 +82,34 @@ pub view CountersSheet(tally: Tally) {
       </hgroup>
       <Progress/>
     </header>
-    <Sheet cells={state.cells} records_at={tally.sheet.records_at} showing={edit @showing}/>
+    if tally.is_handed_in {
+      <div class="alert success handed-in screen-only" role="status">
+        <p>"This sheet is handed in and locked. Send its file to the lead."</p>
+        <button class="small" on.click={download_filled(tally)}>"Download again"</button>
+      </div>
+      <Sheet cells={state.cells} records_at={tally.sheet.records_at} showing={edit @showing}/>
+    } else {
+      <tabs.Tabs
+        id="steps"
+        class="steps screen-only"
+        aria-label="Steps"
+        items={CountersStep.all}
+        selected={@step}
+        on.select={@step = value}
+      >
+        view label(step) { {step.label} }
+      </tabs.Tabs>
+      <tabs.Panel id="steps">
+        match @step {
+          :count => <Sheet
+            cells={state.cells}
+            records_at={tally.sheet.records_at}
+            showing={edit @showing}
+          />
+          :hand_in => <HandIn on.show_lines={(@step, @showing) = (:count, value)}/>
+        }
+      </tabs.Panel>
+    }
   </main>
 }
 

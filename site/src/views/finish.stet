@@ -1,22 +1,18 @@
-// The last step, which sends large differences back and closes the count.
+// The last step. The lead's sends large differences back and closes the count, and a counter's
+// hands the sheet in.
 import icons { Icon }
 import locale
 import widgets/dialog
 import widgets/toasts
 import ../drafts
 import ../rules/stocktake { Stocktake }
+import ../sheet_file { download_filled }
 import ../state
 import ./sheet { Showing }
 import ./wording { lines, listed }
 
 pub view Finish(stocktake: Stocktake, on.show_lines: Showing, on.show_movements, on.show_sheets) {
-  live unsaved = drafts.all.keys()
-  live unanswered = @unsaved.filter(place => {
-    state.cells.get(place) is some(cell) and drafts.all[place].time_in_question(cell) is not none
-  })
-
-  live to_mend = @unsaved.filter(place => not @unanswered.has(place))
-  live is_blocked = not @unsaved.is_empty() or not state.pasted_log.is_blank()
+  live is_blocked = not drafts.all.is_empty() or not state.pasted_log.is_blank()
   live uncounted = stocktake.lines.count((_, line) => line.count is none)
   live waiting = stocktake.lines.count((_, line) => line.is_recount() and line.count is none)
   live movements = stocktake.lines.map((_, line) => line.movements.size).sum()
@@ -47,19 +43,7 @@ pub view Finish(stocktake: Stocktake, on.show_lines: Showing, on.show_movements,
 
   <div class="card finish">
     <ul>
-      if not @unsaved.is_empty() {
-        <Check
-          is_done={false}
-          title="Some entries aren’t saved"
-          button="Show the sheet"
-          on.click={on.show_lines(:uncounted)}
-        >
-          if not @to_mend.is_empty() { "Mend or empty {listed(@to_mend)}. " }
-          if not @unanswered.is_empty() {
-            "Say whether you corrected {listed(@unanswered)}, or counted again."
-          }
-        </Check>
-      }
+      <UnsavedCheck on.click={on.show_lines(:uncounted)}/>
       if @sheets_out > 0 {
         <Check
           is_done={false}
@@ -134,6 +118,71 @@ pub view Finish(stocktake: Stocktake, on.show_lines: Showing, on.show_movements,
       </button>
     </div>
   </div>
+}
+
+pub view HandIn(on.show_lines: Showing) {
+  live empty = state.cells.count((_, cell) => cell.count is none)
+
+  <div class="card finish">
+    <ul>
+      <UnsavedCheck on.click={on.show_lines(:uncounted)}/>
+      if @empty == 0 {
+        <Check is_done={true} title="Every line is counted">
+          "Counts can be corrected until you hand in."
+        </Check>
+      } else {
+        <Check
+          is_done={false}
+          title="{lines(@empty)} uncounted"
+          button="Count them"
+          on.click={on.show_lines(:uncounted)}
+        >
+          "You can hand in without them, for someone else to count."
+        </Check>
+      }
+    </ul>
+    <div class="row">
+      <button class="primary" disabled={not drafts.all.is_empty()} on.click={hand_in(@empty)}>
+        <Icon name={icons.download}/>"Hand in the sheet"
+      </button>
+    </div>
+  </div>
+}
+
+action hand_in(empty: Int) {
+  skip if running
+
+  number = state.count_number
+  cells = if empty == 0 { "No cell is" } else { empty.with_noun("cell is", "cells are") }
+  is_sure = await dialog.confirm(
+    "Hand in the sheet?",
+    detail: "{cells} empty. This downloads a file for the lead, and nothing can be changed afterward.",
+    accept: "Lock and download",
+  )
+  if is_sure { download_filled(state.hand_in(number) else return) }
+}
+
+view UnsavedCheck(on.click) {
+  live unsaved = drafts.all.keys()
+  live unanswered = @unsaved.filter(place => {
+    state.cells.get(place) is some(cell) and drafts.all[place].time_in_question(cell) is not none
+  })
+
+  live to_mend = @unsaved.filter(place => not @unanswered.has(place))
+
+  if not @unsaved.is_empty() {
+    <Check
+      is_done={false}
+      title="Some entries aren’t saved"
+      button="Show the sheet"
+      on.click={on.click()}
+    >
+      if not @to_mend.is_empty() { "Mend or empty {listed(@to_mend)}. " }
+      if not @unanswered.is_empty() {
+        "Say whether you corrected {listed(@unanswered)}, or counted again."
+      }
+    </Check>
+  }
 }
 
 view Check(is_done: Bool, title: Str, button: Str = "", children: view(), on.click) {

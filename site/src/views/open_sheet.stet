@@ -16,6 +16,10 @@ pub view OpenSheet() {
     @problem = none
     sheet = match await read_sheet_file(file) {
       some(:blank_sheet(blank)) => blank
+      some(:filled_sheet(_)) => {
+        @problem = "That sheet has been handed in. The count’s lead brings it in, under Team."
+        return
+      }
       none => {
         @problem = Refusal.unreadable.reason
         return

@@ -1,6 +1,8 @@
 import test_tabs { TestFile, css, open_tab, role, wait }
 import ../steps { enter }
-import ../team_steps { add_found, choose_sheet, hand_out, open_sheet, start_lead, team_list }
+import ../team_steps {
+  add_found, choose_sheet, hand_in, hand_out, open_sheet, start_lead, team_list,
+}
 
 with test_tabs
 
@@ -67,4 +69,14 @@ test "a saved count that can't be read is only replaced after a yes" {
   choose_sheet(red, file)
   red.click("Replace it")
   expect red.texts(css("h1")) == ["Red’s sheet"]
+}
+
+test "a file that's been handed in doesn't show its counts on another counter's device" {
+  set_time_limit(120s)
+  red = open_sheet("red", hand_out(start_lead(), "Red", "A1", "A1"))
+  enter(red, "Oat milk at A1", "40")
+  blue = open_sheet("blue", hand_in(red))
+  expect blue.texts(role(:alert))
+    == ["That sheet has been handed in. The count’s lead brings it in, under Team."]
+  expect blue.stored(:unsent, "stocktake") is none
 }

@@ -27,6 +27,7 @@ pub view Sheet(cells: Map<Place, Cell>, records_at: Moment, edit showing: Showin
   var visited = Set<Place>()
   var timed_place: Place? = none
   var is_adding = false
+  live is_locked = state.tally?.is_handed_in == true
   live places = cells.keys()
   live walk = in_shelf_order(@places)
   live shown = @walk.filter(place => is_shown(place, cells[place]))
@@ -83,9 +84,11 @@ pub view Sheet(cells: Map<Place, Cell>, records_at: Moment, edit showing: Showin
       <button class="end ghost wide-only" on.click={Window.print()}>
         <Icon name={icons.printer}/>"Print the sheet"
       </button>
-      <button on.click={@is_adding = true}>
-        <Icon name={icons.package_plus}/>"Add a found item"
-      </button>
+      if not @is_locked {
+        <button on.click={@is_adding = true}>
+          <Icon name={icons.package_plus}/>"Add a found item"
+        </button>
+      }
     </div>
     <data_table.Table
       table={@table}
@@ -119,7 +122,7 @@ pub view Sheet(cells: Map<Place, Cell>, records_at: Moment, edit showing: Showin
         }
       }
     </data_table.Table>
-    <EntryHint/>
+    if not @is_locked { <EntryHint/> }
     if @is_adding {
       <FoundDialog on.add={show_found(value)} on.close={@is_adding = false}/>
     }
@@ -145,9 +148,13 @@ view NameCell(place: Place, cell: Cell, records_at: Moment) {
 // An uncounted line has no time, so one that was added by mistake is removed from here.
 view TimeCell(place: Place, cell: Cell, records_at: Moment, on.edit) {
   if cell.count is some(count) {
-    <button class="count-time ghost small" title="Change the time" on.click={on.edit()}>
-      {time_text(count.at, records_at)}<Icon name={icons.pencil}/>
-    </button>
+    if cell.access == :open {
+      <button class="count-time ghost small" title="Change the time" on.click={on.edit()}>
+        {time_text(count.at, records_at)}<Icon name={icons.pencil}/>
+      </button>
+    } else {
+      <span class="count-time">{time_text(count.at, records_at)}</span>
+    }
   } else if cell.is_found and cell.access == :open {
     <button
       class="ghost small"
