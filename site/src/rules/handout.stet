@@ -21,6 +21,18 @@ pub data Handout is Json { number: Int, assignment: Assignment, stage: Stage }
 // `found` has the lines that the counter added. A cell that's empty isn't in `counts`.
 pub data FilledSheet is Json { id: SheetId, found: Set<Place>, counts: Map<Place, Count> }
 
+pub table Fault | reason: Str {
+  has_line      | "That found item has a line by now."
+  too_early     | "It’s timed before the records were taken."
+  too_late      | "It’s over two minutes ahead of this device’s clock."
+}
+
+pub data Unused { place: Place, count: Count, fault: Fault }
+
+// What bringing a sheet in would do. `counted` and `empty` cover all its lines, with the found
+// ones.
+pub data Preview { handout: Handout, counted: Int, empty: Int, found: Int, unused: List<Unused> }
+
 pub fn Assignment.has_name(self) -> Bool { not unicode.trim(@counter).is_empty() }
 
 // Says whether a count of the line that was sent back has this counter's name.

@@ -80,3 +80,65 @@ test "a saved count isn't loaded if it's closed while a sheet is out" {
   expect json.try_decode<Stocktake>(saved) == stocktake
   expect json.try_decode<Stocktake>(saved.replace(`"is_closed":false`, `"is_closed":true`)) is none
 }
+
+const stray = Place { shelf: "C7", sku: "TEA" }
+
+// Red's sheet "1" has the tea and the jam.
+fn with_sheet_out() -> Stocktake {
+  var stocktake = begin([record(tea, 40, cost: 3), record(jam, 20)])
+  _ = stocktake.hand_out("1", assign("Red", "A1", "A2"), Set())
+  stocktake
+}
+
+fn filled(counts: List<(Place, Count)>, found: [Place] = []) -> FilledSheet {
+  FilledSheet { id: "1", found: Set.of(found), counts: Map.of_pairs(counts) }
+}
+
+test "a count is used from the records' time until two minutes ahead of the lead's clock" {
+  (at, fault): (Moment, Fault?) = each(
+    (minute(0) - 1ms, some(Fault.too_early)),
+    (minute(0), none),
+    (minute(62), none),
+    (minute(62) + 1ms, some(Fault.too_late)),
+  )
+  var stocktake = with_sheet_out()
+  count = Count { entry: "3x13", units: 39, at, counter: "Someone else" }
+  file = filled([(tea, count), (stray, count)], found: [stray])
+  preview = stocktake.preview(file, minute(60))
+  expect (preview.counted, preview.empty, preview.found) == (2, 1, 1)
+  expect preview.unused.map(it => it.fault) == [fault, fault].filter_map(it => it)
+
+  stocktake.bring_in(file, minute(60))
+  used = if fault is none { some(Count { ..count, counter: "Red" }) } else { none }
+  expect stocktake.lines.map((_, line) => line.count) == [used, none, used]
+  expect stocktake.lines[stray].item.cost == 3 and stocktake.out_on.is_empty()
+  expect stocktake.bring_in(file, minute(60)) fails Refusal.already_in
+}
+
+test "a found item's count isn't used if it has a line, whether that's empty, counted or out" {
+  var stocktake = with_sheet_out()
+  stocktake.add_found(stray, record(stray, 0).item)
+  match each("empty", "counted", "out") {
+    "counted" => stocktake.set_count(stray, counted(2))
+    "out" => _ = stocktake.hand_out("2", assign("Blue", "C7", "C7"), Set())
+    else => {}
+  }
+
+  before = copy stocktake
+  file = filled([(stray, counted(3))], found: [stray])
+  expect stocktake.preview(file, minute(60)).unused
+    == [Unused { place: stray, count: counted(3), fault: :has_line }]
+  stocktake.bring_in(file, minute(60))
+  expect stocktake.lines == before.lines and stocktake.out_on.get(stray) == before.out_on.get(stray)
+}
+
+test "a file that no counter's device would write is refused whole" {
+  var stocktake = with_sheet_out()
+  file = each(
+    filled([(tea, counted(40)), (stray, counted(1))]),
+    filled([(tea, counted(40))], found: [jam]),
+    filled([(tea, counted(40))], found: [Place { shelf: "C7", sku: "GIN" }]),
+  )
+  expect stocktake.bring_in(file, minute(60)) fails Refusal.unreadable
+  expect stocktake == with_sheet_out()
+}

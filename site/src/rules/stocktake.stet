@@ -1,7 +1,7 @@
 // A count, from its start to its close. The expected quantities are private to this file.
 import json { Json }
 import ./cell { Cell, Retyping, Typed, stamp }
-import ./handout { Assignment, Handout, SheetId, Stage }
+import ./handout { Assignment, Fault, FilledSheet, Handout, Preview, SheetId, Stage, Unused }
 import ./item { Item, Place, max_units }
 import ./line { Finding, Line }
 import ./movement { Count, Movement, Reckoning, reckon }

@@ -74,6 +74,125 @@ pub fn Stocktake.take_back(edit self, id: SheetId) fails Refusal {
   @out_on.retain((_, sheet) => sheet != id)
 }
 
+// Applies a counter's file all at once, and ends its sheet. `now` is from the lead's clock.
+pub fn Stocktake.bring_in(edit self, file: FilledSheet, now: Moment) fails Refusal {
+  claim succeeds == (old self).accepts(file)
+  claim if fails { identical(self, old self) } else { @has_ended(file.id, :brought_in, old self) }
+
+  // A line gets the count that's used for it, if there is one, and is otherwise left alone.
+  claim if succeeds {
+    every place, was in old @lines {
+      count = (old self).count_used(file, place, now)
+      @lines.get(place) == if count is none { was } else { Line { ..was, count } }
+    }
+  }
+
+  // Each found item that had no line gets one, counted or not, and there are no other new lines.
+  claim if succeeds {
+    every place in file.found {
+      (old @lines).has(place)
+        or @lines.get(place) is some(line)
+          and line == Line {
+            ..untouched_line(line.item, true),
+            count: (old self).count_used(file, place, now),
+          }
+    }
+  }
+
+  claim every place, _ in @lines { (old @lines).has(place) or file.found.has(place) }
+
+  // It never changes a count that's already there, and each that it brings keeps its units and
+  // time.
+  claim every place, was in old @lines { was.count is none or @lines.get(place) == was }
+  claim every place, line in @lines {
+    if line.count is some(count) and (old @lines).get(place)?.count is none {
+      file.counts.get(place) is some(made) and count.units == made.units and count.at == made.at
+    }
+  }
+
+  handout = @sheet_of(file)
+  usable = file.counts.filter((place, count) => @fault(file.id, place, count, now) is none)
+  items = @items()
+  @sheets[file.id] = Handout { ..handout, stage: :brought_in }
+  @out_on.retain((_, sheet) => sheet != file.id)
+  for place in file.found {
+    if not @lines.has(place) {
+      @lines[place] = Line { item: items[place.sku], is_found: true }
+    }
+  }
+
+  for place, count in usable {
+    @lines[place].count = Count { ..count, counter: handout.assignment.counter }
+  }
+}
+
+pub fn Stocktake.preview(self, file: FilledSheet, now: Moment) -> Preview fails Refusal {
+  claim succeeds == @accepts(file)
+
+  // It lists just the counts that won't be used, as they were made.
+  claim if succeeds {
+    every place, count in file.counts {
+      @count_used(file, place, now) is not none
+        or any it in result.unused { it.place == place and it.count == count }
+    }
+  }
+
+  claim if succeeds {
+    every it in result.unused { @count_used(file, it.place, now) is none }
+  }
+
+  handout = @sheet_of(file)
+  var unused = List<Unused>()
+  for place, count in file.counts {
+    if @fault(file.id, place, count, now) is some(fault) {
+      unused.push(Unused { place, count, fault })
+    }
+  }
+
+  (counted, found) = (file.counts.size, file.found.size)
+  Preview { handout, counted, empty: @lines_on(file.id) + found - counted, found, unused }
+}
+
+// The sheet is out, and the file has only what a counter's device could have made of it.
+spec fn Stocktake.accepts(self, file: FilledSheet) -> Bool {
+  @sheets.get(file.id)?.stage == :out
+    and (every place, _ in file.counts { @out_on.get(place) == file.id or file.found.has(place) })
+    and every place in file.found {
+      @out_on.get(place) != file.id and any listed, _ in @lines { listed.sku == place.sku }
+    }
+}
+
+spec fn Stocktake.count_used(self, file: FilledSheet, place: Place, now: Moment) -> Count? {
+  made = try file.counts.get(place)
+  is_taken = file.found.has(place) and @lines.has(place)
+  if is_taken or made.at < @settings.records_at or made.at > now + 2m { return none }
+  Count {
+    entry: made.entry,
+    units: made.units,
+    at: made.at,
+    is_time_typed: made.is_time_typed,
+    counter: @sheets.get(file.id)?.assignment.counter,
+  }
+}
+
+fn Stocktake.sheet_of(self, file: FilledSheet) -> Handout fails Refusal {
+  handout = @sheet_that_is_out(file.id)
+  items = @items()
+  is_sound = file.counts.all((place, _) => @out_on.get(place) == file.id or file.found.has(place))
+    and file.found.all(place => @out_on.get(place) != file.id and items.has(place.sku))
+  if not is_sound { fail Refusal.unreadable }
+  handout
+}
+
+const clock_allowance = 2m
+
+fn Stocktake.fault(self, id: SheetId, place: Place, count: Count, now: Moment) -> Fault? {
+  if @lines.has(place) and @out_on.get(place) != id { return :has_line }
+  if count.at < @settings.records_at { return :too_early }
+  if count.at > now + clock_allowance { return :too_late }
+  none
+}
+
 // The sheet has reached its last stage, its lines are free, and the other sheets are as they were.
 spec fn Stocktake.has_ended(self, id: SheetId, stage: Stage, before: Stocktake) -> Bool {
   @sheets.get(id)?.stage == stage
