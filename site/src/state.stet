@@ -7,7 +7,7 @@ import ./practice
 import ./reading/movement_log { LikelyReturn, MovementLog }
 import ./rules/blank_sheet { BlankSheet }
 import ./rules/cell { Cell, Retyping, Typed }
-import ./rules/handout { Assignment, SheetId }
+import ./rules/handout { Assignment, FilledSheet, Preview, SheetId }
 import ./rules/item { Place }
 import ./rules/mixups { Split }
 import ./rules/movement { Movement }
@@ -168,6 +168,19 @@ pub fn take_back(id: SheetId) {
   if not is_still_current(@count_number) { return }
   drafts.drop_hidden()
   change(it => it.take_back(id))
+}
+
+// Another tab may have handed out a sheet, or ended one, without this one hearing.
+pub fn read_again() { @saved.read_again() }
+
+// It only does what the lead has `seen` in the preview, so that no count is dropped in silence.
+pub fn bring_in(file: FilledSheet, now: Moment, seen: Preview) -> Bool {
+  if not is_still_current(@count_number) { return false }
+  drafts.drop_hidden()
+  change(it => {
+    if it.preview(file, now) != seen { fail Refusal.out_of_date }
+    it.bring_in(file, now)
+  }) is not none
 }
 
 // Locks the counter's sheet, and returns it.

@@ -58,6 +58,35 @@ pub fn hand_in(tab: BrowserTab) -> TestFile {
   tab.downloads().last() else panic("handing in downloads a file")
 }
 
+pub fn choose_file(lead: BrowserTab, file: TestFile) {
+  go_to_step(lead, "Team")
+  lead.add_file(file.name, "application/json", file.body)
+  lead.type(css(".bring-in input"), file.name)
+}
+
+pub fn bring_in(lead: BrowserTab, file: TestFile) {
+  choose_file(lead, file)
+  lead.click("Accept the sheet")
+}
+
+pub fn expect_refused(lead: BrowserTab, file: TestFile, reason: Str) {
+  before = lead.stored(:unsent, "stocktake")
+  choose_file(lead, file)
+  expect lead.texts(css(".bring-in .alert")) == ["{reason} Nothing has been changed."]
+  expect not lead.is_visible("Accept the sheet") and lead.stored(:unsent, "stocktake") == before
+}
+
+// Gives each row of the lead's sheet as its item, its total and any time.
+pub fn sheet_rows(lead: BrowserTab) -> List<Text> {
+  go_to_step(lead, "Count")
+  lead.click("All lines")
+  List.filled_by(lead.count(css(".sheet .shelf-tag")), i => {
+    row = `.sheet tr[aria-rowindex="` + "{i + 2}" + `"]`
+    lead.texts(css("{row} :is(.shelf-tag, .item-name small, .total, .holder, .count-time)"))
+      .join("|")
+  })
+}
+
 pub fn add_found(tab: BrowserTab, shelf: Str, sku: Str) {
   tab.click("Add a found item")
   tab.type(role(:field, "Item"), sku)

@@ -39,6 +39,8 @@ pub table Refusal  | reason: Str {
   needs_fresh_eyes | "That counter has counted every free line there, and a recount needs fresh eyes."
   handed_in        | "This sheet has been handed in."
   unreadable       | "That file isn’t a count sheet, or it’s damaged."
+  not_handed_in    | "That sheet hasn’t been handed in."
+  out_of_date      | "The count has changed in another tab, so look over the preview again."
   other_count      | "That sheet is from another count."
   taken_back       | "That sheet was taken back."
   already_in       | "That sheet is already in."

@@ -1,4 +1,4 @@
-// Where the lead hands out sheets, and sees those that are out.
+// Where the lead hands out sheets, sees those that are out, and brings them in.
 import icons { Icon }
 import page
 import unicode
@@ -11,7 +11,8 @@ import ../rules/shelf_order { in_shelf_order, is_between }
 import ../rules/stocktake { Stocktake }
 import ../sheet_file { download_blank }
 import ../state
-import ./wording { lines, listed, shelf_range }
+import ./bring_in { BringIn }
+import ./wording { lines, listed, sheet_name, shelf_range }
 
 const max_suggestions = 30
 const max_lines_named = 5
@@ -19,10 +20,16 @@ const max_lines_named = 5
 pub view Team(stocktake: Stocktake) {
   <div class="team">
     <HandOutForm stocktake={stocktake}/>
-    <section class="card stack">
-      <h2>"Sheets that are out"</h2>
-      <SheetsOut stocktake={stocktake}/>
-    </section>
+    <div class="stack">
+      <section class="card stack">
+        <h2>"Sheets that are out"</h2>
+        <SheetsOut stocktake={stocktake}/>
+      </section>
+      <section class="card stack">
+        <h2>"Bring in a sheet"</h2>
+        <BringIn stocktake={stocktake}/>
+      </section>
+    </div>
   </div>
 }
 
@@ -135,8 +142,6 @@ view SheetsOut(stocktake: Stocktake) {
     }
   </ul>
 }
-
-fn sheet_name(handout: Handout) -> Text { "{handout.assignment.counter}’s sheet {handout.number}" }
 
 fn download(id: SheetId) { download_blank(state.blank_sheet(id) else return) }
 

@@ -1,6 +1,6 @@
 // How times, amounts and notes are written on the page.
 import locale
-import ../rules/handout { Assignment }
+import ../rules/handout { Assignment, Handout }
 import ../rules/item { Money, Place }
 import ../rules/line { Finding }
 import ../rules/movement { Count }
@@ -26,6 +26,10 @@ fn sign(number: Int) -> Str {
 pub fn lines(count: Int) -> Text { count.with_noun("line", "lines") }
 
 pub fn listed(places: [Place]) -> Text { locale.list(places.map(it => "{it.sku} at {it.shelf}")) }
+
+pub fn sheet_name(handout: Handout) -> Text {
+  "{handout.assignment.counter}’s sheet {handout.number}"
+}
 
 pub fn shelf_range(assignment: Assignment) -> Text {
   (first, last) = (assignment.first_shelf, assignment.last_shelf)
