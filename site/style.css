@@ -51,7 +51,7 @@ textarea.paste { field-sizing: fixed; width: 100%; height: 8.5rem; font: .8rem/1
 .name-cell { display: flex; flex-wrap: wrap; gap: .25rem 1.5rem; align-items: center; white-space: normal }
 .name-cell > * { flex: 1 1 15rem }
 
-.holder { height: auto; white-space: normal; overflow-wrap: anywhere }
+.sheet .holder { width: 100%; padding: .5rem .75rem; border: 1px dashed var(--input); border-radius: var(--radius); white-space: normal; overflow-wrap: anywhere }
 
 .count-time { margin-inline: -.5rem; padding-inline: .5rem }
 .count-time svg { width: .8rem; margin-inline-start: .2rem; opacity: .45 }

@@ -101,9 +101,9 @@ pub view Sheet(cells: Map<Place, Cell>, records_at: Moment, edit showing: Showin
         cell = cells.get(row.place) else return
         match field {
           "name" => <NameCell place={row.place} cell={cell} records_at={records_at}/>
-          "count" if cell.access is :out(counter) => <span class="badge holder">
+          "count" if cell.access is :out(counter) => <p class="holder muted">
             "Out with {counter}"
-          </span>
+          </p>
           "count" => <div on.focusin={@visited.add(row.place)}>
             <CountCell
               place={row.place}
