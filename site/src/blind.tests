@@ -1,6 +1,8 @@
 // Each test plays one scene on counts that differ only in their records, and compares the pages.
+import json
 import test_tabs { BrowserTab, css, open_tab, role, wait }
 import ./steps { check_for_recounts, close_count, enter, go_to_step, paste_movements }
+import ./team_steps { add_found, hand_in, hand_out, open_sheet, team_list }
 
 with test_tabs
 
@@ -238,6 +240,43 @@ test "the last step is blind until it's asked to check" {
     go_to_step(tab, "Finish")
     [inspect(tab)]
   })
+}
+
+test "a sheet's file differs only in its id, whatever the costs and records" {
+  set_time_limit(180s)
+  others = team_list.replace("2,48", "7.25,731").replace("3,70", "0,-6").replace("3,24", "11,8642")
+  files = [team_list, others].map(list => {
+    lead = open_tab("/", browser: "{list.size}")
+    lead.paste("Paste your stock list", list)
+    lead.click("Start the blind count")
+    file = hand_out(lead, "Red", "A1", "A10")
+    (file.name, file.text().replace(json.parse(file.body).at("id").text(), ""))
+  })
+
+  expect files[0] == files[1]
+}
+
+test "a counter's device is blind to the records, the movements and the earlier counts" {
+  set_time_limit(180s)
+  seen = jam_comes_back.map(records => {
+    lead = open_tab("/", browser: "{records.tea}")
+    lead.paste("Paste your stock list", records.as_list())
+    lead.click("Start the blind count")
+    enter(lead, "TEA at A1", "{records.tea}")
+    enter(lead, "JAM at A2", "{records.tea + 100}")
+    paste_movements(lead, "SO-1,9:00,out,OIL,{records.tea}")
+    lead.click("Add 1 movement")
+    check_for_recounts(lead)
+    red = open_sheet("red {records.tea}", hand_out(lead, "Red", "A1", "B1"))
+    expect red.count(css(".recount")) == 1
+    var pages: List<Text> = [inspect(red), printed(red)]
+    add_found(red, "C1", "TEA")
+    enter(red, "JAM at A2", "50")
+    _ = hand_in(red)
+    pages + [inspect(red)]
+  })
+
+  for pages in seen[1..] { expect pages == seen[0] }
 }
 
 test "closing does show the records that the other scenes hide" {
