@@ -6,7 +6,7 @@ import ./rules/movement { Count }
 import ./rules/stocktake { Record }
 import ./steps {
   add_movement, check_for_recounts, close_count, enter, go_to_step, paste_movements, start_count,
-  stock_list,
+  stock_list, unknown_to,
 }
 
 // Every name is like every other, and a third of the lines differ, which is hard work for pairing.
@@ -35,14 +35,6 @@ test "a count of 3,000 lines can be typed into and closed" with test_tabs {
 
   close_count(tab)
   expect tab.texts(css(".stats dd"))[..5] == ["−$12.00", "on 4 lines", "$0.00", "on 0 lines", "500"]
-}
-
-// Takes steps in another tab while this one misses the news, as a frozen tab does.
-fn unknown_to(tab: BrowserTab, steps: fn(BrowserTab)) {
-  other = open_tab("/", browser: "other")
-  other.store(:unsent, "stocktake", tab.stored(:unsent, "stocktake"))
-  steps(other)
-  tab.store(:unsent, "stocktake", other.stored(:unsent, "stocktake"), is_heard: false)
 }
 
 test "a tab that's behind can't add a movement again, or half of its paste" with test_tabs {

@@ -53,6 +53,14 @@ pub fn close_count(tab: BrowserTab) {
   tab.click("Close and reveal")
 }
 
+// Takes steps in another tab while this one misses the news, as a frozen tab does.
+pub fn unknown_to(tab: BrowserTab, steps: fn(BrowserTab)) {
+  other = open_tab("/", browser: "other")
+  other.store(:unsent, "stocktake", tab.stored(:unsent, "stocktake"))
+  steps(other)
+  tab.store(:unsent, "stocktake", other.stored(:unsent, "stocktake"), is_heard: false)
+}
+
 // These are the real losses, the surplus, the number of mix-ups and the net change.
 pub fn totals(tab: BrowserTab) -> List<Text> { tab.texts(css(".stats dt + dd"))[..4] }
 
