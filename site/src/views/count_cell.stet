@@ -1,7 +1,7 @@
 // The cell that a count is typed into.
 import browser
 import codec
-import ../drafts
+import ../drafts { Draft }
 import ../rules/cell { Cell, Retyping }
 import ../rules/entry { Problem, read_entry }
 import ../rules/item { Place }
@@ -10,9 +10,19 @@ import ./wording { time_text }
 pub fn cell_id(place: Place) -> HtmlName { "count-{codec.hex(place.id())}" }
 fn question_id(place: Place) -> HtmlName { "retyped-{codec.hex(place.id())}" }
 
+// A press elsewhere on the sheet can leave an entry that's refused. Its message waits for the
+// release, or it would move the rows below from under the pointer.
+var is_pressed = false
+var quiet_place: Place? = none
+
+pub fn begin_press() { @is_pressed = true }
+pub fn end_press() { (@is_pressed, @quiet_place) = (false, none) }
+
 // `on.move` asks for the cell that's this many rows down.
 pub view CountCell(place: Place, cell: Cell, records_at: Moment, on.move: Int) {
-  live draft = drafts.all.get(place)
+  live is_quiet = @quiet_place == place
+  live draft =
+    drafts.all.get(place).map(it => Draft { ..it, was_refused: it.was_refused and not @is_quiet })
   live text = @draft?.text else cell.count?.entry else ""
   live total = if @draft is none {
     cell.count?.units
@@ -55,7 +65,10 @@ pub view CountCell(place: Place, cell: Cell, records_at: Moment, on.move: Int) {
       value={@text}
       on.focus={browser.event_of(event.handle)?.target?.as<HTMLInputElement>()?.select()}
       on.input={drafts.write(place, value)}
-      on.blur={drafts.save(place, cell)}
+      on.blur={
+        if @is_pressed and @problem is none { @quiet_place = place }
+        drafts.save(place, cell)
+      }
       on.keydown.enter.prevent={leave(1)}
       on.keydown.down.prevent={leave(1)}
       on.keydown.up.prevent={leave(-1)}
@@ -81,7 +94,7 @@ pub view CountCell(place: Place, cell: Cell, records_at: Moment, on.move: Int) {
           "Counted again " <span>"at {time_text(draft.typed_at, records_at)}"</span>
         </button>
       </fieldset>
-    } else if @draft is not none {
+    } else if @draft is not none and not @is_quiet {
       <small class="waiting">"Not saved yet. Press Enter in this cell."</small>
     }
   </div>

@@ -1,4 +1,4 @@
-import test_tabs { BrowserTab, css, open_blank_tab, wait }
+import test_tabs { BrowserTab, css, in_row, open_blank_tab, wait }
 import ../steps { add_movement, close_count, enter, go_to_step, short_list, start_count }
 
 with test_tabs
@@ -148,4 +148,20 @@ test "the question's outline has room around its text" {
   (outline, text) = (tab.bounding_box(css(".question:focus")), tab.bounding_box(css("legend")))
   expect text.x - outline.x >= 6.0 and text.y - outline.y >= 6.0
   expect (outline.x + outline.width) - (text.x + text.width) >= 6.0
+}
+
+test "a press on a row below isn't missed when it leaves an entry that's refused" {
+  set_time_limit(120s)
+  tab = start_count(list: short_list)
+  enter(tab, "Green tea at B1", "24")
+  if each(false, true) {
+    enter(tab, "Oat milk at A1", "48")
+    wait(1h)
+  }
+
+  tab.type("Count of Oat milk at A1", "-1")
+  tab.click(in_row("B1", css(".count-time")))
+  expect tab.is_visible("When was Green tea counted at B1?")
+  tab.click("Cancel")
+  expect tab.is_visible("Not saved. Try 40, 3 cases plus 4, or 3c4.")
 }

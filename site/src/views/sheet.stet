@@ -7,7 +7,7 @@ import ../rules/cell { Cell }
 import ../rules/item { Label, Place }
 import ../rules/shelf_order { in_shelf_order }
 import ../state
-import ./count_cell { CountCell, cell_id }
+import ./count_cell { CountCell, begin_press, cell_id, end_press }
 import ./found_dialog { FoundDialog }
 import ./parts { LineName }
 import ./practice_parts { PracticeTip, ShelfPicture }
@@ -96,6 +96,10 @@ pub view Sheet(cells: Map<Place, Cell>, records_at: Moment, edit showing: Showin
       empty={@showing.when_empty}
       id="sheet"
       class="ledger sheet"
+      on.mousedown={begin_press()}
+      on.mouseup={end_press()}
+      on.mouseleave={end_press()}
+      on.keyup={end_press()}
     >
       view cell(row, field) {
         cell = cells.get(row.place) else return
