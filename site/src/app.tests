@@ -1,5 +1,6 @@
-import test_tabs { BrowserTab, css, open_tab, role }
+import test_tabs { BrowserTab, TestFile, css, open_tab, role }
 import ./steps { close_count, enter, go_to_step, paste_movements, start_count }
+import ./team_steps { choose_file, hand_in, hand_out, open_sheet, start_lead }
 
 with test_tabs
 
@@ -75,6 +76,37 @@ test "every screen fits a phone" {
   tab.click("Check for recounts")
   close_count(tab)
   expect_fit(tab)
+}
+
+test "a team's screens fit a phone, even with a long name and a clock that's ages out" {
+  set_time_limit(120s)
+  lead = start_lead()
+  lead.resize(360, 740)
+  red = open_sheet("red", hand_out(lead, "Red".repeat(20), "A1", "A10"))
+  red.resize(360, 740)
+  enter(red, "Oat milk at A1", "48")
+  expect_fit(red)
+  file = hand_in(red)
+  expect_fit(red)
+  go_to_step(lead, "Count")
+  expect not lead.overflows_horizontally(css(".sheet"))
+  expect not lead.overflows_horizontally(css(".steps"))
+  choose_file(lead, TestFile {
+    ..file,
+    body: file.text().replace("2027-03-01", each("0001-01-01", "9999-12-31")).bytes,
+  })
+
+  expect lead.is_visible("1 count won’t be used.")
+  expect_fit(lead)
+  lead.click("Accept the sheet")
+  expect_fit(lead)
+}
+
+test "random presses and typing break nothing while a sheet is out" {
+  set_time_limit(180s)
+  lead = start_lead()
+  red = open_sheet("red", hand_out(lead, "Red", "A1", "A2"))
+  for tab in [lead, red] { tab.run_random_steps(40) }
 }
 
 test "random presses and typing break nothing" {

@@ -8,6 +8,7 @@ import ./steps {
   add_movement, check_for_recounts, close_count, enter, go_to_step, paste_movements, start_count,
   stock_list, unknown_to,
 }
+import ./team_steps { choose_file, sheets_out }
 
 // Every name is like every other, and a third of the lines differ, which is hard work for pairing.
 fn warehouse(size: Int) -> Stocktake {
@@ -35,6 +36,34 @@ test "a count of 3,000 lines can be typed into and closed" with test_tabs {
 
   close_count(tab)
   expect tab.texts(css(".stats dd"))[..5] == ["−$12.00", "on 4 lines", "$0.00", "on 0 lines", "500"]
+}
+
+test "3,000 lines can be handed out, counted and brought in on phones" with test_tabs {
+  set_time_limit(180s)
+  var empty = warehouse(3000)
+  for place in empty.lines.keys() { empty.set_count(place, none) }
+  lead = open_tab("/")
+  lead.resize(360, 740)
+  lead.store(:unsent, "stocktake", json.encode(Saved { stocktake: empty }))
+  red = team_steps.open_sheet("red", team_steps.hand_out(lead, "Red", "A0", "A2999"))
+  red.resize(360, 740)
+  expect sheets_out(lead) == ["Red A0 to A2999 · 3,000 lines · sheet 1"]
+
+  // Red has counted all but the first four, and every third count is a year ahead.
+  opened = json.decode<Saved>(red.stored(:unsent, "stocktake") else "")
+  var sheet = opened.tally else panic("it's open")
+  for i, place in empty.lines.keys()[4..] {
+    sheet.set_count(place, examples.counted(100, at: if i % 3 == 0 { 525_600 } else { 30 }))
+  }
+
+  red.store(:unsent, "stocktake", json.encode(Saved { tally: sheet }))
+  for i in 0..4 { enter(red, "Hex bolt zinc M{i} at A{i}", "9c7") }
+  choose_file(lead, team_steps.hand_in(red))
+  expect lead.is_visible("999 counts won’t be used.")
+  lead.click("Accept the sheet")
+  close_count(lead)
+  expect lead.texts(css(".stats dd"))[..2] == ["−$12.00", "on 4 lines"]
+  expect lead.is_visible("999 uncounted")
 }
 
 test "a tab that's behind can't add a movement again, or half of its paste" with test_tabs {
@@ -142,6 +171,24 @@ test "a count that was saved before there were third counts follows today's rule
   expect tab.is_visible("1 line came back for a recount.")
   tab.store(:unsent, "stocktake", text.replace(`"is_closed":false`, `"is_closed":true`))
   expect tab.texts(css(".held-back .signed")) == ["−44", "−$44.00"]
+}
+
+test "a count that was saved before there were teams can be handed out" with test_tabs {
+  set_time_limit(120s)
+  lead = open_tab("/")
+  earlier = `{"stocktake":{"settings":{"title":"Old","records_at":"2027-03-01T08:00:00Z",`
+    + `"currency":"USD","tolerance":{"percent":10,"value":50}},`
+    + `"lines":[[{"shelf":"A1","sku":"TEA"},{"item":{"name":"Tea","cost":3},"is_found":false,`
+    + `"first_count":{"entry":"4","units":4,"at":"2027-03-01T08:30:00Z","is_time_typed":false},`
+    + `"movements":[]}]],"is_closed":false,"on_record":[[{"shelf":"A1","sku":"TEA"},40]]},`
+    + `"splits":[],"is_practice":false,"count_number":3}`
+  lead.store(:unsent, "stocktake", earlier)
+  red = team_steps.open_sheet("red", team_steps.hand_out(lead, "Red", "A1", "A1"))
+  enter(red, "Tea at A1", "39")
+  team_steps.bring_in(lead, team_steps.hand_in(red))
+  close_count(lead)
+  expect lead.texts(css(".adjustments :is(small, .signed)"))
+    == ["TEA · counted by Red", "The first count was 4.", "−1", "−$3.00"]
 }
 
 test "an entry that an earlier release refused can be corrected" with test_tabs {
