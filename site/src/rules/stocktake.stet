@@ -74,9 +74,12 @@ pub type Stocktake {
         or @lines.get(place) is some(line) and line.item == was.item and not line.is_found
     }
   }
-  // A line stays on its sheet for as long as that's out, and a sheet that has ended stays ended.
+  // A sheet has the same lines for as long as it's out, and one that has ended stays ended.
   claim every method {
     every place, id in old @out_on { @out_on.get(place) == id or @sheets.get(id)?.stage != :out }
+  }
+  claim every method {
+    every place, id in @out_on { (old @out_on).get(place) == id or not (old @sheets).has(id) }
   }
   claim every method {
     every id, was in old @sheets { was.stage == :out or @sheets.get(id) == was }
@@ -145,6 +148,11 @@ fn Stocktake.cell(self, place: Place, line: Line) -> Cell {
 
 // Gives the item that each SKU is when it's found, which is that of its last line.
 pub fn Stocktake.items(self) -> Map<Text, Item> {
+  claim every place, _ in @lines { result.has(place.sku) }
+  claim every sku, item in result {
+    any place, line in @lines { place.sku == sku and line.item == item }
+  }
+
   Map.of_pairs(@lines.map((place, line) => (place.sku, line.item)))
 }
 

@@ -1,7 +1,8 @@
 // Shows that an edit tells nothing of the records, by making it on two counts that differ in them.
 part of stocktake
 
-// These are all the changes to a count but `send_back` and `close`, which have to use its records.
+// These are all the changes to a count but `send_back` and `close`, which have to use its records,
+// and those in stocktake_sheets.stet, whose claims say what they do without naming the records.
 pub type Edit =
   | set_count(Count?)
   | enter(Typed, Retyping?)

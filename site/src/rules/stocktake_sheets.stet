@@ -43,9 +43,19 @@ pub fn Stocktake.hand_out(
 
   if free.is_empty() { fail Refusal.no_free_lines }
   fresh = free.filter((_, line) => not assignment.has_counted(line))
+  prove every place, _ in @lines { fresh.has(place) == @is_due_out(place, assignment, unsaved) }
+  prove every place: Place { fresh.has(place) == @is_due_out(place, assignment, unsaved) }
   if fresh.is_empty() { fail Refusal.needs_fresh_eyes }
   @sheets[id] = Handout { number: @sheets.size + 1, assignment, stage: :out }
-  for place, _ in fresh { @out_on[place] = id }
+  for place, _ in fresh {
+    invariant every other: Place {
+      is_done = fresh.has(other) and not _rest.has(other)
+      @out_on.get(other) == if is_done { some(id) } else { (old @out_on).get(other) }
+    }
+
+    @out_on[place] = id
+  }
+
   free.keys().filter(place => not fresh.has(place))
 }
 
@@ -111,19 +121,65 @@ pub fn Stocktake.bring_in(edit self, file: FilledSheet, now: Moment) fails Refus
   }
 
   handout = @sheet_of(file)
-  usable = file.counts.filter((place, count) => @fault(file.id, place, count, now) is none)
-  items = @items()
+  usable = @usable_counts(file, now, handout.assignment.counter)
+  added = @found_lines(file)
   @sheets[file.id] = Handout { ..handout, stage: :brought_in }
   @out_on.retain((_, sheet) => sheet != file.id)
+  for place, line in added {
+    invariant every other: Place {
+      is_done = added.has(other) and not _rest.has(other)
+      @lines.get(other) == if is_done { added.get(other) } else { (old @lines).get(other) }
+    }
+
+    @lines[place] = line
+  }
+
+  spec uncounted = @lines
+  for place, count in usable {
+    invariant every other, was in uncounted {
+      is_done = usable.has(other) and not _rest.has(other)
+      @lines.get(other) == if is_done { Line { ..was, count: usable.get(other) } } else { was }
+    }
+
+    @lines[place].count = count
+  }
+}
+
+fn Stocktake.usable_counts(
+  self,
+  file: FilledSheet,
+  now: Moment,
+  counter: Text,
+) -> Map<Place, Count> {
+  proved require @accepts(file) and @sheets.get(file.id)?.assignment.counter == counter
+  claim every place: Place { result.get(place) == @count_used(file, place, now) }
+
+  var usable = Map<Place, Count>()
+  for place, count in file.counts {
+    if @fault(file.id, place, count, now) is none { usable[place] = Count { ..count, counter } }
+  }
+
+  usable
+}
+
+// Makes a line for each found item that has none.
+fn Stocktake.found_lines(self, file: FilledSheet) -> Map<Place, Line> {
+  proved require @accepts(file)
+  claim every place: Place {
+    result.has(place) == (file.found.has(place) and not @lines.has(place))
+  }
+
+  claim every _, line in result { line == untouched_line(line.item, true) }
+
+  items = @items()
+  var added = Map<Place, Line>()
   for place in file.found {
     if not @lines.has(place) {
-      @lines[place] = Line { item: items[place.sku], is_found: true }
+      added[place] = Line { item: items[place.sku], is_found: true }
     }
   }
 
-  for place, count in usable {
-    @lines[place].count = Count { ..count, counter: handout.assignment.counter }
-  }
+  added
 }
 
 pub fn Stocktake.preview(self, file: FilledSheet, now: Moment) -> Preview fails Refusal {
@@ -176,6 +232,9 @@ spec fn Stocktake.count_used(self, file: FilledSheet, place: Place, now: Moment)
 }
 
 fn Stocktake.sheet_of(self, file: FilledSheet) -> Handout fails Refusal {
+  claim succeeds == @accepts(file)
+  claim if succeeds { @sheets.get(file.id) == result }
+
   handout = @sheet_that_is_out(file.id)
   items = @items()
   is_sound = file.counts.all((place, _) => @out_on.get(place) == file.id or file.found.has(place))
