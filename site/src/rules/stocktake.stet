@@ -351,6 +351,20 @@ fn Stocktake.is_recount_due(self, place: Place, line: Line) -> Bool {
   @reckoning(place, line, first).difference != latest.difference
 }
 
+fn Stocktake.lines_due(self) -> Map<Place, Line> {
+  claim every place, line in @lines { result.has(place) == @needs_recount(place, line) }
+  claim every place, line in result {
+    identical(@lines.get(place), some(line)) and line.count is not none
+  }
+
+  var due = Map<Place, Line>()
+  for place, line in @lines {
+    if @is_recount_due(place, line) { due[place] = line }
+  }
+
+  due
+}
+
 // Turns each large difference into an empty recount cell, and returns how many there were. That a
 // line came back is all that an open count tells of its record.
 pub fn Stocktake.send_back(edit self) -> Int {
@@ -376,8 +390,7 @@ pub fn Stocktake.send_back(edit self) -> Int {
   claim (result == 0) == (@lines == old @lines)
 
   if @is_closed { return 0 }
-  due = @lines.filter((place, line) => @is_recount_due(place, line))
-  prove every place, line in @lines { due.has(place) == @needs_recount(place, line) }
+  due = @lines_due()
   prove if due.size > 0 { @lines.get(due.key_at(0))?.count is not none }
   for place, line in due {
     invariant every other, was in old @lines {
