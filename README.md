@@ -13,7 +13,7 @@ A team can count on their own devices, by passing files, which you send however 
 2. **Count.** The counter presses **Open a sheet** on the first screen, and counts as above. **Hand in** locks the sheet, and downloads a file for the lead.
 3. **Bring in.** The lead chooses that file under **Team**, looks over the preview, and accepts it. The report names who made each count.
 
-**Each device's clock is trusted.** A count has the time on its counter's device, which decides the movements that came before it, so check the clocks before you start.
+**Each device's clock is trusted.** A count has the time on its counter's device, which decides the movements that came before it, so check the clocks before you start. One that's wrong is only noticed if it's before the records, or over two minutes ahead of the lead's as the file is chosen.
 
 It's written in Stet, whose pages are experimental, and it has only been tried in Chromium.
 
@@ -30,18 +30,23 @@ The proofs are about the functions in site/src/rules, unless a row says otherwis
 |-|-|-|
 | Expected quantities stay hidden until the count is closed. | An open count gives out no findings, which are what the report is made from. Changing a count, a time, a movement or a found line gives the same lines, or the same refusal, whatever the records expect. The page only closes a count after a yes, and the compiler checks that no view closes or checks a copy. | That nothing else shows them. They're in a private field, though any code could read them from a count's JSON. Three counts with different records draw the same text at each step, in the dialogs, in a search and on the printed sheet. Each step and dialog also has the same classes, styles, tooltips and labels. |
 | A count starts from its records. | A new count has an uncounted line for each record, with its item and expected quantity, and no other lines. No change alters those items or quantities, or removes those lines. | Reading the stock list, which refuses a shelf and SKU that come twice. |
-| A change does just what it says. | An open count accepts any count of one of its lines, and any time for that count, unless it's from before the records. A new time leaves the units alone. A found item can be added wherever it has no line, starts uncounted, and can be removed while it has no movements. None of these touches another line, and one that's refused changes nothing. A closed count never changes. | What an entry such as `3c4` comes to. The shelf order. Tabs that work at once, or have fallen behind. |
-| A correction never changes a count's time. | An entry that's typed over two minutes after its cell's time is only saved with an answer. A correction keeps the count's time, or the refused entry's if there's no count. Counting again takes the retyping's. | Noting when each entry was typed or refused. That the cell asks, that each button gives its own answer, and that the close waits for one. |
+| A change does just what it says. | An open count accepts any count of one of its lines that isn't out on a sheet, and any time for that count, unless it's from before the records. A new time leaves the units alone. A found item can be added wherever it has no line, starts uncounted, and can be removed while it has no movements and isn't out. None of these touches another line, and one that's refused changes nothing. A closed count never changes. | What an entry such as `3c4` comes to. The shelf order. Tabs that work at once, or have fallen behind. |
+| A correction never changes a count's time. | An entry that's typed over two minutes after its cell's time is only saved with an answer. A correction keeps the count's time, or the refused entry's if there's no count. Counting again takes the retyping's. That holds on a counter's sheet too. | Noting when each entry was typed or refused. That the cell asks, that each button gives its own answer, and that the close waits for one. |
 | Each movement is applied exactly once. | A line never holds two receipts, or two shipments, with one reference, and an open count accepts any other. Adding or removing one changes nothing else. On a counted line, each movement since the records changes what was expected if it came before the count, and otherwise what's on hand. In reading/, the check for repeats skips only an exact copy. The search for movements on other shelves finds just those that a paste leaves out. | Reading the log, and finding each row's line and time. That a paste's new rows are added together or not at all. Refusing a row that's on another shelf, or a likely return. The warning for a row from before the records. |
-| An empty cell is uncounted, and is never written off. | A blank entry reads as no count, and an open count lets any line be emptied. A line with no count is in no mix-up, and its SKU has no adjustment on any shelf. No other SKU is held back. | That emptying a cell on the page removes its count. The uncounted shelves that the report names. |
-| Large differences are recounted. | A line is due a recount just when its difference is large, and is the first count's, or is the second's and isn't the same as the first's. Each allows for the movements at its own time. A check empties just those cells. A count can close just when no line is due, so it only closes on a large difference if two counts agreed on it, or it's the third count's. | The number of lines that the page says came back. What the report says of the earlier counts. |
+| An empty cell is uncounted, and is never written off. | A blank entry reads as no count, and an open count lets any line be emptied, unless it's out and so is empty already. A line with no count is in no mix-up, and its SKU has no adjustment on any shelf. No other SKU is held back. | That emptying a cell on the page removes its count. The uncounted shelves that the report names. |
+| Large differences are recounted. | A line is due a recount just when its difference is large, and is the first count's, or is the second's and isn't the same as the first's. Each allows for the movements at its own time. A check empties just those cells. A count can close just when no line is due and no sheet is out, so it only closes on a large difference if two counts agreed on it, or it's the third count's. | The number of lines that the page says came back. What the report says of the earlier counts. |
 | Mix-ups are wrong shelves or lookalikes. | A wrong shelf has one SKU, and lookalikes have two. Lookalikes match exactly, in what the wrong shelves leave of both differences. A pair that was turned down stays apart. Otherwise, a SKU is never written off on one shelf and written on at another. | Which names are alike, that lookalikes need like names or swapped SKUs, that they do pair, and which of several partners is chosen. |
 | Pairing loses nothing. | A pair joins a shortage to an overage. A line's pairs, and what's adjusted or held back, add up to its difference, and no more is written off than went missing. Both lists are valued at cost, with the largest first. The losses and the surplus are the sums of what's written off and on. The net change is what all the differences are worth at cost, however they're paired, less the total that's held back. | The order of rows of equal value. The report's other figures, and its notes. |
 | Different items never pair on their names if one costs more than twice the other. | In every pair, the SKUs are the same, or have two neighboring characters swapped, or else neither line costs more than twice the other. A shortage is written off or held back in full if all the overages are of other, unswapped SKUs that cost under half as much. Wrong shelves pair at any cost. | That like names within twice the cost do pair, and that swapped SKUs pair at any cost. Reading the costs from the list. |
+| Nothing that's handed out, or shown on a counter's device, gives an expected quantity or an earlier count. | A sheet holds just these: its id, number, counter and range; the count's name and records' time; the shelf and SKU of every line; the name and case size of each item; and which of its own lines are recounts. A counter starts with no counts. | That the file is just that sheet, and is the same but for its id, whatever the records, costs, movements and counts. That a counter's device draws the same for each, and won't open a file that's been handed in. |
+| A line is out on one sheet at most, and no count closes while a sheet is out. | A line has one sheet at most, and a sheet has the same lines until it ends. A line that's out has no count, and can't be given one or removed. A closed count has no sheet out. A new sheet gets just the empty lines in its range that aren't out or unsaved, and have no earlier count by that name, and it needs a name and a line. Taking it back frees just its lines, and changes no count. The page only takes one back after a yes. | Which shelves are in a range, and which names are the same. Finding the unsaved entries. What the page says was left out. |
+| Handing in is final. | A sheet has no file for the lead until it's handed in, and never changes after that. The file has just its counts and found items. Until then, a change touches one cell, and a listed item can be found wherever the sheet knows of no line for it. The page only hands in after a yes. | Waiting for unsaved entries. The number of empty cells. Writing and reading the files. |
+| A sheet comes in once at most. It never changes a count that's already there, and each count that it brings keeps its units and time. | A file is accepted just when its sheet is out, its counts are for that sheet's lines or its found items, and those are on the stock list and not on the sheet. The sheet then stays ended, and its lines are free. A refusal changes nothing. A line that has a count is left alone. Each count comes in with its entry, units and time, and the name that the sheet went out to, unless it's before the records, over two minutes ahead, or for a found item that has a line. The preview lists just those. Every found item has a line afterward. | That random ids tell counts apart. The reasons that are given, and the preview's numbers. The cost and case size of a found item. Tabs that work at once, or have fallen behind. |
+| A name stays with the count that its counter made. | A correction or a new time keeps the name, and any other retyping drops it. A count that's sent back keeps it. | The names in the report and the download. |
 
-Three things are checked as the page runs. A saved count is only loaded if its numbers are in range and no line repeats a movement. A change that was meant for one count is ignored if that count has been discarded. And a count isn't closed while any tab has pasted rows or unsaved entries waiting.
+These are checked as the page runs. A saved count is only loaded if its numbers are in range, no line repeats a movement, and its sheets keep the rules above on what's out. A change that was meant for one count is ignored if that count has been discarded. A count isn't closed while any tab has pasted rows or unsaved entries waiting, nor a sheet handed in with unsaved entries. And a file isn't accepted if another tab has changed what its preview said.
 
-The hiding keeps honest counters from being swayed, and isn't a lock. The quantities are in the browser's storage, where its developer tools can read them. Whether a line comes back also says whether it was close, so someone who kept changing a count and checking it could work the record out.
+The hiding keeps honest counters from being swayed, and isn't a lock. The quantities are in the browser's storage, where its developer tools can read them. Whether a line comes back also says whether it was close, so someone who kept changing a count and checking it could work the record out. Likewise, a counter's file isn't signed, so one that's been edited by hand is believed, and names are as the lead typed them.
 
 ## What the brief left open
 
@@ -68,16 +73,11 @@ The hiding keeps honest counters from being swayed, and isn't a lock. The quanti
 
 ## Counting as a team
 
-These must always hold:
-- Nothing that's handed out, or shown on a counter's device, gives an expected quantity or an earlier count.
-- A line is out on one sheet at most, and no count closes while a sheet is out.
-- A sheet comes in once at most. It never changes a count that's already there, and each count that it brings keeps its units and time.
-
-And these are the other rules:
 - **A sheet has its range's empty cells,** recounts included, but not those that are out or have an unsaved entry. The first and last shelves have to be on the count. A blank name, or a sheet with no lines, is refused.
 - **A recount needs fresh eyes.** A line is left out, and the page says so, if a count of it by that name was sent back. Names ignore case and outer spaces. A count that the lead emptied or retyped is no longer anyone's.
 - **A sheet's file names every item and line of the count,** so that a found item can be any on the stock list, wherever the count had no line for it. One that's downloaded again knows of the lines that have been found since.
-- **A sheet is opened from the first screen,** so a count or a sheet that's already in that browser has to be discarded first, which asks. A file that's been handed in doesn't open there, since it has counts.
+- **A sheet is opened from the first screen,** so a count or a sheet that's already in that browser has to be discarded first, which asks. It also asks before it replaces a saved count that couldn't be read. A setup form that hasn't been started isn't kept. A file that's been handed in doesn't open there, since it has counts.
+- **A sheet isn't downloaded while the lead's browser can't save,** since its counts might never be accepted. Discarding a count warns of any sheets that are out.
 - **Handing in is final.** It waits for unsaved entries, says how many cells are empty, and asks. The file can be downloaded again until the sheet is discarded.
 - **A file is refused** if it's unreadable, hasn't been handed in, is from another count, or its sheet was taken back or is already in. Otherwise it's applied all at once. Its empty cells are free again, and its found items get their lines, counted or not.
 - **A count isn't used** if it's timed before the records, or over two minutes ahead of the lead's clock, or is for a found item that has a line by now, even an empty one. Counts are never added together.
@@ -96,9 +96,10 @@ The owner has let these stand. Each can give a wrong report, and breaks no claim
 
 ## The code
 
-In site/src, rules/ has the rules, reading/ reads pasted text, state.stet saves the count, and views/ draws it.
+In site/src, rules/ has the rules, reading/ reads pasted text, state.stet saves the count, and views/ draws it. For a team, rules/stocktake_sheets.stet is the lead's side, rules/tally.stet is a counter's, and sheet_file.stet has the files between them.
 
 It uses Stet's look, icons, data tables, tabs, dialogs, toasts, combobox and uploads. These parts were left:
 - **The data table's `grid`** has a cursor, and opens a cell to edit it. Here every cell is a field, so that one tap brings up a phone's keyboard, and an entry that's refused can wait in its cell while you count on.
 - **A dialog** isn't used to ask about a retyping, since the question has to wait in its cell, through a reload or while you count on.
+- **A data table** isn't used for the sheets that are out, which are a short list with two buttons each.
 - **Shortcuts, menus and tooltips** had nothing to do, since the only keys are a cell's, and each screen has room for its few buttons.
