@@ -115,8 +115,8 @@ view UnusedCounts(stocktake: Stocktake, unused: [Unused]) {
 
   live columns = [
     column("name", "Shelf and item", sortable: false),
-    column("entry", "Entry", sortable: false, cell_class: "wrap"),
-    column("time", "Counted at", sortable: false, cell_class: "wrap"),
+    column("entry", "Entry", sortable: false, width: 90, cell_class: "wrap"),
+    column("time", "Counted at", sortable: false, width: 120, cell_class: "wrap"),
     column("reason", "Why not", sortable: false, cell_class: "wrap"),
   ]
   live table = data_table.table(@rows, row => row.place.id(), @columns)
