@@ -39,7 +39,7 @@ The proofs are about the functions in site/src/rules, unless a row says otherwis
 | Pairing loses nothing. | A pair joins a shortage to an overage. A line's pairs, and what's adjusted or held back, add up to its difference, and no more is written off than went missing. Both lists are valued at cost, with the largest first. The losses and the surplus are the sums of what's written off and on. The net change is what all the differences are worth at cost, however they're paired, less the total that's held back. | The order of rows of equal value. The report's other figures, and its notes. |
 | Different items never pair on their names if one costs more than twice the other. | In every pair, the SKUs are the same, or have two neighboring characters swapped, or else neither line costs more than twice the other. A shortage is written off or held back in full if all the overages are of other, unswapped SKUs that cost under half as much. Wrong shelves pair at any cost. | That like names within twice the cost do pair, and that swapped SKUs pair at any cost. Reading the costs from the list. |
 | Nothing that's handed out, or shown on a counter's device, gives an expected quantity or an earlier count. | A sheet holds just these: its id, number, counter and range; the count's name and records' time; the shelf and SKU of every line; the name and case size of each item; and which of its own lines are recounts. A counter starts with no counts. | That the file is just that sheet, and is the same but for its id, whatever the records, costs, movements and counts. That a counter's device draws the same for each, and won't open a file that's been handed in. |
-| A line is out on one sheet at most, and no count closes while a sheet is out. | A line has one sheet at most, and a sheet has the same lines until it ends. A line that's out has no count, and can't be given one or removed. A closed count has no sheet out. A new sheet gets just the empty lines in its range that aren't out or unsaved, and have no earlier count by that name, and it needs a name and a line. Taking it back frees just its lines, and changes no count. The page only takes one back after a yes. | Which shelves are in a range, and which names are the same. Finding the unsaved entries. What the page says was left out. |
+| A line is out on one sheet at most, and no count closes while a sheet is out. | A line has one sheet at most, and a sheet has the same lines until it ends. A line that's out has no count, and can't be given one or removed. A closed count has no sheet out. A new sheet gets just the empty lines in its range that aren't out or unsaved, and have no earlier count by that name, and it needs a name and a line. Taking it back frees just its lines, and changes no count. The page only takes one back after a yes. | Which shelves are in a range, and which names are blank or the same. Finding the unsaved entries. What the page says was left out. |
 | Handing in is final. | A sheet has no file for the lead until it's handed in, and never changes after that. The file has just its counts and found items. Until then, a change touches one cell, and a listed item can be found wherever the sheet knows of no line for it. The page only hands in after a yes. | Waiting for unsaved entries. The number of empty cells. Writing and reading the files. |
 | A sheet comes in once at most. It never changes a count that's already there, and each count that it brings keeps its units and time. | A file is accepted just when its sheet is out, its counts are for that sheet's lines or its found items, and those are on the stock list and not on the sheet. The sheet then stays ended, and its lines are free. A refusal changes nothing. A line that has a count is left alone. Each count comes in with its entry, units and time, and the name that the sheet went out to, unless it's before the records, over two minutes ahead, or for a found item that has a line. The preview lists just those. Every found item has a line afterward. | That random ids tell counts apart. The reasons that are given, and the preview's numbers. The cost and case size of a found item. Tabs that work at once, or have fallen behind. |
 | A name stays with the count that its counter made. | A correction or a new time keeps the name, and any other retyping drops it. A count that's sent back keeps it. | The names in the report and the download. |
