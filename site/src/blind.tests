@@ -80,7 +80,7 @@ test "the setup is blind if the list comes from a file" {
   seen = any_records.map(records => {
     tab = open_tab("/", browser: "{records.tea}")
     tab.add_file("stock.csv", "text/csv", records.as_list().bytes)
-    tab.drop_files(css(".drop-zone"), ["stock.csv"])
+    tab.drop_files(css(".list-field"), ["stock.csv"])
     expect tab.is_visible("Read 4 lines on 3 shelves.")
     inspect(tab)
   })

@@ -24,7 +24,7 @@ test "a file is read without being shown" {
   set_time_limit(120s)
   tab = open_tab("/")
   tab.add_file("stock.csv", "text/csv", stock_list.bytes)
-  tab.drop_files(css(".drop-zone"), ["stock.csv"])
+  tab.drop_files(css(".list-field"), ["stock.csv"])
   expect tab.is_visible("Read 5 lines on 4 shelves.")
   expect tab.count(css("textarea")) == 0 and not tab.screen().contains("73")
   tab.click("Remove the file")
