@@ -5,7 +5,7 @@ A stocktaking sheet that hides what the records expect, allows for goods that mo
 1. **Set up.** Paste a stock list, or choose a CSV file, which is read without being shown. It needs the columns Shelf, SKU, Unit cost and Expected, and may have Item and Case size.
 2. **Count** in shelf order. Type `40`, `3 cases plus 4`, `3c4` or `5x8 - 1`, and press Enter. Each count gets a time, which you can correct if you counted on the printed sheet. If you retype an entry later, its cell asks whether that's a correction or was counted again. Tap an answer, or Tab to it and press Enter. **Add a found item** is for goods on a shelf that doesn't list them.
 3. **Paste movements,** as Reference, Time, Type, SKU, Quantity and Shelf, or in any order under a header. Rows that can't be used stay in the box, and say why.
-4. **Finish.** Large differences come back as empty recount cells. Then close the count, for a report of the likely mix-ups, the remaining adjustments and what's held back, which you can print or download.
+4. **Finish.** Large differences come back as empty recount cells. **Check for recounts** also puts back the counts that movements have since explained. Then close the count, for a report of the likely mix-ups, the remaining adjustments and what's held back, which you can print or download.
 
 A team can count on their own devices, by passing files, which you send however you like.
 
@@ -52,6 +52,8 @@ The hiding keeps honest counters from being swayed, and isn't a lock. The quanti
 
 - **A difference is large** if it's over 10% of what was expected, or is worth over 50. Both can be set. Where none were expected, as for a found item, any difference is large, so found items are recounted.
 - **A recount comes back once more** if its difference is still large, and isn't exactly the first count's. The third count is final. A recount or a third count that's left empty is uncounted. The report gives the earlier counts, and says that the last agreed with one if their differences are equal.
+- **Check for recounts puts a count back** if its recount cell is empty, it was the last to be sent back from there, and it wouldn't be sent back now, with today's movements at its own time. It keeps its entry, units, time and name, and is as if it had never been sent back. A recount that's been typed in stays, even one that's still unsaved in another tab. A second check straight after the first changes nothing.
+- **Nothing else puts a count back.** Adding or removing a movement doesn't. **Close the count** only sends large differences back, so a cell that's empty as it's pressed stays uncounted. After a late log, check before you close.
 - **While any line of a SKU is uncounted, its differences are held back,** short or over, once the pairs have been made. That line may be an empty recount or found item. They're listed apart, largest value first, with their total and the uncounted shelves, and are outside the adjustments, real losses, surplus and net change. In the download they follow the adjustments, with empty adjustment cells and a note. In both lists, ties are in the stock list's order.
 - **Closing is final.** A movement that was forgotten can't be added afterward, so the page won't close while pasted rows or unsaved entries are waiting. Both outlast a reload, and every tab sees them.
 - **A closed count's report follows today's rules,** whichever release closed it. It isn't reopened for a third count.
@@ -75,6 +77,7 @@ The hiding keeps honest counters from being swayed, and isn't a lock. The quanti
 
 - **A sheet has its range's empty cells,** recounts included, but not those that are out or have an unsaved entry. The first and last shelves have to be on the count. A blank name, or a sheet with no lines, is refused.
 - **A recount needs fresh eyes.** A line is left out, and the page says so, if a count of it by that name was sent back. Names ignore case and outer spaces. A count that the lead emptied or retyped is no longer anyone's.
+- **A count isn't put back while its line is out on a sheet,** since a line that's out has no count. A check can put it back once the sheet is taken back, or comes in with that cell empty.
 - **A sheet's file names every item and line of the count,** so that a found item can be any on the stock list, wherever the count had no line for it. One that's downloaded again knows of the lines that have been found since.
 - **A sheet is opened from the first screen,** so a count or a sheet that's already in that browser has to be discarded first, which asks. It also asks before it replaces a saved count that couldn't be read. A setup form that hasn't been started isn't kept. A file that's been handed in doesn't open there, since it has counts.
 - **A sheet isn't downloaded while the lead's browser can't save,** since its counts might never be accepted. Discarding a count warns of any sheets that are out.
@@ -88,7 +91,6 @@ The hiding keeps honest counters from being swayed, and isn't a lock. The quanti
 
 The owner has let these stand. Each can give a wrong report, and breaks no claim.
 
-- **A check doesn't wait for the movements.** One that's made before they're pasted sends true counts back, and pasting them doesn't restore those counts.
 - **A doubtful time is only warned of if it's from before the records.** `2:05` is in the morning, and `01/03` is January in an American browser. A movement in the records' own minute is applied, though it may be in them. An hour that the clocks repeat is taken as the first.
 - **A second lot that's identical to a recorded one is skipped,** unless it has a reference of its own.
 - **The setup doesn't say how it read the list.** With both Location and Bin, Location is the shelf. An unquoted `1,200` is read as 1 if its row leaves off the last column.
