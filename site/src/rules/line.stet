@@ -29,6 +29,15 @@ pub fn Line.sent_back(self) -> Line {
   }
 }
 
+// Undoes the last `sent_back`, for a line whose cell is empty.
+pub fn Line.put_back(self) -> Line {
+  if @second_count is none {
+    Line { ..self, count: @first_count, first_count: none }
+  } else {
+    Line { ..self, count: @second_count, second_count: none }
+  }
+}
+
 pub fn Line.has_close_call(self) -> Bool {
   @count is some(count) and @movements.any(movement => movement.is_close_call(count.at))
 }

@@ -407,6 +407,36 @@ pub fn Stocktake.send_back(edit self) -> Int {
   due.size
 }
 
+// Gives each line whose last count can return, as it will be with that count in its cell.
+fn Stocktake.lines_explained(self, unsaved: Set<Place>) -> Map<Place, Line> {
+  var explained = Map<Place, Line>()
+  for place, line in @lines {
+    if line.count is not none or not line.is_recount() { continue }
+    if @out_on.has(place) or unsaved.has(place) { continue }
+    restored = line.put_back()
+    if not @is_recount_due(place, restored) { explained[place] = restored }
+  }
+
+  explained
+}
+
+// Returns each count that's no longer due a recount to its empty cell, and says how many there
+// were. Someone is recounting a line that's out or has an `unsaved` entry, so that's left alone.
+fn Stocktake.put_back(edit self, unsaved: Set<Place>) -> Int {
+  if @is_closed { return 0 }
+  explained = @lines_explained(unsaved)
+  for place, line in explained { @lines[place] = line }
+  explained.size
+}
+
+// How many lines a check sent back, and how many counts it put back.
+pub data Checked { sent_back: Int, put_back: Int }
+
+pub fn Stocktake.check(edit self, unsaved: Set<Place>) -> Checked {
+  put_back = @put_back(unsaved)
+  Checked { sent_back: @send_back(), put_back }
+}
+
 pub fn Stocktake.close(edit self) fails Refusal {
   spec is_settled = every place, line in old @lines { not (old self).needs_recount(place, line) }
   claim succeeds == (is_settled and every _, handout in old @sheets { handout.stage != :out })

@@ -1,4 +1,4 @@
-import ./examples { begin, counted, jam, minute, receipt, record, shipment, tea }
+import ./examples { assign, begin, counted, jam, minute, receipt, record, shipment, tea }
 import ./item { Cost }
 
 fn differences(take stocktake: Stocktake) -> List<Int?> {
@@ -178,4 +178,123 @@ test "a correction or a new time keeps the counter's name, and any other retypin
   answer: Retyping? = each(none, some(:correction), some(:counted_again))
   stocktake.enter(tea, Typed { entry: "40", units: 40, at: minute(31) }, answer)
   expect (stocktake.lines[tea].count?.counter == "Red") == (answer == :correction)
+}
+
+const nothing_changed = Checked { sent_back: 0, put_back: 0 }
+const one_put_back = Checked { sent_back: 0, put_back: 1 }
+
+// With 48 on record, each of these counts of the tea has been sent back in turn.
+fn after_sending_back(counts: [Count]) -> Stocktake {
+  var stocktake = begin([record(tea, 48)])
+  for count in counts {
+    stocktake.set_count(tea, count)
+    expect stocktake.send_back() == 1
+  }
+
+  stocktake
+}
+
+test "a count is put back whole, as if it had never been sent back" {
+  count = Count { entry: "3c6", units: 42, at: minute(10), is_time_typed: true, counter: "Red" }
+  var stocktake = after_sending_back([count]), never_sent = begin([record(tea, 48)])
+  never_sent.set_count(tea, count)
+  never_sent.add_movement(tea, shipment(6, 5))
+  stocktake.add_movement(tea, shipment(6, 5))
+  expect stocktake.lines[tea].count is none
+  expect stocktake.check(Set()) == one_put_back and stocktake == never_sent
+}
+
+test "only the movements from the records to a count's own time can explain it" {
+  (at, checked) =
+    each((Int(-1), nothing_changed), (0, one_put_back), (10, one_put_back), (11, nothing_changed))
+  var stocktake = after_sending_back([counted(42, at: 10)])
+  stocktake.add_movement(tea, shipment(6, at))
+  expect stocktake.check(Set()) == checked
+}
+
+test "removing a movement can explain a count too, even of a found item" {
+  var stocktake = begin([record(tea, 48)])
+  stocktake.add_found(jam, record(jam, 0).item)
+  stocktake.add_movement(jam, receipt(2, 5))
+  stocktake.set_count(jam, counted(0))
+  expect stocktake.check(Set()) == Checked { sent_back: 1, put_back: 0 }
+  stocktake.remove_movement(jam, receipt(2, 5))
+  expect stocktake.check(Set()) == one_put_back and differences(stocktake) == [none, 0]
+}
+
+test "nothing is put back on a line that's out or has an unsaved entry, or in a closed count" {
+  var stocktake = after_sending_back([counted(42)]), unsaved = Set<Place>()
+  stocktake.add_movement(tea, shipment(6, 5))
+  match each("out", "unsaved", "closed") {
+    "out" => _ = stocktake.hand_out("1", assign("Red", "A1", "A1"), Set())
+    "unsaved" => unsaved.add(tea)
+    else => stocktake.close()
+  }
+
+  before = copy stocktake
+  expect stocktake.check(unsaved) == nothing_changed and stocktake == before
+}
+
+type Act = count(look: u8, at: u8) | empty | toggle_shipment(at: u8) | check
+
+// This keeps the counts that were sent back as a pile, and follows the ticket's words.
+data ModelLine { cell: Count? = none, pile: List<Count> = [], shipped_at: List<Int> = [] }
+
+fn ModelLine.expected(self, count: Count) -> Int {
+  48 - 6 * @shipped_at.count(at => minute(at) <= count.at)
+}
+
+fn ModelLine.sends_back(self, count: Count, earlier: [Count]) -> Bool {
+  gap = count.units - @expected(count)
+  gap.abs() * 10 > @expected(count)
+    and earlier.size < 2
+    and not earlier.any(first => first.units - @expected(first) == gap)
+}
+
+fn ModelLine.check(edit self) -> Checked {
+  if @cell is some(count) {
+    if not @sends_back(count, @pile) { return nothing_changed }
+    @pile.push(count)
+    @cell = none
+    return Checked { sent_back: 1, put_back: 0 }
+  }
+
+  last = @pile.last() else return nothing_changed
+  if @sends_back(last, @pile[..@pile.size - 1]) { return nothing_changed }
+  @cell = @pile.pop()
+  one_put_back
+}
+
+test "checks follow a plain model, and a second one changes nothing" (acts: [Act; 30]) {
+  var stocktake = begin([record(tea, 48)]), model = ModelLine {}
+  for act in acts {
+    match act {
+      :count(look, at) => {
+        model.cell = counted(looks[Int(look) % looks.size], at: Int(at) % 4 * 10)
+        stocktake.set_count(tea, model.cell)
+      }
+      :empty => {
+        model.cell = none
+        stocktake.set_count(tea, none)
+      }
+      :toggle_shipment(choice) => {
+        at = Int(choice) % 4 * 10
+        shipped = shipment(6, at, reference: "SO-{at}")
+        if model.shipped_at.has(at) {
+          model.shipped_at.retain(other => other != at)
+          stocktake.remove_movement(tea, shipped)
+        } else {
+          model.shipped_at.push(at)
+          stocktake.add_movement(tea, shipped)
+        }
+      }
+      :check => {
+        expect stocktake.check(Set()) == model.check()
+        expect stocktake.check(Set()) == nothing_changed
+      }
+    }
+
+    line = stocktake.lines[tea]
+    expect line.count == model.cell and line.earlier_counts() == model.pile
+  }
 }
