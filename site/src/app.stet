@@ -19,7 +19,8 @@ claim before state.take_back(_) { dialog.confirm returned true }
 
 // No view can peek at the records by closing or checking a copy of the count.
 claim never uses Stocktake.close except [state.close]
-claim never uses Stocktake.send_back except [state.send_back]
+claim never uses Stocktake.send_back except [state.send_back, state.check]
+claim never uses Stocktake.check except [state.check]
 
 view Page() {
   <div class="app">

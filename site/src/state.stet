@@ -12,7 +12,7 @@ import ./rules/item { Place }
 import ./rules/mixups { Split }
 import ./rules/movement { Movement }
 import ./rules/report { Report }
-import ./rules/stocktake { Refusal, Stocktake }
+import ./rules/stocktake { Checked, Refusal, Stocktake }
 import ./rules/tally { Tally }
 import ./rules/twins { unlisted_shelves }
 
@@ -201,6 +201,15 @@ pub fn hand_in(number: Int) -> Tally? {
 }
 
 pub fn send_back() -> Int? { change(it => it.send_back()) }
+
+pub fn check() -> Checked? {
+  if not is_still_current(@count_number) { return none }
+
+  // Another tab may have begun a recount without this one hearing.
+  drafts.read_again()
+  unsaved = Set.of(drafts.all.keys())
+  change(it => it.check(unsaved))
+}
 
 pub fn close(number: Int) {
   if not is_still_current(number) { return }

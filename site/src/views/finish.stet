@@ -1,5 +1,5 @@
-// The last step. The lead's sends large differences back and closes the count, and a counter's
-// hands the sheet in.
+// The last step. The lead's checks for recounts and closes the count, and a counter's hands the
+// sheet in.
 import icons { Icon }
 import locale
 import widgets/dialog
@@ -19,22 +19,37 @@ pub view Finish(stocktake: Stocktake, on.show_lines: Showing, on.show_movements,
   live sheets_out = stocktake.sheets_out().size
   live tolerance = stocktake.settings.tolerance
 
-  // Returns true if no line came back.
-  fn passes_check() -> Bool {
-    sent = state.send_back() else return false
-    if sent > 0 {
-      toasts.show("{lines(sent)} came back for a recount.", kind: :warning)
-      on.show_lines(:recounts)
+  fn show_recounts(sent: Int) {
+    toasts.show("{lines(sent)} came back for a recount.", kind: :warning)
+    on.show_lines(:recounts)
+  }
+
+  fn check() {
+    checked = state.check() else return
+    if checked.sent_back > 0 {
+      show_recounts(checked.sent_back)
+    } else {
+      toasts.show("No more lines need a recount.", kind: :success)
     }
 
-    sent == 0
+    if checked.put_back > 0 {
+      counts = checked.put_back.with_noun("count was", "counts were")
+      toasts.show("{counts} put back.", kind: :success)
+    }
   }
 
   action close() {
     skip if running
 
     number = state.count_number
-    if not passes_check() { return }
+
+    // This puts nothing back, so that a cell that was seen to be empty is never written off.
+    sent = state.send_back() else return
+    if sent > 0 {
+      show_recounts(sent)
+      return
+    }
+
     warning = closing_warning(@uncounted, @movements)
     if await dialog.confirm("Close the count?", detail: warning, accept: "Close and reveal") {
       state.close(number)
@@ -104,13 +119,11 @@ pub view Finish(stocktake: Stocktake, on.show_lines: Showing, on.show_movements,
       "You aren’t told by how much, or which way. "
       "A recount that’s still out comes back once more, unless it agrees with the first count."
     </p>
+    <p class="muted">
+      "“Check for recounts” also puts a count back in its empty cell if the movements have since explained it, unless its line is out on a sheet."
+    </p>
     <div class="row">
-      <button
-        disabled={@is_blocked}
-        on.click={
-          if passes_check() { toasts.show("No more lines need a recount.", kind: :success) }
-        }
-      >
+      <button disabled={@is_blocked} on.click={check()}>
         <Icon name={icons.repeat}/>"Check for recounts"
       </button>
       <button class="primary" disabled={@is_blocked or @sheets_out > 0} on.click={close()}>
