@@ -233,6 +233,27 @@ test "a check tells which lines came back, and not by how much or which way" {
   })
 }
 
+test "a check tells which counts were put back, and not how close they are" {
+  set_time_limit(180s)
+
+  // Once 20 are shipped, the jam's count is exact, over and short.
+  worlds = List.filled_by(3, i => Records { ..jam_comes_back[i], jam: [70, 67, 74][i] })
+  expect_blind(worlds, tab => {
+    start_and_count(tab)
+    check_for_recounts(tab)
+    paste_movements(tab, "SO-1,9:00,out,JAM,20")
+    tab.click("Add 1 movement")
+    go_to_step(tab, "Finish")
+    before = inspect(tab)
+    tab.click("Check for recounts")
+    expect tab.is_visible("1 count was put back.")
+    after = inspect(tab)
+    go_to_step(tab, "Count")
+    tab.click("All lines")
+    [before, after, inspect(tab)]
+  })
+}
+
 test "the last step is blind until it's asked to check" {
   set_time_limit(180s)
   expect_blind(any_records, tab => {

@@ -1,8 +1,8 @@
 // A check puts back the counts that the movements have since explained. The clock starts at 9:00.
 import csv
 import test_tabs { BrowserTab, css, role, wait }
-import ./steps { add_movement, check_for_recounts, close_count, enter, go_to_step }
-import ./team_steps { sheet_rows, start_lead }
+import ./steps { add_movement, check_for_recounts, close_count, enter, go_to_step, unknown_to }
+import ./team_steps { bring_in, hand_in, hand_out, open_sheet, sheet_rows, start_lead, take_back }
 
 with test_tabs
 
@@ -162,4 +162,74 @@ test "Finish says that a check puts counts back, and closing without one doesn't
   tab.press("escape")
   expect closed_oat(tab)
     == "uncounted||||The recount wasn’t done, so the first count of 40 isn’t used.|"
+}
+
+test "a counter's count returns with their name, after a reload" {
+  set_time_limit(120s)
+  lead = start_lead()
+  red = open_sheet("red", hand_out(lead, "Red", "A1", "A1"))
+  wait(10m)
+  enter(red, oat, "42")
+  bring_in(lead, hand_in(red))
+  expect check(lead) == [one_sent]
+  add_movement(lead, "S1,9:05,shipment,OAT,6")
+  lead.reload()
+  expect check(lead) == [none_sent, one_put_back]
+  expect sheet_rows(lead)[0] == "A1|OAT · cases of 12 · counted by Red|= 42|9:10 AM"
+  expect closed_oat(lead) == "agrees|||42||Red"
+}
+
+test "a line that's out is left to its counter, and is only put back if it's then empty" {
+  set_time_limit(180s)
+  lead = oat_sent_back("42")
+  blue = open_sheet("blue", hand_out(lead, "Blue", "A1", "A1"))
+  add_movement(lead, "S1,9:05,shipment,OAT,6")
+  expect_no_change(lead)
+  ending = each("taken back", "left empty", "recounted")
+  if ending == "recounted" { enter(blue, oat, "41") }
+  if ending == "taken back" {
+    take_back(lead, "Blue’s sheet 1")
+  } else {
+    bring_in(lead, hand_in(blue))
+  }
+
+  check_for_recounts(lead)
+  expect closed_oat(lead)
+    == if ending == "recounted" {
+      "short|-1|-2.0000|41|The first count was 42.|Blue"
+    } else {
+      "agrees|||42||"
+    }
+}
+
+test "a tab that's behind puts nothing back on a line that another is recounting" {
+  set_time_limit(180s)
+  tab = oat_sent_back("42")
+  add_movement(tab, "S1,9:05,shipment,OAT,6")
+  match each("saved", "unsaved", "out") {
+    "saved" => unknown_to(tab, other => enter(other, oat, "41"))
+    "out" => unknown_to(tab, other => _ = hand_out(other, "Blue", "A1", "A1"))
+    else => {
+      go_to_step(tab, "Count")
+      enter(tab, oat, "3+5")
+      waiting = tab.stored(:unsent, "drafts")
+      tab.press("escape")
+      tab.store(:unsent, "drafts", waiting, is_heard: false)
+    }
+  }
+
+  expect_no_change(tab)
+}
+
+test "a tab that's behind asks before it types over a count that's been put back" {
+  set_time_limit(120s)
+  tab = oat_sent_back("42")
+  add_movement(tab, "S1,9:05,shipment,OAT,6")
+  wait(50m)
+  go_to_step(tab, "Count")
+  tab.click("All lines")
+  unknown_to(tab, check_for_recounts)
+  enter(tab, oat, "41")
+  tab.click("Counted again at 10:00 AM")
+  expect closed_oat(tab) == "short|-1|-2.0000|41||"
 }

@@ -38,6 +38,21 @@ test "a count of 3,000 lines can be typed into and closed" with test_tabs {
   expect tab.texts(css(".stats dd"))[..5] == ["−$12.00", "on 4 lines", "$0.00", "on 0 lines", "500"]
 }
 
+test "one check can put back 2,000 counts and send 1,000 lines back" with test_tabs {
+  set_time_limit(180s)
+  var made = warehouse(3000)
+  places = made.lines.keys()
+  for place in places[..2000] { made.set_count(place, examples.counted(50)) }
+  expect made.send_back() == 2000
+  for place in places { made.add_movement(place, examples.shipment(50, 5)) }
+  tab = open_tab("/")
+  tab.store(:unsent, "stocktake", json.encode(Saved { stocktake: made }))
+  check_for_recounts(tab)
+  expect tab.is_visible("2,000 counts were put back.")
+  expect tab.is_visible("1,000 lines came back for a recount.")
+  expect tab.is_visible("2000 of 3000 counted")
+}
+
 test "3,000 lines can be handed out, counted and brought in on phones" with test_tabs {
   set_time_limit(180s)
   var empty = warehouse(3000)
@@ -189,6 +204,22 @@ test "a count that was saved before there were teams can be handed out" with tes
   close_count(lead)
   expect lead.texts(css(".adjustments :is(small, .signed)"))
     == ["TEA · counted by Red", "The first count was 4.", "−1", "−$3.00"]
+}
+
+test "a count that an earlier release sent back can be put back" with test_tabs {
+  set_time_limit(120s)
+  tab = open_tab("/")
+  earlier = `{"stocktake":{"settings":{"title":"Old","records_at":"2027-03-01T08:00:00Z",`
+    + `"currency":"USD","tolerance":{"percent":10,"value":50}},`
+    + `"lines":[[{"shelf":"A1","sku":"TEA"},{"item":{"name":"Tea","cost":3},"is_found":false,`
+    + `"first_count":{"entry":"2x2","units":4,"at":"2027-03-01T08:30:00Z","is_time_typed":false},`
+    + `"movements":[]}]],"is_closed":false,"on_record":[[{"shelf":"A1","sku":"TEA"},40]]},`
+    + `"splits":[],"is_practice":false,"count_number":3}`
+  tab.store(:unsent, "stocktake", earlier)
+  add_movement(tab, "S1,8:05,shipment,TEA,36")
+  check_for_recounts(tab)
+  expect team_steps.sheet_rows(tab) == ["A1|TEA · loose|= 4|8:30 AM"]
+  expect tab.value("Count of Tea at A1") == "2x2"
 }
 
 test "an entry that an earlier release refused can be corrected" with test_tabs {
