@@ -84,6 +84,14 @@ pub type Stocktake {
   claim every method {
     every id, was in old @sheets { was.stage == :out or @sheets.get(id) == was }
   }
+  // A count that was sent back waits unchanged, so that it's the same if it's put back.
+  claim every method except [send_back, put_back, check] {
+    every place, was in old @lines {
+      if @lines.get(place) is some(line) {
+        line.first_count == was.first_count and line.second_count == was.second_count
+      }
+    }
+  }
 
 pub Stocktake is Json
 
@@ -365,22 +373,24 @@ fn Stocktake.lines_due(self) -> Map<Place, Line> {
   due
 }
 
+spec fn as_recount(line: Line) -> Line {
+  Line {
+    ..line,
+    count: none,
+    first_count: if line.first_count is none { line.count } else { line.first_count },
+    second_count: if line.first_count is none { none } else { line.count },
+  }
+}
+
 // Turns each large difference into an empty recount cell, and returns how many there were. That a
-// line came back is all that an open count tells of its record.
+// line came back, or its count was put back, is all that an open count tells of its record.
 pub fn Stocktake.send_back(edit self) -> Int {
   claim if old @is_closed { identical(self, old self) }
   claim @is_closed == old @is_closed and @on_record == old @on_record
   claim @sheets == old @sheets and @out_on == old @out_on
   claim every place, line in old @lines {
     is_due = (old self).needs_recount(place, line)
-    recount = Line {
-      ..line,
-      count: none,
-      first_count: if line.first_count is none { line.count } else { line.first_count },
-      second_count: if line.first_count is none { none } else { line.count },
-    }
-
-    @lines.get(place) == if is_due and not @is_closed { recount } else { line }
+    @lines.get(place) == if is_due and not @is_closed { as_recount(line) } else { line }
   }
 
   claim @settings == old @settings and every place, _ in @lines { (old @lines).has(place) }
@@ -407,8 +417,34 @@ pub fn Stocktake.send_back(edit self) -> Int {
   due.size
 }
 
+// The line as it would be if its last count had never been sent back.
+spec fn as_if_kept(line: Line) -> Line {
+  Line {
+    ..line,
+    count: if line.second_count is none { line.first_count } else { line.second_count },
+    first_count: if line.second_count is none { none } else { line.first_count },
+    second_count: none,
+  }
+}
+
+spec fn Stocktake.is_due_back(self, place: Place, line: Line, unsaved: Set<Place>) -> Bool {
+  line.count is none
+    and line.first_count is not none
+    and @is_free(place)
+    and not unsaved.has(place)
+    and not @needs_recount(place, as_if_kept(line))
+}
+
+spec fn all_counts(line: Line) -> [Count] {
+  [line.first_count, line.second_count, line.count].filter_map(count => count)
+}
+
 // Gives each line whose last count can return, as it will be with that count in its cell.
 fn Stocktake.lines_explained(self, unsaved: Set<Place>) -> Map<Place, Line> {
+  proved require not @is_closed
+  claim every place, line in @lines { result.has(place) == @is_due_back(place, line, unsaved) }
+  claim every place, line in result { @lines.get(place) is some(was) and line == as_if_kept(was) }
+
   var explained = Map<Place, Line>()
   for place, line in @lines {
     if line.count is not none or not line.is_recount() { continue }
@@ -423,9 +459,27 @@ fn Stocktake.lines_explained(self, unsaved: Set<Place>) -> Map<Place, Line> {
 // Returns each count that's no longer due a recount to its empty cell, and says how many there
 // were. Someone is recounting a line that's out or has an `unsaved` entry, so that's left alone.
 fn Stocktake.put_back(edit self, unsaved: Set<Place>) -> Int {
+  claim identical(self, Stocktake { ..old self, lines: @lines })
+  claim every place, line in old @lines {
+    is_due = (old self).is_due_back(place, line, unsaved)
+    @lines.get(place) == if is_due { as_if_kept(line) } else { line }
+  }
+
+  claim every place, _ in @lines { (old @lines).has(place) }
+  claim (result == 0)
+    == every place, line in old @lines { not (old self).is_due_back(place, line, unsaved) }
+
   if @is_closed { return 0 }
   explained = @lines_explained(unsaved)
-  for place, line in explained { @lines[place] = line }
+  for place, line in explained {
+    invariant every other: Place {
+      is_done = explained.has(other) and not _rest.has(other)
+      @lines.get(other) == if is_done { explained.get(other) } else { (old @lines).get(other) }
+    }
+
+    @lines[place] = line
+  }
+
   explained.size
 }
 
@@ -433,6 +487,30 @@ fn Stocktake.put_back(edit self, unsaved: Set<Place>) -> Int {
 pub data Checked { sent_back: Int, put_back: Int }
 
 pub fn Stocktake.check(edit self, unsaved: Set<Place>) -> Checked {
+  claim identical(self, Stocktake { ..old self, lines: @lines })
+  claim every place, _ in @lines { (old @lines).has(place) }
+  claim every place, was in old @lines {
+    @lines.get(place)
+      == if (old self).is_due_back(place, was, unsaved) {
+        as_if_kept(was)
+      } else if (old self).needs_recount(place, was) and not @is_closed {
+        as_recount(was)
+      } else {
+        was
+      }
+  }
+
+  // No count is lost, altered, repeated or reordered, and none that's in its cell is replaced.
+  claim every place, was in old @lines {
+    @lines.get(place) is some(line)
+      and all_counts(line) == all_counts(was)
+      and (was.count is none or line.count is none or line == was)
+  }
+
+  // It leaves nothing to send back, and nothing to put back.
+  claim @is_closed or every place, line in @lines { not @needs_recount(place, line) }
+  claim every place, line in @lines { not @is_due_back(place, line, unsaved) }
+
   put_back = @put_back(unsaved)
   Checked { sent_back: @send_back(), put_back }
 }

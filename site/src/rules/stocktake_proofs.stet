@@ -1,8 +1,9 @@
-// Shows that an edit tells nothing of the records, by making it on two counts that differ in them.
+// The claims that compare two calls.
 part of stocktake
 
-// These are all the changes to a count but `send_back` and `close`, which have to use its records,
-// and those in stocktake_sheets.stet, whose claims say what they do without naming the records.
+// These are all the changes to a count but `send_back`, `check` and `close`, which have to use its
+// records, and those in stocktake_sheets.stet, whose claims say what they do without naming the
+// records.
 pub type Edit =
   | set_count(Count?)
   | enter(Typed, Retyping?)
@@ -43,4 +44,13 @@ fn attempt(edit stocktake: Stocktake, place: Place, change: Edit) -> Refusal? {
   }
 
   none
+}
+
+// A second check straight after the first changes nothing, and says so.
+pub fn second_check_is_idle(take stocktake: Stocktake, unsaved: Set<Place>) -> Bool {
+  claim result
+
+  _ = stocktake.check(unsaved)
+  checked_once = copy stocktake
+  stocktake.check(unsaved) == Checked { sent_back: 0, put_back: 0 } and stocktake == checked_once
 }
