@@ -35,6 +35,7 @@ The proofs are about the functions in site/src/rules, unless a row says otherwis
 | Each movement is applied exactly once. | A line never holds two receipts, or two shipments, with one reference, and an open count accepts any other. Adding or removing one changes nothing else. On a counted line, each movement since the records changes what was expected if it came before the count, and otherwise what's on hand. In reading/, the check for repeats skips only an exact copy. The search for movements on other shelves finds just those that a paste leaves out. | Reading the log, and finding each row's line and time. That a paste's new rows are added together or not at all. Refusing a row that's on another shelf, or a likely return. The warning for a row from before the records. |
 | An empty cell is uncounted, and is never written off. | A blank entry reads as no count, and an open count lets any line be emptied, unless it's out and so is empty already. A line with no count is in no mix-up, and its SKU has no adjustment on any shelf. No other SKU is held back. | That emptying a cell on the page removes its count. The uncounted shelves that the report names. |
 | Large differences are recounted. | A line is due a recount just when its difference is large, and is the first count's, or is the second's and isn't the same as the first's. Each allows for the movements at its own time. A check empties just those cells. A count can close just when no line is due and no sheet is out, so it only closes on a large difference if two counts agreed on it, or it's the third count's. | The number of lines that the page says came back. What the report says of the earlier counts. |
+| A count that's put back is the one that was sent back, and a second check changes nothing. | A check puts back just the last count to be sent back from each empty cell, where it's no longer due a recount, unless the line is out or has an unsaved entry, or the whole count is closed. It has the same entry, units, time and name, since nothing alters it while it waits, and it's no longer an earlier count. A check loses no count, and never replaces one in a cell with another. Adding or removing a movement puts nothing back. A second check, with the same unsaved entries, changes nothing. | Finding the unsaved entries. The number of counts that the page says were put back. That only **Check for recounts** does it, and not **Close the count**. What Recounts lists, and the report's notes. |
 | Mix-ups are wrong shelves or lookalikes. | A wrong shelf has one SKU, and lookalikes have two. Lookalikes match exactly, in what the wrong shelves leave of both differences. A pair that was turned down stays apart. Otherwise, a SKU is never written off on one shelf and written on at another. | Which names are alike, that lookalikes need like names or swapped SKUs, that they do pair, and which of several partners is chosen. |
 | Pairing loses nothing. | A pair joins a shortage to an overage. A line's pairs, and what's adjusted or held back, add up to its difference, and no more is written off than went missing. Both lists are valued at cost, with the largest first. The losses and the surplus are the sums of what's written off and on. The net change is what all the differences are worth at cost, however they're paired, less the total that's held back. | The order of rows of equal value. The report's other figures, and its notes. |
 | Different items never pair on their names if one costs more than twice the other. | In every pair, the SKUs are the same, or have two neighboring characters swapped, or else neither line costs more than twice the other. A shortage is written off or held back in full if all the overages are of other, unswapped SKUs that cost under half as much. Wrong shelves pair at any cost. | That like names within twice the cost do pair, and that swapped SKUs pair at any cost. Reading the costs from the list. |
@@ -46,7 +47,7 @@ The proofs are about the functions in site/src/rules, unless a row says otherwis
 
 These are checked as the page runs. A saved count is only loaded if its numbers are in range, no line repeats a movement, and its sheets keep the rules above on what's out. A change that was meant for one count is ignored if that count has been discarded. A count isn't closed while any tab has pasted rows or unsaved entries waiting, nor a sheet handed in with unsaved entries. And a file isn't accepted if another tab has changed what its preview said.
 
-The hiding keeps honest counters from being swayed, and isn't a lock. The quantities are in the browser's storage, where its developer tools can read them. Whether a line comes back also says whether it was close, so someone who kept changing a count and checking it could work the record out. Likewise, a counter's file isn't signed, so one that's been edited by hand is believed, and names are as the lead typed them.
+The hiding keeps honest counters from being swayed, and isn't a lock. The quantities are in the browser's storage, where its developer tools can read them. Whether a line comes back, or its count is put back, also says whether it was close, so someone who kept changing a count or its movements, and checking it, could work the record out. Likewise, a counter's file isn't signed, so one that's been edited by hand is believed, and names are as the lead typed them.
 
 ## What the brief left open
 
