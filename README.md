@@ -24,28 +24,39 @@ It's written in Stet, whose pages are experimental, and it has only been tried i
 
 ## The rules that it keeps
 
-The proofs are about the functions in site/src/rules, unless a row says otherwise, and cover calls that return. That the page passes them the right values, saves their results, and draws or downloads them rightly is only tested.
+The proofs are about the functions in site/src/rules, unless a row says otherwise, and cover calls that return. These are only tested, for every rule:
 
-| Rule | Proved | Only tested |
+- **Reading** the stock list, the movement log, an entry such as `3c4`, and a team's files. The proofs take what was read as true, so a row that's misread gives a wrong report. REVIEWS.md has such cases.
+- **The page:** that it passes the rules the right values, such as the time and which entries are unsaved, and that it saves their results, even with several tabs open.
+- **What's shown and downloaded,** including the shelf order, the numbers in notices and previews, and the report's notes.
+
+A *line* is one SKU on one shelf. It's *out* while it's on a sheet that a counter has. The *records* are the expected quantities, as they were at the time that's given in the setup.
+
+| Rule | Proved | Also only tested |
 |-|-|-|
-| Expected quantities stay hidden until the count is closed. | An open count gives out no findings, which are what the report is made from. Changing a count, a time, a movement or a found line gives the same lines, or the same refusal, whatever the records expect. The page only closes a count after a yes, and the compiler checks that no view closes or checks a copy. | That nothing else shows them. They're in a private field, though any code could read them from a count's JSON. Three counts with different records draw the same text at each step, in the dialogs, in a search and on the printed sheet. Each step and dialog also has the same classes, styles, tooltips and labels. |
-| A count starts from its records. | A new count has an uncounted line for each record, with its item and expected quantity, and no other lines. No change alters those items or quantities, or removes those lines. | Reading the stock list, which refuses a shelf and SKU that come twice. |
-| A change does just what it says. | An open count accepts any count of one of its lines that isn't out on a sheet, and any time for that count, unless it's from before the records. A new time leaves the units alone. A found item can be added wherever it has no line, starts uncounted, and can be removed while it has no movements and isn't out. None of these touches another line, and one that's refused changes nothing. A closed count never changes. | What an entry such as `3c4` comes to. The shelf order. Tabs that work at once, or have fallen behind. |
-| A correction never changes a count's time. | An entry that's typed over two minutes after its cell's time is only saved with an answer. A correction keeps the count's time, or the refused entry's if there's no count. Counting again takes the retyping's. That holds on a counter's sheet too. | Noting when each entry was typed or refused. That the cell asks, that each button gives its own answer, and that the close waits for one. |
-| Each movement is applied exactly once. | A line never holds two receipts, or two shipments, with one reference, and an open count accepts any other. Adding or removing one changes nothing else. On a counted line, each movement since the records changes what was expected if it came before the count, and otherwise what's on hand. In reading/, the check for repeats skips only an exact copy. The search for movements on other shelves finds just those that a paste leaves out. | Reading the log, and finding each row's line and time. That a paste's new rows are added together or not at all. Refusing a row that's on another shelf, or a likely return. The warning for a row from before the records. |
-| An empty cell is uncounted, and is never written off. | A blank entry reads as no count, and an open count lets any line be emptied, unless it's out and so is empty already. A line with no count is in no mix-up, and its SKU has no adjustment on any shelf. No other SKU is held back. | That emptying a cell on the page removes its count. The uncounted shelves that the report names. |
-| Large differences are recounted. | A line is due a recount just when its difference is large, and is the first count's, or is the second's and isn't the same as the first's. Each allows for the movements at its own time. A check empties just those cells. A count can close just when no line is due and no sheet is out, so it only closes on a large difference if two counts agreed on it, or it's the third count's. | The number of lines that the page says came back. What the report says of the earlier counts. |
-| A count that's put back is the one that was sent back, and a second check changes nothing. | A check puts back just the last count to be sent back from each empty cell, where it's no longer due a recount, unless the line is out or has an unsaved entry, or the whole count is closed. It has the same entry, units, time and name, since nothing alters it while it waits, and it's no longer an earlier count. A check loses no count, and never replaces one in a cell with another. Adding or removing a movement puts nothing back. A second check, with the same unsaved entries, changes nothing. | Finding the unsaved entries. The number of counts that the page says were put back. That only **Check for recounts** does it, and not **Close the count**. What Recounts lists, and the report's notes. |
-| Mix-ups are wrong shelves or lookalikes. | A wrong shelf has one SKU, and lookalikes have two. Lookalikes match exactly, in what the wrong shelves leave of both differences. A pair that was turned down stays apart. Otherwise, a SKU is never written off on one shelf and written on at another. | Which names are alike, that lookalikes need like names or swapped SKUs, that they do pair, and which of several partners is chosen. |
-| Pairing loses nothing. | A pair joins a shortage to an overage. A line's pairs, and what's adjusted or held back, add up to its difference, and no more is written off than went missing. Both lists are valued at cost, with the largest first. The losses and the surplus are the sums of what's written off and on. The net change is what all the differences are worth at cost, however they're paired, less the total that's held back. | The order of rows of equal value. The report's other figures, and its notes. |
-| Different items never pair on their names if one costs more than twice the other. | In every pair, the SKUs are the same, or have two neighboring characters swapped, or else neither line costs more than twice the other. A shortage is written off or held back in full if all the overages are of other, unswapped SKUs that cost under half as much. Wrong shelves pair at any cost. | That like names within twice the cost do pair, and that swapped SKUs pair at any cost. Reading the costs from the list. |
-| Nothing that's handed out, or shown on a counter's device, gives an expected quantity or an earlier count. | A sheet holds just these: its id, number, counter and range; the count's name and records' time; the shelf and SKU of every line; the name and case size of each item; and which of its own lines are recounts. A counter starts with no counts. | That the file is just that sheet, and is the same but for its id, whatever the records, costs, movements and counts. That a counter's device draws the same for each, and won't open a file that's been handed in. |
-| A line is out on one sheet at most, and no count closes while a sheet is out. | A line has one sheet at most, and a sheet has the same lines until it ends. A line that's out has no count, and can't be given one or removed. A closed count has no sheet out. A new sheet gets just the empty lines in its range that aren't out or unsaved, and have no earlier count by that name, and it needs a name and a line. Taking it back frees just its lines, and changes no count. The page only takes one back after a yes. | Which shelves are in a range, and which names are blank or the same. Finding the unsaved entries. What the page says was left out. |
-| Handing in is final. | A sheet has no file for the lead until it's handed in, and never changes after that. The file has just its counts and found items. Until then, a change touches one cell, and a listed item can be found wherever the sheet knows of no line for it. The page only hands in after a yes. | Waiting for unsaved entries. The number of empty cells. Writing and reading the files. |
-| A sheet comes in once at most. It never changes a count that's already there, and each count that it brings keeps its units and time. | A file is accepted just when its sheet is out, its counts are for that sheet's lines or its found items, and those are on the stock list and not on the sheet. The sheet then stays ended, and its lines are free. A refusal changes nothing. A line that has a count is left alone. Each count comes in with its entry, units and time, and the name that the sheet went out to, unless it's before the records, over two minutes ahead, or for a found item that has a line. The preview lists just those. Every found item has a line afterward. | That random ids tell counts apart. The reasons that are given, and the preview's numbers. The cost and case size of a found item. Tabs that work at once, or have fallen behind. |
-| A name stays with the count that its counter made. | A correction or a new time keeps the name, and any other retyping drops it. A count that's sent back keeps it. | The names in the report and the download. |
+| Expected quantities stay hidden until the count is closed. | An open count gives out nothing to make a report from. Changing a count, a time, a movement or a found line has the same result whatever the records expect. The page only closes a count after a yes, and no screen can peek by closing or checking a copy. | That nothing else shows them, though any code could read them from the saved count. Three counts with different records look the same at each step, in the dialogs, in a search and in print. |
+| A count starts from its records. | A new count has an uncounted line for each record, with its item and expected quantity, and no other lines. Nothing later changes those items or quantities, or removes those lines. | Refusing a shelf and SKU that come twice in the list. |
+| A change does just what it says. | In an open count, any line that isn't out can be given a count, at any time that isn't before the records. A new time leaves the units alone. A found item can be added wherever it has no line, and starts uncounted. It can be removed while it has no movements and isn't out. None of these touches another line, and one that's refused changes nothing. A closed count never changes. | |
+| A correction never changes a count's time. | This is proved of the answer **Correction**, on the lead's page and on a counter's sheet. An entry that's retyped over two minutes after its time isn't saved without an answer. **Correction** keeps the count's time, or the refused entry's if there's no count. **Counted again** takes the new time. So does a retyping within two minutes, unless the time was set by hand, and so does filling a cell that was emptied. | That the cell asks, and that each button gives its own answer. |
+| Each movement is applied exactly once. | This is proved line by line. A line never holds two receipts, or two shipments, with one reference, and an open count accepts any other movement. Each one since the records changes what was expected if it came before the line's count, and otherwise what's on hand. Adding or removing one changes nothing else. In reading/, a row is only skipped as a repeat if it's an exact copy. | That a paste's new rows are added together or not at all. Refusing a likely return, or a row that differs from a recorded one only in its shelf. A row that's pasted again with another type, or with another shelf and time, is a new movement, so remove the wrong one. |
+| An empty cell is uncounted, and is never written off. | A blank entry is no count, and an open count lets any counted line be emptied. An uncounted line is in no mix-up, and its SKU has no adjustment on any shelf. No other SKU is held back. That SKU's counted shelves can still be in a mix-up, whose card may say to rebook some of it. | |
+| Large differences are recounted. | A first count is due a recount just when its difference is large. So is a second, unless it has the same difference as the first. A third is final. Each allows for the movements at its own time. A check empties just the cells that are due. A count can close just when none is due and no sheet is out. | |
+| A count that's put back is the one that was sent back, and a second check changes nothing. | A check puts back the last count that was sent back from an empty cell, just when it's no longer due a recount. It leaves alone a line that's out or has an unsaved entry. The count returns with the same entry, units, time and name, and is no longer an earlier count. A check never loses a count, or replaces one with another. Adding or removing a movement puts nothing back. A second check, with the same unsaved entries, changes nothing. | That **Close the count** puts nothing back. |
+| Mix-ups are wrong shelves or lookalikes. | A wrong shelf has one SKU, and lookalikes have two. Lookalikes are short and over by exactly the same amount, once wrong shelves are allowed for. A pair that was turned down stays apart. Otherwise, a SKU is never written off on one shelf and written on at another. | That lookalikes need like names or swapped SKUs, and that they do pair. Which names are alike, and which of several partners is chosen. |
+| Pairing loses nothing. | A pair joins a shortage to an overage. A line's pairs, and what's adjusted or held back, add up to its difference, and no more is written off than went missing. Adjustments, and what's held back, are valued at cost, with the largest first. The losses and the surplus are the sums of what's written off and on. The net change is what all the differences are worth at cost, less what's held back. | The order of rows of equal value. The report's other figures. |
+| Different items never pair on their names if one costs more than twice the other. | In every pair, the SKUs are the same, or have two neighboring characters swapped, or else neither line costs more than twice the other. So a shortage is written off or held back in full if all the overages are of other, unswapped SKUs that cost under half as much. Wrong shelves pair at any cost. | That swapped SKUs pair at any cost. |
+| Nothing that's handed out, or shown on a counter's device, gives an expected quantity or an earlier count. | A sheet holds just these: its id, number, counter and range; the count's name and the records' time; the shelf and SKU of every line; the name and case size of each item; and which of its own lines are recounts. A counter starts with no counts. | That the file, apart from its id, and the counter's screens are the same whatever the records, costs, movements and counts. That a counter can't open a file that's been handed in. |
+| A line is out on one sheet at most, and no count closes while a sheet is out. | Both are proved. A sheet keeps the same lines until it's brought in or taken back. A line that's out has no count, and the lead can't give it one or remove it. A new sheet needs a name and a line. It gets just the empty lines in its range that aren't out, have no unsaved entry, and have no earlier count by that name. Taking it back frees just its lines, and changes no count. The page only does that after a yes. | Which shelves are in a range, and which names are blank or the same. |
+| Handing in is final. | A sheet has no file for the lead until it's handed in, which the page only does after a yes. The file has just its counts and found items, and the sheet never changes again. Until then, a change touches one cell, and a listed item can be added as found wherever the sheet knows of no line for it. | |
+| A sheet comes in once at most. It never changes a count that's already there, and each count that it brings keeps its units and time. | A file is accepted just when its sheet is out, and it has only that sheet's lines, and found items from the stock list. Its lines are then free, and it can't come in again. A refusal changes nothing, and a line that has a count is left alone. Each count comes in with its entry, units and time, and its counter's name. It's left out if it's before the records, over two minutes ahead, or for a found item that has a line, and the preview lists just those. Every found item has a line afterward. | That random ids tell counts apart. The reasons that are given. The cost and case size of a found item. |
+| A name stays with the count that its counter made. | **Correction** or a new time keeps the name, and any other retyping drops it. A count that's sent back keeps it. | |
 
-These are checked as the page runs. A saved count is only loaded if its numbers are in range, no line repeats a movement, and its sheets keep the rules above on what's out. A change that was meant for one count is ignored if that count has been discarded. A count isn't closed while any tab has pasted rows or unsaved entries waiting, nor a sheet handed in with unsaved entries. And a file isn't accepted if another tab has changed what its preview said.
+These aren't proved, but are checked as the page runs:
+
+- A saved count is only loaded if its numbers are in range, no line repeats a movement, and its sheets keep the rules above on what's out.
+- A change that was meant for a count is ignored if that count has been discarded.
+- A count isn't closed while any tab has pasted rows or unsaved entries waiting, and a sheet isn't handed in with unsaved entries.
+- A counter's file isn't accepted if another tab has changed what its preview said.
 
 The hiding keeps honest counters from being swayed, and isn't a lock. The quantities are in the browser's storage, where its developer tools can read them. Whether a line comes back, or its count is put back, also says whether it was close, so someone who kept changing a count or its movements, and checking it, could work the record out. Likewise, a counter's file isn't signed, so one that's been edited by hand is believed, and names are as the lead typed them.
 
