@@ -64,3 +64,74 @@ The limits that the owner has let stand still give wrong answers. Two missing $9
 - 10,000 lines with 10,000 movements, whose preview took 4 s. A report on 3,000 lines that all differ took 4 s, and their blank sheet printed to 278 pages in 27 s.
 
 I didn't try another browser, a real phone, or a browser that's killed while saving.
+
+## 2027-01-08, a second look, at 54393c2
+
+Four more bugs. The code is the same as above, so that review's bugs still stand. This one looked at other languages, the stock list, the keys, lookalikes' names and crashes. Each bug was seen in the built page, in Chromium, with the usual settings, and records taken at 9:00 on January 15, 2027.
+
+### Bugs, worst first
+
+**1. A German browser reads numbers as an American one does, so they can be out by a thousand times.** Set the browser's languages to `de-DE, de, en-US, en`, and start from this list.
+
+    Shelf;SKU;Item;Unit cost;Expected
+    A1;BOLT;Bolt;2,50;3.000
+
+Count 1000 at 9:10, and add this log. Check, recount it as 1000, and close.
+
+    Ref;Time;Type;SKU;Qty
+    S1;9:05;out;BOLT;2.000
+
+- **Right:** S1 ships 2,000, and BOLT agrees. README.md says that if a paste doesn't settle such a number, "the browser's language does". It does agree in a browser that's set to `en-DE`.
+- **Seen:** S1 is previewed as "New", with −2 and no warning, and the report writes off 1,998, as real losses of −$4,995.00.
+- **In the stock list, there's no preview to give it away.** With a cost of `2` in that list, `3.000` is read as 3, and a true count of 3000 writes on +$5,994.00. In German, French and Brazilian browsers, a cost of `1,250` is read as 1,250, and a shipment of `4,000` as 4,000.
+- **Dates are American too.** In a French browser, `15/01/2027 9:05` is refused, as needing a time. On March 2, `02/03/2027 9:05` is February 3, and is previewed as too early.
+
+**2. After Tab from a found item's cell, two counts are lost, and the third goes on the wrong line.**
+
+    Shelf,SKU,Item,Unit cost,Expected
+    A1,OAT,Oat milk,2,48
+    A2,TEA,Green tea,3,70
+    A3,RICE,Rice,5,30
+    A4,SALT,Salt,1,32
+    A5,SOY,Soy milk,2,28
+
+Type `44` and `70`, with Tab after each. Add OAT as a found item at A2, and go on from its cell with `4`, `30`, `32` and `28`, with Tab after each. Check, recount the found item as 4, and close.
+
+- **Right:** Tab goes on to the next cell, as it does from any other cell that's just been filled. RICE, SALT and SOY agree, and nothing is written off, as happens with Enter.
+- **Seen:** after the `4`, nothing has the focus. The `30` and `32` go nowhere, and the `28` is saved as RICE's count. The report writes off 2 RICE, for −$10.00, and SALT and SOY are uncounted. Someone who's watching the screen would notice, but not someone who's typing from the printed sheet.
+
+**3. Items that share only a size can pair as lookalikes, which hides a loss.** Count A1 as 36 and B7 as 44, and close.
+
+    Shelf,SKU,Item,Unit cost,Expected
+    A1,1001,Hoodie (Size: Large),12,40
+    B7,2500,Apron (Size: Large),10,40
+
+- **Right:** real losses of −$48.00, and a surplus of +$40.00, as without the colons. README.md says that names have to share "not just a size", and both words are on its list of sizes.
+- **Seen:** real losses of $0.00, and a card that says "Rebook 4 from SKU 1001 to SKU 2500". `Gin • 1L` also pairs with `Paint • 1L`, and so do those two with `[large]` or `½L` in place of `• 1L`.
+
+**4. Some plain lookalikes never pair.** Do the same, with the names `HP 302 Black` and `HP 302 Colour`.
+
+- **Right:** they pair, as `Canon 302 Black` and `Canon 302 Colour` do. They share two words of three, and neither is a size, which is README.md's rule.
+- **Seen:** there's no mix-up, and 4 are written off, as real losses of −$48.00. `7UP 330ml` doesn't pair with `7UP 500ml` either, though `Cola` does in those sizes. Nor do two sizes of `WD-40`, or `LG TV 43` and `LG TV 50`.
+
+### For the owner to decide
+
+These follow README.md, or it doesn't cover them, but each could hurt a user. I tried them all. OAT is from the first review's records, with 48 expected, in cases of 12, at $2.
+
+1. **Should the setup still keep quiet about the columns that it chose?** That limit reaches money and quantities, and not just shelves. With 2 under `Unit cost (USD)` and 5 under `Price`, 4 missing OAT are a loss of $20.00. With 2 under `Unit price` and the line's total of 96 under `Cost`, they're $384.00. With 4 under `Expected` and `CS` under `UOM`, a count of 44 writes on 40. With the 4 cases on hand under `Case qty`, the sheet says "cases of 4", which shows the counter a part of the record.
+2. **Should removing a found item ask first, once it has been counted?** A found item is always sent back, and **Remove** then sits beside its empty cell, one Tab away. One press drops the line and its count, with no question and no Undo. The 4 OAT that had been found were then written off at A1.
+3. **Should a half-typed entry be safe while its counter looks at another tab?** Type `3 cases plus `, switch tabs, come back and type `4`. Coming back selects the whole entry, so the count is saved as 4, and not 40.
+4. **Should `000123` and `123` be one reference?** A spreadsheet drops such zeros. The same shipment of 4, pasted once each way, is applied twice, and a true count of 44 writes on 4.
+5. **Should stock on hand that's below zero be flagged?** With OAT counted as 48, and 60 shipped afterward, the line "Agrees", with −12 on hand and no note.
+6. **Should `2 cases x 3` and `10-2` be refused for an item that comes in cases?** They come to 6 and 8, where a counter may mean three stacks of two cases, or 10 cases and 2. The cell does show its total.
+7. **Should saving a count's time, unchanged, keep its seconds?** A true count of 44 at 9:10:40 moves to 9:10:00, ahead of a shipment of 4 at 9:10:15. Those 4 are written off, with a note.
+
+### What else I tried, and found right
+
+- Killing the browser just after a count, a half-typed entry, a counter's found item and a close. Each was there when it was started again, and the counter's sheet came in whole.
+- Typing with no pause down 3,000 lines, and at a typist's pace on a processor that was slowed six times. Every entry reached its own cell. So did one that was scrolled out of view as it was typed, and one from a composing keyboard.
+- Stock lists with a byte order mark, other line endings, other encodings and stray quotation marks. Each was read rightly or refused. So were half a date, a two-digit year and bad limits in the setup form.
+- The largest costs and quantities that are allowed, in the report and its download. Printing a report with 336 adjustments, which drew them all. The practice, by touch, on a screen 360 pixels wide.
+- Reports in which every name is like every other. With 3,000 lines that differ, closing took 4 to 5 s, and each **Not a mix-up** took 3 to 4 s. With 10,000, each took 40 s.
+
+I didn't try another browser, a real phone or a power cut. The issue left out the check of what README.md calls proved.
