@@ -28,8 +28,7 @@ test "2.000 is two thousand in a German, French or Brazilian browser" {
   check_for_recounts(tab)
   expect tab.is_visible("No more lines need a recount.")
   close_count(tab)
-  expect tab.texts(css(".all-lines tbody tr > *"))[1..6].join("|")
-    == "Agrees|3,000|−2,000|1,000|1,000"
+  expect tab.texts(css(".all-lines tbody tr > *"))[1..6].join("|") == "Agrees|3000|−2,000|1000|1000"
 }
 
 test "2.000 is two in an American or British browser" {

@@ -7,6 +7,7 @@ import ../rules/item { Place, SomeUnits }
 import ../rules/line { Line }
 import ../rules/movement { Direction, Movement, close_call }
 import ../rules/twins { unlisted_shelves }
+import ./notation { Notation }
 import ./numbers { read_whole, shared_mark }
 import ./pasted { Pasted, Row, Unreadable, as_code, shelf_headings, sku_headings, split_rows }
 import ./times { leading_date, read_time }
@@ -16,6 +17,7 @@ import ./times { leading_date, read_time }
 pub data Context {
   now: Moment,
   day: Date?,
+  notation: Notation,
   direction: Direction? = none,
   returns: List<LikelyReturn> = [],
 }
@@ -57,6 +59,8 @@ fn Columns.has(self, column: Int) -> Bool {
   [@reference, @date, @time, @direction, @sku, @quantity, @shelf].has(column)
 }
 
+fn Columns.when(self, row: Row) -> Text { "{row.cell(@date)} {row.cell(@time)}" }
+
 pub fn read_log(text: Str, lines: Map<Place, Line>, context: Context) -> MovementLog
     fails Unreadable {
   pasted = split_rows(text)
@@ -64,7 +68,7 @@ pub fn read_log(text: Str, lines: Map<Place, Line>, context: Context) -> Movemen
   header_size = if named is none { 0 } else { 1 }
   columns = named else Columns {}
   quantities = pasted.rows.map(row => row.cell(columns.quantity))
-  decimal_mark = shared_mark(quantities, locale.decimal_mark())
+  decimal_mark = shared_mark(quantities, context.notation.decimal_mark)
   body = pasted.rows[header_size..]
   readings = body.map(row => {
     {
@@ -177,7 +181,7 @@ fn find_return(row: Row, columns: Columns, has_positive: Bool, context: Context)
   if not is_negative or not is_shipment(row, columns, context) { return none }
   found = LikelyReturn {
     reference: as_code(row.cell(columns.reference)),
-    time: "{row.cell(columns.date)} {row.cell(columns.time)}",
+    time: columns.when(row),
     sku: as_code(row.cell(columns.sku)),
   }
 
@@ -219,7 +223,7 @@ fn read_row(
     fail Unreadable { reason: "It needs a reference, so that it can’t be applied twice." }
   }
 
-  at = read_time("{row.cell(columns.date)} {row.cell(columns.time)}".trim(), context.day)
+  at = read_time(columns.when(row).trim(), context.day, context.notation)
   if at > context.now + close_call { fail Unreadable { reason: "That time hasn’t come yet." } }
   place = find_place(as_code(row.cell(columns.sku)), as_code(row.cell(columns.shelf)), lines)
   quantity = row.cell(columns.quantity)
@@ -241,7 +245,7 @@ fn check_other_columns(
   lines: Map<Place, Line>,
   context: Context,
 ) fails Unreadable {
-  has_no_date = leading_date("{row.cell(columns.date)} {row.cell(columns.time)}") is none
+  has_no_date = leading_date(columns.when(row), context.notation) is none
   has_no_type = row.cell(columns.direction).is_empty()
   has_no_shelf = row.cell(columns.shelf).is_empty()
   has_no_unit = not row.cell(columns.quantity).lower_ascii().bytes.any(byte => byte is 'a'..='z')
@@ -268,7 +272,7 @@ fn unread(cell: Str, heading: Str) -> Unreadable {
 
 // An expiry date, or a code such as 01-02-03, isn't a day on which the goods could have moved.
 fn is_another_day(cell: Str, context: Context) -> Bool {
-  day = leading_date(cell) else return false
+  day = leading_date(cell, context.notation) else return false
   today = locale.local_date(context.now) else return false
   day != context.day and day <= today and day.year >= today.year - 1
 }

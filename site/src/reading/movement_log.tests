@@ -1,6 +1,7 @@
 import messages
 import ../rules/examples { begin, counted, jam, minute, receipt, record, shipment, tea }
 import ../rules/item { Item }
+import ./notation { american }
 
 // The records were taken at 08:00, and it's now 09:00.
 with Intl = messages.English { offset: 0s }
@@ -13,7 +14,12 @@ fn read(text: Str, direction: Direction? = none) -> MovementLog {
     (Place { shelf: "B1", sku: "JAM" }, Line { item }),
     (Place { shelf: "B2", sku: "TEA" }, Line { item, is_found: true }),
   ])
-  read_log(text, lines, Context { now: minute(60), day: time.date(minute(0)), direction })
+  read_log(text, lines, Context {
+    now: minute(60),
+    day: time.date(minute(0)),
+    notation: american,
+    direction,
+  })
 }
 
 test "a log is read by its headings, or else in the usual order" {
@@ -89,7 +95,7 @@ test "a log that's pasted again as it grows moves each row once" (
 
   var stocktake = begin([record(tea, 5000, cost: 0), record(jam, 5000)])
   for size in sizes.map(it => min(Int(it), rows.size)) + [rows.size] {
-    context = Context { now: minute(60), day: none }
+    context = Context { now: minute(60), day: none, notation: american }
     log = read_log(rows[..size].join("\n"), stocktake.lines, context)
     expect log.leftover == ""
     for (place, movement) in log.new_movements() { stocktake.add_movement(place, movement) }
@@ -135,7 +141,7 @@ test "a row is refused for its shelf just when the paste leaves out a recorded t
 ) {
   places = List.filled_by(6, i => Place { shelf: "A{i % 3 + 1}", sku: ["TEA", "JAM"][i % 2] })
   var stocktake = begin(places.map(place => record(place, 10))), recorded = List<Lot>()
-  context = Context { now: minute(60), day: time.date(minute(0)) }
+  context = Context { now: minute(60), day: time.date(minute(0)), notation: american }
   pastes: List<List<Lot>> = [first, second, second + first.filter(lot => lot.shelf != 3)]
   for lots in pastes {
     log = read_log(lots.map(lot => lot.row()).join("\n"), stocktake.lines, context)

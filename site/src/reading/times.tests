@@ -1,8 +1,11 @@
 import messages
+import ./notation { american }
 
 with Intl = messages.English { offset: -5h }
 
-fn in_utc(text: Str) -> Text { time.format_ms(read_time(text, Date.of(2027, 3, 1))) }
+fn in_utc(text: Str) -> Text {
+  time.format_ms(read_time(text, Date.of(2027, 3, 1), american))
+}
 
 test "there are many ways to write five past two" {
   text = each(
@@ -27,5 +30,5 @@ test "a time that would have to be guessed is refused" {
   expect in_utc(
     each("", "2027-03-01", "noon", "25:00", "14:05 pm", "2/30/2027 9:00", "14:05 EST")
   ) fails Unreadable { .. }
-  expect read_time("14:05", none) fails Unreadable { .. }
+  expect read_time("14:05", none, american) fails Unreadable { .. }
 }

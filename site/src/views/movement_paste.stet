@@ -2,6 +2,7 @@
 import locale
 import time { Date }
 import widgets/toasts
+import ../language
 import ../reading/movement_log { Context, LogRow, MovementLog, Verdict, read_log }
 import ../rules/movement { Direction }
 import ../rules/stocktake { Settings, Stocktake }
@@ -25,6 +26,7 @@ pub view MovementPaste(stocktake: Stocktake) {
   live context = Context {
     now: @now,
     day: if @is_first_day { @first_day } else { @chosen_day },
+    notation: language.notation,
     direction: @direction,
     returns: state.likely_returns,
   }

@@ -1,7 +1,7 @@
 // The first screen, where a count is set up from a stock list.
 import icons { Icon }
-import locale
 import uploads
+import ../language
 import ../reading/stock_list { StockList, read_stock_list }
 import ../rules/stocktake { Settings, Stocktake }
 import ../rules/tolerance { Percent, Tolerance, WholeAmount, usual_tolerance }
@@ -66,7 +66,7 @@ view SetupForm() {
   var percent: Percent? = usual_tolerance.percent
   var worth: WholeAmount? = usual_tolerance.value
   var is_in_future = false
-  live list = read_stock_list(@text, locale.decimal_mark())
+  live list = read_stock_list(@text, language.notation.decimal_mark)
   live is_ready = not @list.records.is_empty() and @list.problems.is_empty()
 
   fn start() {
