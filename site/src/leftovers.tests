@@ -1,6 +1,6 @@
 // Rows that stay in the paste box, in an American browser.
 import test_tabs { BrowserTab, css, wait }
-import ./steps { add_movement, close_count, enter, go_to_step }
+import ./steps { add_movement, close_count, enter, go_to_step, paste_movements }
 import ./team_steps { add_found, start_lead }
 
 with test_tabs
@@ -59,4 +59,74 @@ test "a row that waits for its found item still brings 2,000" {
   add_found(tab, "C7", "TEA")
   go_to_step(tab, "Movements")
   expect tab.texts(css(".preview li")) == ["New R2: +2,000 of TEA at C7, 9:05 AM"]
+}
+
+// Each is S1 with a fault that gets it refused, and the typing that mends it.
+table Fault | row: Str                  | flawed: Str   | mended: Str {
+  shelf     | "S1;9:05;out;TEA;4,000;"  | "4,000;"      | "4,000;A2"
+  reference | ";9:05;out;TEA;4,000;A2"  | ";9:05"       | "S1;9:05"
+  several   | "S1;905;out;TAE;4,000;A2" | "905;out;TAE" | "9:05;out;TEA"
+  quantity  | "S1;9:05;out;TEA;four;A2" | "four"        | "4,000"
+  missing   | "S1;9:05;TEA;4,000;A2"    | "TEA"         | "out;TEA"
+}
+
+// These are the ways in which P1, which shows the decimal comma, can stop showing it.
+type Loss = added | deleted | retyped
+
+test "a row keeps its quantity whatever is mended, and whatever becomes of the rest of its paste" {
+  set_time_limit(180s)
+  tab = start_lead()
+  wait(10m)
+  fault = Fault.all[each(0..Fault.all.size)]
+  for loss in Loss.all {
+    rest = "P{Int(loss)};9:06;in;OAT;1.200,000;\n"
+    paste_movements(tab, "Ref;Time;Type;SKU;Qty;Shelf\n{rest}{fault.row}")
+    match loss {
+      :added => tab.click("Add 1 movement")
+      :deleted => mend(tab, rest, "")
+      :retyped => mend(tab, "1.200,000", "1200")
+    }
+
+    // For a moment, the box can't be split into cells at all.
+    mend(tab, "Shelf", `"Shelf`)
+    reload(tab)
+    mend(tab, `"Shelf`, "Shelf")
+    mend(tab, fault.flawed, fault.mended)
+    reload(tab)
+    expect tab.texts(css(".preview li")).has("New S1: −4 of TEA at A2, 9:05 AM")
+    tab.click("Clear the box")
+  }
+}
+
+test "a leftover row and a log that's pasted below it each keep their own numbers" {
+  set_time_limit(120s)
+  tab = start_lead()
+  wait(10m)
+  (first, second, shipped) = each(
+    ("2,00", "2.00", ["−4 of TEA", "−3,000 of OAT"]),
+    ("2", "2,00", ["−4,000 of TEA", "−3 of OAT"]),
+  )
+  add_movement(tab, "P1;9:05;in;OAT;{first};\nS1;9:05;out;TEA;4,000;")
+  tab.type(box, "{tab.value(box)}P2;9:05;in;OAT;{second}\nS2;9:05;out;OAT;3,000")
+  mend(tab, "4,000;", "4,000;A2")
+  for words in shipped { expect tab.has_text(css(".preview"), words) }
+}
+
+test "a fraction that's left in the box doesn't turn into a whole number" {
+  set_time_limit(120s)
+  tab = start_lead()
+  wait(10m)
+  add_movement(tab, "P1;9:05;in;OAT;2,00\nP2;9:05;in;OAT;1,250")
+  expect tab.texts(css(".preview .badge")) == ["Row 1"]
+}
+
+test "typing 4,000 a key at a time doesn't give the log a decimal comma on the way" {
+  set_time_limit(120s)
+  tab = start_lead()
+  wait(10m)
+  go_to_step(tab, "Movements")
+  tab.type(box, "P1;9:05;in;OAT;3,000\nP2;9:05;in;OAT;")
+  for key in ["4", ",", "0", "0", "0"] { tab.press(key) }
+  expect tab.texts(css(".preview li"))
+    == ["New P1: +3,000 of OAT at A1, 9:05 AM", "New P2: +4,000 of OAT at A1, 9:05 AM"]
 }
