@@ -7,9 +7,15 @@ with test_tabs
 
 const box = "Paste receipts and shipments"
 
+fn paste_over(tab: BrowserTab, text: Str) {
+  tab.press_in(box, "ctrl+a")
+  tab.paste(box, text)
+  expect tab.value(box) == text
+}
+
 fn mend(tab: BrowserTab, flawed: Str, mended: Str) {
   expect tab.value(box).contains(flawed)
-  tab.type(box, tab.value(box).replace(flawed, mended))
+  paste_over(tab, tab.value(box).replace(flawed, mended))
 }
 
 fn reload(tab: BrowserTab) {
@@ -35,7 +41,12 @@ fn leave_s1_in_the_box() -> BrowserTab {
 test "a row that's given its shelf after the others were added still ships 4" {
   set_time_limit(120s)
   tab = leave_s1_in_the_box()
-  mend(tab, "4,000;", "4,000;A2")
+  match each("keys", "paste", "retyping") {
+    "keys" => for key in ["ctrl+end", "left", "A", "2"] { tab.press_in(box, key) }
+    "paste" => mend(tab, "4,000;", "4,000;A2")
+    else => tab.type(box, tab.value(box).replace("4,000;", "4,000;A2"))
+  }
+
   expect tab.texts(css(".preview li")) == ["New S1: −4 of TEA at A2, 9:05 AM"]
   tab.click("Add 1 movement")
   close_count(tab)
@@ -45,7 +56,8 @@ test "a row that's given its shelf after the others were added still ships 4" {
 test "a different log that replaces a leftover row is read afresh" {
   set_time_limit(120s)
   tab = leave_s1_in_the_box()
-  tab.type(box, `S2,9:05,out,TEA,"4,000",A2`)
+  log = `S2,9:05,out,TEA,"4,000",A2`
+  if each(true, false) { paste_over(tab, log) } else { tab.type(box, log) }
   expect tab.texts(css(".preview li")) == ["New S2: −4,000 of TEA at A2, 9:05 AM"]
 }
 
@@ -107,7 +119,7 @@ test "a leftover row and a log that's pasted below it each keep their own number
     ("2", "2,00", ["−4,000 of TEA", "−3 of OAT"]),
   )
   add_movement(tab, "P1;9:05;in;OAT;{first};\nS1;9:05;out;TEA;4,000;")
-  tab.type(box, "{tab.value(box)}P2;9:05;in;OAT;{second}\nS2;9:05;out;OAT;3,000")
+  paste_over(tab, "{tab.value(box)}P2;9:05;in;OAT;{second}\nS2;9:05;out;OAT;3,000")
   mend(tab, "4,000;", "4,000;A2")
   for words in shipped { expect tab.has_text(css(".preview"), words) }
 }
@@ -129,4 +141,13 @@ test "typing 4,000 a key at a time doesn't give the log a decimal comma on the w
   for key in ["4", ",", "0", "0", "0"] { tab.press(key) }
   expect tab.texts(css(".preview li"))
     == ["New P1: +3,000 of OAT at A1, 9:05 AM", "New P2: +4,000 of OAT at A1, 9:05 AM"]
+}
+
+test "a log that's typed by hand follows a decimal comma in its last row" {
+  set_time_limit(120s)
+  tab = start_lead()
+  wait(10m)
+  go_to_step(tab, "Movements")
+  tab.type(box, "P1;9:05;in;OAT;3.000\nP2;9:05;in;OAT;4,00")
+  expect tab.texts(css(".preview li"))[0] == "New P1: +3,000 of OAT at A1, 9:05 AM"
 }

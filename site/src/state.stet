@@ -4,6 +4,7 @@ import storage
 import widgets/toasts
 import ./drafts
 import ./practice
+import ./reading/kept_marks { MarkedText }
 import ./reading/movement_log { LikelyReturn, MovementLog }
 import ./rules/blank_sheet { BlankSheet }
 import ./rules/cell { Cell, Retyping, Typed }
@@ -35,8 +36,12 @@ live saved_log = storage.slot<Text>("pasted-log", "", area: :unsent)
 // These go with the rows, since the positive shipments that gave them away may have left the box.
 live saved_returns = storage.slot("likely-returns", List<LikelyReturn>(), area: :unsent)
 
+// So do the rows' decimal marks. These are for the box as it was before its last edit.
+live saved_marks = storage.slot("decimal-marks", MarkedText {}, area: :unsent)
+
 pub live pasted_log = @saved_log.value
 pub live likely_returns = @saved_returns.value
+pub live earlier_log = @saved_marks.value
 pub live current = @saved.value.stocktake
 pub live tally = @saved.value.tally
 pub live count_number = @saved.value.count_number
@@ -116,12 +121,18 @@ pub fn remove_found(place: Place) {
 // Emptying the box ends a paste.
 pub fn set_pasted_log(text: Str) {
   @saved_log.set(text)
-  if text.is_blank() { @saved_returns.set([]) }
+  if text.is_blank() {
+    @saved_returns.set([])
+    @saved_marks.set(MarkedText {})
+  }
 }
+
+pub fn keep_marks(marked: MarkedText) { @saved_marks.set(marked) }
 
 pub fn keep_leftover(log: MovementLog) {
   @saved_returns.set(log.returns)
-  @saved_log.set(log.leftover)
+  keep_marks(log.leftover)
+  @saved_log.set(log.leftover.text)
 }
 
 // Adds them all, or else none. Their recorded twins have to be among those that are `listed`.

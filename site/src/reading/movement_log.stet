@@ -7,19 +7,22 @@ import ../rules/item { Place, SomeUnits }
 import ../rules/line { Line }
 import ../rules/movement { Direction, Movement, close_call }
 import ../rules/twins { unlisted_shelves }
+import ./kept_marks { BoxRow, Mark, MarkedText, box_rows }
 import ./notation { Notation }
-import ./numbers { read_whole, shared_mark }
+import ./numbers { read_whole }
 import ./pasted { Pasted, Row, Unreadable, as_code, shelf_headings, sku_headings, split_rows }
 import ./times { leading_date, read_time }
 
 // `day` and `direction` are for the rows that don't give their own. `returns` are those that
-// were found in this paste before its other rows were added.
+// were found in this paste before its other rows were added. `earlier` is the box before its last
+// edit.
 pub data Context {
   now: Moment,
   day: Date?,
   notation: Notation,
   direction: Direction? = none,
   returns: List<LikelyReturn> = [],
+  earlier: MarkedText = MarkedText {},
 }
 
 // A negative shipment that was pasted with a positive one. These are its cells, since it may have
@@ -35,10 +38,11 @@ pub type Verdict = new(Place, Movement) | already_recorded(Movement) | refused(r
 pub data LogRow { row: Row, verdict: Verdict }
 
 // `leftover` is the refused rows, as text that can be mended and read again. `listed` has every
-// movement that could be read, whatever its verdict.
+// movement that could be read, whatever its verdict. `whole` is all that was read.
 pub data MovementLog {
   rows: List<LogRow>,
-  leftover: Text,
+  whole: MarkedText,
+  leftover: MarkedText,
   listed: List<(Place, Movement)>,
   returns: List<LikelyReturn>,
 }
@@ -64,13 +68,13 @@ fn Columns.when(self, row: Row) -> Text { "{row.cell(@date)} {row.cell(@time)}" 
 pub fn read_log(text: Str, lines: Map<Place, Line>, context: Context) -> MovementLog
     fails Unreadable {
   pasted = split_rows(text)
-  named = if pasted.rows is [first, ..] { find_columns(first) } else { none }
+  named = named_columns(pasted)
   header_size = if named is none { 0 } else { 1 }
   columns = named else Columns {}
-  quantities = pasted.rows.map(row => row.cell(columns.quantity))
-  decimal_mark = shared_mark(quantities, context.notation.decimal_mark)
-  body = pasted.rows[header_size..]
-  readings = body.map(row => {
+  (whole, marks) = find_marks(text, pasted, context)
+  marked = List.filled_by(pasted.rows.size, i => (pasted.rows[i], marks[i]))
+  body = marked[header_size..]
+  readings = body.map(((row, decimal_mark)) => {
     {
       if named is not none { row.check_width(pasted.rows[0]) }
       (place, movement) = read_row(row, columns, decimal_mark, lines, context)
@@ -86,11 +90,12 @@ pub fn read_log(text: Str, lines: Map<Place, Line>, context: Context) -> Movemen
   }
 
   twins = unlisted_shelves(lines, listed)
-  has_positive = body.any(row => is_positive_shipment(row, columns, decimal_mark, context))
+  has_positive =
+    body.any(((row, decimal_mark)) => is_positive_shipment(row, columns, decimal_mark, context))
   var returns = List<LikelyReturn>()
-  var rows = List<LogRow>(), leftover: List<Row> = pasted.rows[..header_size]
+  var rows = List<LogRow>(), refused: List<(Row, Text)> = copy marked[..header_size]
   var seen = Map<Place, List<Movement>>()
-  for i, row in body {
+  for i, (row, _) in body {
     likely_return = find_return(row, columns, has_positive, context)
     if likely_return is some(found) { returns.push(found) }
     verdict: Verdict = match readings[i] {
@@ -108,12 +113,31 @@ pub fn read_log(text: Str, lines: Map<Place, Line>, context: Context) -> Movemen
       }
     }
 
-    if verdict is :refused(_) { leftover.push(row) }
+    if verdict is :refused(_) { refused.push(body[i]) }
     rows.push(LogRow { row, verdict })
   }
 
-  if leftover.size == header_size { leftover.clear() }
-  MovementLog { rows, leftover: Pasted { ..pasted, rows: leftover }.text(), listed, returns }
+  if refused.size == header_size { refused.clear() }
+
+  // Adding some of a paste settles the rest's mark, even if that was only assumed.
+  leftover = MarkedText {
+    text: Pasted { ..pasted, rows: refused.map(it => it.0) }.text(),
+    marks: refused.map(it => Mark.settled(it.1)),
+  }
+
+  MovementLog { rows, whole, leftover, listed, returns }
+}
+
+fn find_marks(text: Str, pasted: Pasted, context: Context) -> (MarkedText, List<Text>)
+    fails Unreadable {
+  (before, after) = (as_box_rows(split_rows(context.earlier.text)), as_box_rows(pasted))
+  whole = context.earlier.edited(text, before, after, context.notation.decimal_mark)
+  (whole, whole.decimal_marks(after, context.notation.decimal_mark))
+}
+
+fn as_box_rows(pasted: Pasted) -> List<BoxRow> {
+  columns = named_columns(pasted) else Columns {}
+  box_rows(pasted, columns.reference, columns.quantity)
 }
 
 pub fn MovementLog.new_movements(self) -> List<(Place, Movement)> {
@@ -198,8 +222,9 @@ fn refuse_return(movement: Movement, line: Line) -> Verdict {
   :refused(reason)
 }
 
-// Returns none if the row isn't a header.
-fn find_columns(header: Row) -> Columns? {
+// Returns none if the first row isn't a header.
+fn named_columns(pasted: Pasted) -> Columns? {
+  header = try pasted.rows.first()
   Columns {
     reference: header.column(["reference", "ref", "document", "order", "ordernumber", "id"]),
     date: header.column(["date", "day"]),

@@ -28,7 +28,7 @@ test "a log is read by its headings, or else in the usual order" {
     "Qty\tBin\tSKU\tDate\tTime\tOrder\n-12\ta1\tTEA\t1/15/2027\t8:20 AM\tSO-1",
   )
   expect read(text).new_movements() == [(tea, shipment(12, 20))]
-  expect read(text).leftover == ""
+  expect read(text).leftover.text == ""
 }
 
 test "a row with no type takes the one that was chosen, unless it has a sign" {
@@ -63,7 +63,7 @@ test "a row that would need a guess is refused" {
 test "a repeat within a paste is left over, under the header" {
   log = read("Ref,Time,SKU,Qty\nSO-1,8:20,TEA,-3\nSO-1,8:20,TEA,-3\nPO-1,8:10,TEA,+24")
   expect log.new_movements() == [(tea, shipment(3, 20))]
-  expect log.leftover == "Ref,Time,SKU,Qty\nSO-1,8:20,TEA,-3\n"
+  expect log.leftover.text == "Ref,Time,SKU,Qty\nSO-1,8:20,TEA,-3\n"
 }
 
 test "no cell makes it panic" (time: Text, quantity: Text) {
@@ -97,7 +97,7 @@ test "a log that's pasted again as it grows moves each row once" (
   for size in sizes.map(it => min(Int(it), rows.size)) + [rows.size] {
     context = Context { now: minute(60), day: none, notation: american }
     log = read_log(rows[..size].join("\n"), stocktake.lines, context)
-    expect log.leftover == ""
+    expect log.leftover.text == ""
     for (place, movement) in log.new_movements() { stocktake.add_movement(place, movement) }
   }
 
@@ -236,11 +236,83 @@ test "whichever heading is unknown, a row is read as it was meant, or else refus
     movement = Movement { reference: "X", direction, units, at: minute(at) }
     expect log.new_movements() == [(place, movement)]
   } else {
-    expect log.new_movements() == [] and log.leftover.contains(row)
+    expect log.new_movements() == [] and log.leftover.text.contains(row)
   }
 }
 
 test "a row that says its own day, type, shelf and unit isn't doubted" {
   log = read("X,2027-01-15 8:30,in,TEA,2 cases,A1,2027-01-14,shipped,B2,CS")
   expect log.new_movements() == [(tea, receipt(12, 30, reference: "X"))]
+}
+
+type Thousands = Int where 1 <= it <= 3
+
+// Each quantity is written so that it could be read with either decimal mark.
+data Entry { thousands: Thousands, is_whole: Bool, has_fault: Bool }
+type Entries = List<Entry> where it.size <= 4
+type Change = add | mend | delete | rename
+data Edit { change: Change, row: u8 }
+type Edits = List<Edit> where it.size <= 8
+
+test "each row has the quantity that it was pasted with, after any edits and additions" (
+  entries: Entries,
+  edits: Edits,
+  has_commas: Bool,
+  reads_commas: Bool,
+) {
+  (mark, group) = if has_commas { (",", ".") } else { (".", ",") }
+  notation = Notation { ..american, decimal_mark: if reads_commas { "," } else { "." } }
+  var text = "Ref;Time;Type;SKU;Qty\nR;8:00;in;TEA;7{mark}00\n", meant: List<Int> = [7]
+  for i, it in entries {
+    sku = if it.has_fault { "TAE" } else { "TEA" }
+    text.add("R{i};8:0{i + 1};in;{sku};{it.thousands}{if it.is_whole { mark } else { group }}000\n")
+    meant.push(if it.is_whole { it.thousands } else { it.thousands * 1000 })
+  }
+
+  lines = begin([record(tea, 0)]).lines
+  var context = Context { now: minute(60), day: time.date(minute(0)), notation }
+  for step in edits {
+    log = read_log(text, lines, context)
+    context.earlier = if step.change == :add { log.leftover } else { log.whole }
+    var rows: List<Text> = context.earlier.text.lines().map(line => Text(line))
+    if rows.size < 2 { break }
+    at = 1 + step.row % (rows.size - 1)
+    match step.change {
+      :add => {}
+      :mend => rows[at] = rows[at].replace("TAE", "TEA")
+      :delete => _ = rows.remove(at)
+      :rename => rows[at] = "X{rows[at]}"
+    }
+
+    text = rows.join("\n")
+    listed = read_log(text, lines, context).listed
+    expect listed.size == rows.count(row => row.contains("TEA"))
+    for (_, movement) in listed {
+      expect movement.units == meant[(movement.at - minute(0)).ms() / 60_000]
+    }
+  }
+}
+
+fn after_replacing(first: Str, second: Str) -> List<Int> {
+  lines = begin([record(tea, 0)]).lines
+  context = Context { now: minute(60), day: time.date(minute(0)), notation: american }
+  earlier = read_log(first, lines, context).whole
+  read_log(second, lines, Context { ..context, earlier }).listed.map(it => Int(it.1.units))
+}
+
+test "a different log is read afresh, even with the same separator, time and quantity" {
+  first = "S1;8:05;out;TEA;4,000;\nP1;8:05;in;TEA;2,00;"
+  expect after_replacing(first, "S2;8:05;out;TEA;4,000;A1") == [4000]
+  expect after_replacing(first, "S1;8:06;in;TEA;5,000;") == [5000]
+  expect after_replacing(first, "P9;8:06;in;TEA;3.00;\nS1;8:05;out;TEA;4,000;") == [3, 4000]
+}
+
+test "a log that has grown to show its decimal mark is read by it" {
+  row = "S1;8:05;out;TEA;4,000"
+  expect after_replacing(row, "{row}\nP1;8:05;in;TEA;2,00") == [4, 2]
+}
+
+test "mending one row's quantity doesn't change another's" {
+  row = "S1;8:05;out;TEA;4,000"
+  expect after_replacing("{row}\nP1;8:05;in;TEA;x", "{row}\nP1;8:05;in;TEA;2,00") == [4000, 2]
 }

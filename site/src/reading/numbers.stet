@@ -19,8 +19,8 @@ pub fn read_whole(text: Str, usual_mark: Str) -> Int? {
 }
 
 // A list that writes "2,50" doesn't mean a thousand by "1,125", whoever reads it. The reader's mark
-// is for numbers that show neither mark, or both.
-pub fn shared_mark(numbers: [Text], readers_mark: Str) -> Text {
+// is for numbers that show both marks.
+pub fn shown_mark(numbers: [Text], readers_mark: Str) -> Text? {
   var shown = List<Text>()
   for text in numbers {
     (_, number) = without_signs(text)
@@ -30,7 +30,7 @@ pub fn shared_mark(numbers: [Text], readers_mark: Str) -> Text {
     }
   }
 
-  if shown.has(readers_mark) { readers_mark } else { shown.first() else readers_mark }
+  if shown.has(readers_mark) { Text(readers_mark) } else { shown.first() }
 }
 
 // Returns whether it has a minus sign, and the number without that or its currency.
@@ -71,5 +71,5 @@ expect read_amount(each("", "-", "n/a", "1e5", "1.2.3", "1,2.5"), ".") is none
 expect read_whole(each("-1200", "-1,200", "-1200.00"), ".") == -1200
 expect read_whole("2.5", ".") is none
 expect read_amount(each("-$5", "$ -5", "- 5 €"), ".") == -5
-expect shared_mark(["1,250", "40", "n.a."], ",") == ","
-expect shared_mark(["2,50", "2.50"], ".") == "."
+expect shown_mark(["1,250", "40", "n.a."], ",") is none
+expect shown_mark(["2,50", "2.50"], ".") == "."

@@ -1,7 +1,7 @@
 // Reads the list of what the records expect, which a count starts from.
 import ../rules/item { Cost, Item, Place, SomeUnits }
 import ../rules/stocktake { OnRecord, Record }
-import ./numbers { read_amount, read_whole, shared_mark }
+import ./numbers { read_amount, read_whole, shown_mark }
 import ./pasted { Row, Unreadable, as_code, shelf_headings, sku_headings, split_rows }
 
 // No problem quotes an expected quantity, since the person who loads a file may go on to count.
@@ -18,7 +18,7 @@ pub fn read_stock_list(text: Str, readers_mark: Str) -> StockList {
 fn read_rows(rows: [Row], readers_mark: Str) -> StockList fails Unreadable {
   columns = find_columns(rows.first() else return StockList {})
   numbers = rows.map(row => row.cell(columns.cost)) + rows.map(row => row.cell(columns.expected))
-  decimal_mark = shared_mark(numbers, readers_mark)
+  decimal_mark = shown_mark(numbers, readers_mark) else readers_mark
   var list = StockList {}, first_rows = Map<Place, Int>()
   for row in rows[1..] {
     record = {

@@ -29,6 +29,7 @@ pub view MovementPaste(stocktake: Stocktake) {
     notation: language.notation,
     direction: @direction,
     returns: state.likely_returns,
+    earlier: state.earlier_log,
   }
 
   live reading = Reading.read(read_log(state.pasted_log, stocktake.lines, @context)) catch error {
@@ -44,6 +45,11 @@ pub view MovementPaste(stocktake: Stocktake) {
     }
   }
 
+  fn retype(text: Str) {
+    if @reading is :read(log) { state.keep_marks(log.whole) }
+    state.set_pasted_log(text)
+  }
+
   // The choices were about this paste, and could be wrong for the next.
   fn clear() {
     state.set_pasted_log("")
@@ -53,7 +59,7 @@ pub view MovementPaste(stocktake: Stocktake) {
   fn add(log: MovementLog) {
     movements = log.new_movements()
     if not state.add_movements(movements, log.listed) { return }
-    if log.leftover.is_empty() { clear() } else { state.keep_leftover(log) }
+    if log.leftover.text.is_empty() { clear() } else { state.keep_leftover(log) }
     toasts.show("Added {movements.size.with_noun("movement", "movements")}.", kind: :success)
   }
 
@@ -67,7 +73,7 @@ pub view MovementPaste(stocktake: Stocktake) {
         wrap="off"
         placeholder={example_log}
         value={state.pasted_log}
-        on.input={state.set_pasted_log(value)}
+        on.input={retype(value)}
       ></textarea>
       <small>
         "It’s safe to paste the same log twice. A shelf is needed only if the item has several."

@@ -1,0 +1,99 @@
+// A row keeps its paste's decimal mark for as long as it's in the box, though the rows that showed
+// that mark may have been added, mended or deleted.
+import json { Json }
+import ./numbers { shown_mark }
+import ./pasted { Pasted }
+
+// A row whose paste showed no mark is `assumed` to have the reader's. One that's being `typed` is
+// from no paste, and follows the rest of the box.
+pub type Mark = settled(Text) | assumed | typed
+pub Mark is Json
+
+// What's in the box, with a mark for each row. `known` has those of its earlier rows, by their
+// keys, in case one is moved or typed out again.
+pub data MarkedText is Json {
+  text: Text = "",
+  marks: List<Mark> = [],
+  known: Map<Text, Text> = Map(),
+}
+
+// A row's `text` has its cells and separators, and its `key` has its reference and quantity.
+pub type BoxRow { text: Text, separator: u8, key: Text, quantity: Text }
+
+pub fn box_rows(pasted: Pasted, reference: Int?, quantity: Int?) -> List<BoxRow> {
+  separator = "{Char(pasted.separator)}"
+  pasted.rows.map(row => BoxRow {
+    text: row.cells.join(separator),
+    separator: pasted.separator,
+    key: "{row.cell(reference)}{separator}{row.cell(quantity)}",
+    quantity: row.cell(quantity),
+  })
+}
+
+// One edit has changed this box, whose rows were `before`, into `text`, whose rows are `after`.
+pub fn MarkedText.edited(
+  self,
+  text: Str,
+  before: [BoxRow],
+  after: [BoxRow],
+  readers_mark: Str,
+) -> MarkedText {
+  var known = @known
+  for i, row in before {
+    if @marks.get(i) is some(:settled(mark)) { known[row.key] = mark }
+  }
+
+  in_place = List.filled_by(after.size, i => {
+    if is_mend(try before.get(i), after[i]) { @marks.get(i) } else { none }
+  })
+
+  // Only whole new rows can settle a mark, or typing 4,000 would show a comma on the way, at 4,0.
+  var brought = List<BoxRow>()
+  for i, row in after {
+    if in_place[i] is none and not known.has(row.key) { brought.push(row) }
+  }
+
+  (brought_mark, box_mark) = (mark_of(brought, readers_mark), mark_of(after, readers_mark))
+  marks = List.filled_by(after.size, i => {
+    row = after[i]
+    settled = match in_place[i] {
+      some(:settled(mark)) => known.get(row.key) else mark
+      some(_) => brought_mark else known.get(row.key)
+      none => brought_mark else known.get(row.key) else box_mark
+    }
+
+    if settled is some(mark) { return Mark.settled(mark) }
+    in_place[i] else if row.quantity.is_empty() { Mark.typed } else { Mark.assumed }
+  })
+
+  MarkedText { text, marks, known }
+}
+
+// Returns the decimal mark to read each of this box's `rows` by.
+pub fn MarkedText.decimal_marks(self, rows: [BoxRow], readers_mark: Str) -> List<Text> {
+  box_mark = mark_of(rows, readers_mark) else readers_mark
+  @marks.map(it => match it {
+    :settled(mark) => mark
+    :assumed => Text(readers_mark)
+    :typed => box_mark
+  })
+}
+
+fn mark_of(rows: [BoxRow], readers_mark: Str) -> Text? {
+  shown_mark(rows.map(row => row.quantity), readers_mark)
+}
+
+// A mend adds to a row, or deletes or types over one cell. More than that makes it another row.
+fn is_mend(before: BoxRow, after: BoxRow) -> Bool {
+  var removed = before.text.bytes[..], added = after.text.bytes[..]
+  while not removed.is_empty() and removed.first() == added.first() {
+    (removed, added) = (removed[1..], added[1..])
+  }
+
+  while not removed.is_empty() and removed.last() == added.last() {
+    (removed, added) = (removed[..removed.size - 1], added[..added.size - 1])
+  }
+
+  lost_separators = removed.count(byte => byte == before.separator)
+  lost_separators == 0 or lost_separators == 1 and not added.has(after.separator)
+}
