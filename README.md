@@ -3,7 +3,7 @@
 A stocktaking sheet that hides what the records expect, allows for goods that move while you count, and tells likely mix-ups from real losses. It runs in the browser, with no server. To see it work, press **Try the practice stockroom**, which draws shelves for you to count.
 
 1. **Set up.** Paste a stock list, or choose a CSV file, which is read without being shown. It needs the columns Shelf, SKU, Unit cost and Expected, and may have Item and Case size.
-2. **Count** in shelf order. Type `40`, `3 cases plus 4`, `3c4` or `5x8 - 1`, and press Enter. Each count gets a time, which you can correct if you counted on the printed sheet. If you retype an entry later, its cell asks whether that's a correction or was counted again. Tap an answer, or Tab to it and press Enter. **Add a found item** is for goods on a shelf that doesn't list them.
+2. **Count** in shelf order. Type `40`, `3 cases plus 4`, `3c4` or `5x8 - 1`, and press Enter or Tab. Each count gets a time, which you can correct if you counted on the printed sheet. If you retype an entry later, its cell asks whether that's a correction or was counted again. Tap an answer, or Tab to it and press Enter. **Add a found item** is for goods on a shelf that doesn't list them.
 3. **Paste movements,** as Reference, Time, Type, SKU, Quantity and Shelf, or in any order under a header. Rows that can't be used stay in the box, and say why.
 4. **Finish.** Large differences come back as empty recount cells. **Check for recounts** also puts back the counts that movements have since explained. Then close the count, for a report of the likely mix-ups, the remaining adjustments and what's held back, which you can print or download.
 
@@ -74,6 +74,7 @@ The hiding keeps honest counters from being swayed, and isn't a lock. The quanti
 - **A row that matches a recorded movement in all but its shelf is refused,** unless its paste also has that recorded row. Likewise, Undo won't bring back a movement that has since been added for another shelf.
 - **A negative shipment is refused if its paste also has a positive one,** since it's likely to be a return, which is entered as a receipt. That holds even if either row is already recorded, or has another fault. It stays refused once the other rows are added, until the box is emptied. A log whose shipments are all negative ships them.
 - **A log's other columns are ignored, unless one contradicts what had to be assumed.** A row with no date is refused if such a column has another recent day, and likewise for its type, its shelf, and a word for cases.
+- **Tab after an entry goes to the next cell,** even if the entry is refused, unless the cell is asking about a retyping. From a cell that hasn't been typed in, it goes to the row's button if there is one: a count's time, or an uncounted found item's **Remove**. So skip such a line with Enter.
 - **A count has the time of its last keystroke.** So retyping it within two minutes gives it a new time, unless its time was set by hand.
 - **A saved or refused entry that's retyped over two minutes after its time is asked about,** even if its text is the same, or its time was set by hand. It's unsaved until it's answered, or taken back with Escape. Emptying a cell, or first filling one, asks nothing. If the retyping is refused, the question waits until it's mended, and still offers the earlier time. Each answer shows the time that it would give.
 - **A number such as `1,250` follows the others in its paste.** It's 1.25 if they're written like `2,50`. If they don't settle it, the browser's first language does, whether or not that's English. That language also says whether `01/03/2027` has its day or its month first, though `01.03.2027` always has its day first. The page's own words and numbers stay in English.
