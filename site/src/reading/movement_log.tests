@@ -316,3 +316,42 @@ test "mending one row's quantity doesn't change another's" {
   row = "S1;8:05;out;TEA;4,000"
   expect after_replacing("{row}\nP1;8:05;in;TEA;x", "{row}\nP1;8:05;in;TEA;2,00") == [4000, 2]
 }
+
+// Oat milk comes in cases of 12, and rice is loose. Returns a row's units, or why it's refused.
+fn outcome(headings: Str, cells: Str) -> Text {
+  lines = Map.of_pairs([
+    (
+      Place { shelf: "A1", sku: "OAT" },
+      Line { item: Item { name: "Oat", case_size: 12, cost: 2 } },
+    ),
+    (
+      Place { shelf: "A2", sku: "RICE" },
+      Line { item: Item { name: "Rice", case_size: none, cost: 5 } },
+    ),
+  ])
+  context = Context { now: minute(60), day: time.date(minute(0)), notation: american }
+  match read_log(
+    "Ref,Time,Type,SKU,{headings}\nP1,8:05,in,{cells}",
+    lines,
+    context,
+  ).rows[0].verdict {
+    :new(_, movement) => "+{movement.units}"
+    :refused(reason) => reason
+    :already_recorded(_) => panic("no movement has been recorded")
+  }
+}
+
+test "a quantity isn't taken for units when its UOM may mean cases" {
+  word = each("Case of 12", "Case(s)", "CTNS", "Pallet")
+  expect outcome("Qty,UOM", "OAT,4,{word}")
+    == "It says “{word}”, so add “cases” or “units” to its quantity."
+  expect outcome("Qty,UOM", "OAT,4 cases,{word}") == "+48"
+  expect outcome("Qty,UOM", each("OAT,4,EA", "OAT,4,", "RICE,4,Bag")) == "+4"
+}
+
+test "2 under Cases and 3 under Units aren't taken for 3" {
+  expect outcome("Cases,Units", "OAT,2,3")
+    == "It has “2” under Cases, so put the whole amount in its quantity, as in “2 cases plus 3” or “27 units”."
+  expect outcome("Cases,Units", "OAT,0,3") == "+3"
+  expect outcome("Cases,Units", "OAT,2,2 cases plus 3") == "+27"
+}

@@ -167,3 +167,20 @@ test "the preview warns of just the rows that the report doesn't apply" {
   close_count(tab)
   expect tab.texts(css(".all-lines tbody tr > :nth-child(4)")) == ["+{promised.with_commas()}"]
 }
+
+test "four cases aren't received as four units, and the row can be mended" {
+  set_time_limit(120s)
+  tab = start_count(list: short_list)
+  wait(10m)
+  enter(tab, "Oat milk at A1", "96")
+  paste_movements(tab, "Ref,Time,Type,SKU,Qty,UOM\nP1,9:05,in,OAT,4,Case of 12")
+  expect tab.texts(css(".preview li"))
+    == ["Row 2 It says “Case of 12”, so add “cases” or “units” to its quantity."]
+  tab.type(
+    "Paste receipts and shipments",
+    "Ref,Time,Type,SKU,Qty,UOM\nP1,9:05,in,OAT,4 cases,Case of 12",
+  )
+  tab.click("Add 1 movement")
+  close_count(tab)
+  expect tab.is_visible("1 of 1")
+}
