@@ -355,3 +355,64 @@ test "2 under Cases and 3 under Units aren't taken for 3" {
   expect outcome("Cases,Units", "OAT,0,3") == "+3"
   expect outcome("Cases,Units", "OAT,2,2 cases plus 3") == "+27"
 }
+
+// Each is a way to write a quantity of oat milk. A sum may be of cases, just as a number may.
+table Quantity | text: Str   | units: Int | says_its_unit: Bool {
+  number       | "4"         | 4          | false
+  signed       | "+4"        | 4          | false
+  product      | "2x3"       | 6          | false
+  difference   | "9 minus 2" | 7          | false
+  cases        | "4 Cases"   | 48         | true
+  loose        | "4 ea"      | 4          | true
+  both         | "2c3"       | 27         | true
+}
+
+const single_words: List<Str> = ["", "each", "Ea", "UNIT", "units", "Piece", "pieces", "pc", "PCS"]
+
+test "whatever a unit column says, only a word for single units lets a bare quantity in" (
+  quantity: Quantity,
+  pick: u8,
+  ending: Text,
+) {
+  word = single_words[pick % single_words.size]
+  other = "{word}x{ending.bytes.filter(byte => byte is '#'..='~').utf8_lossy()}"
+  headings = "Qty,{each("UOM", "Unit", "unit of measure")},UoM"
+  expect outcome(headings, "OAT,{quantity.text},{word},") == "+{quantity.units}"
+  for cells in ["\"{other}\",{word}", "{word},\"{other}\""] {
+    said = outcome(headings, "OAT,{quantity.text},{cells}")
+    expect if quantity.says_its_unit {
+      said == "+{quantity.units}"
+    } else {
+      said.contains("“{other}”")
+    }
+
+    expect outcome(headings, "RICE,4,{cells}") == "+4"
+  }
+}
+
+test "whatever is under Cases, only a blank or 0 lets a bare quantity in" (quantity: Quantity) {
+  (cases, is_none) = each(
+    ("", true),
+    ("0", true),
+    ("0.00", true),
+    ("2", false),
+    ("0.5", false),
+    ("-1", false),
+    ("two", false),
+    ("-", false),
+    ("each", false),
+  )
+  said = outcome("CASES,Qty", "OAT,{cases},{quantity.text}")
+  is_read = is_none or quantity.says_its_unit
+  expect if is_read { said == "+{quantity.units}" } else { said.contains("“{cases}”") }
+  expect outcome("CASES,Qty", "RICE,{cases},4") == "+4"
+}
+
+test "a row with only cases is told of them, and one with a separator how to write its number" {
+  expect outcome("Cases,Units", each("OAT,2,", "OAT,2,0")).contains("“2” under Cases")
+  expect outcome("Qty,UOM", `OAT,"1,200",CTNS`).ends_with(" Write the number as 1200.")
+}
+
+test "a word for cases under any other heading is still refused" {
+  expect outcome("Qty,Pack", "OAT,4,CS").contains("“CS”")
+}
