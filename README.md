@@ -73,7 +73,8 @@ The hiding keeps honest counters from being swayed, and isn't a lock. The quanti
 - **A movement is known by its reference, type and line.** An exact copy of a recorded one is skipped. A second lot on the same line needs a reference of its own.
 - **A row that matches a recorded movement in all but its shelf is refused,** unless its paste also has that recorded row. Likewise, Undo won't bring back a movement that has since been added for another shelf.
 - **A negative shipment is refused if its paste also has a positive one,** since it's likely to be a return, which is entered as a receipt. That holds even if either row is already recorded, or has another fault. It stays refused once the other rows are added, until the box is emptied. A log whose shipments are all negative ships them.
-- **A log's other columns are ignored, unless one contradicts what had to be assumed.** A row with no date is refused if such a column has another recent day, and likewise for its type, its shelf, and a word for cases.
+- **A quantity that may be in cases has to say so.** For an item that comes in cases, one that doesn't itself say cases or units, such as `4` or `2x3`, is refused if a column headed UOM, Unit or Unit of measure has anything but a blank, `each`, `ea`, `unit`, `units`, `piece`, `pieces`, `pc` or `pcs`. So it is if one headed Cases has anything but a blank or 0. A quantity that does say is the whole amount, whatever those columns have.
+- **A log's other columns are ignored, unless one plainly contradicts what had to be assumed.** A row with no date is refused if such a column has another recent day, in a form that the Date column could have. Likewise for a known word for its type, another shelf that has a line for its SKU, and a known word for cases, such as `CS`. Anything else there goes unnoticed (see Limits).
 - **Tab after an entry goes to the next cell,** even if the entry is refused, unless the cell is asking about a retyping. From a cell that hasn't been typed in, it goes to the row's button if there is one: a count's time, or an uncounted found item's **Remove**. So skip such a line with Enter.
 - **A count has the time of its last keystroke.** So retyping it within two minutes gives it a new time, unless its time was set by hand.
 - **A saved or refused entry that's retyped over two minutes after its time is asked about,** even if its text is the same, or its time was set by hand. It's unsaved until it's answered, or taken back with Escape. Emptying a cell, or first filling one, asks nothing. If the retyping is refused, the question waits until it's mended, and still offers the earlier time. Each answer shows the time that it would give.

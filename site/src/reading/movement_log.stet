@@ -2,14 +2,14 @@
 import json { Json }
 import locale
 import time { Date }
-import ../rules/entry { means_cases, read_entry }
+import ../rules/entry { means_cases, names_its_unit, read_entry }
 import ../rules/item { Place, SomeUnits }
 import ../rules/line { Line }
 import ../rules/movement { Direction, Movement, close_call }
 import ../rules/twins { unlisted_shelves }
 import ./kept_marks { BoxRow, Mark, MarkedText, box_rows }
 import ./notation { Notation }
-import ./numbers { read_whole }
+import ./numbers { read_amount, read_whole }
 import ./pasted { Pasted, Row, Unreadable, as_code, shelf_headings, sku_headings, split_rows }
 import ./times { leading_date, read_time }
 
@@ -57,6 +57,8 @@ type Columns {
   sku: Int? = 3,
   quantity: Int? = 4,
   shelf: Int? = 5,
+  units_of_measure: List<Int> = [],
+  cases: List<Int> = [],
 }
 
 fn Columns.has(self, column: Int) -> Bool {
@@ -76,7 +78,7 @@ pub fn read_log(text: Str, lines: Map<Place, Line>, context: Context) -> Movemen
   body = marked[header_size..]
   readings = body.map(((row, decimal_mark)) => {
     {
-      if named is not none { row.check_width(pasted.rows[0]) }
+      if header_size == 1 { row.check_width(pasted.rows[0]) }
       (place, movement) = read_row(row, columns, decimal_mark, lines, context)
       Reading.read(place, movement)
     } catch error {
@@ -233,6 +235,8 @@ fn named_columns(pasted: Pasted) -> Columns? {
     sku: try header.column(sku_headings),
     quantity: header.column(["quantity", "qty", "units"]),
     shelf: header.column(shelf_headings),
+    units_of_measure: header.columns(["uom", "unit", "unitofmeasure"]),
+    cases: header.columns(["cases"]),
   }
 }
 
@@ -252,6 +256,10 @@ fn read_row(
   if at > context.now + close_call { fail Unreadable { reason: "That time hasn’t come yet." } }
   place = find_place(as_code(row.cell(columns.sku)), as_code(row.cell(columns.shelf)), lines)
   quantity = row.cell(columns.quantity)
+  if lines[place].item.case_size is not none and not names_its_unit(quantity) {
+    check_is_in_units(row, columns, decimal_mark)
+  }
+
   units = read_units(quantity, lines[place].item.case_size, decimal_mark) else fail Unreadable {
     reason: "It needs a quantity, such as 24, or 2 cases if the item has them.",
   }
@@ -259,6 +267,37 @@ fn read_row(
   direction = read_direction(row.cell(columns.direction), quantity, context.direction)
   check_other_columns(row, columns, place, direction, lines, context)
   (place, Movement { reference, direction, units, at })
+}
+
+const single_units: List<Str> = ["", "each", "ea", "unit", "units", "piece", "pieces", "pc", "pcs"]
+
+// There's no end to the words for cases, so any word that isn't known to mean units is asked about.
+fn check_is_in_units(row: Row, columns: Columns, decimal_mark: Str) fails Unreadable {
+  for cell in columns.cases.map(column => row.cell(column)) {
+    if not cell.is_empty() and read_amount(cell, decimal_mark) != 0 {
+      fail Unreadable {
+        reason: "It has “{cell}” under Cases, so put the whole amount in its quantity, as in “2 cases plus 3” or “27 units”.",
+      }
+    }
+  }
+
+  for cell in columns.units_of_measure.map(column => row.cell(column)) {
+    if single_units.has(cell.lower_ascii()) { continue }
+    var reason = ask_for_unit(cell)
+
+    // "1,200" can be read, but "1,200 units" can't.
+    quantity = row.cell(columns.quantity)
+    if (quantity.has('.') or quantity.has(','))
+        and read_whole(quantity, decimal_mark) is some(number) {
+      reason.add(" Write the number as {number}.")
+    }
+
+    fail Unreadable { reason }
+  }
+}
+
+fn ask_for_unit(cell: Str) -> Text {
+  "It says “{cell}”, so add “cases” or “units” to its quantity."
 }
 
 // What a row seems to leave out may be under a heading that isn't known, such as "Posting date".
@@ -284,7 +323,7 @@ fn check_other_columns(
     elsewhere = Place { shelf: as_code(cell), sku: place.sku }
     if has_no_shelf and elsewhere != place and lines.has(elsewhere) { fail unread(cell, "Shelf") }
     if has_no_unit and lines[place].item.case_size is not none and means_cases(cell) {
-      fail Unreadable { reason: "It says “{cell}”, so add “cases” or “units” to its quantity." }
+      fail Unreadable { reason: ask_for_unit(cell) }
     }
   }
 }

@@ -60,9 +60,18 @@ pub fn Pasted.text(self) -> Text {
 }
 
 // Finds the column that has the first of these headings, whatever its case and punctuation.
-pub fn Row.column(self, headings: [Str]) -> Int? {
+pub fn Row.column(self, headings: [Str]) -> Int? { @columns(headings).first() }
+
+pub fn Row.columns(self, headings: [Str]) -> List<Int> {
   keys = @cells.map(cell => cell.lower_ascii().bytes.filter(byte => byte is 'a'..='z' | '0'..='9'))
-  headings.filter_map(heading => keys.find_where(key => key == heading.bytes)).first()
+  var found = List<Int>()
+  for heading in headings {
+    for column, key in keys {
+      if key == heading.bytes { found.push(column) }
+    }
+  }
+
+  found
 }
 
 // An unquoted comma, as in 1,200, pushes the rest of a row into the wrong columns.

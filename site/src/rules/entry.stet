@@ -31,6 +31,10 @@ pub fn means_cases(word: Str) -> Bool {
   word.size > 1 and (tokenize(word) catch _ { return false }) is [:cases]
 }
 
+pub fn names_its_unit(entry: Str) -> Bool {
+  (tokenize(entry) catch _ { return false }).any(token => token is :cases | :loose)
+}
+
 fn add_up(tokens: [Token], case_size: SomeUnits?) -> Units fails Problem {
   var total = 0, sign = 1, at = 0
   loop {
