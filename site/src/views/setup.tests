@@ -1,5 +1,5 @@
-import test_tabs { css, open_tab, role }
-import ../steps { close_count, enter, paste_movements, start_count, stock_list }
+import test_tabs { BrowserTab, css, open_tab, role }
+import ../steps { close_count, enter, paste_movements, start_count, stock_list, totals }
 
 with test_tabs
 
@@ -69,4 +69,46 @@ test "the form's choices reach the report" {
   close_count(tab)
   expect tab.texts(css("h1")) == ["Spring"]
   expect tab.texts(css(".adjustments .signed")) == ["−5", "−£60.00"]
+}
+
+fn load(list: Str) -> BrowserTab {
+  tab = open_tab("/")
+  tab.add_file("stock.csv", "text/csv", list.bytes)
+  tab.drop_files(css(".list-field"), ["stock.csv"])
+  tab
+}
+
+fn expect_loss_of_8(tab: BrowserTab) {
+  tab.click("Start the blind count")
+  enter(tab, "Oat milk at A1", "44")
+  close_count(tab)
+  expect totals(tab)[0] == "−$8.00"
+}
+
+test "the setup asks which of two headings is the unit cost, and shows no numbers" {
+  set_time_limit(120s)
+  (cost, other, amount) = each(("Unit cost (USD)", "Price", 5), ("Unit price", "Cost", 96))
+  tab = load("Shelf,SKU,Item,{cost},{other},Expected\nA1,OAT,Oat milk,2,{amount},48")
+  expect tab.is_disabled("Start the blind count")
+  expect tab.texts(css(".cost-question label")) == [cost, other]
+  expect tab.count(css(":checked[type=radio]")) == 0
+  expect not tab.texts(css("form"))[0].bytes.any(byte => byte.is_digit())
+  tab.click(role(:radio, cost))
+  expect tab.is_visible("Unit cost from “{cost}”") and tab.is_visible("Ignored: “{other}”")
+  expect_loss_of_8(tab)
+}
+
+test "a heading that's just Unit cost is taken unasked, and the setup names every heading" {
+  set_time_limit(120s)
+  tab = load("Shelf,SKU,Item,Unit cost,Price,Expected\nA1,OAT,Oat milk,2,5,48")
+  expect tab.count(css(".cost-question")) == 0
+  expect tab.texts(css(".headings li")) == [
+    "Shelf from “Shelf”",
+    "SKU from “SKU”",
+    "Item from “Item”",
+    "Unit cost from “Unit cost”",
+    "Expected from “Expected”",
+  ]
+  expect tab.is_visible("Ignored: “Price”")
+  expect_loss_of_8(tab)
 }
