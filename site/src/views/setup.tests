@@ -112,3 +112,51 @@ test "a heading that's just Unit cost is taken unasked, and the setup names ever
   expect tab.is_visible("Ignored: “Price”")
   expect_loss_of_8(tab)
 }
+
+// Each column of money has its own amount, so that the report tells which was taken.
+const money_headings: List<List<Str>> = [
+  ["Cost", "Price"],
+  ["Total COST", "Sale price", "Avg. cost"],
+  ["Unit cost (€)", "Unit cost ($)"],
+  ["Cost", "Cost"],
+  ["Price", "Unit cost ($)", "UNIT_COST"],
+]
+
+test "the cost is from the column that the setup names, and it only chooses a plain Unit cost" {
+  set_time_limit(180s)
+  headings = money_headings[each(0..money_headings.size)]
+  amounts = List.filled_by(headings.size, i => "{i + 1}").join(",")
+  tab = load("Shelf,SKU,Expected,{headings.join(",")}\nA1,OAT,48,{amounts}")
+  if headings.has("UNIT_COST") {
+    expect tab.count(css(".cost-question")) == 0
+  } else {
+    expect tab.is_disabled("Start the blind count")
+    expect tab.count(css(".cost-question label")) == headings.size
+    tab.click(css(".cost-question label:last-of-type input"))
+  }
+
+  expect tab.has_text(css(".headings"), "Unit cost from “{headings[headings.size - 1]}”")
+  tab.click("Start the blind count")
+  enter(tab, "OAT at A1", "47")
+  close_count(tab)
+  expect totals(tab)[0] == "−${headings.size}.00"
+}
+
+test "an answer outlasts the mending of a row, but isn't used for other headings" {
+  set_time_limit(120s)
+  tab = open_tab("/")
+  tab.paste("Paste your stock list", "Shelf,SKU,Cost,Price,Expected\nA1,OAT,2,5,")
+  tab.click(role(:radio, "Cost"))
+  expect tab.is_disabled("Start the blind count") and tab.is_visible("Unit cost from “Cost”")
+  for key in ["ctrl+end", "4"] { tab.press_in("Paste your stock list", key) }
+  expect tab.is_enabled("Start the blind count")
+  tab.press_in("Paste your stock list", "ctrl+a")
+  tab.paste("Paste your stock list", "Shelf,SKU,Price,Cost,Expected\nA1,OAT,5,2,48")
+  expect tab.is_disabled("Start the blind count") and tab.count(css(":checked[type=radio]")) == 0
+}
+
+test "a file that has lost its line breaks doesn't show its values as headings" {
+  set_time_limit(120s)
+  tab = load("Shelf,SKU,Cost,Price,Expected,A1,OAT,2,5,48")
+  expect tab.is_visible("stock.csv") and not tab.screen().contains("48")
+}
