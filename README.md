@@ -2,7 +2,7 @@
 
 A stocktaking sheet that hides what the records expect, allows for goods that move while you count, and tells likely mix-ups from real losses. It runs in the browser, with no server. To see it work, press **Try the practice stockroom**, which draws shelves for you to count.
 
-1. **Set up.** Paste a stock list, or choose a CSV file, which is read without being shown. It needs the columns Shelf, SKU, Unit cost and Expected, and may have Item and Case size.
+1. **Set up.** Paste a stock list, or choose a CSV file, which is read without being shown. It needs the columns Shelf, SKU, Unit cost and Expected, and may have Item and Case size. The setup names the heading that it took for each, and those that it ignored.
 2. **Count** in shelf order. Type `40`, `3 cases plus 4`, `3c4` or `5x8 - 1`, and press Enter or Tab. Each count gets a time, which you can correct if you counted on the printed sheet. If you retype an entry later, its cell asks whether that's a correction or was counted again. Tap an answer, or Tab to it and press Enter. **Add a found item** is for goods on a shelf that doesn't list them.
 3. **Paste movements,** as Reference, Time, Type, SKU, Quantity and Shelf, or in any order under a header. Rows that can't be used stay in the box, and say why.
 4. **Finish.** Large differences come back as empty recount cells. **Check for recounts** also puts back the counts that movements have since explained. Then close the count, for a report of the likely mix-ups, the remaining adjustments and what's held back, which you can print or download.
@@ -62,6 +62,7 @@ The hiding keeps honest counters from being swayed, and isn't a lock. The quanti
 
 ## What the brief left open
 
+- **The setup asks which column is the unit cost** if several headings contain "cost" or "price", and none is just `Unit cost`, apart from its letter case, spaces, hyphens and underscores. None is chosen at first, and the count can't start until one is. The answer stands until the headings change.
 - **A difference is large** if it's over 10% of what was expected, or is worth over 50. Both can be set. Where none were expected, as for a found item, any difference is large, so found items are recounted.
 - **A recount comes back once more** if its difference is still large, and isn't exactly the first count's. The third count is final. A recount or a third count that's left empty is uncounted. The report gives the earlier counts, and says that the last agreed with one if their differences are equal.
 - **Check for recounts puts a count back** if its recount cell is empty, it was the last to be sent back from there, and it wouldn't be sent back now, with today's movements at its own time. It keeps its entry, units, time and name, and is as if it had never been sent back. A recount that's been typed in stays, even one that's still unsaved in another tab. A second check straight after the first changes nothing.
@@ -108,7 +109,7 @@ The owner has let these stand. Each can give a wrong report, and breaks no claim
 
 - **A doubtful time is only warned of if it's from before the records.** `2:05` is in the morning, and `01/03` is January in an American browser. A movement in the records' own minute is applied, though it may be in them. An hour that the clocks repeat is taken as the first.
 - **A second lot that's identical to a recorded one is skipped,** unless it has a reference of its own.
-- **The setup doesn't say how it read the list.** With both Location and Bin, Location is the shelf. An unquoted `1,200` is read as 1 if its row leaves off the last column.
+- **The setup names the columns that it took, but only asks about the cost.** With both Location and Bin, Location is the shelf. An unquoted `1,200` is read as 1 if its row leaves off the last column.
 - **A chance pair can hide a large loss.** Two missing $900 phones, SKU 1012, pair with two spare pens, SKU 1021, for real losses of $0.00. Numbered catalogs are full of such swaps. "Red wine" also pairs with "Red paint".
 
 ## The code

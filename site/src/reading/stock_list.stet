@@ -5,21 +5,53 @@ import ./numbers { read_amount, read_whole, shown_mark }
 import ./pasted { Row, Unreadable, as_code, shelf_headings, sku_headings, split_rows }
 
 // No problem quotes an expected quantity, since the person who loads a file may go on to count.
-pub data StockList { records: List<Record> = [], problems: List<Text> = [] }
+// `headings` is the first row, and `taken` has each thing that's read, with its column. If there
+// are `cost_choices`, there are no records until one of those columns has been chosen.
+pub data StockList {
+  records: List<Record> = [],
+  problems: List<Text> = [],
+  headings: List<Text> = [],
+  taken: List<(Text, Int)> = [],
+  cost_choices: List<Int> = [],
+}
 
-type Columns { shelf: Int, sku: Int, name: Int?, case_size: Int?, cost: Int, expected: Int }
+// A column isn't ignored while it could still be chosen.
+pub fn StockList.ignored(self) -> List<Int> {
+  is_asking = not @taken.any(it => @cost_choices.has(it.1))
+  List.filled_by(@headings.size, column => Int(column)).filter(column => {
+    is_used = @taken.any(it => it.1 == column) or is_asking and @cost_choices.has(column)
+    not is_used and not @headings[column].is_empty()
+  })
+}
 
-pub fn read_stock_list(text: Str, readers_mark: Str) -> StockList {
-  read_rows(split_rows(text).rows, readers_mark) catch error {
+type Columns { shelf: Int, sku: Int, name: Int?, case_size: Int?, cost: Int?, expected: Int }
+
+fn Columns.taken(self) -> List<(Text, Int)> {
+  all: List<(Text, Int?)> = [
+    ("Shelf", @shelf), ("SKU", @sku), ("Item", @name), ("Case size", @case_size),
+    ("Unit cost", @cost), ("Expected", @expected),
+  ]
+  all.filter_map(((name, column)) => some((name, try column)))
+}
+
+pub fn read_stock_list(text: Str, readers_mark: Str, chosen_cost: Int? = none) -> StockList {
+  read_rows(split_rows(text).rows, readers_mark, chosen_cost) catch error {
     StockList { problems: [error.reason] }
   }
 }
 
-fn read_rows(rows: [Row], readers_mark: Str) -> StockList fails Unreadable {
-  columns = find_columns(rows.first() else return StockList {})
+fn read_rows(rows: [Row], readers_mark: Str, chosen_cost: Int?) -> StockList fails Unreadable {
+  header = rows.first() else return StockList {}
+  (cost, cost_choices) = find_cost(header, chosen_cost)
+  columns = find_columns(header, cost, cost_choices)
+
+  // A lone row may be a whole list that has lost its line breaks, so it isn't shown as headings.
+  if rows.size == 1 { return StockList {} }
+  var list = StockList { headings: header.cells, taken: columns.taken(), cost_choices }
+  if cost is none { return list }
   numbers = rows.map(row => row.cell(columns.cost)) + rows.map(row => row.cell(columns.expected))
   decimal_mark = shown_mark(numbers, readers_mark) else readers_mark
-  var list = StockList {}, first_rows = Map<Place, Int>()
+  var first_rows = Map<Place, Int>()
   for row in rows[1..] {
     record = {
       row.check_width(rows[0])
@@ -40,7 +72,28 @@ fn read_rows(rows: [Row], readers_mark: Str) -> StockList fails Unreadable {
   list
 }
 
-fn find_columns(header: Row) -> Columns fails Unreadable {
+// Returns the unit cost's column, and those to choose it from if it would otherwise be a guess.
+fn find_cost(header: Row, chosen: Int?) -> (Int?, List<Int>) {
+  var choices = List<Int>()
+  for column, cell in header.cells {
+    heading = cell.lower_ascii()
+
+    // Other punctuation may tell two columns apart, as in "Unit cost (€)".
+    if heading.replace(" ", "").replace("_", "").replace("-", "") == "unitcost" {
+      return (column, [])
+    }
+
+    if heading.contains("cost") or heading.contains("price") { choices.push(column) }
+  }
+
+  if choices.size > 1 {
+    return (choices.first_where(column => column == chosen), choices)
+  }
+
+  (header.column(["unitcost", "cost", "costprice", "unitprice", "price"]), [])
+}
+
+fn find_columns(header: Row, cost: Int?, cost_choices: [Int]) -> Columns fails Unreadable {
   Columns {
     shelf: header.column(shelf_headings) else fail missing("Shelf"),
     sku: header.column(sku_headings) else fail missing("SKU"),
@@ -48,8 +101,7 @@ fn find_columns(header: Row) -> Columns fails Unreadable {
     case_size: header.column([
       "casesize", "case", "unitspercase", "percase", "caseqty", "packsize",
     ]),
-    cost: header.column(["unitcost", "cost", "costprice", "unitprice", "price"])
-      else fail missing("Unit cost"),
+    cost: if cost is none and cost_choices.is_empty() { fail missing("Unit cost") } else { cost },
     expected: header.column([
       "expected", "expectedqty", "onhand", "qtyonhand", "quantity", "qty", "stock",
     ]) else fail missing("Expected"),

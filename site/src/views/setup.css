@@ -18,6 +18,10 @@ footer { justify-content: space-between; align-items: center }
 .loaded-file { display: flex; gap: .6rem; align-items: center; padding: 1rem; border: 1px dashed var(--input); border-radius: var(--radius) }
 .loaded-file b { flex: 1; overflow-wrap: anywhere }
 .problems { margin: 0; padding: 0; list-style: none }
+.cost-question, .headings { min-width: 0; overflow-wrap: anywhere }
+.headings { font-size: .85rem }
+.headings ul { display: flex; flex-wrap: wrap; gap: .15rem 1rem; margin: 0 0 .15rem; padding: 0; list-style: none }
+.headings li { margin: 0 }
 
 @media (max-width: 860px) {
   .setup { grid-template-columns: minmax(0, 1fr); gap: 2rem; padding-top: 1.5rem }

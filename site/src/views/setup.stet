@@ -66,8 +66,16 @@ view SetupForm() {
   var percent: Percent? = usual_tolerance.percent
   var worth: WholeAmount? = usual_tolerance.value
   var is_in_future = false
-  live list = read_stock_list(@text, language.notation.decimal_mark)
+  var cost_column: Int? = none
+  live list = read_stock_list(@text, language.notation.decimal_mark, chosen_cost: @cost_column)
+  live headings = @list.headings
   live is_ready = not @list.records.is_empty() and @list.problems.is_empty()
+
+  task forget_cost_column {
+    restart on @headings
+
+    @cost_column = none
+  }
 
   fn start() {
     now = Clock.now()
@@ -90,7 +98,9 @@ view SetupForm() {
       <p class="alert warning">"This browser had a saved count, but it couldn’t be read."</p>
     }
     <ListField text={edit @text}/>
+    if not @list.cost_choices.is_empty() { <CostQuestion list={@list} chosen={edit @cost_column}/> }
     <ListSummary list={@list}/>
+    if not @headings.is_empty() { <Headings list={@list}/> }
     <div class="fields">
       <label>"Name" <input placeholder="Stock count" value={edit @title}/></label>
       <label>
@@ -199,4 +209,46 @@ view ListSummary(list: StockList) {
       "Read {list.records.size.with_noun("line", "lines")} on {shelves.with_noun("shelf", "shelves")}."
     </p>
   }
+}
+
+view CostQuestion(list: StockList, edit chosen: Int?) {
+  <fieldset class="cost-question">
+    <legend>"Which column is the unit cost?"</legend>
+    for column in list.cost_choices {
+      <label>
+        <input
+          type="radio"
+          name="cost-column"
+          checked={@chosen == column}
+          on.change={@chosen = column}
+        />
+        "{list.headings[column]}{position(list, column)}"
+      </label>
+    }
+  </fieldset>
+}
+
+view Headings(list: StockList) {
+  live ignored = list.ignored().map(column => quoted(list, column))
+
+  <div class="headings muted">
+    <ul aria-label="Columns that are read">
+      for (name, column) in list.taken key name {
+        <li><b>{name}</b>" from {quoted(list, column)}"</li>
+      }
+    </ul>
+    <p>
+      if @ignored.is_empty() { "No heading is ignored." } else { "Ignored: {@ignored.join(", ")}" }
+    </p>
+  </div>
+}
+
+fn quoted(list: StockList, column: Int) -> Text {
+  "“{list.headings[column]}”{position(list, column)}"
+}
+
+// This tells apart two columns that have one heading.
+fn position(list: StockList, column: Int) -> Text {
+  is_repeated = list.headings.count(heading => heading == list.headings[column]) > 1
+  if is_repeated { " (column {column + 1})" } else { "" }
 }
