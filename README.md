@@ -26,8 +26,8 @@ It's written in Stet, whose pages are experimental, and it has only been tried i
 
 The proofs are about the functions in site/src/rules, unless a row says otherwise, and cover calls that return. These are only tested, for every rule:
 
-- **Reading** the stock list, the movement log, an entry such as `3c4`, and a team's files. The proofs take what was read as true, so a row that's misread gives a wrong report. REVIEWS.md has such cases.
-- **The page:** that it passes the rules the right values, such as the time and which entries are unsaved, and that it saves their results, even with several tabs open.
+- **Reading** the stock list, the movement log, an entry such as `3c4`, and a team's files. The proofs take what was read as true, so a row that's misread gives a wrong report. Limits, below, has such cases.
+- **The page:** that it passes the rules the right values, such as the time and which entries are unsaved, that Tab and Enter reach the right cell, and that it saves their results, even with several tabs open.
 - **What's shown and downloaded,** including the shelf order, the numbers in notices and previews, and the report's notes.
 
 A *line* is one SKU on one shelf. It's *out* while it's on a sheet that a counter has. The *records* are the expected quantities, as they were at the time that's given in the setup.
@@ -82,7 +82,7 @@ The hiding keeps honest counters from being swayed, and isn't a lock. The quanti
 - **A number such as `1,250` follows the others in its paste.** It's 1.25 if they're written like `2,50`. If they don't settle it, the browser's first language does, whether or not that's English. That language also says whether `01/03/2027` has its day or its month first, though `01.03.2027` always has its day first. The page's own words and numbers stay in English.
 - **A row keeps its paste's decimal mark while it's in the box,** through mending and a reload, even if the rows that showed the mark are added, mended or deleted. It's the same row if one cell is changed at a time, or if it keeps its reference, quantity and separator. Any other row is read afresh, and emptying the box forgets them all. If a paste showed no mark, it follows rows that are pasted below it, until some of it has been added.
 - **`3+4` and `3 plus 4 loose` are refused** for an item that comes in cases, since they could mean 7, or 3 cases and 4. Quantities are whole numbers.
-- **A wrong shelf** is one SKU that's short here and over there, and may explain part of a difference. **Lookalikes** have to match exactly in what's left. Either their SKUs have two neighboring characters swapped, or their names share at least half their words, and not just a size. Words such as "litre" and "pack" are known as sizes from a list that's nearly all English. A SKU with no spaces doesn't count as a name. SKUs are compared byte by byte, so a swap is only judged reliably in ASCII characters.
+- **A wrong shelf** is one SKU that's short here and over there, and may explain part of a difference. **Lookalikes** have to match exactly in what's left. Either their SKUs have two neighboring characters swapped, or their names share at least half their words, including one that doesn't look like a size. That's judged roughly (see Limits): a word looks like a size if it has a digit, is very short, or is on a list that has "litre" and "pack" and is nearly all English. A SKU with no spaces doesn't count as a name. SKUs are compared byte by byte, so a swap is only judged reliably in ASCII characters.
 - **Names only make lookalikes if the dearer line's unit cost is at most twice the cheaper's,** to all four decimal places, whichever line is short. So a cost of 0 pairs only with another 0. A line that this keeps from one partner can pair with another, or else what's left of its difference is an adjustment. Wrong shelves and swapped SKUs pair whatever they cost.
 - **Pairs are made in this order:** wrong shelves whose whole differences match, other wrong shelves, and then lookalikes, the most alike first. In a tie, the lines that are nearest in the stock list go first, with found lines at its end.
 - **Someone should look over each pair,** since unrelated differences on similar items of similar cost can still match by chance. Any pair can be turned down.
@@ -105,16 +105,24 @@ The hiding keeps honest counters from being swayed, and isn't a lock. The quanti
 
 ## Limits
 
-The owner has let these stand. Each can give a wrong report, and breaks no claim.
+The owner has let these stand. Each can give a wrong report, and breaks no claim. REVIEWS.md has their inputs, among those of faults that have since been fixed.
 
-- **A doubtful time is only warned of if it's from before the records.** `2:05` is in the morning, and `01/03` is January in an American browser. A movement in the records' own minute is applied, though it may be in them. An hour that the clocks repeat is taken as the first.
-- **A second lot that's identical to a recorded one is skipped,** unless it has a reference of its own.
-- **The setup names the columns that it took, but only asks about the cost.** With both Location and Bin, Location is the shelf. An unquoted `1,200` is read as 1 if its row leaves off the last column.
-- **A chance pair can hide a large loss.** Two missing $900 phones, SKU 1012, pair with two spare pens, SKU 1021, for real losses of $0.00. Numbered catalogs are full of such swaps. "Red wine" also pairs with "Red paint".
+- **A doubtful time is only warned of if it's from before the records.** `2:05` is in the morning, and `01/03` is January in an American browser. A movement in the records' own minute is applied, though it may be in them. An hour that the clocks repeat is taken as the first. A counter's slow clock isn't noticed.
+- **A day such as `28-Feb-27`, or a shelf, can go unnoticed under a log's unknown heading.** The row is then taken as today's, or put on the item's listed shelf. Head those columns Date and Shelf. `Cancelled` under Status is ignored too, and so is a `Qty shipped` beside `Qty`.
+- **A repeat is only known by its reference, type and line.** A second lot that's identical to a recorded one is skipped, unless it has a reference of its own. A row that's pasted again with its type corrected, or with `000123` shortened to `123`, is applied as well as the first.
+- **Expected quantities are always read as units,** even with `CS` under the list's UOM. `Case qty` is taken for the case size, which counters see, even if it's the cases on hand.
+- **The setup only asks about the cost,** so look over the headings that it names. With both Location and Bin, Location is the shelf, and a lone `Price` or `Cost` is the unit cost. An unquoted `1,200` is read as 1 if its row leaves off the last column.
+- **Punctuation and short names can defeat the rule on like names, either way.** `Hoodie (Size: Large)` pairs with `Apron (Size: Large)`, and `Gin • 1L` with `Paint • 1L`, but `HP 302 Black` doesn't pair with `HP 302 Colour`.
+- **A chance pair can hide a large loss.** Two missing $900 phones, SKU 1012, pair with two spare pens, SKU 1021, for real losses of $0.00. Numbered catalogs are full of such swaps. "Red wine" also pairs with "Red paint". A pair's card doesn't say if its SKU has an uncounted shelf.
+- **An entry is worked out as it's written,** so check its total. `2 cases x 3` is 6, `10-2` is 8, and the boxes in `3 cases 6 boxes` are cases. Coming back from another tab selects a half-typed entry, so the next key replaces it.
+- **A count can slip past a movement unasked,** if it's retyped within two minutes, or emptied and filled again. Saving its time, even unchanged, drops the seconds.
+- **Remove drops a found item at once,** along with any count that was sent back, with no question and no Undo.
+- **Stock on hand that's below zero isn't flagged.**
+- **The download writes codes such as `00123` as `'00123`,** to keep a spreadsheet from changing them, so a stock system may not match them.
 
 ## The code
 
-In site/src, rules/ has the rules, reading/ reads pasted text, state.stet saves the count, and views/ draws it. For a team, rules/stocktake_sheets.stet is the lead's side, rules/tally.stet is a counter's, and sheet_file.stet has the files between them.
+In site/src, rules/ has the rules, reading/ reads pasted text, language.stet asks the browser how it writes numbers and dates, state.stet saves the count, and views/ draws it. For a team, rules/stocktake_sheets.stet is the lead's side, rules/tally.stet is a counter's, and sheet_file.stet has the files between them.
 
 It uses Stet's look, icons, data tables, tabs, dialogs, toasts, combobox and uploads. These parts were left:
 - **The data table's `grid`** has a cursor, and opens a cell to edit it. Here every cell is a field, so that one tap brings up a phone's keyboard, and an entry that's refused can wait in its cell while you count on.
