@@ -80,7 +80,7 @@ The hiding keeps honest counters from being swayed, and isn't a lock. The quanti
 - **A count has the time of its last keystroke.** So retyping it within two minutes gives it a new time, unless its time was set by hand.
 - **A saved or refused entry that's retyped over two minutes after its time is asked about,** even if its text is the same, or its time was set by hand. It's unsaved until it's answered, or taken back with Escape. Emptying a cell, or first filling one, asks nothing. If the retyping is refused, the question waits until it's mended, and still offers the earlier time. Each answer shows the time that it would give.
 - **A number such as `1,250` follows the others in its paste.** It's 1.25 if they're written like `2,50`. If they don't settle it, the browser's first language does, whether or not that's English. That language also says whether `01/03/2027` has its day or its month first, though `01.03.2027` always has its day first. The page's own words and numbers stay in English.
-- **A row keeps its paste's decimal mark while it's in the box,** through mending and a reload, even if the rows that showed the mark are added, mended or deleted. It's the same row if one cell is changed at a time, or if it keeps its reference, quantity and separator. Any other row is read afresh, and emptying the box forgets them all. If a paste showed no mark, it follows rows that are pasted below it, until some of it has been added.
+- **A row keeps its paste's decimal mark while it's in the box,** through mending and a reload, even if the rows that showed the mark are added, mended or deleted. It's the same row if one cell is changed at a time, or if it keeps its reference, quantity and separator. Any other row is read afresh, as are several whose quantities change at once, and emptying the box forgets them all. If a paste showed no mark, it follows rows that are pasted below it, until some of it has been added.
 - **`3+4` and `3 plus 4 loose` are refused** for an item that comes in cases, since they could mean 7, or 3 cases and 4. Quantities are whole numbers.
 - **A wrong shelf** is one SKU that's short here and over there, and may explain part of a difference. **Lookalikes** have to match exactly in what's left. Either their SKUs have two neighboring characters swapped, or their names share at least half their words, including one that doesn't look like a size. That's judged roughly (see Limits): a word looks like a size if it has a digit, is very short, or is on a list that has "litre" and "pack" and is nearly all English. A SKU with no spaces doesn't count as a name. SKUs are compared byte by byte, so a swap is only judged reliably in ASCII characters.
 - **Names only make lookalikes if the dearer line's unit cost is at most twice the cheaper's,** to all four decimal places, whichever line is short. So a cost of 0 pairs only with another 0. A line that this keeps from one partner can pair with another, or else what's left of its difference is an adjustment. Wrong shelves and swapped SKUs pair whatever they cost.

@@ -43,9 +43,7 @@ pub fn MarkedText.edited(
     if @marks.get(i) is some(:settled(mark)) { known[row.key] = mark }
   }
 
-  in_place = List.filled_by(after.size, i => {
-    if is_mend(try before.get(i), after[i]) { @marks.get(i) } else { none }
-  })
+  in_place = find_in_place(before, after).map(row => @marks.get(try row))
 
   // Only whole new rows can settle a mark, or typing 4,000 would show a comma on the way, at 4,0.
   var brought = List<BoxRow>()
@@ -81,6 +79,25 @@ pub fn MarkedText.decimal_marks(self, rows: [BoxRow], readers_mark: Str) -> List
 
 fn mark_of(rows: [BoxRow], readers_mark: Str) -> Text? {
   shown_mark(rows.map(row => row.quantity), readers_mark)
+}
+
+// Gives each row's position if it was there before, perhaps mended. No mend changes several
+// quantities at once, but exporting a log again in another notation does.
+fn find_in_place(before: [BoxRow], after: [BoxRow]) -> List<Int?> {
+  var positions: List<Int?> = List.filled(after.size, none), new_quantities = List<Int>()
+  for i in 0..min(before.size, after.size) {
+    if not is_mend(before[i], after[i]) { continue }
+    positions[i] = i
+    if before[i].text != after[i].text and before[i].quantity != after[i].quantity {
+      new_quantities.push(i)
+    }
+  }
+
+  if new_quantities.size > 1 {
+    for i in new_quantities { positions[i] = none }
+  }
+
+  positions
 }
 
 // A mend adds to a row, or deletes or types over one cell. More than that makes it another row.

@@ -307,6 +307,12 @@ test "a different log is read afresh, even with the same separator, time and qua
   expect after_replacing(first, "P9;8:06;in;TEA;3.00;\nS1;8:05;out;TEA;4,000;") == [3, 4000]
 }
 
+test "a log that's exported again with the other decimal mark is read afresh" {
+  commas = "S1;8:05;out;TEA;4,000\nP1;8:05;in;TEA;2,00"
+  points = commas.replace(",", ".")
+  expect after_replacing(commas, points) == [4, 2] and after_replacing(points, commas) == [4, 2]
+}
+
 test "a log that has grown to show its decimal mark is read by it" {
   row = "S1;8:05;out;TEA;4,000"
   expect after_replacing(row, "{row}\nP1;8:05;in;TEA;2,00") == [4, 2]
