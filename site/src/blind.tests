@@ -1,8 +1,11 @@
 // Each test plays one scene on counts that differ only in their records, and compares the pages.
 import json
 import test_tabs { BrowserTab, css, open_tab, role, wait }
-import ./steps { check_for_recounts, close_count, enter, go_to_step, paste_movements }
-import ./team_steps { add_found, hand_in, hand_out, open_sheet, team_list }
+import ./steps {
+  add_found, add_movement, check_for_recounts, close_count, enter, four_lines, go_to_step,
+  paste_movements,
+}
+import ./team_steps { hand_in, hand_out, open_sheet }
 
 with test_tabs
 
@@ -202,8 +205,7 @@ test "a check tells which lines came back, and not by how much or which way" {
   set_time_limit(180s)
   expect_blind(jam_comes_back, tab => {
     start_and_count(tab)
-    paste_movements(tab, "SO-1,9:00,out,JAM,20")
-    tab.click("Add 1 movement")
+    add_movement(tab, "SO-1,9:00,out,JAM,20")
     go_to_step(tab, "Finish")
     tab.click("Check for recounts")
     expect tab.is_visible("1 line came back for a recount.")
@@ -241,8 +243,7 @@ test "a check tells which counts were put back, and not how close they are" {
   expect_blind(worlds, tab => {
     start_and_count(tab)
     check_for_recounts(tab)
-    paste_movements(tab, "SO-1,9:00,out,JAM,20")
-    tab.click("Add 1 movement")
+    add_movement(tab, "SO-1,9:00,out,JAM,20")
     go_to_step(tab, "Finish")
     before = inspect(tab)
     tab.click("Check for recounts")
@@ -265,8 +266,8 @@ test "the last step is blind until it's asked to check" {
 
 test "a sheet's file differs only in its id, whatever the costs and records" {
   set_time_limit(180s)
-  others = team_list.replace("2,48", "7.25,731").replace("3,70", "0,-6").replace("3,24", "11,8642")
-  files = [team_list, others].map(list => {
+  others = four_lines.replace("2,48", "7.25,731").replace("3,70", "0,-6").replace("3,24", "11,8642")
+  files = [four_lines, others].map(list => {
     lead = open_tab("/", browser: "{list.size}")
     lead.paste("Paste your stock list", list)
     lead.click("Start the blind count")
@@ -285,8 +286,7 @@ test "a counter's device is blind to the records, the movements and the earlier 
     lead.click("Start the blind count")
     enter(lead, "TEA at A1", "{records.tea}")
     enter(lead, "JAM at A2", "{records.tea + 100}")
-    paste_movements(lead, "SO-1,9:00,out,OIL,{records.tea}")
-    lead.click("Add 1 movement")
+    add_movement(lead, "SO-1,9:00,out,OIL,{records.tea}")
     check_for_recounts(lead)
     red = open_sheet("red {records.tea}", hand_out(lead, "Red", "A1", "B1"))
     expect red.count(css(".recount")) == 1

@@ -1,7 +1,9 @@
 // What becomes of an item's differences while one of its shelves is uncounted.
 import csv
-import test_tabs { BrowserTab, css, role }
-import ./steps { check_for_recounts, close_count, enter, short_list, start_count, totals }
+import test_tabs { BrowserTab, css }
+import ./steps {
+  add_found, check_for_recounts, close_count, enter, short_list, start_count, totals,
+}
 
 with test_tabs
 
@@ -24,13 +26,6 @@ fn count_oat_and_some_tea() -> BrowserTab {
   enter(tab, "Green tea at A2", "50")
   tab.click("All lines")
   tab
-}
-
-fn find_tea(tab: BrowserTab, shelf: Str) {
-  tab.click("Add a found item")
-  tab.type(role(:field, "Item"), "TEA")
-  tab.type("Found on shelf", shelf)
-  tab.click("Add the line")
 }
 
 fn held_back(tab: BrowserTab) -> List<Text> {
@@ -62,7 +57,7 @@ test "once its last shelf is counted, an item's loss is real" {
 test "the download has no adjustment for what's held back, and names each uncounted shelf" {
   set_time_limit(120s)
   tab = count_oat_and_some_tea()
-  find_tea(tab, "C7")
+  add_found(tab, "C7", "TEA")
   close_count(tab)
   tab.click("Download CSV")
   rows = csv.rows(tab.downloads()[0].text(), ',')
@@ -81,7 +76,7 @@ test "pairs are made first, and what they leave is held back, short or over" {
   set_time_limit(120s)
   tab = start_count(list: short_list)
   enter(tab, "Green tea at A2", "68")
-  find_tea(tab, "C7")
+  add_found(tab, "C7", "TEA")
   enter(tab, "Green tea at C7", "5")
   check_for_recounts(tab)
   enter(tab, "Green tea at C7", "5")

@@ -1,7 +1,6 @@
 // How pastes are read in browsers that are set to other languages. It's March 1, 2027.
 import test_tabs { BrowserTab, css, open_blank_tab, wait }
-import ./steps { check_for_recounts, close_count, enter, paste_movements }
-import ./team_steps { team_list }
+import ./steps { check_for_recounts, close_count, enter, four_lines, paste_movements }
 
 with test_tabs
 
@@ -47,7 +46,7 @@ test "01/03 is in March in a French browser, and in January in an American one" 
       "Too early S1: −4 of OAT at A1, Jan 3, 9:05 AM. It’s from before the records, and won’t be applied.",
     ),
   )
-  tab = start_in(language, team_list)
+  tab = start_in(language, four_lines)
   paste_movements(tab, "S1;01/03/2027 9:05;out;OAT;4")
   expect tab.texts(css(".preview li")) == [preview]
 }

@@ -1,7 +1,8 @@
 // Rows that stay in the paste box, in an American browser.
 import test_tabs { BrowserTab, css, wait }
-import ./steps { add_movement, close_count, enter, go_to_step, paste_movements }
-import ./team_steps { add_found, start_lead }
+import ./steps {
+  add_found, add_movement, close_count, enter, four_lines, go_to_step, paste_movements, start_count,
+}
 
 with test_tabs
 
@@ -24,7 +25,7 @@ fn reload(tab: BrowserTab) {
 }
 
 fn leave_s1_in_the_box() -> BrowserTab {
-  tab = start_lead()
+  tab = start_count(list: four_lines)
   wait(10m)
   enter(tab, "Green tea at A2", "66")
   enter(tab, "Green tea at B1", "24")
@@ -63,7 +64,7 @@ test "a different log that replaces a leftover row is read afresh" {
 
 test "a row that waits for its found item still brings 2,000" {
   set_time_limit(120s)
-  tab = start_lead()
+  tab = start_count(list: four_lines)
   wait(10m)
   add_movement(tab, "R1;9:05;in;OAT;2,00\nR2;9:05;in;TEA;2.000;C7")
   expect tab.texts(css(".moved")) == ["+2 at 9:05 AM"]
@@ -87,7 +88,7 @@ type Loss = added | deleted | retyped
 
 test "a row keeps its quantity whatever is mended, and whatever becomes of the rest of its paste" {
   set_time_limit(180s)
-  tab = start_lead()
+  tab = start_count(list: four_lines)
   wait(10m)
   fault = Fault.all[each(0..Fault.all.size)]
   for loss in Loss.all {
@@ -112,7 +113,7 @@ test "a row keeps its quantity whatever is mended, and whatever becomes of the r
 
 test "a leftover row and a log that's pasted below it each keep their own numbers" {
   set_time_limit(120s)
-  tab = start_lead()
+  tab = start_count(list: four_lines)
   wait(10m)
   (first, second, shipped) = each(
     ("2,00", "2.00", ["−4 of TEA", "−3,000 of OAT"]),
@@ -126,7 +127,7 @@ test "a leftover row and a log that's pasted below it each keep their own number
 
 test "a fraction that's left in the box doesn't turn into a whole number" {
   set_time_limit(120s)
-  tab = start_lead()
+  tab = start_count(list: four_lines)
   wait(10m)
   add_movement(tab, "P1;9:05;in;OAT;2,00\nP2;9:05;in;OAT;1,250")
   expect tab.texts(css(".preview .badge")) == ["Row 1"]
@@ -134,7 +135,7 @@ test "a fraction that's left in the box doesn't turn into a whole number" {
 
 test "typing 4,000 a key at a time doesn't give the log a decimal comma on the way" {
   set_time_limit(120s)
-  tab = start_lead()
+  tab = start_count(list: four_lines)
   wait(10m)
   go_to_step(tab, "Movements")
   tab.type(box, "P1;9:05;in;OAT;3,000\nP2;9:05;in;OAT;")
@@ -145,7 +146,7 @@ test "typing 4,000 a key at a time doesn't give the log a decimal comma on the w
 
 test "a log that's typed by hand follows a decimal comma in its last row" {
   set_time_limit(120s)
-  tab = start_lead()
+  tab = start_count(list: four_lines)
   wait(10m)
   go_to_step(tab, "Movements")
   tab.type(box, "P1;9:05;in;OAT;3.000\nP2;9:05;in;OAT;4,00")

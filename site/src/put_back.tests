@@ -1,8 +1,11 @@
 // A check puts back the counts that the movements have since explained. The clock starts at 9:00.
 import csv
 import test_tabs { BrowserTab, css, role, wait }
-import ./steps { add_movement, check_for_recounts, close_count, enter, go_to_step, unknown_to }
-import ./team_steps { bring_in, hand_in, hand_out, open_sheet, sheet_rows, start_lead, take_back }
+import ./steps {
+  add_movement, check_for_recounts, close_count, enter, four_lines, go_to_step, sheet_rows,
+  start_count, type_unheard, unknown_to,
+}
+import ./team_steps { bring_in, hand_in, hand_out, open_sheet, start_lead, take_back }
 
 with test_tabs
 
@@ -26,7 +29,7 @@ fn expect_no_change(tab: BrowserTab) {
 
 // The oat milk is counted at 9:10, and a check sends it back.
 fn oat_sent_back(entry: Str) -> BrowserTab {
-  tab = start_lead()
+  tab = start_count(list: four_lines)
   wait(10m)
   enter(tab, oat, entry)
   expect check(tab) == [one_sent]
@@ -67,7 +70,7 @@ test "a count that a late shipment explains returns with its entry and time" {
 
 test "one press puts a count back and sends another, and a second changes nothing" {
   set_time_limit(120s)
-  tab = start_lead()
+  tab = start_count(list: four_lines)
   wait(10m)
   enter(tab, oat, "40")
   enter(tab, "Rice at A10", "20")
@@ -211,10 +214,7 @@ test "a tab that's behind puts nothing back on a line that another is recounting
     "out" => unknown_to(tab, other => _ = hand_out(other, "Blue", "A1", "A1"))
     else => {
       go_to_step(tab, "Count")
-      enter(tab, oat, "3+5")
-      waiting = tab.stored(:unsent, "drafts")
-      tab.press("escape")
-      tab.store(:unsent, "drafts", waiting, is_heard: false)
+      type_unheard(tab, oat, "3+5")
     }
   }
 

@@ -1,9 +1,7 @@
 // When a recount is final, and what the report says of the earlier counts.
 import csv
 import test_tabs { css, wait }
-import ./steps {
-  add_movement, check_for_recounts, close_count, enter, go_to_step, short_list, start_count,
-}
+import ./steps { add_movement, check_for_recounts, close_count, enter, short_list, start_count }
 
 with test_tabs
 

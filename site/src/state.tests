@@ -5,8 +5,8 @@ import ./rules/item { Item }
 import ./rules/movement { Count }
 import ./rules/stocktake { Record }
 import ./steps {
-  add_movement, check_for_recounts, close_count, enter, go_to_step, paste_movements, start_count,
-  stock_list, unknown_to,
+  add_movement, check_for_recounts, close_count, enter, fill_in_found, go_to_step, paste_movements,
+  sheet_rows, start_count, stock_list, type_unheard, unknown_to,
 }
 import ./team_steps { choose_file, sheets_out }
 
@@ -85,10 +85,7 @@ test "a tab that's behind can't add a movement again, or half of its paste" with
   set_time_limit(120s)
   tab = start_count()
   paste_movements(tab, "SO-1,9:00,out,SOY,3\nPO-1,9:00,in,OAT,24")
-  unknown_to(tab, other => {
-    paste_movements(other, "PO-1,9:00,in,OAT,24")
-    other.click("Add 1 movement")
-  })
+  unknown_to(tab, other => { add_movement(other, "PO-1,9:00,in,OAT,24") })
 
   tab.click("Add 2 movements")
   expect tab.is_visible("That movement is already recorded.")
@@ -144,10 +141,7 @@ test "a tab that's behind can't close while rows are waiting" with test_tabs {
 test "a tab that's behind can't close while an entry is waiting" with test_tabs {
   set_time_limit(120s)
   tab = start_count()
-  enter(tab, "Oat milk at A2", "lots")
-  waiting = tab.stored(:unsent, "drafts")
-  tab.press("escape")
-  tab.store(:unsent, "drafts", waiting, is_heard: false)
+  type_unheard(tab, "Oat milk at A2", "lots")
   close_count(tab)
   expect tab.is_visible("Some entries aren’t saved")
 }
@@ -218,7 +212,7 @@ test "a count that an earlier release sent back can be put back" with test_tabs 
   tab.store(:unsent, "stocktake", earlier)
   add_movement(tab, "S1,8:05,shipment,TEA,36")
   check_for_recounts(tab)
-  expect team_steps.sheet_rows(tab) == ["A1|TEA · loose|= 4|8:30 AM"]
+  expect sheet_rows(tab) == ["A1|TEA · loose|= 4|8:30 AM"]
   expect tab.value("Count of Tea at A1") == "2x2"
 }
 
@@ -268,8 +262,7 @@ fn prepare(tab: BrowserTab, step: Step) -> Text {
     }
     :found => {
       tab.click("Add a found item")
-      tab.type(role(:field, "Item"), "OAT")
-      tab.type("Found on shelf", "C1")
+      fill_in_found(tab, "C1", "OAT")
       "Add the line"
     }
     :add_rows => {
@@ -277,7 +270,7 @@ fn prepare(tab: BrowserTab, step: Step) -> Text {
       "Add 1 movement"
     }
     :remove_row => {
-      add_receipt(tab)
+      add_movement(tab, "PO-1,9:00,in,OAT,24")
       "Remove PO-1 of Oat milk at A2"
     }
     :check | :close => {
@@ -296,11 +289,6 @@ fn prepare(tab: BrowserTab, step: Step) -> Text {
   }
 }
 
-fn add_receipt(tab: BrowserTab) {
-  paste_movements(tab, "PO-1,9:00,in,OAT,24")
-  tab.click("Add 1 movement")
-}
-
 test "no step that was meant for one count changes the next" with test_tabs {
   set_time_limit(180s)
   tab = start_count()
@@ -311,7 +299,7 @@ test "no step that was meant for one count changes the next" with test_tabs {
   other.paste("Paste your stock list", stock_list)
   other.click("Start the blind count")
   enter(other, "Oat milk at A2", "5")
-  add_receipt(other)
+  add_movement(other, "PO-1,9:00,in,OAT,24")
   next = json.decode<Saved>(other.stored(:unsent, "stocktake") else "")
   split = Split { short: examples.tea, over: examples.jam }
   text = json.encode(Saved { ..next, splits: [split], count_number: 2 })

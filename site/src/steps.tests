@@ -17,6 +17,14 @@ pub const short_list = """
   B1,TEA,Green tea,6,3,24
   """
 
+pub const four_lines = """
+  Shelf,SKU,Item,Case size,Unit cost,Expected
+  A1,OAT,Oat milk,12,2,48
+  A2,TEA,Green tea,6,3,70
+  A10,RICE,Rice,,5,30
+  B1,TEA,Green tea,6,3,24
+  """
+
 pub fn start_count(list: Str = stock_list) -> BrowserTab {
   tab = open_tab("/")
   tab.paste("Paste your stock list", list)
@@ -31,6 +39,30 @@ pub fn enter(tab: BrowserTab, line: Str, entry: Str) {
 }
 
 pub fn go_to_step(tab: BrowserTab, step: Str) { tab.click(role(:tab, step)) }
+
+// Gives each row of the count sheet as its item, its total and any time.
+pub fn sheet_rows(tab: BrowserTab) -> List<Text> {
+  go_to_step(tab, "Count")
+  tab.click("All lines")
+  List.filled_by(tab.count(css(".sheet .shelf-tag")), i => {
+    row = `.sheet tr[aria-rowindex="` + "{i + 2}" + `"]`
+    tab.texts(css("{row} :is(.shelf-tag, .item-name small, .total, .holder, .count-time)"))
+      .join("|")
+  })
+}
+
+// Fills in the open dialog. `item` is a SKU, unless Enter is to pick its first suggestion.
+pub fn fill_in_found(tab: BrowserTab, shelf: Str, item: Str, is_picked: Bool = false) {
+  tab.type("Found on shelf", shelf)
+  tab.type(role(:field, "Item"), item)
+  if is_picked { tab.press("enter") } else { tab.focus("Found on shelf") }
+}
+
+pub fn add_found(tab: BrowserTab, shelf: Str, item: Str, is_picked: Bool = false) {
+  tab.click("Add a found item")
+  fill_in_found(tab, shelf, item, is_picked: is_picked)
+  tab.click("Add the line")
+}
 
 pub fn paste_movements(tab: BrowserTab, log: Str) {
   go_to_step(tab, "Movements")
@@ -59,6 +91,14 @@ pub fn unknown_to(tab: BrowserTab, steps: fn(BrowserTab)) {
   other.store(:unsent, "stocktake", tab.stored(:unsent, "stocktake"))
   steps(other)
   tab.store(:unsent, "stocktake", other.stored(:unsent, "stocktake"), is_heard: false)
+}
+
+// Leaves an entry unsaved in another tab, without this one hearing of it.
+pub fn type_unheard(tab: BrowserTab, line: Str, entry: Str) {
+  enter(tab, line, entry)
+  waiting = tab.stored(:unsent, "drafts")
+  tab.press("escape")
+  tab.store(:unsent, "drafts", waiting, is_heard: false)
 }
 
 // These are the real losses, the surplus, the number of mix-ups and the net change.

@@ -1,7 +1,9 @@
 // Typing counts down the sheet without looking at it, as from a printed one.
 import test_tabs { BrowserTab, css, wait }
-import ./steps { check_for_recounts, close_count, enter, go_to_step, start_count, totals }
-import ./team_steps { add_found, hand_out, open_sheet }
+import ./steps {
+  add_found, check_for_recounts, close_count, enter, go_to_step, start_count, totals,
+}
+import ./team_steps { hand_out, open_sheet }
 
 with test_tabs
 

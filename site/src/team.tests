@@ -1,10 +1,12 @@
 // Whole counts by a team, each of whom has a browser.
 import csv
 import test_tabs { BrowserTab, css, open_tab, wait }
-import ./steps { check_for_recounts, close_count, enter, go_to_step, paste_movements, totals }
+import ./steps {
+  check_for_recounts, close_count, enter, go_to_step, paste_movements, sheet_rows, totals,
+}
 import ./team_steps {
-  ask_for_sheet, bring_in, expect_refused, hand_in, hand_out, open_sheet, sheet_rows, sheets_out,
-  start_lead, take_back,
+  ask_for_sheet, bring_in, expect_refused, hand_in, hand_out, open_sheet, sheets_out, start_lead,
+  take_back,
 }
 
 with test_tabs

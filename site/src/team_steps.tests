@@ -1,16 +1,8 @@
 // What a lead and the counters do, for the page tests to share. The clock starts at 9:00.
 import test_tabs { BrowserTab, TestFile, css, open_tab, role }
-import ./steps { go_to_step, start_count }
+import ./steps { four_lines, go_to_step, start_count }
 
-pub const team_list = """
-  Shelf,SKU,Item,Case size,Unit cost,Expected
-  A1,OAT,Oat milk,12,2,48
-  A2,TEA,Green tea,6,3,70
-  A10,RICE,Rice,,5,30
-  B1,TEA,Green tea,6,3,24
-  """
-
-pub fn start_lead() -> BrowserTab { start_count(list: team_list) }
+pub fn start_lead() -> BrowserTab { start_count(list: four_lines) }
 
 pub fn ask_for_sheet(lead: BrowserTab, counter: Str, first: Str, last: Str) {
   go_to_step(lead, "Team")
@@ -74,22 +66,4 @@ pub fn expect_refused(lead: BrowserTab, file: TestFile, reason: Str) {
   choose_file(lead, file)
   expect lead.texts(css(".bring-in .alert")) == ["{reason} Nothing has been changed."]
   expect not lead.is_visible("Accept the sheet") and lead.stored(:unsent, "stocktake") == before
-}
-
-// Gives each row of the lead's sheet as its item, its total and any time.
-pub fn sheet_rows(lead: BrowserTab) -> List<Text> {
-  go_to_step(lead, "Count")
-  lead.click("All lines")
-  List.filled_by(lead.count(css(".sheet .shelf-tag")), i => {
-    row = `.sheet tr[aria-rowindex="` + "{i + 2}" + `"]`
-    lead.texts(css("{row} :is(.shelf-tag, .item-name small, .total, .holder, .count-time)"))
-      .join("|")
-  })
-}
-
-pub fn add_found(tab: BrowserTab, shelf: Str, sku: Str) {
-  tab.click("Add a found item")
-  tab.type(role(:field, "Item"), sku)
-  tab.type("Found on shelf", shelf)
-  tab.click("Add the line")
 }

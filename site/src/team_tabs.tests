@@ -1,9 +1,9 @@
 // A lead or a counter with several tabs, of which one has fallen behind.
-import test_tabs { BrowserTab, TestFile, css, open_tab }
-import ./steps { enter, go_to_step, unknown_to }
+import test_tabs { TestFile, css, open_tab }
+import ./steps { add_found, enter, go_to_step, sheet_rows, type_unheard, unknown_to }
 import ./team_steps {
-  add_found, bring_in, choose_file, choose_sheet, hand_in, hand_out, open_sheet, sheet_rows,
-  sheets_out, start_lead, take_back,
+  bring_in, choose_file, choose_sheet, hand_in, hand_out, open_sheet, sheets_out, start_lead,
+  take_back,
 }
 
 with test_tabs
@@ -93,26 +93,18 @@ test "what a tab that's behind types on a line that's out is refused, and doesn'
   }
 }
 
-// Leaves an entry unsaved in another tab, without this one hearing of it.
-fn type_unheard(tab: BrowserTab) {
-  enter(tab, "Oat milk at A1", "lots")
-  waiting = tab.stored(:unsent, "drafts")
-  tab.press("escape")
-  tab.store(:unsent, "drafts", waiting, is_heard: false)
-}
-
 test "another tab's unsaved entry keeps its line off a sheet, and a sheet from being handed in" {
   set_time_limit(120s)
   lead = start_lead()
   red = open_sheet("red", hand_out(lead, "Red", "A1", "A1"))
-  type_unheard(red)
+  type_unheard(red, "Oat milk at A1", "lots")
   go_to_step(red, "Hand in")
   for button in ["Hand in the sheet", "Lock and download"] { red.click(button) }
   expect red.downloads().is_empty() and red.is_visible("Some entries aren’t saved")
 
   take_back(lead, "Red’s sheet 1")
   go_to_step(lead, "Count")
-  type_unheard(lead)
+  type_unheard(lead, "Oat milk at A1", "lots")
   _ = hand_out(lead, "Blue", "A1", "A2")
   expect sheets_out(lead) == ["Blue A1 to A2 · 1 line · sheet 2"]
 }

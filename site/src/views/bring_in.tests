@@ -1,8 +1,7 @@
 import test_tabs { TestFile, css, wait }
-import ../steps { check_for_recounts, enter }
+import ../steps { add_found, check_for_recounts, enter, four_lines, sheet_rows }
 import ../team_steps {
-  add_found, bring_in, choose_file, expect_refused, hand_in, hand_out, open_sheet, sheet_rows,
-  sheets_out, start_lead, team_list,
+  bring_in, choose_file, expect_refused, hand_in, hand_out, open_sheet, sheets_out, start_lead,
 }
 
 with test_tabs
@@ -57,7 +56,7 @@ test "a file from another count, half a file, a blank sheet and the stock list a
   expect_refused(lead, earlier, "That sheet is from another count.")
   expect_refused(lead, TestFile { ..good, body: good.body[..good.body.size / 2] }, damaged)
   expect_refused(lead, blank, "That sheet hasn’t been handed in.")
-  expect_refused(lead, TestFile { name: "stock.csv", body: team_list.bytes }, damaged)
+  expect_refused(lead, TestFile { name: "stock.csv", body: four_lines.bytes }, damaged)
   expect_refused(lead, TestFile { name: "photo.jpg", body: [0xff, 0xd8] }, damaged)
   bring_in(lead, good)
   expect lead.is_visible("Red’s sheet 1 is in.")

@@ -1,5 +1,5 @@
 import test_tabs { css }
-import ../steps { close_count, enter, go_to_step, paste_movements, start_count, worked_example }
+import ../steps { add_movement, close_count, enter, go_to_step, start_count, worked_example }
 
 with test_tabs
 
@@ -37,8 +37,7 @@ test "a doubtful loss says why it's doubtful" {
   set_time_limit(120s)
   tab = start_count()
   enter(tab, "Green tea at A1", "70")
-  paste_movements(tab, "SO-1,9:01,out,TEA,3,A1")
-  tab.click("Add 1 movement")
+  add_movement(tab, "SO-1,9:01,out,TEA,3,A1")
   close_count(tab)
   expect tab.texts(css(".held-back .notes")) == [
     "Goods moved close to the time of the count. Held back −3 (−$9.00), since this item wasn’t counted at B1.",

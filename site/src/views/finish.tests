@@ -1,6 +1,6 @@
 import test_tabs { css, open_tab, role }
-import ../steps { close_count, enter, go_to_step, paste_movements, start_count }
-import ../team_steps { add_found, hand_in, hand_out, open_sheet, start_lead }
+import ../steps { add_found, close_count, enter, go_to_step, paste_movements, start_count }
+import ../team_steps { hand_in, hand_out, open_sheet, start_lead }
 
 with test_tabs
 

@@ -1,22 +1,16 @@
-import test_tabs { BrowserTab, css, role }
-import ../steps { close_count, enter, go_to_step, start_count, stock_list }
+import test_tabs { css, role }
+import ../steps {
+  add_found, close_count, enter, fill_in_found, go_to_step, start_count, stock_list,
+}
 
 with test_tabs
-
-fn fill_in(tab: BrowserTab, shelf: Str, item: Str) {
-  tab.type("Found on shelf", shelf)
-  tab.type(role(:field, "Item"), item)
-  tab.press("enter")
-  tab.click("Add the line")
-}
 
 test "a found item gets a line in shelf order, ready to count, which can be removed" {
   set_time_limit(120s)
   tab = start_count()
   tab.type("Find a shelf or item", "tea")
   tab.click("Recounts")
-  tab.click("Add a found item")
-  fill_in(tab, " a3", "saff")
+  add_found(tab, " a3", "saff", is_picked: true)
   expect tab.texts(css(".shelf-tag")) == ["A1", "A2", "A2", "A3", "A10", "B1"]
   expect tab.is_focused("Count of Saffron at A3")
   tab.click("Remove Saffron from A3")
@@ -26,8 +20,7 @@ test "a found item gets a line in shelf order, ready to count, which can be remo
 test "the new line is reached even at the end of a long sheet" {
   set_time_limit(120s)
   tab = start_count(list: stock_list + List.filled_by(200, i => "\nC{i},NUT,Nuts,,1,5").join(""))
-  tab.click("Add a found item")
-  fill_in(tab, "Z1", "saff")
+  add_found(tab, "Z1", "saff", is_picked: true)
   expect tab.is_focused("Count of Saffron at Z1")
 }
 
@@ -37,7 +30,8 @@ test "a line isn't added twice, or without its item" {
   tab.click("Add a found item")
   tab.click("Add the line")
   expect tab.texts(role(:alert)) == ["Pick an item from the list, or type its SKU."]
-  fill_in(tab, "b1", "green")
+  fill_in_found(tab, "b1", "green", is_picked: true)
+  tab.click("Add the line")
   expect tab.texts(role(:alert)) == ["That item already has a line on that shelf."]
 }
 
@@ -45,10 +39,7 @@ test "goods that are found explain their own shelf's shortage, once they're coun
   set_time_limit(120s)
   tab = start_count()
   enter(tab, "Oat milk at A2", "45")
-  for shelf in ["C1", "C2"] {
-    tab.click("Add a found item")
-    fill_in(tab, shelf, "oat")
-  }
+  for shelf in ["C1", "C2"] { add_found(tab, shelf, "oat", is_picked: true) }
 
   enter(tab, "Oat milk at C1", "3")
   go_to_step(tab, "Finish")
@@ -63,8 +54,7 @@ test "goods that are found explain their own shelf's shortage, once they're coun
 test "typing SKU 100 doesn't add the item whose SKU is 1100" {
   set_time_limit(120s)
   tab = start_count(list: "Shelf,SKU,Item,Cost,Qty\nA1,1100,Gin,12,50\nA2,100,Paint,9,50")
-  tab.click("Add a found item")
-  fill_in(tab, "B1", "100")
+  add_found(tab, "B1", "100", is_picked: true)
   expect tab.is_visible("Count of Paint at B1")
 }
 
@@ -76,8 +66,7 @@ test "each item is added by its own SKU, however many others contain it" {
   rows = skus.map(sku => "A1,{sku},Part {sku},1,5")
   tab = start_count(list: "Shelf,SKU,Item,Cost,Qty\n{rows.join("\n")}")
   for sku in ["P40", "p4", "P", "art"] {
-    tab.click("Add a found item")
-    fill_in(tab, "B1", sku)
+    add_found(tab, "B1", sku, is_picked: true)
     expect tab.name_of(css(":focus")) == "Count of Part {sku.upper_ascii()} at B1"
   }
 }

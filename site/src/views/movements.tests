@@ -1,5 +1,5 @@
 import test_tabs { css, open_blank_tab, wait }
-import ../steps { enter, go_to_step, paste_movements, start_count }
+import ../steps { add_movement, enter, go_to_step, paste_movements, start_count }
 
 with test_tabs
 
@@ -65,14 +65,10 @@ test "after midnight a bare time needs its day, and the next paste asks again" {
 test "Undo brings back a removed movement, unless it's been pasted again" {
   set_time_limit(120s)
   tab = start_count()
-  paste_movements(tab, "PO-1,9:00,in,OAT,24")
-  tab.click("Add 1 movement")
+  add_movement(tab, "PO-1,9:00,in,OAT,24")
   tab.click("Remove PO-1 of Oat milk at A2")
   expect tab.count(css(".moved")) == 0
-  if each(false, true) {
-    paste_movements(tab, "PO-1,9:00,in,OAT,24")
-    tab.click("Add 1 movement")
-  }
+  if each(false, true) { add_movement(tab, "PO-1,9:00,in,OAT,24") }
 
   tab.click("Undo")
   expect tab.texts(css(".moved")) == ["+24 at 9:00 AM"]
@@ -84,16 +80,14 @@ test "a date's day and month are in the reader's order" {
   tab = open_blank_tab()
   tab.set_language("en-GB")
   tab.visit("/")
-  paste_movements(tab, "PO-1,01/03/2027 09:00,in,OAT,24")
-  tab.click("Add 1 movement")
+  add_movement(tab, "PO-1,01/03/2027 09:00,in,OAT,24")
   expect tab.texts(css(".timing")) == ["Line not counted yet"]
 }
 
 test "Undo doesn't put a movement into the next count" {
   set_time_limit(120s)
   tab = start_count()
-  paste_movements(tab, "PO-1,9:00,in,OAT,24")
-  tab.click("Add 1 movement")
+  add_movement(tab, "PO-1,9:00,in,OAT,24")
   tab.click("Remove PO-1 of Oat milk at A2")
   tab.click("New count")
   tab.click("Discard it")

@@ -1,8 +1,6 @@
 import test_tabs { TestFile, css, open_tab, role, wait }
-import ../steps { enter }
-import ../team_steps {
-  add_found, choose_sheet, hand_in, hand_out, open_sheet, start_lead, team_list,
-}
+import ../steps { add_found, enter, four_lines }
+import ../team_steps { choose_sheet, hand_in, hand_out, open_sheet, start_lead }
 
 with test_tabs
 
@@ -45,7 +43,7 @@ test "entries, times, the search and found items work on a counter's device" {
 test "another file isn't opened, and a sheet is only replaced after a yes" {
   set_time_limit(120s)
   lead = start_lead()
-  red = open_sheet("red", TestFile { name: "stock.csv", body: team_list.bytes })
+  red = open_sheet("red", TestFile { name: "stock.csv", body: four_lines.bytes })
   expect red.texts(role(:alert)) == ["That file isn’t a count sheet, or it’s damaged."]
   choose_sheet(red, hand_out(lead, "Red", "A1", "A1"))
   enter(red, "Oat milk at A1", "lots")

@@ -1,5 +1,5 @@
 import test_tabs { BrowserTab, css, open_tab, role }
-import ../steps { close_count, enter, paste_movements, start_count, stock_list, totals }
+import ../steps { add_movement, close_count, enter, start_count, stock_list, totals }
 
 with test_tabs
 
@@ -64,8 +64,7 @@ test "the form's choices reach the report" {
 
   // This is 5 short of 15, and worth 60, so either of the usual limits would send it back.
   enter(tab, "Saffron at A10", "10")
-  paste_movements(tab, "SO-1,8:00,out,SAF,2")
-  tab.click("Add 1 movement")
+  add_movement(tab, "SO-1,8:00,out,SAF,2")
   close_count(tab)
   expect tab.texts(css("h1")) == ["Spring"]
   expect tab.texts(css(".adjustments .signed")) == ["−5", "−£60.00"]

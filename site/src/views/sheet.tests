@@ -1,5 +1,5 @@
 import test_tabs { css, open_tab, role, wait }
-import ../steps { close_count, enter, go_to_step, paste_movements, start_count, stock_list }
+import ../steps { add_movement, close_count, enter, start_count, stock_list }
 
 with test_tabs
 
@@ -103,8 +103,7 @@ test "goods that arrive after the last entry was typed aren't written off" {
   tab = start_count()
   tab.type("Count of Oat milk at A2", "48")
   wait(1h)
-  paste_movements(tab, "PO-1,9:30,in,OAT,4")
-  tab.click("Add 1 movement")
+  add_movement(tab, "PO-1,9:30,in,OAT,4")
   close_count(tab)
   expect tab.is_visible("There’s nothing to write off, or to write on.")
 }

@@ -1,6 +1,6 @@
 import test_tabs { css, open_tab, role }
-import ../steps { add_movement, check_for_recounts, close_count, enter, go_to_step }
-import ../team_steps { add_found, ask_for_sheet, hand_out, sheets_out, start_lead, take_back }
+import ../steps { add_found, add_movement, check_for_recounts, close_count, enter, go_to_step }
+import ../team_steps { ask_for_sheet, hand_out, sheets_out, start_lead, take_back }
 
 with test_tabs
 
