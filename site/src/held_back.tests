@@ -1,9 +1,7 @@
 // What becomes of an item's differences while one of its shelves is uncounted.
-import csv
 import test_tabs { BrowserTab, css }
-import ./steps {
-  add_found, check_for_recounts, close_count, enter, short_list, start_count, totals,
-}
+import ./report_steps { download_report, totals }
+import ./steps { add_found, check_for_recounts, close_count, enter, short_list, start_count }
 
 with test_tabs
 
@@ -59,17 +57,15 @@ test "the download has no adjustment for what's held back, and names each uncoun
   tab = count_oat_and_some_tea()
   add_found(tab, "C7", "TEA")
   close_count(tab)
-  tab.click("Download CSV")
-  rows = csv.rows(tab.downloads()[0].text(), ',')
-  expect rows[1..].map(cells => cells[..6].join("|")) == [
+  report = download_report(tab)
+  expect report.columns("Shelf|SKU|Item|Result|Adjustment|Adjustment value") == [
     "A1|OAT|Oat milk|short|-2|-4.0000",
     "A2|TEA|Green tea|short||",
     "B1|TEA|Green tea|uncounted||",
     "C7|TEA|Green tea|uncounted||",
   ]
-  expect rows[2][14].ends_with(
-    "Held back −20 (−$60.00), since this item wasn’t counted at B1 or C7."
-  )
+  expect report.columns("Notes")[1]
+    .ends_with("Held back −20 (−$60.00), since this item wasn’t counted at B1 or C7.")
 }
 
 test "pairs are made first, and what they leave is held back, short or over" {

@@ -1,7 +1,7 @@
 // How items' costs bear on the mix-ups, from a pasted list to the report.
-import csv
 import test_tabs { BrowserTab, css }
-import ./steps { close_count, enter, go_to_step, start_count, totals }
+import ./report_steps { adjusted_items, download_report, totals }
+import ./steps { close_count, enter, go_to_step, start_count }
 
 with test_tabs
 
@@ -29,10 +29,6 @@ fn fill_empty_cells(tab: BrowserTab, rows: [(Str, Int)]) {
 
 fn mixups(tab: BrowserTab) -> List<Text> { tab.texts(css(".mixups .badge, .mixups .advice")) }
 
-fn adjustments(tab: BrowserTab) -> List<Text> {
-  tab.texts(css(".adjustments .item-name b, .adjustments .signed"))
-}
-
 const phones = "A1,P1,Nova 15 phone,900,10"
 const cases = "Z9,C7,Nova 15 phone case,4,50"
 
@@ -41,15 +37,14 @@ test "spare phone cases don't hide missing phones, on the page or in the downloa
   tab = count_and_close([(phones, 8), (cases, 52)])
   expect totals(tab) == ["−$1,800.00", "+$8.00", "0", "−$1,792.00"]
   expect mixups(tab) == []
-  expect adjustments(tab)
+  expect adjusted_items(tab)
     == ["Nova 15 phone", "−2", "−$1,800.00", "Nova 15 phone case", "+2", "+$8.00"]
 
-  tab.click("Download CSV")
-  rows = csv.rows(tab.downloads()[0].text(), ',')
-  expect rows[1..].map(cells => "{cells[..6].join("|")}|{cells[14]}") == [
-    "A1|P1|Nova 15 phone|short|-2|-1800.0000|The first count was 8. The recount agreed.",
-    "Z9|C7|Nova 15 phone case|over|2|8.0000|",
-  ]
+  expect download_report(tab).columns("Shelf|SKU|Item|Result|Adjustment|Adjustment value|Notes")
+    == [
+      "A1|P1|Nova 15 phone|short|-2|-1800.0000|The first count was 8. The recount agreed.",
+      "Z9|C7|Nova 15 phone case|over|2|8.0000|",
+    ]
 }
 
 test "spare phones don't hide missing phone cases" {
@@ -63,7 +58,7 @@ test "a phone that can't pair with its case still pairs with another phone" {
   tab = count_and_close([(phones, 8), (cases, 52), ("A2,P2,Nova 14 phone,700,10", 12)])
   expect mixups(tab)
     == ["Lookalike", "Rebook 2 from SKU P1 to SKU P2. The value changes by −$400.00."]
-  expect adjustments(tab) == ["Nova 15 phone case", "+2", "+$8.00"]
+  expect adjusted_items(tab) == ["Nova 15 phone case", "+2", "+$8.00"]
   expect totals(tab) == ["$0.00", "+$8.00", "1", "−$392.00"]
 }
 
@@ -74,7 +69,7 @@ test "names pair at exactly twice the cost" {
   tab = count_and_close([(small_valves, 42), ("A2,V22,Ball valve 22mm,20,40", 38)])
   expect mixups(tab)
     == ["Lookalike", "Rebook 2 from SKU V22 to SKU V15. The value changes by −$20.00."]
-  expect adjustments(tab) == []
+  expect adjusted_items(tab) == []
 }
 
 test "names don't pair at 0.0001 over twice the cost" {
@@ -89,14 +84,14 @@ test "two free items pair on their names" {
   set_time_limit(120s)
   tab = count_and_close([(free_sachets, 97), ("A2,S2,Sample sachet lemon,0,100", 103)])
   expect mixups(tab) == ["Lookalike", "Rebook 3 from SKU S1 to SKU S2."]
-  expect adjustments(tab) == []
+  expect adjusted_items(tab) == []
 }
 
 test "a free item doesn't pair on its name with one that costs something" {
   set_time_limit(120s)
   tab = count_and_close([(free_sachets, 97), ("A2,S2,Sample sachet lemon,0.01,100", 103)])
   expect mixups(tab) == []
-  expect adjustments(tab)
+  expect adjusted_items(tab)
     == ["Sample sachet lemon", "+3", "+$0.03", "Sample sachet mint", "−3", "$0.00"]
 }
 
@@ -105,7 +100,7 @@ test "swapped SKUs pair whatever they cost" {
   tab = count_and_close([("A1,4512,Hammer,30,20", 19), ("B1,4521,Oat milk,2,20", 21)])
   expect mixups(tab)
     == ["Lookalike", "Rebook 1 from SKU 4512 to SKU 4521. The value changes by −$28.00."]
-  expect adjustments(tab) == []
+  expect adjusted_items(tab) == []
 }
 
 test "a wrong shelf pairs whatever its lines cost" {
@@ -115,7 +110,7 @@ test "a wrong shelf pairs whatever its lines cost" {
     "Wrong shelf",
     "Move 2 back to A1, or transfer the record to B1. The value changes by +$8.00.",
   ]
-  expect adjustments(tab) == []
+  expect adjusted_items(tab) == []
 }
 
 test "items with no names don't pair because their SKUs begin alike" {

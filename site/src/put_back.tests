@@ -1,6 +1,6 @@
 // A check puts back the counts that the movements have since explained. The clock starts at 9:00.
-import csv
 import test_tabs { BrowserTab, css, role, wait }
+import ./report_steps { adjustment_details, download_report }
 import ./steps {
   add_movement, check_for_recounts, close_count, enter, four_lines, go_to_step, sheet_rows,
   start_count, type_unheard, unknown_to,
@@ -42,17 +42,13 @@ fn recounts(tab: BrowserTab) -> List<Text> {
   tab.texts(css(".sheet .item-name b"))
 }
 
-// Closes the count, and gives the oat milk's outcome, adjustment, value, units on hand, notes and
-// counter, from the download.
+// Closes the count, and gives the oat milk's row of the download.
 fn closed_oat(tab: BrowserTab) -> Text {
   close_count(tab)
-  tab.click("Download CSV")
-  rows = csv.rows(tab.downloads().last()?.text() else "", ',')
-  cells = rows.first_where(it => it[1] == "OAT") else panic("every line has a row")
-  [3, 4, 5, 12, 14, 15].map(column => cells[column]).join("|")
+  report = download_report(tab)
+  row = report.columns("SKU").find("OAT") else panic("every line has a row")
+  report.columns("Result|Adjustment|Adjustment value|On hand|Notes|Counted by")[row]
 }
-
-fn adjustments(tab: BrowserTab) -> List<Text> { tab.texts(css(".adjustments :is(small, .signed)")) }
 
 test "a count that a late shipment explains returns with its entry and time" {
   set_time_limit(120s)
@@ -85,7 +81,7 @@ test "one press puts a count back and sends another, and a second changes nothin
   expect tab.texts(css(".total")) == ["uncounted", "uncounted"]
   expect_no_change(tab)
   close_count(tab)
-  expect adjustments(tab) == ["OAT", "−2", "−$4.00"]
+  expect adjustment_details(tab) == ["OAT", "−2", "−$4.00"]
 }
 
 test "a count returns at exactly 10%, and can be sent back again" {
@@ -100,7 +96,8 @@ test "a count returns at exactly 10%, and can be sent back again" {
   expect check(tab) == [one_sent]
   enter(tab, oat, "36")
   close_count(tab)
-  expect adjustments(tab) == ["OAT", "The first count was 36. The recount agreed.", "−5", "−$10.00"]
+  expect adjustment_details(tab)
+    == ["OAT", "The first count was 36. The recount agreed.", "−5", "−$10.00"]
 }
 
 test "a recount that's been typed in stays" {
@@ -111,7 +108,7 @@ test "a recount that's been typed in stays" {
   add_movement(tab, "S1,9:05,shipment,OAT,6")
   expect_no_change(tab)
   close_count(tab)
-  expect adjustments(tab) == ["OAT", "The first count was 42.", "−1", "−$2.00"]
+  expect adjustment_details(tab) == ["OAT", "The first count was 42.", "−1", "−$2.00"]
 }
 
 test "a recount returns if its difference is now the first count's" {
@@ -124,7 +121,7 @@ test "a recount returns if its difference is now the first count's" {
   expect check(tab) == [none_sent, one_put_back]
   expect sheet_rows(tab)[0] == "A1|OAT · cases of 12|= 24|9:30 AM" and recounts(tab) == ["Oat milk"]
   close_count(tab)
-  expect adjustments(tab)
+  expect adjustment_details(tab)
     == ["OAT", "The first count was 30. The recount agreed.", "−18", "−$36.00"]
 }
 

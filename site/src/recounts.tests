@@ -1,6 +1,6 @@
 // When a recount is final, and what the report says of the earlier counts.
-import csv
 import test_tabs { css, wait }
+import ./report_steps { download_report }
 import ./steps { add_movement, check_for_recounts, close_count, enter, short_list, start_count }
 
 with test_tabs
@@ -48,9 +48,8 @@ test "a third count is final, and so is a recount that's close or that agrees" {
   close_count(tab)
   expect tab.texts(css(".all-lines .item-name small"))[0]
     == "OAT · first counted {if counts.size == 3 { "40, then 4" } else { "40" }}"
-  tab.click("Download CSV")
-  cells = csv.rows(tab.downloads()[0].text(), ',')[1]
-  expect cells[3..6].join("|") == result and cells[14] == note
+  rows = download_report(tab).columns("Result|Adjustment|Adjustment value|Notes")
+  expect rows[0] == "{result}|{note}"
 }
 
 test "a recount agrees if its difference does, whatever has been shipped in between" {

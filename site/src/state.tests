@@ -1,9 +1,9 @@
-import csv
 import test_tabs { BrowserTab, css, in_row, open_tab, role, wait }
 import ./rules/examples
 import ./rules/item { Item }
 import ./rules/movement { Count }
 import ./rules/stocktake { Record }
+import ./report_steps { adjustment_details, download_report }
 import ./steps {
   add_movement, check_for_recounts, close_count, enter, fill_in_found, go_to_step, paste_movements,
   sheet_rows, start_count, stock_list, type_unheard, unknown_to,
@@ -196,7 +196,7 @@ test "a count that was saved before there were teams can be handed out" with tes
   enter(red, "Tea at A1", "39")
   team_steps.bring_in(lead, team_steps.hand_in(red))
   close_count(lead)
-  expect lead.texts(css(".adjustments :is(small, .signed)"))
+  expect adjustment_details(lead)
     == ["TEA · counted by Red", "The first count was 4.", "−1", "−$3.00"]
 }
 
@@ -336,7 +336,5 @@ test "the report names who made each count, and a spreadsheet can't run a name" 
     "JAM",
     "TEA · counted by =1+1",
   ]
-  tab.click("Download CSV")
-  rows = csv.rows(tab.downloads()[0].text(), ',')
-  expect rows.map(cells => cells[15..].join("|")) == ["Counted by", "Green", "'=1+1", ""]
+  expect download_report(tab).columns("Counted by") == ["Green", "'=1+1", ""]
 }

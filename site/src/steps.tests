@@ -101,9 +101,6 @@ pub fn type_unheard(tab: BrowserTab, line: Str, entry: Str) {
   tab.store(:unsent, "drafts", waiting, is_heard: false)
 }
 
-// These are the real losses, the surplus, the number of mix-ups and the net change.
-pub fn totals(tab: BrowserTab) -> List<Text> { tab.texts(css(".stats dt + dd"))[..4] }
-
 // Worked out by hand, its differences are these.
 //     Green tea at A1   73 expected, 68 counted, and then 10 shipped   -5
 //     Green tea at B1   24 expected, 26 counted                        +2

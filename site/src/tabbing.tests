@@ -1,8 +1,7 @@
 // Typing counts down the sheet without looking at it, as from a printed one.
 import test_tabs { BrowserTab, css, wait }
-import ./steps {
-  add_found, check_for_recounts, close_count, enter, go_to_step, start_count, totals,
-}
+import ./report_steps { totals }
+import ./steps { add_found, check_for_recounts, close_count, enter, go_to_step, start_count }
 import ./team_steps { hand_out, open_sheet }
 
 with test_tabs

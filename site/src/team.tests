@@ -1,20 +1,13 @@
 // Whole counts by a team, each of whom has a browser.
-import csv
-import test_tabs { BrowserTab, css, open_tab, wait }
-import ./steps {
-  check_for_recounts, close_count, enter, go_to_step, paste_movements, sheet_rows, totals,
-}
+import test_tabs { css, open_tab, wait }
+import ./report_steps { adjustment_details, download_report, totals }
+import ./steps { check_for_recounts, close_count, enter, go_to_step, paste_movements, sheet_rows }
 import ./team_steps {
   ask_for_sheet, bring_in, expect_refused, hand_in, hand_out, open_sheet, sheets_out, start_lead,
   take_back,
 }
 
 with test_tabs
-
-fn download_rows(lead: BrowserTab) -> List<List<Text>> {
-  lead.click("Download CSV")
-  csv.rows(lead.downloads().last()?.text() else "", ',')[1..]
-}
 
 test "movements fall before or after each counter's own time, whichever file comes in first" {
   set_time_limit(180s)
@@ -41,11 +34,11 @@ test "movements fall before or after each counter's own time, whichever file com
   expect totals(lead) == ["−$10.00", "$0.00", "1", "−$10.00"]
   expect lead.texts(css(".mixups .advice")) == ["Move 2 back to A2, or transfer the record to B1."]
   expect lead.texts(css(".adjustments .signed")) == ["−2", "−$10.00"]
-  expect download_rows(lead).map(it => "{it[0]}|{it[3]}|{it[4]}|{it[12]}|{it[13][11..16]}|{it[15]}")
-    == [
-      "A10|short|-2|30|09:14|Red", "A1|agrees||42|09:10|Red", "A2|short||68|09:12|Red",
-      "B1|over||26|09:20|Blue",
-    ]
+  report = download_report(lead)
+  expect report.columns("Shelf|Result|Adjustment|On hand|Counted by")
+    == ["A10|short|-2|30|Red", "A1|agrees||42|Red", "A2|short||68|Red", "B1|over||26|Blue"]
+  expect report.columns("Counted at").map(time => Text(time[11..16]))
+    == ["09:14", "09:10", "09:12", "09:20"]
 }
 
 test "counts that came in are corrected and checked like any other, and can't come in again" {
@@ -108,9 +101,8 @@ test "each recount goes to fresh eyes, and the report names all three" {
   bring_in(lead, hand_in(green))
   close_count(lead)
   note = "The earlier counts were 40 (by Red) and 4 (by Blue)."
-  expect lead.texts(css(".adjustments :is(small, .signed)"))
-    == ["OAT · counted by Green", note, "−2", "−$4.00"]
-  expect download_rows(lead)[0][14..] == [note, "Green"]
+  expect adjustment_details(lead) == ["OAT · counted by Green", note, "−2", "−$4.00"]
+  expect download_report(lead).columns("Notes|Counted by")[0] == "{note}|Green"
 }
 
 test "the file of a sheet that was taken back doesn't stand for the next one like it" {

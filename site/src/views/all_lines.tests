@@ -1,5 +1,5 @@
-import csv
 import test_tabs { css }
+import ../report_steps { download_report }
 import ../steps { worked_example }
 
 with test_tabs
@@ -22,11 +22,10 @@ test "the table shows each line's sums" {
 
 test "the download has the same sums, with the adjustments first" {
   set_time_limit(120s)
-  tab = worked_example()
-  tab.click("Download CSV")
-  rows = csv.rows(tab.downloads()[0].text(), ',')
-  expect rows.map(cells => cells[..13].join("|")) == [
-    "Shelf|SKU|Item|Result|Adjustment|Adjustment value|Records|Moved before|Expected|Counted|Difference|Moved after|On hand",
+  report = download_report(worked_example())
+  sums = "Shelf|SKU|Item|Result|Adjustment|Adjustment value|Records|Moved before|Expected|Counted|Difference|Moved after|On hand"
+  expect report.headings.join("|") == "{sums}|Counted at|Notes|Counted by"
+  expect report.columns(sums) == [
     "A10|SAF|Saffron|over|2|24.0000|17|0|17|19|2|0|19",
     "A1|TEA|Green tea|short|-3|-9.0000|73|0|73|68|-5|-10|58",
     "A2|OAT|Oat milk|short|||48|24|72|69|-3|0|69",
@@ -34,6 +33,6 @@ test "the download has the same sums, with the adjustments first" {
     "B1|TEA|Green tea|over|||24|0|24|26|2|0|26",
     "C1|CAV|Caviar|uncounted|||9||||||",
   ]
-  expect rows[1][13].starts_with("2027-03-01T09:30")
-  expect rows[2][14] == "A mix-up explains 2 of 5. Wrong shelf: 2 with TEA at B1."
+  expect report.columns("Counted at")[0].starts_with("2027-03-01T09:30")
+  expect report.columns("Notes")[1] == "A mix-up explains 2 of 5. Wrong shelf: 2 with TEA at B1."
 }

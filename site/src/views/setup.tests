@@ -1,5 +1,6 @@
 import test_tabs { BrowserTab, css, open_tab, role }
-import ../steps { add_movement, close_count, enter, start_count, stock_list, totals }
+import ../report_steps { totals }
+import ../steps { add_movement, close_count, enter, start_count, stock_list }
 
 with test_tabs
 
