@@ -19,7 +19,7 @@ import ./rules/twins { unlisted_shelves }
 
 // A browser has a lead's `stocktake` or a counter's `tally`, and never both.
 // `count_number` goes up at each discard, so that it tells one count from the next.
-data Saved is Json {
+pub data Saved is Json {
   stocktake: Stocktake? = none,
   splits: List<Split> = [],
   is_practice: Bool = false,

@@ -34,6 +34,21 @@ pub fn begin(records: [Record]) -> Stocktake {
   )
 }
 
+// Every name is like every other, and a third of the lines differ, which is hard work for pairing.
+pub fn warehouse(size: Int) -> Stocktake {
+  records = List.filled_by(size, i => {
+    item = Item { name: "Hex bolt zinc M{i}", case_size: 10, cost: 1 }
+    Record { place: Place { shelf: "A{i}", sku: "K{i}" }, item, on_record: 100 }
+  })
+
+  var made = begin(records)
+  for i, record in records {
+    made.set_count(record.place, counted([100, 100, 100, 100, 99, 101][i % 6]))
+  }
+
+  made
+}
+
 pub fn assign(counter: Str, first_shelf: Str, last_shelf: Str) -> Assignment {
   Assignment { counter, first_shelf, last_shelf }
 }

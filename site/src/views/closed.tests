@@ -1,5 +1,11 @@
-import test_tabs { css }
+import test_tabs { css, open_tab }
+import ../rules/examples
+import ../rules/item { Place }
+import ../rules/movement { Count }
+import ../state { Saved }
+import ../report_steps { download_report }
 import ../steps { add_movement, close_count, enter, go_to_step, start_count, worked_example }
+import ../storage_steps { store_work }
 
 with test_tabs
 
@@ -42,4 +48,32 @@ test "a doubtful loss says why it's doubtful" {
   expect tab.texts(css(".held-back .notes")) == [
     "Goods moved close to the time of the count. Held back −3 (−$9.00), since this item wasn’t counted at B1.",
   ]
+}
+
+test "the report names who made each count, and a spreadsheet can't run a name" {
+  set_time_limit(120s)
+  (spare, jam) = (Place { shelf: "B1", sku: "TEA" }, examples.jam)
+  var made = examples.begin([examples.tea, spare, jam].map(place => examples.record(place, 48)))
+  made.set_count(examples.tea, examples.counted(30))
+  _ = made.send_back()
+  made.set_count(examples.tea, Count { ..examples.counted(4), counter: "Blue" })
+  _ = made.send_back()
+  made.set_count(examples.tea, Count { ..examples.counted(45), counter: "Green" })
+  made.set_count(spare, Count { ..examples.counted(50), counter: "=1+1" })
+  made.set_count(jam, examples.counted(48))
+  made.close()
+
+  tab = open_tab("/")
+  store_work(tab, Saved { stocktake: made })
+  expect tab.texts(css(".mixups small")) == ["TEA · counted by Green", "TEA · counted by =1+1"]
+  expect tab.texts(css(".adjustments small")) == [
+    "TEA · counted by Green",
+    "The earlier counts were 30 and 4 (by Blue). A mix-up explains 2 of 3.",
+  ]
+  expect tab.texts(css(".all-lines .item-name small")) == [
+    "TEA · counted by Green · first counted 30, then 4 (by Blue)",
+    "JAM",
+    "TEA · counted by =1+1",
+  ]
+  expect download_report(tab).columns("Counted by") == ["Green", "'=1+1", ""]
 }
