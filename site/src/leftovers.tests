@@ -152,3 +152,53 @@ test "a log that's typed by hand follows a decimal comma in its last row" {
   tab.type(box, "P1;9:05;in;OAT;3.000\nP2;9:05;in;OAT;4,00")
   expect tab.texts(css(".preview li"))[0] == "New P1: +3,000 of OAT at A1, 9:05 AM"
 }
+
+test "a row with many faults is told of one at a time, until it's mended" {
+  set_time_limit(120s)
+  tab = start_count(list: four_lines)
+  wait(10m)
+  paste_movements(tab, "Ref,Time,Type,SKU,Qty,UOM\n,soon,gift,XX,4,Pallet")
+  for (reason, flawed, mended) in [
+    ("It needs a reference, so that it can’t be applied twice.", ",soon", "P1,soon"),
+    ("It needs a time, such as 14:05 or 2027-03-01 14:05.", "soon", "9:05"),
+    ("The sheet has no SKU “XX”.", "XX", "OAT"),
+    ("It says “Pallet”, so add “cases” or “units” to its quantity.", ",4,", ",4 cases,"),
+    ("Its type has to be “receipt” or “shipment”.", "gift", "in"),
+  ] {
+    expect tab.texts(css(".preview li")) == ["Row 2 {reason}"]
+    mend(tab, flawed, mended)
+  }
+
+  expect tab.texts(css(".preview li")) == ["New P1: +48 of OAT at A1, 9:05 AM"]
+}
+
+const header = "Ref;Time;Type;SKU;Qty;Shelf"
+const likely_return = "S2;9:06;out;TEA;-4,000;A2"
+
+// S1 shows that the log's shipments are positive, and that it has decimal commas.
+fn leave_a_return_in_the_box() -> BrowserTab {
+  tab = start_count(list: four_lines)
+  wait(20m)
+  add_movement(tab, "{header}\nS1;9:05;out;OAT;2,00;\n{likely_return}")
+  expect tab.texts(css(".moved")) == ["−2 at 9:05 AM"]
+  tab
+}
+
+test "a likely return keeps its refusal through a reload, and its decimal mark as it's mended" {
+  set_time_limit(120s)
+  tab = leave_a_return_in_the_box()
+  reload(tab)
+  expect tab.has_text(css(".preview"), "Enter a return as a receipt")
+  mend(tab, "out", "in")
+  expect tab.texts(css(".preview li")) == ["Row 2 A receipt can’t be negative."]
+  mend(tab, "-4", "4")
+  expect tab.texts(css(".preview li")) == ["New S2: +4 of TEA at A2, 9:06 AM"]
+}
+
+test "emptying the box forgets both a likely return and its decimal mark" {
+  set_time_limit(120s)
+  tab = leave_a_return_in_the_box()
+  if each(true, false) { tab.click("Clear the box") } else { tab.type(box, "") }
+  tab.paste(box, "{header}\n{likely_return}")
+  expect tab.texts(css(".preview li")) == ["New S2: −4,000 of TEA at A2, 9:06 AM"]
+}

@@ -6,7 +6,10 @@ import ./rules/item { Place }
 import ./rules/movement { Count }
 import ./state { Saved }
 import ./report_steps { adjustment_details }
-import ./steps { add_movement, check_for_recounts, close_count, enter, sheet_rows, start_count }
+import ./steps {
+  add_movement, check_for_recounts, close_count, enter, four_lines, go_to_step, sheet_rows,
+  start_count,
+}
 import ./storage_steps { store_work }
 import ./team_steps { bring_in, hand_in, hand_out, open_sheet }
 
@@ -94,4 +97,24 @@ test "a cell shows the units that were saved, even if its entry would now be ref
   tab = open_tab("/")
   store_work(tab, Saved { stocktake: earlier })
   expect tab.texts(css(".total")) == ["= 7"]
+}
+
+test "a paste that an earlier release saved keeps its decimal marks and likely returns" {
+  set_time_limit(120s)
+  tab = start_count(list: four_lines)
+  wait(10m)
+
+  // The first row has been given its shelf since the marks were saved.
+  rows = `"S1;9:05;out;TEA;4,000;A2\nS2;9:06;out;OAT;-3\n"`
+  marks =
+    `{"text":` + rows.replace("A2", "") + `,"marks":[{"settled":","},{"settled":","}],"known":{}}`
+  tab.store(:unsent, "pasted-log", rows)
+  tab.store(:unsent, "decimal-marks", marks)
+  go_to_step(tab, "Movements")
+  expect tab.texts(css(".preview li"))[1] == "New S1: −4 of TEA at A2, 9:05 AM"
+
+  tab.store(:unsent, "pasted-log", `"S2;9:06;out;OAT;-3\n"`)
+  expect tab.texts(css(".preview li")) == ["New S2: −3 of OAT at A1, 9:06 AM"]
+  tab.store(:unsent, "likely-returns", `[{"reference":"S2","time":" 9:06","sku":"OAT"}]`)
+  expect tab.has_text(css(".preview"), "Enter a return as a receipt")
 }

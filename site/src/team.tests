@@ -1,7 +1,9 @@
 // Whole counts by a team, each of whom has a browser.
 import test_tabs { css, open_tab, wait }
 import ./report_steps { adjustment_details, download_report, totals }
-import ./steps { check_for_recounts, close_count, enter, go_to_step, paste_movements, sheet_rows }
+import ./steps {
+  check_for_recounts, close_count, enter, go_to_step, paste_movements, sheet_rows, start_count,
+}
 import ./team_steps {
   ask_for_sheet, bring_in, expect_refused, hand_in, hand_out, open_sheet, sheets_out, start_lead,
   take_back,
@@ -149,4 +151,20 @@ test "a counter's correction outlasts reloads, and either copy of the file bring
   bring_in(lead, red.downloads()[first])
   expect_refused(open_tab("/"), red.downloads()[1 - first], "That sheet is already in.")
   expect sheet_rows(lead)[0] == "A1|OAT · cases of 12 · counted by Red|= 48|9:10 AM"
+}
+
+test "when over five lines are left out for fresh eyes, the page says how many" {
+  set_time_limit(180s)
+  rows = List.filled_by(7, i => "\nA{i + 1},K{i + 1},1,10").join("")
+  lead = start_count(list: "Shelf,SKU,Unit cost,Expected{rows}")
+  red = open_sheet("red", hand_out(lead, "Red", "A1", "A6"))
+  for i in 1..=6 { enter(red, "K{i} at A{i}", "0") }
+  bring_in(lead, hand_in(red))
+  check_for_recounts(lead)
+  expect lead.is_visible("6 lines came back for a recount.")
+  _ = hand_out(lead, "Red", "A1", "A7")
+  expect sheets_out(lead) == ["Red A1 to A7 · 1 line · sheet 2"]
+  expect lead.texts(css(".left-out")) == [
+    "The sheet leaves out 6 lines, which Red has counted before, since a recount needs fresh eyes.",
+  ]
 }

@@ -422,3 +422,8 @@ test "a row with only cases is told of them, and one with a separator how to wri
 test "a word for cases under any other heading is still refused" {
   expect outcome("Qty,Pack", "OAT,4,CS").contains("“CS”")
 }
+
+test "a sum is only doubted for a word for cases if that's under a heading for units" {
+  expect outcome("Qty,UOM", "OAT,2x3,CS").contains("“CS”")
+  expect outcome("Qty,Pack", "OAT,2x3,CS") == "+6"
+}

@@ -1,6 +1,7 @@
-import test_tabs { css, role }
+import test_tabs { css, role, wait }
 import ../steps {
-  add_found, close_count, enter, fill_in_found, go_to_step, start_count, stock_list,
+  add_found, add_movement, close_count, enter, fill_in_found, four_lines, go_to_step, start_count,
+  stock_list,
 }
 
 with test_tabs
@@ -69,4 +70,16 @@ test "each item is added by its own SKU, however many others contain it" {
     add_found(tab, "B1", sku, is_picked: true)
     expect tab.name_of(css(":focus")) == "Count of Part {sku.upper_ascii()} at B1"
   }
+}
+
+test "a found item that has a movement can't be removed" {
+  set_time_limit(120s)
+  tab = start_count(list: four_lines)
+  wait(10m)
+  add_found(tab, "C7", "TEA")
+  add_movement(tab, "R1,9:05,in,TEA,2,C7")
+  go_to_step(tab, "Count")
+  tab.click("Remove Green tea from C7")
+  expect tab.is_visible("Only a found item with no movements can be taken off the sheet.")
+  expect tab.is_visible("Count of Green tea at C7")
 }

@@ -1,6 +1,7 @@
 import test_tabs { css, open_tab, wait }
 import ../steps {
-  add_movement, close_count, enter, go_to_step, paste_movements, short_list, start_count,
+  add_movement, close_count, enter, four_lines, go_to_step, paste_movements, short_list,
+  start_count,
 }
 
 with test_tabs
@@ -183,4 +184,13 @@ test "four cases aren't received as four units, and the row can be mended" {
   tab.click("Add 1 movement")
   close_count(tab)
   expect tab.is_visible("1 of 1")
+}
+
+test "a row's time may be two minutes ahead, and no more" {
+  set_time_limit(120s)
+  tab = start_count(list: four_lines)
+  wait(10m)
+  paste_movements(tab, "S1,9:12,out,OAT,1\nS2,9:13,out,OAT,1")
+  expect tab.texts(css(".preview li"))
+    == ["Row 2 That time hasn’t come yet.", "New S1: −1 of OAT at A1, 9:12 AM"]
 }

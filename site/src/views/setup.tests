@@ -160,3 +160,23 @@ test "a file that has lost its line breaks doesn't show its values as headings" 
   tab = load("Shelf,SKU,Cost,Price,Expected,A1,OAT,2,5,48")
   expect tab.is_visible("stock.csv") and not tab.screen().contains("48")
 }
+
+test "two columns with one heading are told apart by their positions" {
+  set_time_limit(120s)
+  tab = load("Shelf,SKU,Item,Cost,Cost,Expected\nA1,OAT,Oat milk,5,2,48")
+  expect tab.texts(css(".cost-question label")) == ["Cost (column 4)", "Cost (column 5)"]
+  tab.click(role(:radio, "Cost (column 5)"))
+  expect tab.is_visible("Unit cost from “Cost” (column 5)")
+  expect tab.is_visible("Ignored: “Cost” (column 4)")
+  expect_loss_of_8(tab)
+}
+
+test "the first five bad rows are named, and the rest are counted" {
+  set_time_limit(120s)
+  rows = List.filled_by(7, i => "\nA{i + 1},OAT,2,lots").join("")
+  tab = load("Shelf,SKU,Unit cost,Expected{rows}")
+  problem = "The expected quantity has to be a whole number, under ten million."
+  expect tab.texts(css(".problems li"))
+    == List.filled_by(5, i => "Row {i + 2}: {problem}") + [Text("And 2 more.")]
+  expect tab.is_disabled("Start the blind count")
+}
