@@ -1,7 +1,9 @@
 import messages
+import time
 import ../rules/examples { begin, counted, jam, minute, receipt, record, shipment, tea }
 import ../rules/item { Item }
-import ./notation { american }
+import ../rules/movement { Direction }
+import ./notation { Notation, american }
 
 // The records were taken at 08:00, and it's now 09:00.
 with Intl = messages.English { offset: 0s }
@@ -270,11 +272,12 @@ test "each row has the quantity that it was pasted with, after any edits and add
   }
 
   lines = begin([record(tea, 0)]).lines
-  var context = Context { now: minute(60), day: time.date(minute(0)), notation }
+  context = Context { now: minute(60), day: time.date(minute(0)), notation }
+  var earlier = MarkedText {}
   for step in edits {
-    log = read_log(text, lines, context)
-    context.earlier = if step.change == :add { log.leftover } else { log.whole }
-    var rows: List<Text> = context.earlier.text.lines().map(line => Text(line))
+    log = read_log(text, lines, context, earlier: earlier)
+    earlier = if step.change == :add { log.leftover } else { log.whole }
+    var rows: List<Text> = earlier.text.lines().map(line => Text(line))
     if rows.size < 2 { break }
     at = 1 + step.row % (rows.size - 1)
     match step.change {
@@ -285,7 +288,7 @@ test "each row has the quantity that it was pasted with, after any edits and add
     }
 
     text = rows.join("\n")
-    listed = read_log(text, lines, context).listed
+    listed = read_log(text, lines, context, earlier: earlier).listed
     expect listed.size == rows.count(row => row.contains("TEA"))
     for (_, movement) in listed {
       expect movement.units == meant[(movement.at - minute(0)).ms() / 60_000]
@@ -297,7 +300,7 @@ fn after_replacing(first: Str, second: Str) -> List<Int> {
   lines = begin([record(tea, 0)]).lines
   context = Context { now: minute(60), day: time.date(minute(0)), notation: american }
   earlier = read_log(first, lines, context).whole
-  read_log(second, lines, Context { ..context, earlier }).listed.map(it => Int(it.1.units))
+  read_log(second, lines, context, earlier: earlier).listed.map(it => Int(it.1.units))
 }
 
 test "a different log is read afresh, even with the same separator, time and quantity" {

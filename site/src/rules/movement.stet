@@ -49,7 +49,11 @@ pub fn Movement.timing(self, records_at: Moment, counted_at: Moment) -> Timing {
   }
 }
 
-pub const close_call = 2m
+// A log's row, or a count on a counter's sheet, is timed by another device. Its clock may be this
+// far ahead of ours before that time is taken for one that hasn't come yet.
+pub const clock_allowance = 2m
+
+const close_call = 2m
 
 // Clocks disagree, and a count is typed a little after it's made, so this one may be on the wrong
 // side of the count.

@@ -4,7 +4,7 @@ import ./cell { Cell, Retyping, Typed, stamp }
 import ./handout { Assignment, Fault, FilledSheet, Handout, Preview, SheetId, Stage, Unused }
 import ./item { Item, Place, max_units }
 import ./line { Finding, Line }
-import ./movement { Count, Movement, Reckoning, reckon }
+import ./movement { Count, Movement, Reckoning, clock_allowance, reckon }
 import ./shelf_order { is_between }
 import ./tolerance { Tolerance }
 

@@ -243,8 +243,6 @@ fn Stocktake.sheet_of(self, file: FilledSheet) -> Handout fails Refusal {
   handout
 }
 
-const clock_allowance = 2m
-
 fn Stocktake.fault(self, id: SheetId, place: Place, count: Count, now: Moment) -> Fault? {
   if @lines.has(place) and @out_on.get(place) != id { return :has_line }
   if count.at < @settings.records_at { return :too_early }

@@ -3,7 +3,8 @@ import locale
 import time { Date }
 import widgets/toasts
 import ../language
-import ../reading/movement_log { Context, LogRow, MovementLog, Verdict, read_log }
+import ../reading/movement_log { JudgedRow, MovementLog, Verdict, read_log }
+import ../reading/movement_row { Context }
 import ../rules/movement { Direction }
 import ../rules/stocktake { Settings, Stocktake }
 import ../state
@@ -28,11 +29,17 @@ pub view MovementPaste(stocktake: Stocktake) {
     day: if @is_first_day { @first_day } else { @chosen_day },
     notation: language.notation,
     direction: @direction,
-    returns: state.likely_returns,
-    earlier: state.earlier_log,
   }
 
-  live reading = Reading.read(read_log(state.pasted_log, stocktake.lines, @context)) catch error {
+  live reading = Reading.read(
+    read_log(
+      state.pasted_log,
+      stocktake.lines,
+      @context,
+      earlier: state.earlier_log,
+      returns: state.likely_returns,
+    )
+  ) catch error {
     Reading.failed(error.reason)
   }
 
@@ -103,8 +110,8 @@ pub view MovementPaste(stocktake: Stocktake) {
         </div>
         <ul class="preview" aria-label="Preview" tabindex="0">
           for it in log.rows.sorted_by(it => rank(it.verdict, stocktake.settings))
-              key it.row.number {
-            <PreviewRow log_row={it} settings={stocktake.settings}/>
+              key it.row.source.number {
+            <PreviewRow judged={it} settings={stocktake.settings}/>
           }
         </ul>
       }
@@ -123,9 +130,9 @@ fn rank(verdict: Verdict, settings: Settings) -> Int {
 
 const too_early = "It’s from before the records, and won’t be applied."
 
-view PreviewRow(log_row: LogRow, settings: Settings) {
+view PreviewRow(judged: JudgedRow, settings: Settings) {
   <li>
-    match log_row.verdict {
+    match judged.verdict {
       :new(place, movement) => {
         is_early = movement.at < settings.records_at
         if is_early {
@@ -138,11 +145,11 @@ view PreviewRow(log_row: LogRow, settings: Settings) {
       }
       :already_recorded(movement) => {
         <span class="badge">"Skipped"</span>
-        " Row {log_row.row.number} is already recorded."
+        " Row {judged.row.source.number} is already recorded."
         if movement.at < settings.records_at { " {too_early}" }
       }
       :refused(reason) => {
-        <span class="badge danger">"Row {log_row.row.number}"</span>
+        <span class="badge danger">"Row {judged.row.source.number}"</span>
         " {reason}"
       }
     }
