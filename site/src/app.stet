@@ -4,7 +4,11 @@ import site
 import widgets/dialog
 import widgets/toasts
 import ./rules/stocktake { Stocktake }
-import ./state
+import ./rules/tally { Tally }
+import ./state/closing
+import ./state/lifecycle
+import ./state/team_sheets
+import ./state/work
 import ./views/closed { Closed }
 import ./views/counting { Counting, CountersSheet }
 import ./views/setup { Setup }
@@ -12,34 +16,43 @@ import ./views/setup { Setup }
 const config = site.Config { base: "./" }
 
 // None of these can be undone.
-claim before state.close(_) { dialog.confirm returned true }
-claim before state.discard(_) { dialog.confirm returned true }
-claim before state.hand_in(_) { dialog.confirm returned true }
-claim before state.take_back(_) { dialog.confirm returned true }
+claim before closing.close(_) { dialog.confirm returned true }
+claim before lifecycle.discard(_) { dialog.confirm returned true }
+claim before team_sheets.hand_in(_) { dialog.confirm returned true }
+claim before team_sheets.take_back(_) { dialog.confirm returned true }
+
+// Nothing goes around those steps.
+claim never uses work.erase except [lifecycle.discard]
+claim never uses Tally.hand_in except [team_sheets.hand_in]
+claim never uses Stocktake.take_back except [team_sheets.take_back]
+
+// No step changes the saved work without first making sure that it hasn't been discarded.
+claim before work.change(_) { work.is_still_current returned true }
+claim before work.erase() { work.is_still_current returned true }
 
 // No view can peek at the records by closing or checking a copy of the count.
-claim never uses Stocktake.close except [state.close]
-claim never uses Stocktake.send_back except [state.send_back, state.check]
-claim never uses Stocktake.check except [state.check]
+claim never uses Stocktake.close except [closing.close]
+claim never uses Stocktake.send_back except [closing.send_back, closing.check]
+claim never uses Stocktake.check except [closing.check]
 
 view Page() {
   <div class="app">
     <header class="masthead">
       <span class="brand"><Icon name={icons.clipboard_list}/>"Blind Stock Count"</span>
-      if state.current is not none {
+      if work.current is not none {
         <button class="small" on.click={ask_to_discard()}>"New count"</button>
-      } else if state.tally is not none {
+      } else if work.tally is not none {
         <button class="small" on.click={ask_to_discard_sheet()}>"New sheet"</button>
       }
     </header>
-    match state.current {
-      none if state.tally is some(tally) => <CountersSheet key={state.count_number} tally={tally}/>
+    match work.current {
+      none if work.tally is some(tally) => <CountersSheet key={work.count_number} tally={tally}/>
       none => <Setup/>
-      some(stocktake) if state.report is some(report) => <Closed
+      some(stocktake) if work.report is some(report) => <Closed
         report={report}
         settings={stocktake.settings}
       />
-      some(stocktake) => <Counting key={state.count_number} stocktake={stocktake}/>
+      some(stocktake) => <Counting key={work.count_number} stocktake={stocktake}/>
     }
     <dialog.ConfirmDialog/>
     <toasts.ToastList/>
@@ -49,10 +62,10 @@ view Page() {
 action ask_to_discard() {
   skip if running
 
-  number = state.count_number
+  number = work.count_number
   var warning =
     "This browser keeps one count at a time. Its entries, movements and report will be erased."
-  if state.current?.sheets_out().is_empty() == false {
+  if work.current?.sheets_out().is_empty() == false {
     warning.add(" The sheets that are out can’t be brought in afterward.")
   }
 
@@ -62,14 +75,14 @@ action ask_to_discard() {
     accept: "Discard it",
     is_destructive: true,
   )
-  if is_sure { state.discard(number) }
+  if is_sure { lifecycle.discard(number) }
 }
 
 action ask_to_discard_sheet() {
   skip if running
 
-  number = state.count_number
-  risk = if state.tally?.is_handed_in == true {
+  number = work.count_number
+  risk = if work.tally?.is_handed_in == true {
     "Make sure that the lead has its file."
   } else {
     "It hasn’t been handed in."
@@ -81,5 +94,5 @@ action ask_to_discard_sheet() {
     accept: "Discard it",
     is_destructive: true,
   )
-  if is_sure { state.discard(number) }
+  if is_sure { lifecycle.discard(number) }
 }

@@ -1,7 +1,7 @@
 // Counts of 3,000 lines, which is the most that README.md says is tested.
 import test_tabs { css, open_tab }
 import ./rules/examples { warehouse }
-import ./state { Saved }
+import ./state/work { Saved }
 import ./steps { check_for_recounts, close_count, enter }
 import ./storage_steps { store_work, stored_work }
 import ./team_steps { choose_file, hand_in, hand_out, open_sheet, sheets_out }

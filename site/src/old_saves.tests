@@ -4,7 +4,7 @@ import test_tabs { css, open_tab, wait }
 import ./rules/examples { warehouse }
 import ./rules/item { Place }
 import ./rules/movement { Count }
-import ./state { Saved }
+import ./state/work { Saved }
 import ./report_steps { adjustment_details }
 import ./steps {
   add_movement, check_for_recounts, close_count, enter, four_lines, go_to_step, sheet_rows,

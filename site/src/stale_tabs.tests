@@ -3,7 +3,7 @@ import json
 import test_tabs { BrowserTab, css, in_row, open_tab, role, wait }
 import ./rules/examples
 import ./rules/mixups { Split }
-import ./state { Saved }
+import ./state/work { Saved }
 import ./steps {
   add_movement, close_count, enter, fill_in_found, go_to_step, paste_movements, start_count,
   stock_list, type_unheard, unknown_to,

@@ -9,7 +9,8 @@ import ../rules/handout { FilledSheet, Preview, Unused }
 import ../rules/item { Place }
 import ../rules/stocktake { Refusal, Stocktake }
 import ../sheet_file { file_types, read_sheet_file }
-import ../state
+import ../state/team_sheets
+import ../state/work
 import ./parts { LineName }
 import ./wording { lines, sheet_name, shelf_range }
 
@@ -28,7 +29,7 @@ pub view BringIn(stocktake: Stocktake) {
 
     @chosen = none
     contents = await read_sheet_file(file)
-    state.read_again()
+    work.read_again()
     @file_name = Files.name(file)
     @chosen = match contents {
       some(:filled_sheet(filled)) => Chosen.filled(filled, at: Clock.now())
@@ -39,7 +40,7 @@ pub view BringIn(stocktake: Stocktake) {
 
   fn accept(preview: Preview) {
     some(:filled(file, at)) = copy @chosen else return
-    if not state.bring_in(file, at, preview) { return }
+    if not team_sheets.bring_in(file, at, preview) { return }
     @chosen = none
     toasts.show("{sheet_name(preview.handout)} is in.", kind: :success)
   }

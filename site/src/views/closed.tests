@@ -2,7 +2,7 @@ import test_tabs { css, open_tab }
 import ../rules/examples
 import ../rules/item { Place }
 import ../rules/movement { Count }
-import ../state { Saved }
+import ../state/work { Saved }
 import ../report_steps { download_report }
 import ../steps { add_movement, close_count, enter, go_to_step, start_count, worked_example }
 import ../storage_steps { store_work }

@@ -1,10 +1,10 @@
 // The cell that a count is typed into.
 import browser
 import codec
-import ../drafts { Draft }
 import ../rules/cell { Cell, Retyping }
 import ../rules/entry { Problem, read_entry }
 import ../rules/item { Place }
+import ../state/drafts { Draft }
 import ./wording { time_text }
 
 pub fn cell_id(place: Place) -> HtmlName { "count-{codec.hex(place.id())}" }

@@ -5,7 +5,7 @@ import widgets/tabs
 import ../rules/stocktake { Stocktake }
 import ../rules/tally { Tally }
 import ../sheet_file { download_filled }
-import ../state
+import ../state/work
 import ./finish { Finish, HandIn }
 import ./movements { Movements }
 import ./sheet { Sheet, Showing }
@@ -47,7 +47,7 @@ pub view Counting(stocktake: Stocktake) {
     <tabs.Panel id="steps">
       match @step {
         :count => <Sheet
-          cells={state.cells}
+          cells={work.cells}
           records_at={stocktake.settings.records_at}
           showing={edit @showing}
         />
@@ -87,7 +87,7 @@ pub view CountersSheet(tally: Tally) {
         <p>"This sheet is handed in and locked. Send its file to the lead."</p>
         <button class="small" on.click={download_filled(tally)}>"Download again"</button>
       </div>
-      <Sheet cells={state.cells} records_at={tally.sheet.records_at} showing={edit @showing}/>
+      <Sheet cells={work.cells} records_at={tally.sheet.records_at} showing={edit @showing}/>
     } else {
       <tabs.Tabs
         id="steps"
@@ -102,7 +102,7 @@ pub view CountersSheet(tally: Tally) {
       <tabs.Panel id="steps">
         match @step {
           :count => <Sheet
-            cells={state.cells}
+            cells={work.cells}
             records_at={tally.sheet.records_at}
             showing={edit @showing}
           />
@@ -114,10 +114,10 @@ pub view CountersSheet(tally: Tally) {
 }
 
 view Progress() {
-  live counted = state.cells.count((_, cell) => cell.count is not none)
+  live counted = work.cells.count((_, cell) => cell.count is not none)
 
   <label class="count-progress">
-    <span><b>"{@counted} of {state.cells.size}"</b>" counted"</span>
-    <progress max={state.cells.size} value={@counted}></progress>
+    <span><b>"{@counted} of {work.cells.size}"</b>" counted"</span>
+    <progress max={work.cells.size} value={@counted}></progress>
   </label>
 }

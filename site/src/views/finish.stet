@@ -4,15 +4,18 @@ import icons { Icon }
 import locale
 import widgets/dialog
 import widgets/toasts
-import ../drafts
 import ../rules/stocktake { Stocktake }
 import ../sheet_file { download_filled }
-import ../state
+import ../state/closing
+import ../state/drafts
+import ../state/paste_box
+import ../state/team_sheets
+import ../state/work
 import ./sheet { Showing }
 import ./wording { lines, listed }
 
 pub view Finish(stocktake: Stocktake, on.show_lines: Showing, on.show_movements, on.show_sheets) {
-  live is_blocked = not drafts.all.is_empty() or not state.pasted_log.is_blank()
+  live is_blocked = not drafts.all.is_empty() or not paste_box.text.is_blank()
   live uncounted = stocktake.lines.count((_, line) => line.count is none)
   live waiting = stocktake.lines.count((_, line) => line.is_recount() and line.count is none)
   live movements = stocktake.lines.map((_, line) => line.movements.size).sum()
@@ -25,7 +28,7 @@ pub view Finish(stocktake: Stocktake, on.show_lines: Showing, on.show_movements,
   }
 
   fn check() {
-    checked = state.check() else return
+    checked = closing.check() else return
     if checked.sent_back > 0 {
       show_recounts(checked.sent_back)
     } else {
@@ -41,10 +44,10 @@ pub view Finish(stocktake: Stocktake, on.show_lines: Showing, on.show_movements,
   action close() {
     skip if running
 
-    number = state.count_number
+    number = work.count_number
 
     // This puts nothing back, so that a cell that was seen to be empty is never written off.
-    sent = state.send_back() else return
+    sent = closing.send_back() else return
     if sent > 0 {
       show_recounts(sent)
       return
@@ -52,7 +55,7 @@ pub view Finish(stocktake: Stocktake, on.show_lines: Showing, on.show_movements,
 
     warning = closing_warning(@uncounted, @movements)
     if await dialog.confirm("Close the count?", detail: warning, accept: "Close and reveal") {
-      state.close(number)
+      closing.close(number)
     }
   }
 
@@ -83,7 +86,7 @@ pub view Finish(stocktake: Stocktake, on.show_lines: Showing, on.show_movements,
           "You can close without them. Their items then aren’t written off, or on, at any shelf."
         </Check>
       }
-      if state.pasted_log.is_blank() {
+      if paste_box.text.is_blank() {
         <Check
           is_done={@movements > 0}
           title="{@movements.with_noun("movement", "movements")} added"
@@ -134,7 +137,7 @@ pub view Finish(stocktake: Stocktake, on.show_lines: Showing, on.show_movements,
 }
 
 pub view HandIn(on.show_lines: Showing) {
-  live empty = state.cells.count((_, cell) => cell.count is none)
+  live empty = work.cells.count((_, cell) => cell.count is none)
 
   <div class="card finish">
     <ul>
@@ -165,20 +168,20 @@ pub view HandIn(on.show_lines: Showing) {
 action hand_in(empty: Int) {
   skip if running
 
-  number = state.count_number
+  number = work.count_number
   cells = if empty == 0 { "No cell is" } else { empty.with_noun("cell is", "cells are") }
   is_sure = await dialog.confirm(
     "Hand in the sheet?",
     detail: "{cells} empty. This downloads a file for the lead, and nothing can be changed afterward.",
     accept: "Lock and download",
   )
-  if is_sure { download_filled(state.hand_in(number) else return) }
+  if is_sure { download_filled(team_sheets.hand_in(number) else return) }
 }
 
 view UnsavedCheck(on.click) {
   live unsaved = drafts.all.keys()
   live unanswered = @unsaved.filter(place => {
-    state.cells.get(place) is some(cell) and drafts.all[place].time_in_question(cell) is not none
+    work.cells.get(place) is some(cell) and drafts.all[place].time_in_question(cell) is not none
   })
 
   live to_mend = @unsaved.filter(place => not @unanswered.has(place))

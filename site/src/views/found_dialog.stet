@@ -5,7 +5,8 @@ import widgets/dialog
 import ../reading/pasted { as_code }
 import ../rules/item { Place }
 import ../rules/stocktake { Refusal }
-import ../state
+import ../state/entries
+import ../state/work
 
 const max_suggestions = 30
 
@@ -17,7 +18,7 @@ pub view FoundDialog(on.add: Place, on.close) {
   var shelf = ""
   var search = ""
   var problem: Text? = none
-  live choices = state.labels.map(((sku, label)) => Choice { sku, name: label.name })
+  live choices = work.labels.map(((sku, label)) => Choice { sku, name: label.name })
 
   // Enter picks the first match, so that has to be the item whose SKU was typed.
   live matches = @choices
@@ -35,9 +36,9 @@ pub view FoundDialog(on.add: Place, on.close) {
     place = Place { shelf: as_code(@shelf), sku: choice.sku }
     if place.shelf.is_empty() {
       @problem = "Say which shelf it’s on."
-    } else if state.has_line(place) {
+    } else if work.has_line(place) {
       @problem = Refusal.line_exists.reason
-    } else if state.add_found(place) {
+    } else if entries.add_found(place) {
       on.add(place)
     }
   }

@@ -4,7 +4,8 @@ import ../rules/line { Finding }
 import ../rules/mixups { Split }
 import ../rules/netting { Pair }
 import ../rules/report { Report }
-import ../state
+import ../state/closing
+import ../state/work
 import ./parts { LineName, Signed }
 import ./wording { signed, signed_money, with_counter }
 
@@ -15,10 +16,10 @@ pub view MixupCards(report: Report, currency: Str) {
       <MixupCard report={report} pair={pair} currency={currency}/>
     }
   </ul>
-  if not state.splits.is_empty() {
+  if not work.splits.is_empty() {
     <p class="muted">
-      "You’ve turned down {state.splits.size.with_noun("pair", "pairs")}. "
-      <button class="link" on.click={state.forget_splits()}>"Pair them again"</button>
+      "You’ve turned down {work.splits.size.with_noun("pair", "pairs")}. "
+      <button class="link" on.click={closing.forget_splits()}>"Pair them again"</button>
     </p>
   }
 }
@@ -39,7 +40,7 @@ view MixupCard(report: Report, pair: Pair, currency: Str) {
       <button
         class="small"
         aria-label="Not a mix-up: {@short.place.sku} at {@short.place.shelf} and {@over.place.sku} at {@over.place.shelf}"
-        on.click={state.add_split(Split { short: @short.place, over: @over.place })}
+        on.click={closing.add_split(Split { short: @short.place, over: @over.place })}
       >
         "Not a mix-up"
       </button>

@@ -7,7 +7,8 @@ import ../reading/movement_log { JudgedRow, MovementLog, Verdict, read_log }
 import ../reading/movement_row { Context }
 import ../rules/movement { Direction }
 import ../rules/stocktake { Settings, Stocktake }
-import ../state
+import ../state/entries
+import ../state/paste_box
 import ./wording { signed, time_text }
 
 const example_log = """
@@ -33,18 +34,18 @@ pub view MovementPaste(stocktake: Stocktake) {
 
   live reading = Reading.read(
     read_log(
-      state.pasted_log,
+      paste_box.text,
       stocktake.lines,
       @context,
-      earlier: state.earlier_log,
-      returns: state.likely_returns,
+      earlier: paste_box.earlier_log,
+      returns: paste_box.likely_returns,
     )
   ) catch error {
     Reading.failed(error.reason)
   }
 
   task keep_time {
-    restart on state.pasted_log
+    restart on paste_box.text
 
     loop {
       @now = Clock.now()
@@ -53,20 +54,20 @@ pub view MovementPaste(stocktake: Stocktake) {
   }
 
   fn retype(text: Str) {
-    if @reading is :read(log) { state.keep_marks(log.whole) }
-    state.set_pasted_log(text)
+    if @reading is :read(log) { paste_box.keep_marks(log.whole) }
+    paste_box.set_text(text)
   }
 
   // The choices were about this paste, and could be wrong for the next.
   fn clear() {
-    state.set_pasted_log("")
+    paste_box.set_text("")
     (@chosen_day, @direction) = (none, none)
   }
 
   fn add(log: MovementLog) {
     movements = log.new_movements()
-    if not state.add_movements(movements, log.listed) { return }
-    if log.leftover.text.is_empty() { clear() } else { state.keep_leftover(log) }
+    if not entries.add_movements(movements, log.listed) { return }
+    if log.leftover.text.is_empty() { clear() } else { paste_box.keep_leftover(log) }
     toasts.show("Added {movements.size.with_noun("movement", "movements")}.", kind: :success)
   }
 
@@ -79,7 +80,7 @@ pub view MovementPaste(stocktake: Stocktake) {
         spellcheck="false"
         wrap="off"
         placeholder={example_log}
-        value={state.pasted_log}
+        value={paste_box.text}
         on.input={retype(value)}
       ></textarea>
       <small>
@@ -100,7 +101,7 @@ pub view MovementPaste(stocktake: Stocktake) {
     </div>
     match @reading {
       :failed(reason) => <p class="alert danger" role="alert">{reason}</p>
-      :read(log) => if not state.pasted_log.is_blank() {
+      :read(log) => if not paste_box.text.is_blank() {
         count = log.new_movements().size
         <div class="row">
           <button class="primary" disabled={count == 0} on.click={add(log)}>

@@ -6,7 +6,8 @@ import widgets/toasts
 import ../rules/item { Place }
 import ../rules/movement { Movement }
 import ../rules/stocktake { Settings, Stocktake }
-import ../state
+import ../state/entries
+import ../state/work
 import ./movement_paste { MovementPaste }
 import ./parts { LineName }
 import ./wording { signed, time_text }
@@ -107,12 +108,12 @@ view TimingCell(row: MovementRow, settings: Settings) {
 action remove(row: MovementRow, recorded: List<(Place, Movement)>) {
   overlap if running
 
-  number = state.count_number
-  if not state.remove_movement(row.place, row.movement) { return }
+  number = work.count_number
+  if not entries.remove_movement(row.place, row.movement) { return }
   is_undone = await toasts.show_with_button("Removed {row.movement.reference}.", "Undo")
 
   // The toast can outlast its count.
-  if is_undone and state.count_number == number {
-    _ = state.add_movements([(row.place, row.movement)], recorded)
+  if is_undone and work.count_number == number {
+    _ = entries.add_movements([(row.place, row.movement)], recorded)
   }
 }

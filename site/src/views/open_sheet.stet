@@ -5,7 +5,8 @@ import widgets/dialog
 import widgets/toasts
 import ../rules/stocktake { Refusal }
 import ../sheet_file { file_types, read_sheet_file }
-import ../state
+import ../state/lifecycle
+import ../state/work
 
 pub view OpenSheet() {
   var problem: Text? = none
@@ -26,7 +27,7 @@ pub view OpenSheet() {
       }
     }
 
-    if state.is_unreadable {
+    if work.is_unreadable {
       is_sure = await dialog.confirm(
         "Replace the saved count?",
         detail: "This browser has a saved count that couldn’t be read. The sheet would take its place.",
@@ -36,7 +37,7 @@ pub view OpenSheet() {
       if not is_sure { return }
     }
 
-    if not state.open_sheet(sheet) {
+    if not lifecycle.open_sheet(sheet) {
       toasts.show("The sheet wasn’t opened, since another tab has begun other work.", kind: :error)
     }
   }

@@ -1,51 +1,33 @@
 // What the practice stockroom adds to the page.
 import icons { Icon }
-import locale
-import time
 import ../practice
 import ../rules/cell { Cell }
 import ../rules/item { Place }
-import ../state
+import ../state/paste_box
+import ../state/practice_count
 
 pub view PracticeButton() {
-  fn start() {
-    stocktake = practice.stockroom(Clock.now())
-    if state.begin(stocktake, is_practice: true) {
-      state.set_pasted_log(log_text(stocktake.settings.records_at))
-    }
-  }
-
   <div class="row">
-    <button class="primary start" on.click={start()}>
+    <button class="primary start" on.click={practice_count.start()}>
       "Try the practice stockroom"<Icon name={icons.arrow_right}/>
     </button>
     <small class="muted">"It takes about two minutes."</small>
   </div>
 }
 
-fn log_text(records_at: Moment) -> Text {
-  var text = "Reference,Time,Type,SKU,Quantity\n"
-  for (place, movement) in practice.movements(records_at) {
-    local = movement.at + (locale.utc_offset(movement.at) else 0s)
-    clock = time.time_of_day(local)
-    when = "{time.date(local)} {clock.hour.zero_pad(2)}:{clock.minute.zero_pad(2)}"
-    text.add("{movement.reference},{when},{movement.direction.name},{place.sku},{movement.units}\n")
-  }
-
-  text
-}
-
 pub view PracticeTip() {
   <div class="tip screen-only">
     <p>
       <b>"Practice. "</b>"Count the boxes and loose units that are drawn in each row. "
-      if state.pasted_log.is_blank() {
+      if paste_box.text.is_blank() {
         "Then go to Finish."
       } else {
         "Then add the log that’s waiting under Movements."
       }
     </p>
-    <button class="small" on.click={state.count_the_rest()}>"Count the rest for me"</button>
+    <button class="small" on.click={practice_count.count_the_rest()}>
+      "Count the rest for me"
+    </button>
   </div>
 }
 

@@ -5,7 +5,8 @@ import ../language
 import ../reading/stock_list { StockList, read_stock_list }
 import ../rules/stocktake { Settings, Stocktake }
 import ../rules/tolerance { Percent, Tolerance, WholeAmount, usual_tolerance }
-import ../state
+import ../state/lifecycle
+import ../state/work
 import ./open_sheet { OpenSheet }
 import ./practice_parts { PracticeButton }
 
@@ -89,12 +90,12 @@ view SetupForm() {
       tolerance: Tolerance { percent: @percent else return, value: @worth else return },
     }
 
-    state.begin(Stocktake(settings, @list.records))
+    lifecycle.begin_count(Stocktake(settings, @list.records))
   }
 
   <form class="card" on.submit={start()}>
     <h2>"Set up a count"</h2>
-    if state.is_unreadable {
+    if work.is_unreadable {
       <p class="alert warning">"This browser had a saved count, but it couldn’t be read."</p>
     }
     <ListField text={edit @text}/>

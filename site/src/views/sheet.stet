@@ -2,11 +2,12 @@
 import fields
 import icons { Icon }
 import extra/data_table { column }
-import ../drafts
 import ../rules/cell { Cell }
 import ../rules/item { Label, Place }
 import ../rules/shelf_order { in_shelf_order }
-import ../state
+import ../state/drafts
+import ../state/entries
+import ../state/work
 import ./count_cell { CountCell, begin_press, cell_id, end_press }
 import ./found_dialog { FoundDialog }
 import ./parts { LineName }
@@ -27,7 +28,7 @@ pub view Sheet(cells: Map<Place, Cell>, records_at: Moment, edit showing: Showin
   var visited = Set<Place>()
   var timed_place: Place? = none
   var is_adding = false
-  live is_locked = state.tally?.is_handed_in == true
+  live is_locked = work.tally?.is_handed_in == true
   live places = cells.keys()
   live walk = in_shelf_order(@places)
   live shown = @walk.filter(place => is_shown(place, cells[place]))
@@ -80,7 +81,7 @@ pub view Sheet(cells: Map<Place, Cell>, records_at: Moment, edit showing: Showin
   }
 
   <div class="stack">
-    if state.is_practice { <PracticeTip/> }
+    if work.is_practice { <PracticeTip/> }
     <div class="row screen-only">
       <data_table.Search table={@table} label="Find a shelf or item"/>
       <div class="segmented" role="group" aria-label="Lines to show">
@@ -158,7 +159,7 @@ view NameCell(place: Place, cell: Cell, records_at: Moment) {
       name={cell.label.name}
       detail={with_counter("{place.sku} · {packing(cell.label)}", cell.count)}
     />
-    if state.is_practice {
+    if work.is_practice {
       <ShelfPicture place={place} cell={cell} records_at={records_at}/>
     }
   </div>
@@ -180,7 +181,7 @@ view TimeCell(place: Place, cell: Cell, records_at: Moment, on.edit) {
       aria-label="Remove {cell.label.name} from {place.shelf}"
       on.click={
         drafts.drop(place)
-        state.remove_found(place)
+        entries.remove_found(place)
       }
     >
       "Remove"

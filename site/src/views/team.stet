@@ -10,7 +10,7 @@ import ../rules/item { Place }
 import ../rules/shelf_order { in_shelf_order, is_between }
 import ../rules/stocktake { Stocktake }
 import ../sheet_file { download_blank }
-import ../state
+import ../state/team_sheets
 import ./bring_in { BringIn }
 import ./wording { lines, listed, sheet_name, shelf_range }
 
@@ -51,7 +51,7 @@ view HandOutForm(stocktake: Stocktake) {
     (@problem, @left_out) = (find_problem(assignment, @shelves), none)
     if @problem is not none { return }
     id = page.uuid()
-    places = state.hand_out(id, assignment) else return
+    places = team_sheets.hand_out(id, assignment) else return
     (@counter, @first, @last) = ("", "", "")
     if not places.is_empty() { @left_out = left_out_note(places, assignment.counter) }
     download(id)
@@ -143,7 +143,7 @@ view SheetsOut(stocktake: Stocktake) {
   </ul>
 }
 
-fn download(id: SheetId) { download_blank(state.blank_sheet(id) else return) }
+fn download(id: SheetId) { download_blank(team_sheets.blank_sheet(id) else return) }
 
 action take_back(id: SheetId, handout: Handout) {
   skip if running
@@ -154,5 +154,5 @@ action take_back(id: SheetId, handout: Handout) {
     accept: "Take it back",
     is_destructive: true,
   )
-  if is_sure { state.take_back(id) }
+  if is_sure { team_sheets.take_back(id) }
 }

@@ -3,7 +3,7 @@ import locale
 import widgets/dialog
 import ../rules/cell { Cell }
 import ../rules/item { Place }
-import ../state
+import ../state/entries
 
 pub view TimeDialog(place: Place, cell: Cell, records_at: Moment, on.close) {
   var counted_at = cell.count?.at.round_down(1m)
@@ -16,7 +16,7 @@ pub view TimeDialog(place: Place, cell: Cell, records_at: Moment, on.close) {
     } else if at < records_at {
       @problem = "That’s before the records were taken, on {locale.date_time(records_at)}."
     } else {
-      state.set_time(place, at)
+      entries.set_time(place, at)
       on.close()
     }
   }

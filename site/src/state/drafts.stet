@@ -2,10 +2,11 @@
 // and so that no other tab closes the count without it.
 import json { Json }
 import storage
-import ./rules/cell { Cell, Retyping, Typed, time_in_question }
-import ./rules/entry { read_entry }
-import ./rules/item { Place }
-import ./state
+import ../rules/cell { Cell, Retyping, Typed, time_in_question }
+import ../rules/entry { read_entry }
+import ../rules/item { Place }
+import ./entries
+import ./work
 
 // Half an entry isn't called a mistake until someone tries to save it. `refused_at` keeps the time
 // of the cell's first refused entry while it's being mended.
@@ -30,7 +31,7 @@ live stored = storage.slot("drafts", Map<Place, Draft>(), area: :unsent)
 
 // A tab that's behind can still write a draft for a count or a line that has gone, or gone out.
 pub live all = @stored.value.filter((place, draft) => {
-  draft.count_number == state.count_number and state.cells.get(place)?.access == :open
+  draft.count_number == work.count_number and work.cells.get(place)?.access == :open
 })
 
 pub fn write(place: Place, text: Str) {
@@ -39,19 +40,25 @@ pub fn write(place: Place, text: Str) {
     earlier => earlier?.refused_at
   }
 
-  put(place, Draft { text, typed_at: Clock.now(), count_number: state.count_number, refused_at })
+  put(place, Draft { text, typed_at: Clock.now(), count_number: work.count_number, refused_at })
 }
 
 fn put(place: Place, draft: Draft) { @stored.change(it => it[place] = copy draft) }
 
 pub fn drop(place: Place) { _ = @stored.change(it => it.swap_remove(place)) }
 pub fn drop_all() { @stored.set(Map()) }
-pub fn read_again() { @stored.read_again() }
+
+// Gives the cells that have an unsaved entry. It reads the drafts again, since another tab may have
+// begun one without this one hearing.
+pub fn read_unsaved() -> Set<Place> {
+  @stored.read_again()
+  Set.of(@all.keys())
+}
 
 // This stops a draft for a line that's out from showing up once the line is back.
 pub fn drop_hidden() {
-  read_again()
-  if @all.size < @stored.value.size { @stored.set(@all) }
+  shown = read_unsaved()
+  if shown.size < @stored.value.size { @stored.set(@all) }
 }
 
 // Returns false if the cell has an entry that couldn't be saved.
@@ -67,9 +74,9 @@ pub fn save(place: Place, cell: Cell, answer: Retyping? = none) -> ignorable Boo
   is_saved = if units is some(total) {
     // Goods may have moved since, if the entry was left in its cell.
     typed = Typed { entry, units: total, at: draft.typed_at, refused_at: draft.refused_at }
-    state.save_entry(place, typed, answer)
+    entries.save_entry(place, typed, answer)
   } else {
-    state.remove_count(place)
+    entries.remove_count(place)
   }
 
   if is_saved { drop(place) }
