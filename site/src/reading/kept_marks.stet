@@ -1,8 +1,8 @@
 // A row keeps its paste's decimal mark for as long as it's in the box, though the rows that showed
 // that mark may have been added, mended or deleted.
 import json { Json }
+import ./log_table { LogTable }
 import ./numbers { shown_mark }
-import ./pasted { Pasted }
 
 // A row whose paste showed no mark is `assumed` to have the reader's. One that's being `typed` is
 // from no paste, and follows the rest of the box.
@@ -20,13 +20,14 @@ pub data MarkedText is Json {
 // A row's `text` has its cells and separators, and its `key` has its reference and quantity.
 pub type BoxRow { text: Text, separator: u8, key: Text, quantity: Text }
 
-pub fn box_rows(pasted: Pasted, reference: Int?, quantity: Int?) -> List<BoxRow> {
+pub fn box_rows(table: LogTable) -> List<BoxRow> {
+  (pasted, columns) = (table.pasted, table.columns)
   separator = "{Char(pasted.separator)}"
   pasted.rows.map(row => BoxRow {
     text: row.cells.join(separator),
     separator: pasted.separator,
-    key: "{row.cell(reference)}{separator}{row.cell(quantity)}",
-    quantity: row.cell(quantity),
+    key: "{row.cell(columns.reference)}{separator}{row.cell(columns.quantity)}",
+    quantity: row.cell(columns.quantity),
   })
 }
 
@@ -55,8 +56,14 @@ pub fn MarkedText.edited(
   marks = List.filled_by(after.size, i => {
     row = after[i]
     settled = match in_place[i] {
+      // New rows can't change a settled mark. The key comes first, since a row that moves up into
+      // a deleted one's place can look like a mend of it.
       some(:settled(mark)) => known.get(row.key) else mark
+      // This row has been waiting for new rows to show a mark. The box's isn't used, since that
+      // may come from a number that's half typed.
       some(_) => brought_mark else known.get(row.key)
+      // This row has just come. If new rows that came with it show a mark, it's from their paste,
+      // even if its key is known. Otherwise it has moved, or else it follows the rest of the box.
       none => brought_mark else known.get(row.key) else box_mark
     }
 

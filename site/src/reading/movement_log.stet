@@ -1,35 +1,18 @@
 // Reads pasted receipts and shipments, and says what would become of each row.
-import json { Json }
 import ../rules/item { Place }
 import ../rules/line { Line }
 import ../rules/movement { Movement }
 import ../rules/twins { unlisted_shelves }
-import ./kept_marks { BoxRow, Mark, MarkedText, box_rows }
-import ./log_table { LogRow, LogTable }
+import ./box_memory { BoxMemory, LikelyReturn, PastedLog }
+import ./log_table { LogRow }
 import ./movement_row { Context, read_direction, read_movement, read_units }
-import ./pasted { Pasted, Unreadable }
-
-// A negative shipment that was pasted with a positive one. These are its cells, since it may have
-// other faults that keep it from being read.
-pub data LikelyReturn is Json { reference: Text, time: Text, sku: Text }
-
-// It's still known once its reference, or else its other cells, have been mended.
-fn LikelyReturn.is_same_row(self, other: LikelyReturn) -> Bool {
-  @reference == other.reference or @time == other.time and @sku == other.sku
-}
 
 pub type Verdict = new(Place, Movement) | already_recorded(Movement) | refused(reason: Text)
 pub data JudgedRow { row: LogRow, verdict: Verdict }
 
-// `leftover` is the refused rows, as text that can be mended and read again. `listed` has every
-// movement that could be read, whatever its verdict. `whole` is all that was read.
-pub data MovementLog {
-  rows: List<JudgedRow>,
-  whole: MarkedText,
-  leftover: MarkedText,
-  listed: List<(Place, Movement)>,
-  returns: List<LikelyReturn>,
-}
+// `listed` has every movement that could be read, whatever its verdict. `leftover` is the box as it
+// will be once the new rows are added, with just the refused ones in it.
+pub data MovementLog { rows: List<JudgedRow>, listed: List<(Place, Movement)>, leftover: BoxMemory }
 
 pub fn MovementLog.new_movements(self) -> List<(Place, Movement)> {
   @rows.filter_map(it => if it.verdict is :new(place, movement) {
@@ -44,51 +27,20 @@ type Reading = read(Place, Movement) | failed(reason: Text)
 // A row can be a likely return even if it can't be read yet.
 type ReadRow { row: LogRow, reading: Reading, likely_return: LikelyReturn? }
 
-// `earlier` is the box before its last edit, and `returns` are those that were found in this paste
-// before its other rows were added. Every row is read before any is judged, since a row's verdict
-// depends on the others.
-pub fn read_log(
-  text: Str,
-  lines: Map<Place, Line>,
-  context: Context,
-  earlier: MarkedText = MarkedText {},
-  returns: [LikelyReturn] = [],
-) -> MovementLog fails Unreadable {
-  table = LogTable(text)
-  (before, after) = (as_box_rows(LogTable(earlier.text)), as_box_rows(table))
-  whole = earlier.edited(text, before, after, context.notation.decimal_mark)
-  (header, body) = table.name_cells(whole.decimal_marks(after, context.notation.decimal_mark))
-  has_positive = body.any(row => is_positive_shipment(row, context))
-  read_rows = body.map(row => ReadRow {
+// Every row is read before any is judged, since a row's verdict depends on the others.
+pub fn read_log(log: PastedLog, lines: Map<Place, Line>, context: Context) -> MovementLog {
+  has_positive = log.rows.any(row => is_positive_shipment(row, context))
+  read_rows = log.rows.map(row => ReadRow {
     row,
-    reading: read_row(row, header, lines, context),
-    likely_return: find_return(row, has_positive, returns, context),
+    reading: read_row(row, log.header, lines, context),
+    likely_return: find_return(row, has_positive, log.memory, context),
   })
 
   listed = movements_read(read_rows)
   rows = judge_rows(read_rows, lines, listed)
   refused = rows.filter(it => it.verdict is :refused(_)).map(it => it.row)
-  MovementLog {
-    rows,
-    whole,
-    leftover: leave(table, header, refused),
-    listed,
-    returns: read_rows.filter_map(it => it.likely_return),
-  }
-}
-
-fn as_box_rows(table: LogTable) -> List<BoxRow> {
-  box_rows(table.pasted, table.columns.reference, table.columns.quantity)
-}
-
-// Adding some of a paste settles the rest's mark, even if that was only assumed.
-fn leave(table: LogTable, header: LogRow?, refused: [LogRow]) -> MarkedText {
-  var rows: List<LogRow> = refused
-  if header is some(first) and not rows.is_empty() { rows.insert(0, first) }
-  MarkedText {
-    text: Pasted { separator: table.pasted.separator, rows: rows.map(row => row.source) }.text(),
-    marks: rows.map(row => Mark.settled(row.decimal_mark)),
-  }
+  returns = read_rows.filter_map(it => it.likely_return)
+  MovementLog { rows, listed, leftover: log.leaving(refused, returns) }
 }
 
 fn read_row(row: LogRow, header: LogRow?, lines: Map<Place, Line>, context: Context) -> Reading {
@@ -183,12 +135,12 @@ fn is_shipment(row: LogRow, context: Context) -> Bool {
 fn find_return(
   row: LogRow,
   has_positive: Bool,
-  returns: [LikelyReturn],
+  memory: BoxMemory,
   context: Context,
 ) -> LikelyReturn? {
   if not row.is_negative() or not is_shipment(row, context) { return none }
   found = LikelyReturn { reference: row.reference, time: row.when, sku: row.sku }
-  if has_positive or returns.any(it => it.is_same_row(found)) { found } else { none }
+  if has_positive or memory.has_return(found) { found } else { none }
 }
 
 // An earlier paste may have had this row with no positive one, and so shipped it.

@@ -8,6 +8,16 @@ import ./notation { Notation, american }
 // The records were taken at 08:00, and it's now 09:00.
 with Intl = messages.English { offset: 0s }
 
+// Reads text that's been pasted into an empty box, or over what's remembered.
+fn read_text(
+  text: Str,
+  lines: Map<Place, Line>,
+  context: Context,
+  memory: BoxMemory = BoxMemory {},
+) -> MovementLog {
+  read_log(memory.recall(text, context.notation.decimal_mark), lines, context)
+}
+
 fn read(text: Str, direction: Direction? = none) -> MovementLog {
   item = Item { name: "Any", case_size: 6, cost: 1 }
   lines = Map.of_pairs([
@@ -16,7 +26,7 @@ fn read(text: Str, direction: Direction? = none) -> MovementLog {
     (Place { shelf: "B1", sku: "JAM" }, Line { item }),
     (Place { shelf: "B2", sku: "TEA" }, Line { item, is_found: true }),
   ])
-  read_log(text, lines, Context {
+  read_text(text, lines, Context {
     now: minute(60),
     day: time.date(minute(0)),
     notation: american,
@@ -30,7 +40,7 @@ test "a log is read by its headings, or else in the usual order" {
     "Qty\tBin\tSKU\tDate\tTime\tOrder\n-12\ta1\tTEA\t1/15/2027\t8:20 AM\tSO-1",
   )
   expect read(text).new_movements() == [(tea, shipment(12, 20))]
-  expect read(text).leftover.text == ""
+  expect read(text).leftover.text() == ""
 }
 
 test "a row with no type takes the one that was chosen, unless it has a sign" {
@@ -65,7 +75,7 @@ test "a row that would need a guess is refused" {
 test "a repeat within a paste is left over, under the header" {
   log = read("Ref,Time,SKU,Qty\nSO-1,8:20,TEA,-3\nSO-1,8:20,TEA,-3\nPO-1,8:10,TEA,+24")
   expect log.new_movements() == [(tea, shipment(3, 20))]
-  expect log.leftover.text == "Ref,Time,SKU,Qty\nSO-1,8:20,TEA,-3\n"
+  expect log.leftover.text() == "Ref,Time,SKU,Qty\nSO-1,8:20,TEA,-3\n"
 }
 
 test "no cell makes it panic" (time: Text, quantity: Text) {
@@ -98,8 +108,8 @@ test "a log that's pasted again as it grows moves each row once" (
   var stocktake = begin([record(tea, 5000, cost: 0), record(jam, 5000)])
   for size in sizes.map(it => min(Int(it), rows.size)) + [rows.size] {
     context = Context { now: minute(60), day: none, notation: american }
-    log = read_log(rows[..size].join("\n"), stocktake.lines, context)
-    expect log.leftover.text == ""
+    log = read_text(rows[..size].join("\n"), stocktake.lines, context)
+    expect log.leftover.text() == ""
     for (place, movement) in log.new_movements() { stocktake.add_movement(place, movement) }
   }
 
@@ -146,7 +156,7 @@ test "a row is refused for its shelf just when the paste leaves out a recorded t
   context = Context { now: minute(60), day: time.date(minute(0)), notation: american }
   pastes: List<List<Lot>> = [first, second, second + first.filter(lot => lot.shelf != 3)]
   for lots in pastes {
-    log = read_log(lots.map(lot => lot.row()).join("\n"), stocktake.lines, context)
+    log = read_text(lots.map(lot => lot.row()).join("\n"), stocktake.lines, context)
     var added = List<Lot>()
     for i, lot in lots {
       twins = recorded.filter(it => it.variation == lot.variation and not lots.has(it))
@@ -238,7 +248,7 @@ test "whichever heading is unknown, a row is read as it was meant, or else refus
     movement = Movement { reference: "X", direction, units, at: minute(at) }
     expect log.new_movements() == [(place, movement)]
   } else {
-    expect log.new_movements() == [] and log.leftover.text.contains(row)
+    expect log.new_movements() == [] and log.leftover.text().contains(row)
   }
 }
 
@@ -273,11 +283,11 @@ test "each row has the quantity that it was pasted with, after any edits and add
 
   lines = begin([record(tea, 0)]).lines
   context = Context { now: minute(60), day: time.date(minute(0)), notation }
-  var earlier = MarkedText {}
+  var memory = BoxMemory {}
   for step in edits {
-    log = read_log(text, lines, context, earlier: earlier)
-    earlier = if step.change == :add { log.leftover } else { log.whole }
-    var rows: List<Text> = earlier.text.lines().map(line => Text(line))
+    log = memory.recall(text, notation.decimal_mark)
+    memory = if step.change == :add { read_log(log, lines, context).leftover } else { log.memory }
+    var rows: List<Text> = memory.text().lines().map(line => Text(line))
     if rows.size < 2 { break }
     at = 1 + step.row % (rows.size - 1)
     match step.change {
@@ -288,7 +298,7 @@ test "each row has the quantity that it was pasted with, after any edits and add
     }
 
     text = rows.join("\n")
-    listed = read_log(text, lines, context, earlier: earlier).listed
+    listed = read_text(text, lines, context, memory: memory).listed
     expect listed.size == rows.count(row => row.contains("TEA"))
     for (_, movement) in listed {
       expect movement.units == meant[(movement.at - minute(0)).ms() / 60_000]
@@ -299,8 +309,8 @@ test "each row has the quantity that it was pasted with, after any edits and add
 fn after_replacing(first: Str, second: Str) -> List<Int> {
   lines = begin([record(tea, 0)]).lines
   context = Context { now: minute(60), day: time.date(minute(0)), notation: american }
-  earlier = read_log(first, lines, context).whole
-  read_log(second, lines, context, earlier: earlier).listed.map(it => Int(it.1.units))
+  memory = BoxMemory {}.recall(first, ".").memory
+  read_text(second, lines, context, memory: memory).listed.map(it => Int(it.1.units))
 }
 
 test "a different log is read afresh, even with the same separator, time and quantity" {
@@ -326,6 +336,15 @@ test "mending one row's quantity doesn't change another's" {
   expect after_replacing("{row}\nP1;8:05;in;TEA;x", "{row}\nP1;8:05;in;TEA;2,00") == [4000, 2]
 }
 
+test "a row whose time and quantity are replaced is still a likely return, but is read afresh" {
+  lines = begin([record(tea, 0)]).lines
+  context = Context { now: minute(60), day: time.date(minute(0)), notation: american }
+  memory = read_text("S1;8:05;out;TEA;2,00\nS2;8:05;out;TEA;-4,000", lines, context).leftover
+  log = read_text("S2;8:06;out;TEA;-5,000", lines, context, memory: memory)
+  expect log.rows[0].verdict is :refused(reason) and reason.contains("Enter a return")
+  expect log.listed == [(tea, shipment(5000, 6, reference: "S2"))]
+}
+
 // Oat milk comes in cases of 12, and rice is loose. Returns a row's units, or why it's refused.
 fn outcome(headings: Str, cells: Str) -> Text {
   lines = Map.of_pairs([
@@ -339,7 +358,7 @@ fn outcome(headings: Str, cells: Str) -> Text {
     ),
   ])
   context = Context { now: minute(60), day: time.date(minute(0)), notation: american }
-  match read_log(
+  match read_text(
     "Ref,Time,Type,SKU,{headings}\nP1,8:05,in,{cells}",
     lines,
     context,

@@ -24,6 +24,6 @@ fn begin(saved: Saved) -> Bool {
 pub fn discard(number: Int) {
   if not work.is_still_current(number) { return }
   work.erase()
-  paste_box.set_text("")
+  paste_box.clear()
   drafts.drop_all()
 }

@@ -1,36 +1,50 @@
-// The box that movements are pasted into, which is saved in the browser and shared by its tabs.
+// The box that movements are pasted into. It's saved, and shared by the browser's tabs, since a
+// forgotten shipment would look like a loss.
 import storage
+import ../language
+import ../reading/box_memory { BoxMemory, LikelyReturn, PastedLog }
 import ../reading/kept_marks { MarkedText }
-import ../reading/movement_log { LikelyReturn, MovementLog }
 
-// Rows that haven't been added are saved too, since a forgotten shipment would look like a loss.
-live saved_log = storage.slot<Text>("pasted-log", "", area: :unsent)
-
-// These go with the rows, since the positive shipments that gave them away may have left the box.
-live saved_returns = storage.slot("likely-returns", List<LikelyReturn>(), area: :unsent)
-
-// So do the rows' decimal marks. These are for the box as it was before its last edit.
+// What's saved is the text, and the memory that it was edited from. The memory has two slots of its
+// own, since that's where earlier releases left it.
+live saved_text = storage.slot<Text>("pasted-log", "", area: :unsent)
 live saved_marks = storage.slot("decimal-marks", MarkedText {}, area: :unsent)
+live saved_returns = storage.slot("likely-returns", List<LikelyReturn>(), area: :unsent)
+live saved_memory = BoxMemory { marked: @saved_marks.value, returns: @saved_returns.value }
 
-pub live text = @saved_log.value
-pub live likely_returns = @saved_returns.value
-pub live earlier_log = @saved_marks.value
+pub type Contents = log(PastedLog) | unreadable(reason: Text)
 
-pub fn read_again() { @saved_log.read_again() }
+pub live text = @saved_text.value
 
-// Emptying the box ends a paste.
-pub fn set_text(text: Str) {
-  @saved_log.set(text)
-  if text.is_blank() {
-    @saved_returns.set([])
-    @saved_marks.set(MarkedText {})
-  }
+pub live contents = Contents.log(
+  @saved_memory.recall(@text, language.notation.decimal_mark)
+) catch error {
+  Contents.unreadable(error.reason)
 }
 
-pub fn keep_marks(marked: MarkedText) { @saved_marks.set(marked) }
+// Emptying the box ends a paste. While its text can't be split into rows, the memory stays as it
+// was. No edit changes the likely returns.
+pub fn retype(text: Str) {
+  if text.is_blank() {
+    remember(BoxMemory {})
+  } else if @contents is :log(log) {
+    @saved_marks.set(log.memory.marked)
+  }
 
-pub fn keep_leftover(log: MovementLog) {
-  @saved_returns.set(log.returns)
-  keep_marks(log.leftover)
-  @saved_log.set(log.leftover.text)
+  @saved_text.set(text)
+}
+
+pub fn clear() { retype("") }
+
+pub fn keep_leftover(leftover: BoxMemory) {
+  remember(leftover)
+  @saved_text.set(leftover.text())
+}
+
+// Another tab may have pasted rows without this one hearing.
+pub fn read_again() { @saved_text.read_again() }
+
+fn remember(memory: BoxMemory) {
+  @saved_returns.set(memory.returns)
+  @saved_marks.set(memory.marked)
 }

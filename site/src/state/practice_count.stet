@@ -9,7 +9,7 @@ import ./work
 pub fn start() {
   stocktake = practice.stockroom(Clock.now())
   if lifecycle.begin_count(stocktake, is_practice: true) {
-    paste_box.set_text(log_text(stocktake.settings.records_at))
+    paste_box.retype(log_text(stocktake.settings.records_at))
   }
 }
 

@@ -17,8 +17,6 @@ const example_log = """
   SO-774, 10:40, shipment, 1040, 6
   """
 
-type Reading = read(MovementLog) | failed(reason: Text)
-
 pub view MovementPaste(stocktake: Stocktake) {
   var now = Clock.now()
   var chosen_day: Date? = none
@@ -32,18 +30,6 @@ pub view MovementPaste(stocktake: Stocktake) {
     direction: @direction,
   }
 
-  live reading = Reading.read(
-    read_log(
-      paste_box.text,
-      stocktake.lines,
-      @context,
-      earlier: paste_box.earlier_log,
-      returns: paste_box.likely_returns,
-    )
-  ) catch error {
-    Reading.failed(error.reason)
-  }
-
   task keep_time {
     restart on paste_box.text
 
@@ -53,21 +39,16 @@ pub view MovementPaste(stocktake: Stocktake) {
     }
   }
 
-  fn retype(text: Str) {
-    if @reading is :read(log) { paste_box.keep_marks(log.whole) }
-    paste_box.set_text(text)
-  }
-
   // The choices were about this paste, and could be wrong for the next.
   fn clear() {
-    paste_box.set_text("")
+    paste_box.clear()
     (@chosen_day, @direction) = (none, none)
   }
 
   fn add(log: MovementLog) {
     movements = log.new_movements()
     if not entries.add_movements(movements, log.listed) { return }
-    if log.leftover.text.is_empty() { clear() } else { paste_box.keep_leftover(log) }
+    if log.leftover.text().is_empty() { clear() } else { paste_box.keep_leftover(log.leftover) }
     toasts.show("Added {movements.size.with_noun("movement", "movements")}.", kind: :success)
   }
 
@@ -81,7 +62,7 @@ pub view MovementPaste(stocktake: Stocktake) {
         wrap="off"
         placeholder={example_log}
         value={paste_box.text}
-        on.input={retype(value)}
+        on.input={paste_box.retype(value)}
       ></textarea>
       <small>
         "It’s safe to paste the same log twice. A shelf is needed only if the item has several."
@@ -99,9 +80,10 @@ pub view MovementPaste(stocktake: Stocktake) {
         <label>"Rows with no date are from" <input type="date" value={edit @chosen_day}/></label>
       }
     </div>
-    match @reading {
-      :failed(reason) => <p class="alert danger" role="alert">{reason}</p>
-      :read(log) => if not paste_box.text.is_blank() {
+    match paste_box.contents {
+      :unreadable(reason) => <p class="alert danger" role="alert">{reason}</p>
+      :log(pasted) => if not paste_box.text.is_blank() {
+        log = read_log(pasted, stocktake.lines, @context)
         count = log.new_movements().size
         <div class="row">
           <button class="primary" disabled={count == 0} on.click={add(log)}>
