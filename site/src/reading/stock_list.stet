@@ -5,33 +5,46 @@ import ./numbers { read_amount, read_whole, shown_mark }
 import ./pasted { Row, Unreadable, as_code, shelf_headings, sku_headings, split_rows }
 
 // No problem quotes an expected quantity, since the person who loads a file may go on to count.
-// `headings` is the first row, and `taken` has each thing that's read, with its column. If there
-// are `cost_choices`, there are no records until one of those columns has been chosen.
+// `headings` is the first row, and `cost` is none only if there are no headings.
 pub data StockList {
   records: List<Record> = [],
   problems: List<Text> = [],
   headings: List<Text> = [],
-  taken: List<(Text, Int)> = [],
-  cost_choices: List<Int> = [],
+  taken: List<TakenColumn> = [],
+  cost: CostColumn? = none,
+}
+
+// Something that's read, such as "Shelf", and the column that it's read from.
+pub data TakenColumn { name: Text, column: Int }
+
+// Where the unit cost is. If that would be a guess, the setup asks, and the list has no records
+// while it's `waiting` for the answer.
+pub type CostColumn = known(Int) | waiting(choices: List<Int>) | chosen(Int, choices: List<Int>)
+
+fn CostColumn.column(self) -> Int? {
+  match self {
+    :known(column) | :chosen(column, _) => column
+    :waiting(_) => none
+  }
 }
 
 // A column isn't ignored while it could still be chosen.
 pub fn StockList.ignored(self) -> List<Int> {
-  is_asking = not @taken.any(it => @cost_choices.has(it.1))
   List.filled_by(@headings.size, column => Int(column)).filter(column => {
-    is_used = @taken.any(it => it.1 == column) or is_asking and @cost_choices.has(column)
-    not is_used and not @headings[column].is_empty()
+    is_taken = @taken.any(it => it.column == column)
+    is_offered = @cost is some(:waiting(choices)) and choices.has(column)
+    not is_taken and not is_offered and not @headings[column].is_empty()
   })
 }
 
-type Columns { shelf: Int, sku: Int, name: Int?, case_size: Int?, cost: Int?, expected: Int }
+type Columns { shelf: Int, sku: Int, name: Int?, case_size: Int?, cost: CostColumn, expected: Int }
 
-fn Columns.taken(self) -> List<(Text, Int)> {
+fn Columns.taken(self) -> List<TakenColumn> {
   all: List<(Text, Int?)> = [
     ("Shelf", @shelf), ("SKU", @sku), ("Item", @name), ("Case size", @case_size),
-    ("Unit cost", @cost), ("Expected", @expected),
+    ("Unit cost", @cost.column()), ("Expected", @expected),
   ]
-  all.filter_map(((name, column)) => some((name, try column)))
+  all.filter_map(((name, column)) => some(TakenColumn { name, column: try column }))
 }
 
 pub fn read_stock_list(text: Str, readers_mark: Str, chosen_cost: Int? = none) -> StockList {
@@ -42,14 +55,14 @@ pub fn read_stock_list(text: Str, readers_mark: Str, chosen_cost: Int? = none) -
 
 fn read_rows(rows: [Row], readers_mark: Str, chosen_cost: Int?) -> StockList fails Unreadable {
   header = rows.first() else return StockList {}
-  (cost, cost_choices) = find_cost(header, chosen_cost)
-  columns = find_columns(header, cost, cost_choices)
+  columns = find_columns(header, chosen_cost)
 
   // A lone row may be a whole list that has lost its line breaks, so it isn't shown as headings.
   if rows.size == 1 { return StockList {} }
-  var list = StockList { headings: header.cells, taken: columns.taken(), cost_choices }
-  if cost is none { return list }
-  numbers = rows.map(row => row.cell(columns.cost)) + rows.map(row => row.cell(columns.expected))
+  var list = StockList { headings: header.cells, taken: columns.taken(), cost: columns.cost }
+  if columns.cost is :waiting(_) { return list }
+  numbers =
+    rows.map(row => row.cell(columns.cost.column())) + rows.map(row => row.cell(columns.expected))
   decimal_mark = shown_mark(numbers, readers_mark) else readers_mark
   var first_rows = Map<Place, Int>()
   for row in rows[1..] {
@@ -72,28 +85,7 @@ fn read_rows(rows: [Row], readers_mark: Str, chosen_cost: Int?) -> StockList fai
   list
 }
 
-// Returns the unit cost's column, and those to choose it from if it would otherwise be a guess.
-fn find_cost(header: Row, chosen: Int?) -> (Int?, List<Int>) {
-  var choices = List<Int>()
-  for column, cell in header.cells {
-    heading = cell.lower_ascii()
-
-    // Other punctuation may tell two columns apart, as in "Unit cost (€)".
-    if heading.replace(" ", "").replace("_", "").replace("-", "") == "unitcost" {
-      return (column, [])
-    }
-
-    if heading.contains("cost") or heading.contains("price") { choices.push(column) }
-  }
-
-  if choices.size > 1 {
-    return (choices.first_where(column => column == chosen), choices)
-  }
-
-  (header.column(["unitcost", "cost", "costprice", "unitprice", "price"]), [])
-}
-
-fn find_columns(header: Row, cost: Int?, cost_choices: [Int]) -> Columns fails Unreadable {
+fn find_columns(header: Row, chosen_cost: Int?) -> Columns fails Unreadable {
   Columns {
     shelf: header.column(shelf_headings) else fail missing("Shelf"),
     sku: header.column(sku_headings) else fail missing("SKU"),
@@ -101,11 +93,36 @@ fn find_columns(header: Row, cost: Int?, cost_choices: [Int]) -> Columns fails U
     case_size: header.column([
       "casesize", "case", "unitspercase", "percase", "caseqty", "packsize",
     ]),
-    cost: if cost is none and cost_choices.is_empty() { fail missing("Unit cost") } else { cost },
+    cost: find_cost(header, chosen_cost) else fail missing("Unit cost"),
     expected: header.column([
       "expected", "expectedqty", "onhand", "qtyonhand", "quantity", "qty", "stock",
     ]) else fail missing("Expected"),
   }
+}
+
+const unit_cost_headings: List<Str> = ["unitcost", "cost", "costprice", "unitprice", "price"]
+
+fn find_cost(header: Row, chosen: Int?) -> CostColumn? {
+  var choices = List<Int>()
+  for column, cell in header.cells {
+    heading = cell.lower_ascii()
+
+    // Other punctuation may tell two columns apart, as in "Unit cost (€)".
+    if heading.replace(" ", "").replace("_", "").replace("-", "") == "unitcost" {
+      return :known(column)
+    }
+
+    if heading.contains("cost") or heading.contains("price") { choices.push(column) }
+  }
+
+  if choices.size > 1 {
+    if chosen is some(column) and choices.has(column) { return :chosen(column, choices) }
+    return :waiting(choices)
+  }
+
+  // There's nothing to choose between, but a lone heading may still not be a unit's cost. This
+  // takes "Price" or "Unit cost ($)", and leaves "Total cost".
+  :known(try header.column(unit_cost_headings))
 }
 
 fn missing(heading: Str) -> Unreadable {
@@ -122,7 +139,7 @@ fn read_record(row: Row, columns: Columns, decimal_mark: Str) -> Record fails Un
   item = Item {
     name: if name.is_empty() { place.sku } else { name },
     case_size: read_case_size(row.cell(columns.case_size), decimal_mark),
-    cost: read_cost(row.cell(columns.cost), decimal_mark)
+    cost: read_cost(row.cell(columns.cost.column()), decimal_mark)
       else fail Unreadable { reason: "The unit cost has to be an amount from 0 to 1,000,000." },
   }
 

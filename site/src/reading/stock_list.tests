@@ -88,9 +88,9 @@ test "a tab in one name doesn't make a CSV file unreadable" {
 test "each heading is either taken or ignored, and none of the cost's choices until one is chosen" {
   text = "Location,Bin,Item,Case qty,Cost,,Price,Qty,Stock\nA1,7,TEA,6,2,x,5,40,41"
   asking = read_stock_list(text, ".", chosen_cost: each(none, some(0), some(99)))
-  expect asking.records == [] and asking.cost_choices == [4, 6] and asking.ignored() == [1, 8]
+  expect asking.records == [] and asking.cost == :waiting([4, 6]) and asking.ignored() == [1, 8]
   list = read_stock_list(text, ".", chosen_cost: 6)
-  expect list.taken.map(((name, column)) => "{name} {column}")
+  expect list.taken.map(it => "{it.name} {it.column}")
     == ["Shelf 0", "SKU 2", "Item 2", "Case size 3", "Unit cost 6", "Expected 7"]
   expect list.ignored() == [1, 4, 8] and list.records[0].item.cost == 5
 }
@@ -99,3 +99,6 @@ test "a lone heading for the cost is still only taken if it's known" {
   list = read_stock_list("Shelf,SKU,Total cost,Qty\nA1,TEA,80,40", ".")
   expect list.problems == [missing("Unit cost").reason]
 }
+
+expect read_stock_list("Shelf,SKU,{each("Price", "Unit cost ($)")},Qty\nA1,TEA,2,40", ".").cost
+  == :known(2)

@@ -99,7 +99,9 @@ view SetupForm() {
       <p class="alert warning">"This browser had a saved count, but it couldn’t be read."</p>
     }
     <ListField text={edit @text}/>
-    if not @list.cost_choices.is_empty() { <CostQuestion list={@list} chosen={edit @cost_column}/> }
+    if @list.cost is some(:waiting(choices) | :chosen(_, choices)) {
+      <CostQuestion list={@list} choices={choices} chosen={edit @cost_column}/>
+    }
     <ListSummary list={@list}/>
     if not @headings.is_empty() { <Headings list={@list}/> }
     <div class="fields">
@@ -212,10 +214,10 @@ view ListSummary(list: StockList) {
   }
 }
 
-view CostQuestion(list: StockList, edit chosen: Int?) {
+view CostQuestion(list: StockList, choices: [Int], edit chosen: Int?) {
   <fieldset class="cost-question">
     <legend>"Which column is the unit cost?"</legend>
-    for column in list.cost_choices {
+    for column in choices {
       <label>
         <input
           type="radio"
@@ -234,8 +236,8 @@ view Headings(list: StockList) {
 
   <div class="headings muted">
     <ul aria-label="Columns that are read">
-      for (name, column) in list.taken key name {
-        <li><b>{name}</b>" from {quoted(list, column)}"</li>
+      for taken in list.taken key taken.name {
+        <li><b>{taken.name}</b>" from {quoted(list, taken.column)}"</li>
       }
     </ul>
     <p>
