@@ -1,7 +1,8 @@
 // A made-up stockroom, for someone who has no shelves at hand. A colleague has counted most of it.
 import ./rules/item { Cost, Item, Place, SomeUnits, Units }
 import ./rules/movement { Count, Direction, Movement }
-import ./rules/stocktake { Record, Refusal, Settings, Stocktake }
+import ./rules/refusal { Refusal }
+import ./rules/stocktake { Record, Settings, Stocktake }
 import ./rules/tolerance { usual_tolerance }
 
 // `actual` is what the shelf really held as the records were taken. `counted` is how long after

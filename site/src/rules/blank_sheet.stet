@@ -3,7 +3,8 @@
 import json { Json }
 import ./handout { Assignment, SheetId }
 import ./item { Label, Place }
-import ./stocktake { Refusal, Stocktake }
+import ./refusal { Refusal }
+import ./stocktake { Stocktake }
 
 pub data BlankLine is Json { label: Label, is_recount: Bool }
 

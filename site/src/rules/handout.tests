@@ -2,7 +2,8 @@ import ./cell { Typed }
 import ./examples { assign, begin, counted, jam, minute, receipt, record, tea }
 import ./item { Place }
 import ./movement { Count }
-import ./stocktake { Refusal, Stocktake }
+import ./refusal { Refusal }
+import ./stocktake { Stocktake }
 
 fn shelves(names: Str) -> Stocktake {
   begin(names.words().list().map(shelf => record(Place { shelf, sku: "TEA" }, 40)))

@@ -3,14 +3,19 @@ import text_search
 import ./item { Cost }
 
 // What tells an item from others. It's worked out once, since each item is compared with many.
-pub type Label { sku: Text, words: List<Text> = [], telling_words: List<Text> = [], cost: Cost }
+pub type Appearance {
+  sku: Text,
+  words: List<Text> = [],
+  telling_words: List<Text> = [],
+  cost: Cost,
+}
 
-pub fn Label.new(sku: Str, name: Str, cost: Cost) -> Label {
+pub fn Appearance.new(sku: Str, name: Str, cost: Cost) -> Appearance {
   claim result.sku == sku and result.cost == cost
 
   // An item with no name goes by its code, whose prefix the whole catalog may share.
   if not sku.has(' ') and text_search.fold(name) == text_search.fold(sku) {
-    return Label { sku, cost }
+    return Appearance { sku, cost }
   }
 
   var spaced = text_search.fold(name)
@@ -20,11 +25,11 @@ pub fn Label.new(sku: Str, name: Str, cost: Cost) -> Label {
     if not words.has(word) { words.push(word) }
   }
 
-  Label { sku, words, telling_words: words.filter(word => is_telling(word)), cost }
+  Appearance { sku, words, telling_words: words.filter(word => is_telling(word)), cost }
 }
 
 // Returns a score up to 100 for lookalikes, and none for items that nobody would confuse.
-pub fn Label.likeness(self, other: Label) -> Int? {
+pub fn Appearance.likeness(self, other: Appearance) -> Int? {
   claim if result is not none and not is_same_or_swapped(@sku, other.sku) {
     max(@cost, other.cost) <= min(@cost, other.cost) * 2
   }

@@ -1,4 +1,5 @@
-// A line of the sheet has all that a counter may see, so it has no expected quantity.
+// What a count keeps of one SKU on one shelf, apart from its expected quantity. That includes its
+// cost and its earlier counts, so whoever is counting is shown a `Cell` instead.
 import json { Json }
 import ./item { Item, Place }
 import ./movement { Count, Movement, Reckoning }

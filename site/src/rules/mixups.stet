@@ -1,7 +1,7 @@
 // Looks for shortages and overages that explain each other.
 import json { Json }
 import ./item { Place }
-import ./likeness { Label, is_same_or_swapped }
+import ./likeness { Appearance, is_same_or_swapped }
 import ./line { Finding }
 import ./netting { Cause, Netting }
 
@@ -85,7 +85,7 @@ fn find_suspects(findings: [Finding], splits: [Split]) -> List<Suspect> {
     }
   }
 
-  labels = findings.map(it => Label(it.place.sku, it.line.item.name, it.line.item.cost))
+  appearances = findings.map(it => Appearance(it.place.sku, it.line.item.name, it.line.item.cost))
   shortages = positions(findings, difference => difference < 0)
   overages = positions(findings, difference => difference > 0)
   var suspects = List<Suspect>()
@@ -104,7 +104,7 @@ fn find_suspects(findings: [Finding], splits: [Split]) -> List<Suspect> {
 
       if findings[short].place.sku == findings[over].place.sku {
         suspects.push(Suspect { short, over, cause: :wrong_shelf, likeness: 100 })
-      } else if labels[short].likeness(labels[over]) is some(likeness) {
+      } else if appearances[short].likeness(appearances[over]) is some(likeness) {
         suspects.push(Suspect { short, over, cause: :lookalike, likeness })
       }
     }

@@ -5,7 +5,7 @@ import ./cell { Cell, Retyping, Typed, stamp }
 import ./handout { FilledSheet }
 import ./item { Label, Place }
 import ./movement { Count }
-import ./stocktake { Refusal }
+import ./refusal { Refusal }
 
 // `found` has the lines that the counter added.
 pub type Tally {

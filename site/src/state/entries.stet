@@ -2,7 +2,8 @@
 import ../rules/cell { Retyping, Typed }
 import ../rules/item { Place }
 import ../rules/movement { Movement }
-import ../rules/stocktake { Refusal, Stocktake }
+import ../rules/refusal { Refusal }
+import ../rules/stocktake { Stocktake }
 import ../rules/tally { Tally }
 import ../rules/twins { unlisted_shelves }
 import ./work

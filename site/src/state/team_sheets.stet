@@ -3,7 +3,7 @@ import widgets/toasts
 import ../rules/blank_sheet { BlankSheet }
 import ../rules/handout { Assignment, FilledSheet, Preview, SheetId }
 import ../rules/item { Place }
-import ../rules/stocktake { Refusal }
+import ../rules/refusal { Refusal }
 import ../rules/tally { Tally }
 import ./drafts
 import ./work

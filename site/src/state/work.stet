@@ -6,8 +6,9 @@ import widgets/toasts
 import ../rules/cell { Cell }
 import ../rules/item { Place }
 import ../rules/mixups { Split }
+import ../rules/refusal { Refusal }
 import ../rules/report { Report }
-import ../rules/stocktake { Refusal, Stocktake }
+import ../rules/stocktake { Stocktake }
 import ../rules/tally { Tally }
 
 // A browser has a lead's `stocktake` or a counter's `tally`, and never both.

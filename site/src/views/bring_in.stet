@@ -7,7 +7,8 @@ import extra/data_table { column }
 import widgets/toasts
 import ../rules/handout { FilledSheet, Preview, Unused }
 import ../rules/item { Place }
-import ../rules/stocktake { Refusal, Stocktake }
+import ../rules/refusal { Refusal }
+import ../rules/stocktake { Stocktake }
 import ../sheet_file { file_types, read_sheet_file }
 import ../state/team_sheets
 import ../state/work
@@ -17,12 +18,12 @@ import ./wording { lines, sheet_name, shelf_range }
 // The clock is read once, so that what's accepted is what was previewed.
 type Chosen = filled(FilledSheet, at: Moment) | other(Refusal)
 
-type Verdict = ready(Preview) | refused(Refusal)
+type Inspection = ready(Preview) | refused(Refusal)
 
 pub view BringIn(stocktake: Stocktake) {
   var chosen: Chosen? = none
   var file_name = ""
-  live verdict = @chosen.map(it => judge(stocktake, it))
+  live inspection = @chosen.map(it => inspect(stocktake, it))
 
   action choose(file: File) {
     restart if running
@@ -61,7 +62,7 @@ pub view BringIn(stocktake: Stocktake) {
         if @chosen is none { "Nothing changes until you accept it." } else { {@file_name} }
       </small>
     </div>
-    match @verdict {
+    match @inspection {
       some(:refused(refusal)) => <p class="alert danger" role="alert">
         "{refusal.reason} Nothing has been changed."
       </p>
@@ -80,10 +81,10 @@ pub view BringIn(stocktake: Stocktake) {
   </uploads.DropZone>
 }
 
-fn judge(stocktake: Stocktake, chosen: Chosen) -> Verdict {
+fn inspect(stocktake: Stocktake, chosen: Chosen) -> Inspection {
   match chosen {
-    :filled(file, at) => Verdict.ready(stocktake.preview(file, at)) catch refusal {
-      Verdict.refused(refusal)
+    :filled(file, at) => Inspection.ready(stocktake.preview(file, at)) catch refusal {
+      Inspection.refused(refusal)
     }
     :other(refusal) => :refused(refusal)
   }

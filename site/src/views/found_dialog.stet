@@ -4,7 +4,7 @@ import widgets/combobox
 import widgets/dialog
 import ../reading/pasted { as_code }
 import ../rules/item { Place }
-import ../rules/stocktake { Refusal }
+import ../rules/refusal { Refusal }
 import ../state/entries
 import ../state/work
 

@@ -3,7 +3,7 @@ import icons { Icon }
 import uploads
 import widgets/dialog
 import widgets/toasts
-import ../rules/stocktake { Refusal }
+import ../rules/refusal { Refusal }
 import ../sheet_file { file_types, read_sheet_file }
 import ../state/lifecycle
 import ../state/work

@@ -132,7 +132,6 @@ pub view Sheet(cells: Map<Place, Cell>, records_at: Moment, edit showing: Showin
               on.move={move(row, value)}
             />
           </div>
-          "picture" => <ShelfPicture place={row.place} cell={cell} records_at={records_at}/>
           else => <TimeCell
             place={row.place}
             cell={cell}
