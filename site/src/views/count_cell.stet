@@ -1,4 +1,4 @@
-// The cell that a count is typed into.
+// The cell that a count is typed into, and the keys that leave it.
 import browser
 import codec
 import ../rules/cell { Cell, Retyping }
@@ -18,8 +18,14 @@ var quiet_place: Place? = none
 pub fn begin_press() { @is_pressed = true }
 pub fn end_press() { (@is_pressed, @quiet_place) = (false, none) }
 
-// `on.move` asks for the cell that's this many rows down.
-pub view CountCell(place: Place, cell: Cell, records_at: Moment, on.move: Int) {
+// `neighbor` gives the open cell that's this many rows down, and `on.go_to` asks for the focus.
+pub view CountCell(
+  place: Place,
+  cell: Cell,
+  records_at: Moment,
+  neighbor: fn(Int) -> Place?,
+  on.go_to: Place,
+) {
   live is_quiet = @quiet_place == place
   live draft =
     drafts.all.get(place).map(it => Draft { ..it, was_refused: it.was_refused and not @is_quiet })
@@ -33,17 +39,33 @@ pub view CountCell(place: Place, cell: Cell, records_at: Moment, on.move: Int) {
   live problem = if @draft?.was_refused == true { find_problem(@text, cell) } else { none }
   live earlier_time = @draft?.time_in_question(cell)
 
+  // At the sheet's end, this brings the focus back from the cell's question.
+  fn move(rows: Int) { on.go_to(neighbor(rows) else place) }
+
+  // Enter and the arrows only leave once the entry is saved.
   fn leave(rows: Int) {
     if drafts.save(place, cell) {
-      on.move(rows)
+      move(rows)
     } else if @earlier_time is not none {
       // The question takes the focus, and not an answer, so that a second Enter chooses nothing.
       Window.focus(question_id(place))
     }
   }
 
+  // Tab leaves even an entry that's refused. After an entry it passes over the row's button, or the
+  // next count would be typed at that. Returns false if the browser is left to move the focus.
+  fn leave_by_tab() -> Bool {
+    is_blank = (drafts.all.get(place) else return false).text.is_blank()
+
+    // Saving can replace the button, so it comes before the focus can land there.
+    drafts.save(place, cell)
+    if is_blank or drafts.all.get(place)?.time_in_question(cell) is not none { return false }
+    on.go_to(neighbor(1) else return false)
+    true
+  }
+
   fn save_as(answer: Retyping) {
-    if drafts.save(place, cell, answer: answer) { on.move(1) }
+    if drafts.save(place, cell, answer: answer) { move(1) }
   }
 
   fn cancel() {
@@ -51,7 +73,12 @@ pub view CountCell(place: Place, cell: Cell, records_at: Moment, on.move: Int) {
     Window.focus(cell_id(place))
   }
 
-  <div class="count-cell" class.recount={cell.is_recount} on.keydown.escape={cancel()}>
+  <div
+    class="count-cell"
+    class.recount={cell.is_recount}
+    on.keydown.escape={cancel()}
+    on.keydown.tab={if leave_by_tab() { event.prevent_default() }}
+  >
     <input
       id={cell_id(place)}
       aria-label="Count of {cell.label.name} at {place.shelf}"

@@ -53,21 +53,6 @@ pub view Sheet(cells: Map<Place, Cell>, records_at: Moment, edit showing: Showin
     matching.get((try matching.find(from)) + step)?.place
   }
 
-  // At the sheet's end, this brings the focus back from the cell's question.
-  fn move(from: SheetRow, step: Int) { go_to(neighbor(from, step) else from.place) }
-
-  // Tab after an entry passes over the row's button, or the next count would be typed at that.
-  // Returns false if the browser is left to move the focus.
-  fn tab_from(row: SheetRow, cell: Cell) -> Bool {
-    is_blank = (drafts.all.get(row.place) else return false).text.is_blank()
-
-    // Saving can replace the button, so it comes before the focus can land there.
-    drafts.save(row.place, cell)
-    if is_blank or drafts.all.get(row.place)?.time_in_question(cell) is not none { return false }
-    go_to(neighbor(row, 1) else return false)
-    true
-  }
-
   // A row that's out of view isn't drawn, so it has to be revealed before it can take the focus.
   fn go_to(place: Place) {
     Window.reveal_row("sheet", place.id())
@@ -121,15 +106,13 @@ pub view Sheet(cells: Map<Place, Cell>, records_at: Moment, edit showing: Showin
           "count" if cell.access is :out(counter) => <p class="holder muted">
             "Out with {counter}"
           </p>
-          "count" => <div
-            on.focusin={@visited.add(row.place)}
-            on.keydown.tab={if tab_from(row, cell) { event.prevent_default() }}
-          >
+          "count" => <div on.focusin={@visited.add(row.place)}>
             <CountCell
               place={row.place}
               cell={cell}
               records_at={records_at}
-              on.move={move(row, value)}
+              neighbor={step => neighbor(row, step)}
+              on.go_to={go_to(value)}
             />
           </div>
           else => <TimeCell
