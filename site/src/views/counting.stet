@@ -6,7 +6,8 @@ import ../rules/stocktake { Stocktake }
 import ../rules/tally { Tally }
 import ../sheet_file { download_filled }
 import ../state/work
-import ./finish { Finish, HandIn }
+import ./finish { Finish }
+import ./hand_in { HandIn }
 import ./movements { Movements }
 import ./sheet { Sheet, Showing }
 import ./team { Team }

@@ -1,18 +1,16 @@
-// The last step. The lead's checks for recounts and closes the count, and a counter's hands the
-// sheet in.
+// The lead's last step, which checks for recounts and closes the count.
 import icons { Icon }
 import locale
 import widgets/dialog
 import widgets/toasts
 import ../rules/stocktake { Stocktake }
-import ../sheet_file { download_filled }
 import ../state/closing
 import ../state/drafts
 import ../state/paste_box
-import ../state/team_sheets
 import ../state/work
+import ./checklist { Check, Checklist, UnsavedCheck }
 import ./sheet { Showing }
-import ./wording { lines, listed }
+import ./wording { lines }
 
 pub view Finish(stocktake: Stocktake, on.show_lines: Showing, on.show_movements, on.show_sheets) {
   live is_blocked = not drafts.all.is_empty() or not paste_box.text.is_blank()
@@ -59,8 +57,8 @@ pub view Finish(stocktake: Stocktake, on.show_lines: Showing, on.show_movements,
     }
   }
 
-  <div class="card finish">
-    <ul>
+  <Checklist>
+    view checks() {
       <UnsavedCheck on.click={on.show_lines(:uncounted)}/>
       if @sheets_out > 0 {
         <Check
@@ -115,7 +113,7 @@ pub view Finish(stocktake: Stocktake, on.show_lines: Showing, on.show_movements,
           "A recount that’s left empty is uncounted, and the earlier counts aren’t used."
         </Check>
       }
-    </ul>
+    }
     <p class="muted">
       "A line comes back if it’s out by over {@tolerance.percent}%, or by over "
       "{locale.money(@tolerance.value, stocktake.settings.currency, decimals: 0)}. "
@@ -133,82 +131,7 @@ pub view Finish(stocktake: Stocktake, on.show_lines: Showing, on.show_movements,
         <Icon name={icons.eye}/>"Close the count"
       </button>
     </div>
-  </div>
-}
-
-pub view HandIn(on.show_lines: Showing) {
-  live empty = work.cells.count((_, cell) => cell.count is none)
-
-  <div class="card finish">
-    <ul>
-      <UnsavedCheck on.click={on.show_lines(:uncounted)}/>
-      if @empty == 0 {
-        <Check is_done={true} title="Every line is counted">
-          "Counts can be corrected until you hand in."
-        </Check>
-      } else {
-        <Check
-          is_done={false}
-          title="{lines(@empty)} uncounted"
-          button="Count them"
-          on.click={on.show_lines(:uncounted)}
-        >
-          "You can hand in without them, for someone else to count."
-        </Check>
-      }
-    </ul>
-    <div class="row">
-      <button class="primary" disabled={not drafts.all.is_empty()} on.click={hand_in(@empty)}>
-        <Icon name={icons.download}/>"Hand in the sheet"
-      </button>
-    </div>
-  </div>
-}
-
-action hand_in(empty: Int) {
-  skip if running
-
-  number = work.count_number
-  cells = if empty == 0 { "No cell is" } else { empty.with_noun("cell is", "cells are") }
-  is_sure = await dialog.confirm(
-    "Hand in the sheet?",
-    detail: "{cells} empty. This downloads a file for the lead, and nothing can be changed afterward.",
-    accept: "Lock and download",
-  )
-  if is_sure { download_filled(team_sheets.hand_in(number) else return) }
-}
-
-view UnsavedCheck(on.click) {
-  live unsaved = drafts.all.keys()
-  live unanswered = @unsaved.filter(place => {
-    work.cells.get(place) is some(cell) and drafts.all[place].time_in_question(cell) is not none
-  })
-
-  live to_mend = @unsaved.filter(place => not @unanswered.has(place))
-
-  if not @unsaved.is_empty() {
-    <Check
-      is_done={false}
-      title="Some entries aren’t saved"
-      button="Show the sheet"
-      on.click={on.click()}
-    >
-      if not @to_mend.is_empty() { "Mend or empty {listed(@to_mend)}. " }
-      if not @unanswered.is_empty() {
-        "Say whether you corrected {listed(@unanswered)}, or counted again."
-      }
-    </Check>
-  }
-}
-
-view Check(is_done: Bool, title: Str, button: Str = "", children: view(), on.click) {
-  <li class.done={is_done}>
-    <Icon name={if is_done { icons.circle_check } else { icons.circle_alert }}/>
-    <div><h2>{title}</h2><p class="muted">children()</p></div>
-    if not is_done {
-      <button class="small" on.click={on.click()}>{button}</button>
-    }
-  </li>
+  </Checklist>
 }
 
 fn closing_warning(uncounted: Int, movements: Int) -> Text {

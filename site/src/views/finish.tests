@@ -1,6 +1,5 @@
 import test_tabs { css, open_tab, role }
-import ../steps { add_found, close_count, enter, go_to_step, paste_movements, start_count }
-import ../team_steps { hand_in, hand_out, open_sheet, start_lead }
+import ../steps { close_count, enter, go_to_step, paste_movements, start_count }
 
 with test_tabs
 
@@ -108,30 +107,4 @@ test "whatever becomes of its tab, what was typed is kept, and holds up the clos
   other.press_in("Count of Oat milk at A2", if is_refused { "escape" } else { "enter" })
   close_count(other)
   expect other.is_visible(if is_refused { "0 of 0" } else { "1 of 1" })
-}
-
-test "handing in waits for unsaved entries, says what's empty, asks, and locks the sheet" {
-  set_time_limit(120s)
-  red = open_sheet("red", hand_out(start_lead(), "Red", "A1", "A10"))
-  enter(red, "Oat milk at A1", "48")
-  add_found(red, "C7", "TEA")
-  enter(red, "Green tea at A2", "3+4")
-  go_to_step(red, "Hand in")
-  expect red.is_disabled("Hand in the sheet") and red.is_visible("Mend or empty TEA at A2.")
-  red.click("Show the sheet")
-  enter(red, "Green tea at A2", "70")
-  go_to_step(red, "Hand in")
-  red.click("Hand in the sheet")
-  expect red.has_text(role(:dialog), "2 cells are empty.")
-  red.press("escape")
-  expect red.downloads().is_empty()
-
-  file = hand_in(red)
-  expect file.name == "Stock count - sheet 1 from Red.json"
-  red.reload()
-  expect red.texts(css(".total")) == ["= 48", "= 70", "uncounted", "uncounted"]
-  expect red.count(css(".sheet tbody :is(input, button):enabled")) == 0
-  expect not red.is_visible("Add a found item")
-  red.click("Download again")
-  expect red.downloads() == [file, file]
 }
