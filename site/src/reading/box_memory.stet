@@ -46,11 +46,11 @@ pub fn BoxMemory.recall(self, text: Str, readers_mark: Str) -> PastedLog fails U
   }
 }
 
-// Gives the box that has just these rows, under any header. Adding the others settles their marks,
-// even those that were only assumed.
-pub fn PastedLog.leaving(self, rows: [LogRow], returns: [LikelyReturn]) -> BoxMemory {
-  var left: List<LogRow> = rows
-  if @header is some(header) and not rows.is_empty() { left.insert(0, header) }
+// Gives the box that has just the rows with these numbers, under any header. Adding the others
+// settles their marks, even those that were only assumed.
+pub fn PastedLog.leaving(self, numbers: Set<Int>, returns: [LikelyReturn]) -> BoxMemory {
+  var left = @rows.filter(row => numbers.has(row.source.number))
+  if @header is some(header) and not left.is_empty() { left.insert(0, header) }
   marked = MarkedText {
     text: Pasted { separator: @separator, rows: left.map(row => row.source) }.text(),
     marks: left.map(row => Mark.settled(row.decimal_mark)),

@@ -8,7 +8,7 @@ import ./log_table { LogRow }
 import ./movement_row { Context, read_direction, read_movement, read_units }
 
 pub type Verdict = new(Place, Movement) | already_recorded(Movement) | refused(reason: Text)
-pub data JudgedRow { row: LogRow, verdict: Verdict }
+pub data JudgedRow { number: Int, verdict: Verdict }
 
 // `listed` has every movement that could be read, whatever its verdict. `leftover` is the box as it
 // will be once the new rows are added, with just the refused ones in it.
@@ -25,20 +25,20 @@ pub fn MovementLog.new_movements(self) -> List<(Place, Movement)> {
 type Reading = read(Place, Movement) | failed(reason: Text)
 
 // A row can be a likely return even if it can't be read yet.
-type ReadRow { row: LogRow, reading: Reading, likely_return: LikelyReturn? }
+type ReadRow { number: Int, reading: Reading, likely_return: LikelyReturn? }
 
 // Every row is read before any is judged, since a row's verdict depends on the others.
 pub fn read_log(log: PastedLog, lines: Map<Place, Line>, context: Context) -> MovementLog {
   has_positive = log.rows.any(row => is_positive_shipment(row, context))
   read_rows = log.rows.map(row => ReadRow {
-    row,
+    number: row.source.number,
     reading: read_row(row, log.header, lines, context),
     likely_return: find_return(row, has_positive, log.memory, context),
   })
 
   listed = movements_read(read_rows)
   rows = judge_rows(read_rows, lines, listed)
-  refused = rows.filter(it => it.verdict is :refused(_)).map(it => it.row)
+  refused = Set.of(rows.filter(it => it.verdict is :refused(_)).map(it => it.number))
   returns = read_rows.filter_map(it => it.likely_return)
   MovementLog { rows, listed, leftover: log.leaving(refused, returns) }
 }
@@ -78,7 +78,7 @@ fn judge_rows(
       }
     }
 
-    judged.push(JudgedRow { row: it.row, verdict })
+    judged.push(JudgedRow { number: it.number, verdict })
   }
 
   judged

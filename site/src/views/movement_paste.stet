@@ -92,8 +92,7 @@ pub view MovementPaste(stocktake: Stocktake) {
           <button on.click={clear()}>"Clear the box"</button>
         </div>
         <ul class="preview" aria-label="Preview" tabindex="0">
-          for it in log.rows.sorted_by(it => rank(it.verdict, stocktake.settings))
-              key it.row.source.number {
+          for it in log.rows.sorted_by(it => rank(it.verdict, stocktake.settings)) key it.number {
             <PreviewRow judged={it} settings={stocktake.settings}/>
           }
         </ul>
@@ -128,11 +127,11 @@ view PreviewRow(judged: JudgedRow, settings: Settings) {
       }
       :already_recorded(movement) => {
         <span class="badge">"Skipped"</span>
-        " Row {judged.row.source.number} is already recorded."
+        " Row {judged.number} is already recorded."
         if movement.at < settings.records_at { " {too_early}" }
       }
       :refused(reason) => {
-        <span class="badge danger">"Row {judged.row.source.number}"</span>
+        <span class="badge danger">"Row {judged.number}"</span>
         " {reason}"
       }
     }
